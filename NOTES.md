@@ -1,0 +1,17 @@
+# Notes
+
+## Open questions
+- **Is the melody itself judged?** The spec says both that it never changes and that every returned
+  note obeys every hard rule. A tune with one wide leap could then never be accompanied. So rules
+  about a single line skip the melody, and rules between two lines include it. To have a tune judged
+  in full, give it as an ordinary voice whose notes are all pinned.
+- **Do intervals depend on spelling?** The spec speaks of distances, so they are counted in
+  semitones. No rule can tell an augmented second from a minor third.
+
+## Rules that must always hold
+1. My melody comes back exactly as I gave it.
+2. A note that I pinned keeps its pitch, its place and its length.
+3. No voice is given a note outside its range, not even a passing note.
+4. The lines that I get back break no hard rule, even after decoration.
+5. If no version survives, I'm told the beat and the rules that stopped them.
+6. Marking finds every broken rule and invents none, and the penalties add up to what was marked.
