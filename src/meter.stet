@@ -1,0 +1,64 @@
+// Musical time: ticks, beats, bars and accents.
+
+// The number of ticks in a beat.
+pub const beat = 480
+
+// A time, counted in ticks from the start of the piece.
+pub type Tick = Size
+
+pub type Length = Size where it >= 1
+
+// The time from start up to, but not including, end.
+pub data Span { start: Tick, end: Tick } where start < end
+
+pub fn Span.length(self) -> Length { @end - @start }
+
+// The pickup is the number of ticks before the first full bar.
+pub data Meter { beats_per_bar: u16 = 4, pickup: Tick = 0 } where beats_per_bar >= 1
+
+// A time as a musician counts it. Bars and beats start at 1, and a pickup is in bar 0. The ticks
+// are those since the beat began.
+pub data Position { bar: Int, beat: Int, ticks: Int }
+
+Position is Shown {
+  fn text(self) -> Text {
+    whole = "bar {@bar}, beat {@beat}"
+    if @ticks == 0 { whole } else { "{whole} + {in_beats(@ticks)}" }
+  }
+}
+
+// Writes a number of ticks as beats, such as "2" or "3/2".
+pub fn in_beats(ticks: Int) -> Text {
+  common = ticks.gcd(beat)
+  if common == beat { "{ticks / beat}" } else { "{ticks / common}/{beat / common}" }
+}
+
+pub fn Meter.position(self, at: Tick) -> Position {
+  claim 1 <= result.beat <= @beats_per_bar and 0 <= result.ticks < beat
+  claim at == @pickup + ((result.bar - 1) * @beats_per_bar + result.beat - 1) * beat + result.ticks
+
+  beats = (at - @pickup).floor_div(beat)
+  Position {
+    bar: beats.floor_div(@beats_per_bar) + 1,
+    beat: beats.floor_mod(@beats_per_bar) + 1,
+    ticks: (at - @pickup).floor_mod(beat),
+  }
+}
+
+// Says whether a span starts on a bar line, or at a stronger point of the bar than it ends. Accent
+// is relative because beat 3 of 4 is weak among half notes, and strong among quarter notes.
+pub fn Meter.is_accented(self, span: Span) -> Bool {
+  stress = @stress(span.start)
+  stress == :bar_line or Int(stress) > Int(@stress(span.end))
+}
+
+// From weakest to strongest.
+type Stress = off_beat | half_beat | on_beat | half_bar | bar_line
+
+fn Meter.stress(self, at: Tick) -> Stress {
+  position = @position(at)
+  if position.ticks == beat / 2 { return :half_beat }
+  if position.ticks != 0 { return :off_beat }
+  if position.beat == 1 { return :bar_line }
+  if (position.beat - 1) * 2 == @beats_per_bar { :half_bar } else { :on_beat }
+}
