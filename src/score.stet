@@ -1,0 +1,46 @@
+// Written music: notes, the lines that they make, and a score of lines that sound together.
+
+import ./meter { Meter, Span, Tick }
+import ./pitch { Pitch, Range, full_range }
+
+// is_passing is true of a note that decoration added. The rules take no notice of it.
+pub data Note { pitch: Pitch, span: Span, is_passing: Bool = false }
+
+// The notes are in order of time, and a gap between two of them is a rest. Rules about a single
+// line skip the melody.
+pub data Line { name: Text, range: Range, notes: List<Note>, is_melody: Bool = false }
+
+// The lines are listed from the highest to the lowest.
+pub data Score { lines: List<Line>, meter: Meter = Meter {} }
+
+// Refers to `score.lines[line].notes[index]`.
+pub data NoteId { line: Size, index: Size }
+
+// The note at this index starts before the one before it has ended.
+pub data OutOfOrder { line: Text, index: Size }
+
+OutOfOrder is Shown {
+  fn text(self) -> Text {
+    "note {@index + 1} of {@line} starts before note {@index} has ended"
+  }
+}
+
+pub fn check_order(line: Str, spans: [Span]) fails OutOfOrder {
+  claim succeeds == every i in 1..spans.size { spans[i - 1].end <= spans[i].start }
+
+  for index in 1..spans.size {
+    if spans[index].start < spans[index - 1].end { fail OutOfOrder { line, index } }
+  }
+}
+
+pub fn Line.melody(take notes: List<Note>) -> Line {
+  Line { name: "melody", range: full_range, notes, is_melody: true }
+}
+
+// Returns the index of the note that is sounding at a time, or none during a rest.
+pub fn Line.sounding_at(self, at: Tick) -> Size? {
+  index = @notes.partition_point(note => note.span.end <= at)
+  if (try @notes.get(index)).span.start <= at { index } else { none }
+}
+
+pub fn Score.note(self, id: NoteId) -> Note { @lines[id.line].notes[id.index] }

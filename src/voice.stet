@@ -1,0 +1,68 @@
+// A voice is a line that is still to be written: a range, a rhythm and any pinned notes.
+
+import ./meter { Span }
+import ./pitch { Range, full_range }
+import ./score { Note, OutOfOrder, check_order }
+
+// A place for one note in a voice's rhythm.
+pub type Slot = open(Span) | pinned(Note)
+
+pub fn Slot.span(self) -> Span {
+  match self {
+    :open(span) => span
+    :pinned(note) => note.span
+  }
+}
+
+pub type Voice {
+  pub readonly name: Text,
+  pub readonly range: Range,
+  pub readonly slots: List<Slot>,
+  pub readonly is_melody: Bool,
+}
+  claim every slot in @slots {
+    if slot is :pinned(note) { @range.has(note.pitch) }
+  }
+
+// The slot at this index is pinned to a pitch that the voice can't reach.
+pub data PinOutOfRange { voice: Text, index: Size }
+
+PinOutOfRange is Shown {
+  fn text(self) -> Text {
+    "note {@index + 1} of {@voice} is pinned outside the voice's range"
+  }
+}
+
+pub fn Voice.new(name: Str, range: Range, take slots: List<Slot>) -> Voice
+    fails OutOfOrder | PinOutOfRange {
+  claim if succeeds {
+    result.slots == old slots and result.range == range and not result.is_melody
+  }
+
+  check_order(name, slots.map(slot => slot.span()))
+  for index, slot in slots {
+    if slot is :pinned(note) and not range.has(note.pitch) {
+      fail PinOutOfRange { voice: name, index }
+    }
+  }
+
+  Voice { name, range, slots, is_melody: false }
+}
+
+// Makes the voice that carries the given tune.
+pub fn Voice.melody(tune: [Note]) -> Voice fails OutOfOrder {
+  claim if succeeds { result.slots == tune.map(note => Slot.pinned(note)) }
+
+  check_order("melody", tune.map(note => note.span))
+  slots = tune.map(note => Slot.pinned(note))
+  Voice { name: "melody", range: full_range, slots, is_melody: true }
+}
+
+// Makes a voice with one open slot for each note of a tune.
+pub fn Voice.following(name: Str, range: Range, tune: [Note]) -> Voice fails OutOfOrder {
+  claim if succeeds { result.slots == tune.map(note => Slot.open(note.span)) }
+  claim if succeeds { result.range == range and not result.is_melody }
+
+  check_order(name, tune.map(note => note.span))
+  Voice { name, range, slots: tune.map(note => Slot.open(note.span)), is_melody: false }
+}
