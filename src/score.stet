@@ -44,3 +44,16 @@ pub fn Line.sounding_at(self, at: Tick) -> Size? {
 }
 
 pub fn Score.note(self, id: NoteId) -> Note { @lines[id.line].notes[id.index] }
+
+// Returns the note that leads straight into this one, or none after a rest.
+pub fn Score.before(self, id: NoteId) -> NoteId? {
+  before = NoteId { ..id, index: try Size.of(id.index - 1) }
+  if @note(before).span.end == @note(id).span.start { before } else { none }
+}
+
+// Returns `count` notes that end with `last`, or none if a rest or the line's start is in the way.
+pub fn Score.run_to(self, last: NoteId, count: Size) -> List<NoteId>? {
+  var run: List<NoteId> = [last]
+  for _ in 1..count { run.insert(0, try @before(run[0])) }
+  run
+}

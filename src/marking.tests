@@ -1,0 +1,52 @@
+import ./helpers { in_c, score_of }
+import ./meter { in_beats }
+import ./notation { parse_notes, parse_range }
+import ./pitch { Scale }
+import ./rules { Fault, Rule }
+import ./score { Line }
+
+// Returns the times at which a fault is marked, in beats from 0.
+fn marked(fault: Fault, lines: [Str]) -> Text {
+  marks = mark(score_of(lines), in_c([Rule.hard("rule", fault)]))
+  marks.violations.map(violation => in_beats(violation.at)).join(" ")
+}
+
+test "faults in a single line are marked where they end" {
+  expect marked(:in_line(:outside(Scale.major(60))), ["C4 F#4 G4 Bb4"]) == "1 3"
+  expect marked(:in_line(:move_over(7)), ["C4 G4 B3 G4"]) == "2 3"
+  expect marked(:in_line(:move_by([0, 6])), ["F4 B4 C5 C5"]) == "1 3"
+}
+
+test "only a step back recovers a leap" {
+  fault = Fault.in_line(:unrecovered_leap(5))
+  expect marked(fault, [each("C4 A4 G4", "A4 C4 D4", "C4 F4 G4", "C4 A4")]) == ""
+  expect marked(fault, [each("C4 A4 B4", "C4 A4 F4", "C4 A4 A4", "A4 C4 B3")]) == "2"
+}
+
+test "a rest breaks a move" { expect marked(:in_line(:move_over(2)), ["C4 r C5"]) == "" }
+
+test "the melody isn't judged by itself" {
+  score = Score { lines: [Line.melody(parse_notes("C4 C6"))] }
+  expect mark(score, in_c([Rule.hard("leap", :in_line(:move_over(2)))])).violations.is_empty()
+}
+
+test "marks come in order of time, with their notes and penalties" {
+  var score = score_of(["C5 D5 G5", "C3 G3 C3"])
+  score.lines[0].range = parse_range("D5 G5")
+  marks = mark(score, in_c([Rule.soft("leap", 3, :in_line(:move_over(2)))]))
+  expect marks.violations.map(violation => "{violation}") == [
+    "bar 1, beat 1: out of range",
+    "bar 1, beat 2: leap (penalty 3)",
+    "bar 1, beat 3: leap (penalty 3)",
+    "bar 1, beat 3: leap (penalty 3)",
+  ]
+
+  expect marks.violations[1].notes == [NoteId { line: 1, index: 0 }, NoteId { line: 1, index: 1 }]
+  expect marks.penalty() == 9 and marks.of_line(1).penalty() == 6
+  expect not marks.obeys_hard_rules() and marks.of_line(1).obeys_hard_rules()
+}
+
+test "a line whose notes are out of order is refused" {
+  score = Score { lines: [Line.melody(parse_notes("C4 D4").reversed())] }
+  expect mark(score, in_c([])) fails OutOfOrder { line: "melody", index: 1 }
+}

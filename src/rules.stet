@@ -1,0 +1,69 @@
+// Rules as data, and what each one says of a few pitches. Which notes a rule is applied to is
+// decided in checks.stet.
+
+import ./pitch { Pitch, Scale, Semitones, distance }
+
+// New notes are drawn from the scale. A move of up to largest_step is a step, and a wider one is a
+// leap, so a pentatonic scale needs 3.
+pub data Style { scale: Scale, rules: List<Rule>, largest_step: Semitones = 2 }
+
+// The name is what a violation or a dead end calls the rule.
+pub data Rule { name: Text, forbids: Fault, severity: Severity }
+
+// A hard rule is never broken, and a soft one costs its penalty each time that it is.
+pub type Severity = hard | soft(u32)
+
+pub fn Rule.hard(name: Str, take forbids: Fault) -> Rule { Rule { name, forbids, severity: :hard } }
+
+pub fn Rule.soft(name: Str, penalty: u32, take forbids: Fault) -> Rule {
+  Rule { name, forbids, severity: :soft(penalty) }
+}
+
+pub type Fault = in_line(LineFault)
+
+// A fault in notes that follow one another with no rest between them.
+pub type LineFault =
+  | outside(Scale)               // A note that isn't in this scale.
+  | move_over(Semitones)         // A move that is wider than this.
+  | move_by(List<Semitones>)     // A move by one of these distances. A repeated note moves by 0.
+  | unrecovered_leap(Semitones)  // A move wider than this, and then anything but a step back.
+
+// How many notes it takes to make the fault.
+pub fn LineFault.note_count(self) -> Size {
+  match self {
+    :outside(_) => 1
+    :move_over(_) | :move_by(_) => 2
+    :unrecovered_leap(_) => 3
+  }
+}
+
+// The pitches are in order of time.
+fn LineFault.is_made_by(self, pitches: [Pitch], style: Style) -> Bool {
+  match self {
+    :outside(scale) => not scale.has(pitches[0])
+    :move_over(limit) => distance(pitches[0], pitches[1]) > limit
+    :move_by(distances) => distances.has(distance(pitches[0], pitches[1]))
+    :unrecovered_leap(limit) => {
+      back: Move = if pitches[1] > pitches[0] { :step_down } else { :step_up }
+      distance(pitches[0], pitches[1]) > limit and style.move(pitches[1], pitches[2]) != back
+    }
+  }
+}
+
+pub fn Fault.is_made_by(self, pitches: [Pitch], style: Style) -> Bool {
+  match self {
+    :in_line(fault) => fault.is_made_by(pitches, style)
+  }
+}
+
+// How a line gets from one note to the next.
+pub type Move = repeat | step_up | step_down | leap_up | leap_down
+
+pub fn Style.move(self, before: Pitch, after: Pitch) -> Move {
+  if after == before { return :repeat }
+  if distance(before, after) <= @largest_step {
+    if after > before { :step_up } else { :step_down }
+  } else {
+    if after > before { :leap_up } else { :leap_down }
+  }
+}
