@@ -3,7 +3,7 @@
 
 import ./meter { Tick }
 import ./pitch { Pitch }
-import ./rules { Style }
+import ./rules { PairFault, Pairs, Style }
 import ./score { NoteId, Score }
 
 // One rule, by its index in the style, and the notes that might break it at one time.
@@ -20,10 +20,28 @@ pub fn Check.is_broken(self, style: Style, pitch_of: fn(NoteId) -> Pitch?) -> Bo
 }
 
 pub fn all_checks(score: Score, style: Style) -> List<Check> {
+  score.onsets().flat_map(at => checks_at(score, style, at))
+}
+
+fn checks_at(score: Score, style: Style, at: Tick) -> List<Check> {
   var checks = List<Check>()
-  for line in 0..score.lines.size {
-    for index in 0..score.lines[line].notes.size {
-      add_line_checks(edit checks, score, style, NoteId { line, index })
+  chord = score.chord_at(at)
+  for high, upper in chord {
+    upper_starts = score.note(upper).span.start == at
+    if upper_starts { add_line_checks(edit checks, score, style, upper) }
+    for low in high + 1..chord.size {
+      lower = chord[low]
+      if not upper_starts and score.note(lower).span.start != at { continue }
+      meeting = Meeting {
+        at,
+        upper,
+        lower,
+        has_top: high == 0,
+        has_bass: low == chord.size - 1,
+        is_adjacent: low == high + 1,
+      }
+
+      add_pair_checks(edit checks, score, style, meeting)
     }
   }
 
@@ -36,6 +54,50 @@ fn add_line_checks(edit checks: List<Check>, score: Score, style: Style, last: N
   for index, rule in style.rules {
     if rule.forbids is :in_line(fault) and score.run_to(last, fault.note_count()) is some(notes) {
       checks.push(Check { rule: index, at: score.note(last).span.start, notes })
+    }
+  }
+}
+
+// Two notes at the time when they begin to sound together, and their place in the chord.
+data Meeting {
+  at: Tick,
+  upper: NoteId,
+  lower: NoteId,
+  has_top: Bool,
+  has_bass: Bool,
+  is_adjacent: Bool,
+}
+
+fn add_pair_checks(edit checks: List<Check>, score: Score, style: Style, meeting: Meeting) {
+  for index, rule in style.rules {
+    :between(pairs, fault) = rule.forbids else continue
+    if meeting.is_among(pairs) and meeting.notes_for(fault, score) is some(notes) {
+      checks.push(Check { rule: index, at: meeting.at, notes })
+    }
+  }
+}
+
+fn Meeting.is_among(self, pairs: Pairs) -> Bool {
+  match pairs {
+    :all_pairs => true
+    :outer => @has_top and @has_bass
+    :adjacent => @is_adjacent
+    :with_bass => @has_bass
+    :above_bass => not @has_bass
+  }
+}
+
+// Returns the notes that could make a fault here, or none if the rhythm rules it out.
+fn Meeting.notes_for(self, fault: PairFault, score: Score) -> List<NoteId>? {
+  pair: List<NoteId> = [@upper, @lower]
+  both_start = score.note(@upper).span.start == score.note(@lower).span.start
+  match fault {
+    :crossing | :closer_than(_) | :wider_than(_) => pair
+    :struck(_) => if both_start { pair } else { none }
+    :opening_outside(_) => if pair.all(id => id.index == 0) { pair } else { none }
+    :closing_outside(_) => if pair.all(id => score.is_last(id)) { pair } else { none }
+    :similar_motion | :parallel(_) | :direct(_) => {
+      if both_start { pair + [try score.before(@upper), try score.before(@lower)] } else { none }
     }
   }
 }

@@ -2,7 +2,7 @@ import ./helpers { in_c, score_of }
 import ./meter { in_beats }
 import ./notation { parse_notes, parse_range }
 import ./pitch { Scale }
-import ./rules { Fault, Rule }
+import ./rules { Fault, PairFault, Pairs, Rule }
 import ./score { Line }
 
 // Returns the times at which a fault is marked, in beats from 0.
@@ -49,4 +49,51 @@ test "marks come in order of time, with their notes and penalties" {
 test "a line whose notes are out of order is refused" {
   score = Score { lines: [Line.melody(parse_notes("C4 D4").reversed())] }
   expect mark(score, in_c([])) fails OutOfOrder { line: "melody", index: 1 }
+}
+
+fn marked_between(fault: PairFault, upper: Str, lower: Str) -> Text {
+  marked(:between(:all_pairs, fault), [upper, lower])
+}
+
+test "distances are judged whenever either line starts a note" {
+  expect marked_between(:crossing, "E4:2 C4", "C4 F4 C4 D4") == "1 3"
+  expect marked_between(:closer_than(2), "E4:2 C4", "C4 F4 C4 D4") == "1 2"
+  expect marked_between(:wider_than(12), "C5 D5 r E5", "C4:3") == "1"
+  expect marked_between(:struck([7]), "G4:2 A4", "E4 C4 D3 D4") == "2"
+}
+
+test "the opening and the close are where the first and the last notes meet" {
+  expect marked_between(:opening_outside([0]), "r E4 F4", "C4:2 D4") == "1"
+  expect marked_between(:opening_outside([0]), "C5 F4", "C4 D4") == ""
+  expect marked_between(:closing_outside([0]), "E4 F4 A4", "C4 D4:2") == "2"
+  expect marked_between(:closing_outside([0]), "E4 D5", "C4 D4") == ""
+}
+
+test "parallels need both lines to move the same way at once" {
+  fifths = PairFault.parallel([7])
+  expect marked_between(fifths, each("G4 A4", "G4 A5"), "C4 D4") == "1"
+  expect marked_between(fifths, "G4 G4", "C4 C4") == ""
+  expect marked_between(fifths, "G4 A4", each("C4 D3", "C4:1/2 r D4", "C4:3/2 D4", "B3 D4")) == ""
+  expect marked_between(:similar_motion, "E4 F4 G4 G4 F4", "C4 D4 B3 C4 A3") == "1 4"
+}
+
+test "a direct fifth needs a leap in the upper line" {
+  fifths = PairFault.direct([7])
+  expect marked_between(fifths, "E4 A4", "C4 D4") == "1"
+  expect marked_between(fifths, "G4 A4", "G3 D4") == ""
+  expect marked_between(fifths, "E4 A4", "A3 D4") == ""
+}
+
+fn pairs_marked(pairs: Pairs, lines: [Str]) -> Text {
+  marks = mark(score_of(lines), in_c([Rule.hard("rule", :between(pairs, :wider_than(0)))]))
+  marks.violations.map(violation => violation.notes.map(id => "{id.line}").join("")).join(" ")
+}
+
+test "pairs are chosen among the lines that are sounding" {
+  lines = ["C5", "r", "G4", "E4", "C4", "r"]
+  expect pairs_marked(:all_pairs, lines) == "02 03 04 23 24 34"
+  expect pairs_marked(:outer, lines) == "04"
+  expect pairs_marked(:adjacent, lines) == "02 23 34"
+  expect pairs_marked(:with_bass, lines) == "04 24 34"
+  expect pairs_marked(:above_bass, lines) == "02 03 23"
 }

@@ -1,7 +1,7 @@
 // Rules as data, and what each one says of a few pitches. Which notes a rule is applied to is
 // decided in checks.stet.
 
-import ./pitch { Pitch, Scale, Semitones, distance }
+import ./pitch { Interval, Pitch, Scale, Semitones, distance, interval }
 
 // New notes are drawn from the scale. A move of up to largest_step is a step, and a wider one is a
 // leap, so a pentatonic scale needs 3.
@@ -19,7 +19,7 @@ pub fn Rule.soft(name: Str, penalty: u32, take forbids: Fault) -> Rule {
   Rule { name, forbids, severity: :soft(penalty) }
 }
 
-pub type Fault = in_line(LineFault)
+pub type Fault = in_line(LineFault) | between(Pairs, PairFault)
 
 // A fault in notes that follow one another with no rest between them.
 pub type LineFault =
@@ -50,9 +50,56 @@ fn LineFault.is_made_by(self, pitches: [Pitch], style: Style) -> Bool {
   }
 }
 
+// Which pairs of lines a rule is about. Only the lines that are sounding count, so while the lowest
+// one rests, the one above it is the bass.
+pub type Pairs = all_pairs | outer | adjacent | with_bass | above_bass
+
+// A fault between two lines. It's looked for whenever one starts a note while the other sounds.
+pub type PairFault =
+  | crossing  // The upper line is below the lower one.
+  | closer_than(Semitones)
+  | wider_than(Semitones)
+  | struck(List<Interval>)  // Both start a note, at one of these intervals.
+  | opening_outside(List<Interval>)  // Their first notes make none of these intervals.
+  | closing_outside(List<Interval>)  // Their last notes make none of these intervals.
+  | similar_motion  // Both move at once, in the same direction.
+  | parallel(List<Interval>)  // Similar motion from one of these intervals to the same one.
+  | direct(List<Interval>)  // Similar motion into one of these from another, with a leap on top.
+
+// The pitches are the upper line's and the lower line's. For a fault of motion, they are followed
+// by the two that the lines came from, in the same order.
+fn PairFault.is_made_by(self, pitches: [Pitch], style: Style) -> Bool {
+  (upper, lower) = (pitches[0], pitches[1])
+  reached = interval(upper, lower)
+  match self {
+    :crossing => upper < lower
+    :closer_than(limit) => distance(upper, lower) < limit
+    :wider_than(limit) => distance(upper, lower) > limit
+    :struck(intervals) => intervals.has(reached)
+    :opening_outside(intervals) | :closing_outside(intervals) => not intervals.has(reached)
+    :similar_motion => is_similar_motion(pitches)
+    :parallel(intervals) => {
+      is_similar_motion(pitches)
+        and intervals.has(reached)
+        and interval(pitches[2], pitches[3]) == reached
+    }
+    :direct(intervals) => {
+      is_similar_motion(pitches)
+        and intervals.has(reached)
+        and interval(pitches[2], pitches[3]) != reached
+        and distance(pitches[2], upper) > style.largest_step
+    }
+  }
+}
+
+fn is_similar_motion(pitches: [Pitch]) -> Bool {
+  (pitches[0] - pitches[2]) * (pitches[1] - pitches[3]) > 0
+}
+
 pub fn Fault.is_made_by(self, pitches: [Pitch], style: Style) -> Bool {
   match self {
     :in_line(fault) => fault.is_made_by(pitches, style)
+    :between(_, fault) => fault.is_made_by(pitches, style)
   }
 }
 

@@ -38,7 +38,7 @@ pub fn Line.melody(take notes: List<Note>) -> Line {
 }
 
 // Returns the index of the note that is sounding at a time, or none during a rest.
-pub fn Line.sounding_at(self, at: Tick) -> Size? {
+fn Line.sounding_at(self, at: Tick) -> Size? {
   index = @notes.partition_point(note => note.span.end <= at)
   if (try @notes.get(index)).span.start <= at { index } else { none }
 }
@@ -56,4 +56,24 @@ pub fn Score.run_to(self, last: NoteId, count: Size) -> List<NoteId>? {
   var run: List<NoteId> = [last]
   for _ in 1..count { run.insert(0, try @before(run[0])) }
   run
+}
+
+pub fn Score.is_last(self, id: NoteId) -> Bool { id.index == @lines[id.line].notes.size - 1 }
+
+// Returns the notes that are sounding at a time, from the highest line to the lowest.
+pub fn Score.chord_at(self, at: Tick) -> List<NoteId> {
+  var chord = List<NoteId>()
+  for line in 0..@lines.size {
+    if @lines[line].sounding_at(at) is some(index) { chord.push(NoteId { line, index }) }
+  }
+
+  chord
+}
+
+// Returns the times at which a note starts, in order.
+pub fn Score.onsets(self) -> List<Tick> {
+  var times = @lines.flat_map(line => line.notes.map(note => note.span.start))
+  times.sort()
+  times.dedup()
+  times
 }
