@@ -1,13 +1,15 @@
 // Finds each place where a rule applies. That depends on the rhythms alone, so the search lists the
 // checks once, and tries them on the pitches of every version.
 
+import ./excuses { Excuse, excuses_for }
 import ./meter { Tick }
 import ./pitch { Pitch }
 import ./rules { PairFault, Pairs, Style }
 import ./score { NoteId, Score }
 
-// One rule, by its index in the style, and the notes that might break it at one time.
-pub data Check { rule: Size, at: Tick, notes: List<NoteId> }
+// One rule, by its index in the style, and the notes that might break it at one time. Only a clash
+// has excuses.
+pub data Check { rule: Size, at: Tick, notes: List<NoteId>, excuses: List<Excuse> = [] }
 
 const max_notes = 4
 
@@ -16,7 +18,10 @@ const max_notes = 4
 pub fn Check.is_broken(self, style: Style, pitch_of: fn(NoteId) -> Pitch?) -> Bool {
   var pitches: [Pitch; max_notes] = [0; max_notes]
   for i, id in @notes { pitches[i] = pitch_of(id) else return false }
-  style.rules[@rule].forbids.is_made_by(pitches[..@notes.size], style)
+  fault = style.rules[@rule].forbids
+  if not fault.is_made_by(pitches[..@notes.size], style) { return false }
+  :between(_, :clash(clashes)) = fault else return true
+  not @excuses.any(excuse => excuse.may_hold(clashes, style, pitch_of))
 }
 
 pub fn all_checks(score: Score, style: Style) -> List<Check> {
@@ -72,7 +77,12 @@ fn add_pair_checks(edit checks: List<Check>, score: Score, style: Style, meeting
   for index, rule in style.rules {
     :between(pairs, fault) = rule.forbids else continue
     if meeting.is_among(pairs) and meeting.notes_for(fault, score) is some(notes) {
-      checks.push(Check { rule: index, at: meeting.at, notes })
+      var check = Check { rule: index, at: meeting.at, notes }
+      if fault is :clash(_) {
+        check.excuses = excuses_for(score, meeting.upper, meeting.lower)
+      }
+
+      checks.push(check)
     }
   }
 }
@@ -92,7 +102,7 @@ fn Meeting.notes_for(self, fault: PairFault, score: Score) -> List<NoteId>? {
   pair: List<NoteId> = [@upper, @lower]
   both_start = score.note(@upper).span.start == score.note(@lower).span.start
   match fault {
-    :crossing | :closer_than(_) | :wider_than(_) => pair
+    :clash(_) | :crossing | :closer_than(_) | :wider_than(_) => pair
     :struck(_) => if both_start { pair } else { none }
     :opening_outside(_) => if pair.all(id => id.index == 0) { pair } else { none }
     :closing_outside(_) => if pair.all(id => score.is_last(id)) { pair } else { none }

@@ -2,8 +2,9 @@ import ./helpers { in_c, score_of }
 import ./meter { in_beats }
 import ./notation { parse_notes, parse_range }
 import ./pitch { Scale }
-import ./rules { Fault, PairFault, Pairs, Rule }
+import ./rules { Clashes, Fault, Figure, PairFault, Pairs, Rule }
 import ./score { Line }
+import ./textbook { appoggiaturas, consonances, neighbor_notes, passing_notes, suspensions }
 
 // Returns the times at which a fault is marked, in beats from 0.
 fn marked(fault: Fault, lines: [Str]) -> Text {
@@ -96,4 +97,33 @@ test "pairs are chosen among the lines that are sounding" {
   expect pairs_marked(:adjacent, lines) == "02 23 34"
   expect pairs_marked(:with_bass, lines) == "04 24 34"
   expect pairs_marked(:above_bass, lines) == "02 03 23"
+}
+
+fn clashes_marked(figures: [Figure], upper: Str, lower: Str) -> Text {
+  marked_between(:clash(Clashes { settled: consonances, figures }), upper, lower)
+}
+
+test "a clash is excused only by a figure that the rule allows" {
+  expect clashes_marked([], "E4:2 F4 G4:4", "C4:4 B3") == "2"
+  expect clashes_marked(passing_notes, "E4:2 F4 G4:4", "C4:4 B3") == ""
+  expect clashes_marked(passing_notes, "C5:4 C5", "C4:2 D4 E4:4") == ""
+  expect clashes_marked(passing_notes, "E4:2 F4 E4:4", "C4:4 C4") == "2"
+  expect clashes_marked(neighbor_notes, "E4:2 F4 E4:4", "C4:4 C4") == ""
+  expect clashes_marked(appoggiaturas, "G4:4 D5:2 C5", "C4:4 C4") == ""
+}
+
+test "a passing note is unaccented, and has a step on each side" {
+  expect clashes_marked(passing_notes, "E4:4 F4 G4", "C4:12") == "4"
+  upper = each("C4:2 F4 G4", "E4:2 F4 A4", "r:2 F4 G4", "E4:2 F4:1 r G4", "E4:2 F4")
+  expect clashes_marked(passing_notes, upper, "C4:8") == "2"
+}
+
+test "a clash can't resolve into another" {
+  expect clashes_marked(passing_notes, "E4:2 F4 G4:4", "C4:4 A3") == "2 4"
+}
+
+test "a suspension is prepared, held and resolved downward" {
+  expect clashes_marked(suspensions, "r:2 C5:4 B4:2", "E4:4 D4") == ""
+  expect clashes_marked(suspensions, each("r:2 C5:4 D5:2", "r:2 C5 C5 B4"), "E4:4 D4") == "4"
+  expect clashes_marked(suspensions, "r:2 C5:4 B4:2", "G4:4 D4") == "2 4"
 }

@@ -56,7 +56,8 @@ pub type Pairs = all_pairs | outer | adjacent | with_bass | above_bass
 
 // A fault between two lines. It's looked for whenever one starts a note while the other sounds.
 pub type PairFault =
-  | crossing  // The upper line is below the lower one.
+  | clash(Clashes)  // An interval that isn't settled, and that no figure excuses.
+  | crossing        // The upper line is below the lower one.
   | closer_than(Semitones)
   | wider_than(Semitones)
   | struck(List<Interval>)  // Both start a note, at one of these intervals.
@@ -72,6 +73,7 @@ fn PairFault.is_made_by(self, pitches: [Pitch], style: Style) -> Bool {
   (upper, lower) = (pitches[0], pitches[1])
   reached = interval(upper, lower)
   match self {
+    :clash(clashes) => not clashes.is_settled(upper, lower)
     :crossing => upper < lower
     :closer_than(limit) => distance(upper, lower) < limit
     :wider_than(limit) => distance(upper, lower) > limit
@@ -102,6 +104,20 @@ pub fn Fault.is_made_by(self, pitches: [Pitch], style: Style) -> Bool {
     :between(_, fault) => fault.is_made_by(pitches, style)
   }
 }
+
+// Which intervals sound settled, and how the others have to be handled. A clash is excused if
+// either of its notes makes one of the figures, and then lands on a note that is settled against
+// the other line.
+pub data Clashes { settled: List<Interval>, figures: List<Figure> }
+
+pub fn Clashes.is_settled(self, a: Pitch, b: Pitch) -> Bool { @settled.has(interval(a, b)) }
+
+// One way into a clash and out of it. A clash is accented if it falls on a bar line, or at a
+// stronger point of the bar than its resolution.
+pub data Figure { entry: Entry, exit: Move, is_accented: Bool }
+
+// A held note started before the clash did, and was settled against the other line then.
+pub type Entry = held | moved(Move)
 
 // How a line gets from one note to the next.
 pub type Move = repeat | step_up | step_down | leap_up | leap_down

@@ -37,18 +37,19 @@ pub fn Line.melody(take notes: List<Note>) -> Line {
   Line { name: "melody", range: full_range, notes, is_melody: true }
 }
 
-// Returns the index of the note that is sounding at a time, or none during a rest.
-fn Line.sounding_at(self, at: Tick) -> Size? {
-  index = @notes.partition_point(note => note.span.end <= at)
-  if (try @notes.get(index)).span.start <= at { index } else { none }
-}
-
 pub fn Score.note(self, id: NoteId) -> Note { @lines[id.line].notes[id.index] }
 
 // Returns the note that leads straight into this one, or none after a rest.
 pub fn Score.before(self, id: NoteId) -> NoteId? {
   before = NoteId { ..id, index: try Size.of(id.index - 1) }
   if @note(before).span.end == @note(id).span.start { before } else { none }
+}
+
+// Returns the note that this one leads straight into, or none before a rest.
+pub fn Score.after(self, id: NoteId) -> NoteId? {
+  if @is_last(id) { return none }
+  after = NoteId { ..id, index: id.index + 1 }
+  if @note(after).span.start == @note(id).span.end { after } else { none }
 }
 
 // Returns `count` notes that end with `last`, or none if a rest or the line's start is in the way.
@@ -60,11 +61,18 @@ pub fn Score.run_to(self, last: NoteId, count: Size) -> List<NoteId>? {
 
 pub fn Score.is_last(self, id: NoteId) -> Bool { id.index == @lines[id.line].notes.size - 1 }
 
+// Returns the note that a line is sounding at a time, or none during a rest.
+pub fn Score.sounding(self, line: Size, at: Tick) -> NoteId? {
+  notes = @lines[line].notes
+  index = notes.partition_point(note => note.span.end <= at)
+  if (try notes.get(index)).span.start <= at { NoteId { line, index } } else { none }
+}
+
 // Returns the notes that are sounding at a time, from the highest line to the lowest.
 pub fn Score.chord_at(self, at: Tick) -> List<NoteId> {
   var chord = List<NoteId>()
   for line in 0..@lines.size {
-    if @lines[line].sounding_at(at) is some(index) { chord.push(NoteId { line, index }) }
+    if @sounding(line, at) is some(id) { chord.push(id) }
   }
 
   chord
