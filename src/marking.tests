@@ -1,3 +1,6 @@
+import random
+import ./model
+import ./samples
 import ./helpers { in_c, score_of }
 import ./meter { in_beats }
 import ./notation { parse_notes, parse_range }
@@ -126,4 +129,21 @@ test "a suspension is prepared, held and resolved downward" {
   expect clashes_marked(suspensions, "r:2 C5:4 B4:2", "E4:4 D4") == ""
   expect clashes_marked(suspensions, each("r:2 C5:4 D5:2", "r:2 C5 C5 B4"), "E4:4 D4") == "4"
   expect clashes_marked(suspensions, "r:2 C5:4 B4:2", "G4:4 D4") == "2 4"
+}
+
+test "the marks are exactly those of a plain reading of the rules" (seed: u64) {
+  var rng = random.new(seed)
+  (score, style) = (samples.score(edit rng), samples.style(edit rng))
+  marks = mark(score, style)
+  found = marks.violations.map(violation => {
+    notes = violation.notes.map(id => (id.line, score.note(id).span.start))
+    expect notes.map(((_, start)) => start).max() == violation.at
+    "{violation.rule} {violation.severity} {notes}"
+  })
+
+  expected =
+    model.breaches(score, style).map(breach => "{breach.rule} {breach.severity} {breach.notes}")
+  expect found.sorted() == expected.sorted()
+  expect marks.violations.map(violation => violation.at).is_sorted()
+  expect model.cost(score, style) == if marks.obeys_hard_rules() { marks.penalty() } else { none }
 }

@@ -1,0 +1,227 @@
+// A slow, plain reading of the rules, for tests to compare the package with. It shares the
+// package's types, and has to call none of its functions.
+
+import ./meter { Meter }
+import ./rules { Clashes, Entry, Figure, LineFault, Move, PairFault, Pairs, Severity, Style }
+import ./score { Line, Note, Score }
+
+// Each of the notes is a line's index and a start time.
+pub data Breach { rule: Text, severity: Severity, notes: List<(Int, Int)> }
+
+pub fn breaches(score: Score, style: Style) -> List<Breach> {
+  var found = List<Breach>()
+  for i, line in score.lines {
+    for note in line.notes {
+      if note.pitch < line.range.low or note.pitch > line.range.high {
+        found.push(Breach { rule: "out of range", severity: :hard, notes: [(i, note.span.start)] })
+      }
+    }
+  }
+
+  for rule in style.rules {
+    places = match rule.forbids {
+      :in_line(fault) => line_faults(score, style, fault)
+      :between(pairs, fault) => pair_faults(score, style, pairs, fault)
+    }
+
+    for notes in places {
+      found.push(Breach { rule: rule.name, severity: rule.severity, notes })
+    }
+  }
+
+  found
+}
+
+// Returns none if a hard rule is broken.
+pub fn cost(score: Score, style: Style) -> Int? {
+  var total = 0
+  for breach in breaches(score, style) {
+    :soft(penalty) = breach.severity else return none
+    total += penalty
+  }
+
+  total
+}
+
+fn line_faults(score: Score, style: Style, fault: LineFault) -> List<List<(Int, Int)>> {
+  var places = List<List<(Int, Int)>>()
+  for i, line in score.lines {
+    if line.is_melody { continue }
+    for first in 0..line.notes.size {
+      for last in first..line.notes.size {
+        if last > first and previous(line, line.notes[last]) is none { break }
+        run = line.notes[first..last + 1]
+        if is_line_fault(fault, style, run.map(note => Int(note.pitch))) {
+          places.push(run.map(note => (Int(i), Int(note.span.start))))
+        }
+      }
+    }
+  }
+
+  places
+}
+
+fn is_line_fault(fault: LineFault, style: Style, run: [Int]) -> Bool {
+  match fault {
+    :outside(scale) =>
+      run is [a] and scale.degrees.all(degree => (scale.tonic + degree - a) % 12 != 0)
+    :move_over(limit) => run is [a, b] and (a > b + limit or b > a + limit)
+    :move_by(sizes) => run is [a, b] and sizes.any(size => a + size == b or a - size == b)
+    :unrecovered_leap(limit) => {
+      [a, b, c] = run else return false
+      step = style.largest_step
+      (b - a > limit and not (b - step <= c < b)) or (a - b > limit and not (b < c <= b + step))
+    }
+  }
+}
+
+fn pair_faults(
+  score: Score,
+  style: Style,
+  pairs: Pairs,
+  fault: PairFault,
+) -> List<List<(Int, Int)>> {
+  var places = List<List<(Int, Int)>>()
+  for j, lower in score.lines {
+    for i, upper in score.lines[..j] {
+      for a in upper.notes {
+        for b in lower.notes {
+          at = max(a.span.start, b.span.start)
+          if at >= min(a.span.end, b.span.end) or not is_pair(score, pairs, i, j, at) { continue }
+          notes = faulty_notes(fault, style, score.meter, upper, a, lower, b)
+          if notes.is_empty() { continue }
+          places.push(
+            List.filled_by(
+              notes.size,
+              k => (if k % 2 == 0 { Int(i) } else { Int(j) }, Int(notes[k].span.start)),
+            )
+          )
+        }
+      }
+    }
+  }
+
+  places
+}
+
+fn is_pair(score: Score, pairs: Pairs, i: Size, j: Size, at: Int) -> Bool {
+  sounds = score.lines.map(line => heard(line, at) is not none)
+  (above, inside, below) =
+    (sounds[..i].has(true), sounds[i + 1..j].has(true), sounds[j + 1..].has(true))
+  match pairs {
+    :all_pairs => true
+    :outer => not above and not below
+    :adjacent => not inside
+    :with_bass => not below
+    :above_bass => below
+  }
+}
+
+fn faulty_notes(
+  fault: PairFault,
+  style: Style,
+  meter: Meter,
+  upper: Line,
+  a: Note,
+  lower: Line,
+  b: Note,
+) -> List<Note> {
+  width = (a.pitch - b.pitch).abs()
+  is_fault = match fault {
+    :clash(clashes) => {
+      not clashes.settled.has(width % 12)
+        and not is_figure(clashes, style, meter, upper, a, lower, b)
+        and not is_figure(clashes, style, meter, lower, b, upper, a)
+    }
+    :crossing => b.pitch > a.pitch
+    :closer_than(limit) => width < limit
+    :wider_than(limit) => width > limit
+    :struck(set) => a.span.start == b.span.start and set.has(width % 12)
+    :opening_outside(set) => upper.notes[0] == a and lower.notes[0] == b and not set.has(width % 12)
+    :closing_outside(set) =>
+      upper.notes.last() == a and lower.notes.last() == b and not set.has(width % 12)
+    :similar_motion | :parallel(_) | :direct(_) => {
+      (some(from_a), some(from_b)) = (previous(upper, a), previous(lower, b)) else return []
+      return if is_motion_fault(fault, style, from_a, a, from_b, b) {
+        [a, b, from_a, from_b]
+      } else {
+        []
+      }
+    }
+  }
+
+  if is_fault { [a, b] } else { [] }
+}
+
+fn is_motion_fault(
+  fault: PairFault,
+  style: Style,
+  from_a: Note,
+  a: Note,
+  from_b: Note,
+  b: Note,
+) -> Bool {
+  both_rise = a.pitch > from_a.pitch and b.pitch > from_b.pitch
+  both_fall = a.pitch < from_a.pitch and b.pitch < from_b.pitch
+  if a.span.start != b.span.start or not (both_rise or both_fall) { return false }
+  (was, now) = ((from_a.pitch - from_b.pitch).abs() % 12, (a.pitch - b.pitch).abs() % 12)
+  match fault {
+    :parallel(set) => was == now and set.has(now)
+    :direct(set) => was != now and set.has(now) and move(style, from_a, a) is :leap_up | :leap_down
+    else => true
+  }
+}
+
+fn is_figure(
+  clashes: Clashes,
+  style: Style,
+  meter: Meter,
+  line: Line,
+  note: Note,
+  other: Line,
+  against: Note,
+) -> Bool {
+  next = line.notes.first_where(later => later.span.start == note.span.end) else return false
+  if not starts_settled(clashes, next, other) { return false }
+  entry: Entry = if note.span.start < against.span.start {
+    if not starts_settled(clashes, note, other) { return false }
+    :held
+  } else {
+    source = previous(line, note) else return false
+    :moved(move(style, source, note))
+  }
+
+  weight = strength(meter, max(note.span.start, against.span.start))
+  is_accented = weight == 4 or weight > strength(meter, next.span.start)
+  clashes.figures.has(Figure { entry, exit: move(style, note, next), is_accented })
+}
+
+fn starts_settled(clashes: Clashes, note: Note, other: Line) -> Bool {
+  against = heard(other, note.span.start) else return true
+  clashes.settled.has((note.pitch - against.pitch).abs() % 12)
+}
+
+fn strength(meter: Meter, at: Int) -> Int {
+  (time, bar) = (at - meter.pickup, 480 * Int(meter.beats_per_bar))
+  if time % bar == 0 { return 4 }
+  if time % 480 == 0 {
+    return if time % (bar / 2) == 0 { 3 } else { 2 }
+  }
+
+  if time % 240 == 0 { 1 } else { 0 }
+}
+
+fn move(style: Style, a: Note, b: Note) -> Move {
+  rise = b.pitch - a.pitch
+  if rise > style.largest_step { return :leap_up }
+  if rise < -style.largest_step { return :leap_down }
+  if rise > 0 { :step_up } else if rise < 0 { :step_down } else { :repeat }
+}
+
+fn heard(line: Line, at: Int) -> Note? {
+  line.notes.first_where(note => note.span.start <= at < note.span.end)
+}
+
+fn previous(line: Line, note: Note) -> Note? {
+  line.notes.first_where(earlier => earlier.span.end == note.span.start)
+}

@@ -1,0 +1,61 @@
+// Random music and styles. The lines mostly move by step and stay close together, since pitches
+// that are drawn evenly hardly ever make a figure or a parallel.
+
+import random { Rng }
+import ./meter { Meter, Span, beat }
+import ./pitch { Range, Scale }
+import ./rules { Clashes, Pairs, Rule, Style }
+import ./score { Line, Note, Score }
+import ./textbook { appoggiaturas, consonances, textbook_style }
+
+pub fn pick<T: Copy>(edit rng: Rng, choices: [T]) -> T { choices[rng.below(choices.size)] }
+
+pub fn meter(edit rng: Rng) -> Meter {
+  Meter { beats_per_bar: u16(1 + rng.below(6)), pickup: pick(edit rng, [0, 0, beat, beat / 2]) }
+}
+
+pub fn tune(edit rng: Rng, size: Size, first_pitch: Int) -> List<Note> {
+  var notes = List<Note>(), pitch = first_pitch, now = 0
+  for _ in 0..size {
+    start = now + pick(edit rng, [0, 0, 0, 0, 0, 0, 0, beat])
+    now = start + pick(edit rng, [beat / 2, beat, beat, beat, 2 * beat, 2 * beat, 4 * beat])
+    notes.push(Note { pitch, span: Span { start, end: now } })
+    pitch += pick(edit rng, [0, 1, 1, 2, 2, 2, 3, 4, 6, 7]) * pick(edit rng, [1, -1])
+    if (pitch - first_pitch).abs() > 12 { pitch = first_pitch }
+  }
+
+  notes
+}
+
+// The textbook style, with some rules hardened, softened or left out.
+pub fn style(edit rng: Rng) -> Style {
+  var style = textbook_style(pick(edit rng, [
+    Scale.major(60),
+    Scale.minor(62),
+    Scale { tonic: 60, degrees: [0, 2, 4, 7, 9] },
+  ]))
+  style.largest_step = pick(edit rng, [2, 2, 3])
+  leaning = Clashes { settled: consonances + [2, 5, 10], figures: appoggiaturas }
+  style.rules.push(Rule.soft("harsh", 2, :between(pick(edit rng, Pairs.all), :clash(leaning))))
+  style.rules.retain(_ => rng.below(8) > 0)
+  for edit rule in style.rules {
+    match rng.below(12) {
+      0 => rule.severity = :hard
+      1..=4 => rule.severity = :soft(u32(rng.below(10)))
+      else => {}
+    }
+  }
+
+  style
+}
+
+pub fn score(edit rng: Rng) -> Score {
+  lines = List.filled_by(rng.below(5), index => Line {
+    name: "line",
+    range: Range { low: 52, high: 76 },
+    notes: tune(edit rng, rng.below(12), 70 - 4 * index),
+    is_melody: rng.below(4) == 0,
+  })
+
+  Score { lines, meter: meter(edit rng) }
+}
