@@ -42,6 +42,16 @@ fn excuse_for(score: Score, note: NoteId, other: NoteId) -> Excuse? {
   }
 }
 
+// Returns every note whose pitch may_hold reads.
+pub fn Excuse.notes(self) -> List<NoteId> {
+  source: NoteId? = match @approach {
+    :held(other) => other
+    :moved(before) => before
+  }
+
+  [some(@note), source, some(@resolution), @landing].filter_map(id => id)
+}
+
 // Says whether some figure fits the pitches that are known. So the search drops a clash that was
 // badly approached at once, and doesn't keep it until its resolution is due.
 pub fn Excuse.may_hold(

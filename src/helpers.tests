@@ -1,7 +1,8 @@
-import ./notation { parse_notes }
+import ./notation { parse_notes, parse_range, parse_slots }
 import ./pitch { Scale, full_range }
 import ./rules { Rule, Style }
 import ./score { Line, Score }
+import ./voice { Voice }
 
 pub fn in_c(rules: [Rule]) -> Style { Style { scale: Scale.major(60), rules } }
 
@@ -9,4 +10,10 @@ pub fn score_of(lines: [Str]) -> Score {
   Score {
     lines: lines.map(text => Line { name: "line", range: full_range, notes: parse_notes(text) }),
   }
+}
+
+pub fn melody(notes: Str) -> Voice { Voice.melody(parse_notes(notes)) }
+
+pub fn voice(range: Str, slots: Str) -> Voice {
+  Voice("alto", parse_range(range), parse_slots(slots))
 }

@@ -2,8 +2,10 @@
 // package's types, and has to call none of its functions.
 
 import ./meter { Meter }
+import ./pitch { Scale }
 import ./rules { Clashes, Entry, Figure, LineFault, Move, PairFault, Pairs, Severity, Style }
 import ./score { Line, Note, Score }
+import ./voice { Voice }
 
 // Each of the notes is a line's index and a start time.
 pub data Breach { rule: Text, severity: Severity, notes: List<(Int, Int)> }
@@ -43,6 +45,45 @@ pub fn cost(score: Score, style: Style) -> Int? {
   total
 }
 
+// Fills the open slots in every way that the ranges and the scale allow.
+pub fn every_score(voices: [Voice], meter: Meter, style: Style) -> List<Score> {
+  var scores: List<Score> = [Score { lines: [], meter }]
+  for voice in voices {
+    lines = every_line(voice, style.scale)
+    scores =
+      scores.flat_map(score => lines.map(line => Score { lines: score.lines + [line], meter }))
+  }
+
+  scores
+}
+
+fn every_line(voice: Voice, scale: Scale) -> List<Line> {
+  var tunes: List<List<Note>> = [[]]
+  for slot in voice.slots {
+    options: List<Note> = match slot {
+      :pinned(note) => [note]
+      :open(span) => List
+        .filled_by(128, pitch => Note { pitch, span })
+        .filter(
+          note => voice.range.low <= note.pitch <= voice.range.high and is_in(scale, note.pitch)
+        )
+    }
+
+    tunes = tunes.flat_map(notes => options.map(note => notes + [note]))
+  }
+
+  tunes.map(notes => Line {
+    name: voice.name,
+    range: voice.range,
+    notes,
+    is_melody: voice.is_melody,
+  })
+}
+
+fn is_in(scale: Scale, pitch: Int) -> Bool {
+  scale.degrees.any(degree => (scale.tonic + degree - pitch) % 12 == 0)
+}
+
 fn line_faults(score: Score, style: Style, fault: LineFault) -> List<List<(Int, Int)>> {
   var places = List<List<(Int, Int)>>()
   for i, line in score.lines {
@@ -63,8 +104,7 @@ fn line_faults(score: Score, style: Style, fault: LineFault) -> List<List<(Int, 
 
 fn is_line_fault(fault: LineFault, style: Style, run: [Int]) -> Bool {
   match fault {
-    :outside(scale) =>
-      run is [a] and scale.degrees.all(degree => (scale.tonic + degree - a) % 12 != 0)
+    :outside(scale) => run is [a] and not is_in(scale, a)
     :move_over(limit) => run is [a, b] and (a > b + limit or b > a + limit)
     :move_by(sizes) => run is [a, b] and sizes.any(size => a + size == b or a - size == b)
     :unrecovered_leap(limit) => {

@@ -7,6 +7,7 @@ import ./pitch { Range, Scale }
 import ./rules { Clashes, Pairs, Rule, Style }
 import ./score { Line, Note, Score }
 import ./textbook { appoggiaturas, consonances, textbook_style }
+import ./voice { Slot, Voice }
 
 pub fn pick<T: Copy>(edit rng: Rng, choices: [T]) -> T { choices[rng.below(choices.size)] }
 
@@ -59,3 +60,28 @@ pub fn score(edit rng: Rng) -> Score {
 
   Score { lines, meter: meter(edit rng) }
 }
+
+// Makes a melody and its companions. Each range reaches `reach` semitones either way from its
+// middle, and at most `open_slots` slots are left open.
+pub fn voices(edit rng: Rng, size: Size, reach: Size, open_slots: Size) -> List<Voice> {
+  count = 2 + rng.below(3)
+  melody_at = rng.below(count)
+  var left = open_slots
+  List.filled_by(count, index => {
+    middle = 70 - 6 * index
+    notes = tune(edit rng, 1 + rng.below(size), middle)
+    if index == melody_at { return Voice.melody(notes) }
+    range = Range { low: middle - reach, high: middle + reach }
+    Voice("voice {index}", range, notes.map(note => {
+      if left == 0 or rng.below(8) == 0 {
+        return Slot.pinned(Note { ..note, pitch: note.pitch.clamp(range.low, range.high) })
+      }
+
+      left -= 1
+      Slot.open(note.span)
+    }))
+  })
+}
+
+// Makes voices that can be written out in every possible way.
+pub fn few_choices(edit rng: Rng) -> List<Voice> { voices(edit rng, 4, 3, 4) }

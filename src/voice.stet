@@ -1,8 +1,8 @@
 // A voice is a line that is still to be written: a range, a rhythm and any pinned notes.
 
 import ./meter { Span }
-import ./pitch { Range, full_range }
-import ./score { Note, OutOfOrder, check_order }
+import ./pitch { Pitch, Range, full_range }
+import ./score { Line, Note, OutOfOrder, check_order }
 
 // A place for one note in a voice's rhythm.
 pub type Slot = open(Span) | pinned(Note)
@@ -65,4 +65,14 @@ pub fn Voice.following(name: Str, range: Range, tune: [Note]) -> Voice fails Out
 
   check_order(name, tune.map(note => note.span))
   Voice { name, range, slots: tune.map(note => Slot.open(note.span)), is_melody: false }
+}
+
+// Writes the voice out. pitch_at gives the pitch for the open slot at an index.
+pub fn Voice.line(self, pitch_at: fn(Size) -> Pitch) -> Line {
+  notes = List.filled_by(@slots.size, index => match @slots[index] {
+    :open(span) => Note { pitch: pitch_at(index), span }
+    :pinned(note) => note
+  })
+
+  Line { name: @name, range: @range, notes, is_melody: @is_melody }
 }

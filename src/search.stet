@@ -1,0 +1,159 @@
+// A beam search, which grows the voices a note at a time and keeps the cheapest versions.
+//
+// A version remembers only the pitches that later checks will read. Two that agree on those have
+// the same future, so only the cheaper is kept. That stops near copies from filling the beam, and
+// makes the search exact whenever the beam has room for all the rest.
+
+import ./checks { Check }
+import ./meter { Meter }
+import ./pitch { Pitch }
+import ./plan { Plan }
+import ./rules { Rule, Style }
+import ./score { NoteId }
+import ./voice { Voice }
+
+pub type BeamWidth = Size where it >= 1
+
+// The cheapest version has a choice for each note that it placed, line by line. An open slot's is
+// an index into the scale's pitches in the voice's range.
+pub data Found { choices: List<List<Size>>, stop: Stop? }
+
+// The note that no version could place.
+pub data Stop { note: NoteId }
+
+pub fn search(voices: [Voice], meter: Meter, style: Style, width: BeamWidth) -> Found {
+  plan = Plan(voices, meter, style)
+  palettes = voices.map(voice => style.scale.pitches_in(voice.range))
+  var beam = Beam { plan, style, width, columns: List.filled(plan.steps.size, Size(0)) }
+  for step in plan.steps {
+    pitches: List<Pitch> = if step.pin is some(pin) { [pin] } else { palettes[step.note.line] }
+    continuations = beam.continuations(pitches)
+    if continuations.is_empty() {
+      stop = Stop { note: step.note }
+      return Found { choices: beam.best_choices(voices.size), stop }
+    }
+
+    beam.advance(continuations, pitches)
+  }
+
+  Found { choices: beam.best_choices(voices.size), stop: none }
+}
+
+// It has one pitch for each of the beam's remembered steps.
+data Version { penalty: Int, pitches: List<Pitch> }
+
+// A version, by its index in the beam, and the index of the pitch that it goes on with.
+data Link { version: Size, choice: Size }
+
+data Continuation { link: Link, penalty: Int }
+
+type Beam {
+  plan: read Plan,
+  style: read Style,
+  width: BeamWidth,
+
+  // The cheapest comes first.
+  versions: List<Version> = [Version { penalty: 0, pitches: [] }],
+
+  // The steps whose pitches are still needed. `columns[step]` is such a step's index in this list.
+  remembered: List<Size> = [],
+  columns: List<Size>,
+
+  // For each step that's done, where each of its versions came from.
+  trail: List<List<Link>> = [],
+}
+
+// The index of the step that's being taken.
+fn Beam.now(self) -> Size { @trail.size }
+
+// Returns the ways to take this step that break no hard rule, cheapest first.
+fn Beam.continuations(self, pitches: [Pitch]) -> List<Continuation> {
+  var continuations = List<Continuation>()
+  for index, version in @versions {
+    for choice, pitch in pitches {
+      penalty = @penalty_with(version, pitch) else continue
+      continuations.push(Continuation { link: Link { version: index, choice }, penalty })
+    }
+  }
+
+  continuations.sort_by_int(continuation => continuation.penalty)
+  continuations
+}
+
+// Returns none if the pitch breaks a hard rule.
+fn Beam.penalty_with(self, version: Version, pitch: Pitch) -> Int? {
+  var total = version.penalty
+  is_allowed = @all_broken_rules(version, pitch, rule => {
+    :soft(penalty) = rule.severity else return false
+    total += penalty
+    true
+  })
+
+  if is_allowed { total } else { none }
+}
+
+// Visits each rule that a version would newly break with this pitch, until `visit` returns false.
+fn Beam.all_broken_rules(self, version: Version, pitch: Pitch, visit: fn(Rule) -> Bool) -> Bool {
+  step = @plan.steps[@now()]
+  for index in step.checks {
+    check = @plan.checks[index]
+    if @breaks(check, version, pitch) and not visit(@style.rules[check.rule]) { return false }
+  }
+
+  for index in step.rechecks {
+    check = @plan.checks[index]
+    is_new = @breaks(check, version, pitch) and not @breaks(check, version, none)
+    if is_new and not visit(@style.rules[check.rule]) { return false }
+  }
+
+  true
+}
+
+// `pitch` is this step's, or none to ask whether the rule was broken before it.
+fn Beam.breaks(self, check: Check, version: Version, pitch: Pitch?) -> Bool {
+  check.is_broken(@style, id => {
+    step = @plan.step_of(id)
+    if @plan.steps[step].pin is some(pin) { return pin }
+    if step < @now() { return version.pitches[@columns[step]] }
+    if step == @now() { pitch } else { none }
+  })
+}
+
+// Ends this step, and keeps the cheapest continuations that differ in what's remembered.
+fn Beam.advance(edit self, continuations: [Continuation], pitches: [Pitch]) {
+  now = @now()
+  @remembered.push(now)
+  @remembered.retain(step => @plan.steps[step].needed_until > now)
+
+  var versions = List<Version>(), links = List<Link>(), seen = Set<List<Pitch>>()
+  for Continuation { link, penalty } in continuations {
+    kept = @remembered.map(step => {
+      if step == now {
+        pitches[link.choice]
+      } else {
+        @versions[link.version].pitches[@columns[step]]
+      }
+    })
+
+    if seen.has(kept) { continue }
+    if versions.size == @width { break }
+    seen.add(kept)
+    versions.push(Version { penalty, pitches: kept })
+    links.push(link)
+  }
+
+  for column, step in @remembered { @columns[step] = column }
+  @versions = versions
+  @trail.push(links)
+}
+
+fn Beam.best_choices(self, line_count: Size) -> List<List<Size>> {
+  var choices = List.filled(line_count, List<Size>()), version: Size = 0
+  for step, links in reverse @trail {
+    choices[@plan.steps[step].note.line].push(links[version].choice)
+    version = links[version].version
+  }
+
+  for edit line in choices { line.reverse() }
+  choices
+}
