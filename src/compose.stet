@@ -5,7 +5,7 @@ import ./meter { Meter, Position, Tick }
 import ./pitch { Scale }
 import ./rules { Style }
 import ./score { Line, NoteId, Score }
-import ./search { BeamWidth, search }
+import ./search { BeamWidth, Blocker, Stop, search }
 import ./voice { Voice }
 
 pub data Options {
@@ -20,14 +20,38 @@ pub type Outcome = arranged(Arrangement) | dead_end(DeadEnd)
 // The score has a line for each voice, in the same order. The marks are its penalties.
 pub data Arrangement { score: Score, marks: Marks }
 
-// No version could place this note, where `note.index` counts the voice's slots.
-pub data DeadEnd { at: Tick, position: Position, note: NoteId }
+// The point at which every version died.
+pub data DeadEnd {
+  at: Tick,
+  position: Position,
+
+  // The note that couldn't be placed. `note.index` counts the slots of the voice.
+  voice: Text,
+  note: NoteId,
+
+  // The rules that stopped it, starting with the one that stopped the most tries.
+  blockers: List<Blocker>,
+
+  // If this is true, the rules can't be met with these rhythms, ranges and pins in this scale. If
+  // not, some versions had been dropped for lack of room, and a wider beam might get through.
+  is_certain: Bool,
+
+  // The notes before this point in the cheapest version, without decoration.
+  so_far: Score,
+}
+
+DeadEnd is Shown {
+  fn text(self) -> Text {
+    rules = @blockers.map(blocker => blocker.rule).join(", ")
+    advice = if @is_certain { "" } else { " (a wider beam might get through)" }
+    "{@position}: {@voice} is stopped by {rules}{advice}"
+  }
+}
 
 pub fn compose(voices: [Voice], style: Style, options: Options) -> Outcome {
   found = search(voices, options.meter, style, options.beam_width)
   if found.stop is some(stop) {
-    at = voices[stop.note.line].slots[stop.note.index].span().start
-    return :dead_end(DeadEnd { at, position: options.meter.position(at), note: stop.note })
+    return :dead_end(dead_end(stop, voices, style.scale, options.meter, found.choices))
   }
 
   score = Score { lines: chosen_lines(voices, style.scale, found.choices), meter: options.meter }
@@ -36,6 +60,29 @@ pub fn compose(voices: [Voice], style: Style, options: Options) -> Outcome {
   marks = mark_ordered(score, style)
   if not marks.obeys_hard_rules() { panic("the lines that were written break a hard rule") }
   :arranged(Arrangement { score, marks })
+}
+
+fn dead_end(
+  stop: Stop,
+  voices: [Voice],
+  scale: Scale,
+  meter: Meter,
+  choices: [List<Size>],
+) -> DeadEnd {
+  voice = voices[stop.note.line]
+  at = voice.slots[stop.note.index].span().start
+  DeadEnd {
+    at,
+    position: meter.position(at),
+    voice: voice.name,
+    note: stop.note,
+    blockers: stop.blockers,
+    is_certain: stop.is_certain,
+    so_far: Score {
+      lines: chosen_lines(voices.map(whole => whole.before(at)), scale, choices),
+      meter,
+    },
+  }
 }
 
 fn chosen_lines(voices: [Voice], scale: Scale, choices: [List<Size>]) -> List<Line> {

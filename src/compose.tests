@@ -45,6 +45,78 @@ test "a beam with room for every version finds the cheapest, if any is legal" (s
   costs = model.every_score(voices, meter, style).filter_map(score => model.cost(score, style))
   match compose(voices, style, Options { ..unlimited, meter }) {
     :arranged(arrangement) => expect costs.min() == arrangement.marks.penalty()
-    :dead_end(_) => expect costs.is_empty()
+    :dead_end(stuck) => expect costs.is_empty() and stuck.is_certain
   }
+}
+
+fn dead_end_for(voices: [Voice], style: Style, options: Options = Options {}) -> DeadEnd? {
+  if compose(voices, style, options) is :dead_end(stuck) { stuck } else { none }
+}
+
+test "a dead end names the beat, the voice and each rule that stopped it" {
+  // Under the last note, C3 clashes, and E3 follows one fifth with another.
+  voices = [melody("E4:4 G4:2 B4"), voice("C3 E3", "C3:4 C3:2 ?")]
+  var style = textbook_style(Scale.major(60))
+  style.scale.degrees = [0, 4]
+  stuck = try dead_end_for(voices, style)
+  expect "{stuck}" == "bar 2, beat 3: alto is stopped by unresolved clash, parallel fifths"
+  expect stuck.note == NoteId { line: 1, index: 2 }
+  expect stuck.blockers.map(blocker => blocker.tries) == [1, 1]
+  expect written(stuck.so_far) == ["E4:4 G4:2", "C3:4 C3:2"]
+}
+
+test "pins that break a hard rule by themselves are a dead end" {
+  voices = [melody("C5 G4 A4 C5"), voice("C3 C5", "? C4 D4 ?")]
+  stuck = try dead_end_for(voices, textbook_style(Scale.major(60)))
+  expect "{stuck}" == "bar 1, beat 3: alto is stopped by parallel fifths"
+}
+
+test "a range with no pitch of the scale is a dead end" {
+  stuck = try dead_end_for([voice("C#4 C#4", "C#4 ?")], in_c([]))
+  expect "{stuck}" == "bar 1, beat 2: alto is stopped by out of range"
+}
+
+test "a dead end that a wider beam gets past isn't called certain" {
+  (voices, style) = ([voice("C3 C5", "? ? ? ? C5")], in_c([steps_only]))
+  stuck = try dead_end_for(voices, style, Options { beam_width: 1 })
+  expect "{stuck}" == "bar 1, beat 4: alto is stopped by leap (a wider beam might get through)"
+  expect lines_for(voices, style) is not none
+}
+
+// A note's turn to be placed: its start, its rank, and minus its line. The rank is 0 in the
+// melody, 1 for another pin and 2 for an open slot.
+type Turn = (Int, Int, Int)
+
+// A breach is fatal as soon as its open notes are placed, or if it has none, its pinned ones.
+fn fatal_turn(breach: model.Breach, voices: [Voice]) -> Turn? {
+  turns = breach.notes.map(((line, start)) => {
+    is_open = voices[line].slots.any(slot => slot is :open(span) and span.start == start)
+    (start, if is_open { 2 } else if voices[line].is_melody { 0 } else { 1 }, -line)
+  })
+
+  turns.filter(turn => turn.1 == 2).max() else turns.max()
+}
+
+test "a dead end is where the longest lived versions die, and names just their rules" (seed: u64) {
+  var rng = random.new(seed), style = samples.style(edit rng)
+  voices = samples.few_choices(edit rng)
+
+  // With no figures, a clash is fatal at once, so fatal_turn needn't know about resolutions.
+  for edit rule in style.rules {
+    if edit rule.forbids is :between(_, :clash(clashes)) { clashes.figures.clear() }
+  }
+
+  stuck = dead_end_for(voices, style, unlimited) else return
+  var causes = Map<Turn, Set<Text>>()
+  for score in model.every_score(voices, Meter {}, style) {
+    fatal = model.breaches(score, style).filter(breach => breach.severity is :hard)
+    death = try fatal.filter_map(breach => fatal_turn(breach, voices)).min()
+    for breach in fatal {
+      if fatal_turn(breach, voices) == death { causes.get_or_insert(death, Set()).add(breach.rule) }
+    }
+  }
+
+  last = try causes.keys().max()
+  expect stuck.at == last.0 and stuck.note.line == -last.2
+  expect causes.get(last) == Set.of(stuck.blockers.map(blocker => blocker.rule))
 }

@@ -6,7 +6,7 @@ import ./rules { Severity, Style }
 import ./score { NoteId, OutOfOrder, Score, check_order }
 
 // The name of the hard rule, part of every style, that a note lies in its line's range.
-const range_rule = "out of range"
+pub const range_rule = "out of range"
 
 // The notes are those that make the fault, and the time is when the last of them starts.
 pub data Violation {

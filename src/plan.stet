@@ -46,7 +46,8 @@ pub fn Plan.new(voices: [Voice], meter: Meter, style: Style) -> Plan {
 
 pub fn Plan.step_of(self, id: NoteId) -> Size { @step_indexes[id.line][id.index] }
 
-// Of the notes that start together, the pinned ones come first, and then the rest from the bass up.
+// Of the notes that start together, the melody's comes first, so that a pin which conflicts with it
+// takes the blame. Then come the other pins, and then the open slots, from the bass up.
 fn steps_in_order(voices: [Voice]) -> List<Step> {
   var steps = List<Step>()
   for line, voice in voices {
@@ -56,7 +57,10 @@ fn steps_in_order(voices: [Voice]) -> List<Step> {
     }
   }
 
-  steps.sort_by(step => (step.at, step.pin is none, -step.note.line))
+  steps.sort_by(step => {
+    (step.at, not voices[step.note.line].is_melody, step.pin is none, -step.note.line)
+  })
+
   steps
 }
 

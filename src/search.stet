@@ -5,6 +5,7 @@
 // makes the search exact whenever the beam has room for all the rest.
 
 import ./checks { Check }
+import ./marking { range_rule }
 import ./meter { Meter }
 import ./pitch { Pitch }
 import ./plan { Plan }
@@ -19,7 +20,11 @@ pub type BeamWidth = Size where it >= 1
 pub data Found { choices: List<List<Size>>, stop: Stop? }
 
 // The note that no version could place.
-pub data Stop { note: NoteId }
+pub data Stop { note: NoteId, blockers: List<Blocker>, is_certain: Bool }
+
+// A hard rule, and how many tries it stopped. A try is one version with one pitch, and may break
+// several rules.
+pub data Blocker { rule: Text, tries: Int }
 
 pub fn search(voices: [Voice], meter: Meter, style: Style, width: BeamWidth) -> Found {
   plan = Plan(voices, meter, style)
@@ -29,7 +34,12 @@ pub fn search(voices: [Voice], meter: Meter, style: Style, width: BeamWidth) -> 
     pitches: List<Pitch> = if step.pin is some(pin) { [pin] } else { palettes[step.note.line] }
     continuations = beam.continuations(pitches)
     if continuations.is_empty() {
-      stop = Stop { note: step.note }
+      stop = Stop {
+        note: step.note,
+        blockers: beam.blockers(pitches),
+        is_certain: not beam.has_overflowed,
+      }
+
       return Found { choices: beam.best_choices(voices.size), stop }
     }
 
@@ -61,6 +71,9 @@ type Beam {
 
   // For each step that's done, where each of its versions came from.
   trail: List<List<Link>> = [],
+
+  // Whether a version has ever been dropped for lack of room.
+  has_overflowed: Bool = false,
 }
 
 // The index of the step that's being taken.
@@ -90,6 +103,31 @@ fn Beam.penalty_with(self, version: Version, pitch: Pitch) -> Int? {
   })
 
   if is_allowed { total } else { none }
+}
+
+// Returns the hard rules that stop this step, starting with the one that stops the most tries.
+fn Beam.blockers(self, pitches: [Pitch]) -> List<Blocker> {
+  // There was nothing to try, since the range has no pitch of the scale.
+  if pitches.is_empty() { return [Blocker { rule: range_rule, tries: 0 }] }
+
+  var counts = Map<Text, Int>()
+  for version in @versions {
+    for pitch in pitches {
+      for name in @hard_rules_broken(version, pitch) { counts.increment(name) }
+    }
+  }
+
+  counts.map((rule, tries) => Blocker { rule, tries }).sorted_by(blocker => -blocker.tries)
+}
+
+fn Beam.hard_rules_broken(self, version: Version, pitch: Pitch) -> Set<Text> {
+  var names = Set<Text>()
+  _ = @all_broken_rules(version, pitch, rule => {
+    if rule.severity is :hard { names.add(rule.name) }
+    true
+  })
+
+  names
 }
 
 // Visits each rule that a version would newly break with this pitch, until `visit` returns false.
@@ -136,7 +174,11 @@ fn Beam.advance(edit self, continuations: [Continuation], pitches: [Pitch]) {
     })
 
     if seen.has(kept) { continue }
-    if versions.size == @width { break }
+    if versions.size == @width {
+      @has_overflowed = true
+      break
+    }
+
     seen.add(kept)
     versions.push(Version { penalty, pitches: kept })
     links.push(link)

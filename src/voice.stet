@@ -1,6 +1,6 @@
 // A voice is a line that is still to be written: a range, a rhythm and any pinned notes.
 
-import ./meter { Span }
+import ./meter { Span, Tick }
 import ./pitch { Pitch, Range, full_range }
 import ./score { Line, Note, OutOfOrder, check_order }
 
@@ -65,6 +65,11 @@ pub fn Voice.following(name: Str, range: Range, tune: [Note]) -> Voice fails Out
 
   check_order(name, tune.map(note => note.span))
   Voice { name, range, slots: tune.map(note => Slot.open(note.span)), is_melody: false }
+}
+
+// Returns the voice with just the slots that start before a time.
+pub fn Voice.before(self, at: Tick) -> Voice {
+  Voice { ..self, slots: @slots.filter(slot => slot.span().start < at) }
 }
 
 // Writes the voice out. pitch_at gives the pitch for the open slot at an index.
