@@ -2,7 +2,7 @@
 // checks once, and tries them on the pitches of every version.
 
 import ./excuses { Excuse, excuses_for }
-import ./meter { Tick }
+import ./meter { Span, Tick }
 import ./pitch { Pitch }
 import ./rules { PairFault, Pairs, Style }
 import ./score { NoteId, Score }
@@ -25,7 +25,30 @@ pub fn Check.is_broken(self, style: Style, pitch_of: fn(NoteId) -> Pitch?) -> Bo
 }
 
 pub fn all_checks(score: Score, style: Style) -> List<Check> {
-  score.onsets().flat_map(at => checks_at(score, style, at))
+  score.onsets(0, score.end()).flat_map(at => checks_at(score, style, at))
+}
+
+// Returns every check that might change if a line's note over this span were split into several,
+// with its first pitch kept.
+pub fn checks_around(score: Score, style: Style, line: Size, span: Span) -> List<Check> {
+  var first = span.start, last = span.end
+
+  // A note that ends during the span may resolve an earlier clash against it.
+  for id in score.chord_at(span.start) {
+    other = score.note(id).span
+    if other.end < span.end { first = min(first, other.start) }
+  }
+
+  // One that starts during it may prepare a later clash. This also takes in the line's own next
+  // note, at whose end a leap is recovered.
+  for id in score.chord_at(span.end) {
+    other = score.note(id).span
+    if other.start > span.start { last = max(last, other.end) }
+  }
+
+  var checks = score.onsets(first, last).flat_map(at => checks_at(score, style, at))
+  checks.retain(check => check.notes.any(id => id.line == line))
+  checks
 }
 
 fn checks_at(score: Score, style: Style, at: Tick) -> List<Check> {

@@ -1,7 +1,8 @@
 // Writes the open notes of some voices, and says how that went.
 
+import ./decorate { decorate }
 import ./marking { Marks, mark_ordered }
-import ./meter { Meter, Position, Tick }
+import ./meter { Length, Meter, Position, Tick, beat }
 import ./pitch { Scale }
 import ./rules { Style }
 import ./score { Line, NoteId, Score }
@@ -13,6 +14,9 @@ pub data Options {
 
   // How many versions are kept after each note. More take longer, and find better lines.
   beam_width: BeamWidth = 100,
+
+  // The lengths to try for passing notes, in order of preference. With none, no leap is filled.
+  passing_lengths: List<Length> = [2 * beat, beat, beat / 2],
 }
 
 pub type Outcome = arranged(Arrangement) | dead_end(DeadEnd)
@@ -54,9 +58,16 @@ pub fn compose(voices: [Voice], style: Style, options: Options) -> Outcome {
     return :dead_end(dead_end(stop, voices, style.scale, options.meter, found.choices))
   }
 
-  score = Score { lines: chosen_lines(voices, style.scale, found.choices), meter: options.meter }
+  var score = Score {
+    lines: chosen_lines(voices, style.scale, found.choices),
+    meter: options.meter,
+  }
 
-  // The search looks at a few notes at a time, so the whole score is marked afresh.
+  for line, voice in voices {
+    decorate(edit score, line, voice, style, options.passing_lengths)
+  }
+
+  // The search and the decoration look at a few notes at a time, so the whole is marked afresh.
   marks = mark_ordered(score, style)
   if not marks.obeys_hard_rules() { panic("the lines that were written break a hard rule") }
   :arranged(Arrangement { score, marks })

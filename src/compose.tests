@@ -1,10 +1,12 @@
 import random
-import ./helpers { in_c, melody, voice }
+import ./helpers { alto, in_c, melody }
 import ./model
 import ./notation { format_notes }
 import ./rules { Rule }
 import ./samples
+import ./score { Note }
 import ./textbook { textbook_style }
+import ./voice { Slot }
 
 fn written(score: Score) -> List<Text> {
   score.lines.map(line => format_notes(line.notes, :sharps))
@@ -18,22 +20,22 @@ fn lines_for(voices: [Voice], style: Style, options: Options = Options {}) -> Li
 const steps_only = Rule.hard("leap", :in_line(:move_over(2)))
 
 test "a voice finds its way between pinned notes" {
-  expect lines_for([voice("C3 C5", "? ? ? F4")], in_c([
+  expect lines_for([alto("C3 C5", "? ? ? F4")], in_c([
     steps_only,
     Rule.soft("repeat", 1, :in_line(:move_by([0]))),
   ])) == ["C4 D4 E4 F4"]
-  expect lines_for([voice("C3 C5", "G4 ?:2 ? r:1 C#3")], in_c([steps_only]))
+  expect lines_for([alto("C3 C5", "G4 ?:2 ? r:1 C#3")], in_c([steps_only]))
     == ["G4 F4:2 E4 r:1 C#3"]
 }
 
 test "a note that is held into a clash has to resolve" {
-  voices = [voice("G4 G5", "r:2 C5:4 ?:2"), melody("E4:4 D4")]
+  voices = [alto("G4 G5", "r:2 C5:4 ?:2"), melody("E4:4 D4")]
   expect lines_for(voices, textbook_style(Scale.major(60))) == ["r:2 C5:4 B4:2", "E4:4 D4"]
 }
 
 test "nothing to write is no failure" {
   expect lines_for([], in_c([])) == []
-  expect lines_for([melody(""), voice("C3 C4", "r")], textbook_style(Scale.major(60))) == ["", ""]
+  expect lines_for([melody(""), alto("C3 C4", "r")], textbook_style(Scale.major(60))) == ["", ""]
 }
 
 const unlimited = Options { beam_width: 1_000_000 }
@@ -43,9 +45,14 @@ test "a beam with room for every version finds the cheapest, if any is legal" (s
   (voices, style) = (samples.few_choices(edit rng), samples.style(edit rng))
   meter = samples.meter(edit rng)
   costs = model.every_score(voices, meter, style).filter_map(score => model.cost(score, style))
-  match compose(voices, style, Options { ..unlimited, meter }) {
+  match compose(voices, style, Options { ..unlimited, meter, passing_lengths: [] }) {
     :arranged(arrangement) => expect costs.min() == arrangement.marks.penalty()
     :dead_end(stuck) => expect costs.is_empty() and stuck.is_certain
+  }
+
+  // The model's scores have no passing notes, which may only lower the penalty.
+  if compose(voices, style, Options { ..unlimited, meter }) is :arranged(decorated) {
+    expect decorated.marks.penalty() <= try costs.min()
   }
 }
 
@@ -55,7 +62,7 @@ fn dead_end_for(voices: [Voice], style: Style, options: Options = Options {}) ->
 
 test "a dead end names the beat, the voice and each rule that stopped it" {
   // Under the last note, C3 clashes, and E3 follows one fifth with another.
-  voices = [melody("E4:4 G4:2 B4"), voice("C3 E3", "C3:4 C3:2 ?")]
+  voices = [melody("E4:4 G4:2 B4"), alto("C3 E3", "C3:4 C3:2 ?")]
   var style = textbook_style(Scale.major(60))
   style.scale.degrees = [0, 4]
   stuck = try dead_end_for(voices, style)
@@ -66,18 +73,18 @@ test "a dead end names the beat, the voice and each rule that stopped it" {
 }
 
 test "pins that break a hard rule by themselves are a dead end" {
-  voices = [melody("C5 G4 A4 C5"), voice("C3 C5", "? C4 D4 ?")]
+  voices = [melody("C5 G4 A4 C5"), alto("C3 C5", "? C4 D4 ?")]
   stuck = try dead_end_for(voices, textbook_style(Scale.major(60)))
   expect "{stuck}" == "bar 1, beat 3: alto is stopped by parallel fifths"
 }
 
 test "a range with no pitch of the scale is a dead end" {
-  stuck = try dead_end_for([voice("C#4 C#4", "C#4 ?")], in_c([]))
+  stuck = try dead_end_for([alto("C#4 C#4", "C#4 ?")], in_c([]))
   expect "{stuck}" == "bar 1, beat 2: alto is stopped by out of range"
 }
 
 test "a dead end that a wider beam gets past isn't called certain" {
-  (voices, style) = ([voice("C3 C5", "? ? ? ? C5")], in_c([steps_only]))
+  (voices, style) = ([alto("C3 C5", "? ? ? ? C5")], in_c([steps_only]))
   stuck = try dead_end_for(voices, style, Options { beam_width: 1 })
   expect "{stuck}" == "bar 1, beat 4: alto is stopped by leap (a wider beam might get through)"
   expect lines_for(voices, style) is not none
@@ -119,4 +126,37 @@ test "a dead end is where the longest lived versions die, and names just their r
   last = try causes.keys().max()
   expect stuck.at == last.0 and stuck.note.line == -last.2
   expect causes.get(last) == Set.of(stuck.blockers.map(blocker => blocker.rule))
+}
+
+test "what comes back keeps the pins, rhythms and ranges, and breaks no hard rule" (seed: u64) {
+  var rng = random.new(seed)
+  (voices, style) = (samples.voices(edit rng, 12, 8, 100), samples.style(edit rng))
+  options = Options { meter: samples.meter(edit rng), beam_width: 1 + rng.below(8) }
+  :arranged(Arrangement { score, marks }) = compose(voices, style, options) else return
+  expect model.cost(score, style) == marks.penalty()
+  expect score.meter == options.meter and score.lines.size == voices.size
+  for index, given in voices {
+    line = score.lines[index]
+    expect (line.name, line.range, line.is_melody) == (given.name, given.range, given.is_melody)
+    runs = given.slots.map(slot => {
+      run = line.notes.filter(note => slot.span().start <= note.span.start < slot.span().end)
+      expect_filled(slot, run, style.scale)
+      run
+    })
+
+    expect runs.flat_map(run => run) == line.notes
+  }
+}
+
+fn expect_filled(slot: Slot, run: [Note], scale: Scale) {
+  match slot {
+    :pinned(note) => expect run == [note]
+    :open(span) => {
+      expect run.map(note => note.span.start) + [span.end]
+        == [span.start] + run.map(note => note.span.end)
+      for index, note in run {
+        expect scale.has(note.pitch) and note.is_passing == (index > 0)
+      }
+    }
+  }
 }

@@ -14,6 +14,6 @@ pub fn score_of(lines: [Str]) -> Score {
 
 pub fn melody(notes: Str) -> Voice { Voice.melody(parse_notes(notes)) }
 
-pub fn voice(range: Str, slots: Str) -> Voice {
+pub fn alto(range: Str, slots: Str) -> Voice {
   Voice("alto", parse_range(range), parse_slots(slots))
 }

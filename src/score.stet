@@ -78,10 +78,22 @@ pub fn Score.chord_at(self, at: Tick) -> List<NoteId> {
   chord
 }
 
-// Returns the times at which a note starts, in order.
-pub fn Score.onsets(self) -> List<Tick> {
-  var times = @lines.flat_map(line => line.notes.map(note => note.span.start))
+// Returns the times from first to last, inclusive, at which a note starts.
+pub fn Score.onsets(self, first: Tick, last: Tick) -> List<Tick> {
+  var times = List<Tick>()
+  for line in @lines {
+    for note in line.notes[line.notes.partition_point(note => note.span.start < first)..] {
+      if note.span.start > last { break }
+      times.push(note.span.start)
+    }
+  }
+
   times.sort()
   times.dedup()
   times
+}
+
+// The time at which the last note ends.
+pub fn Score.end(self) -> Tick {
+  @lines.filter_map(line => line.notes.last()?.span.end).max() else 0
 }

@@ -1,0 +1,91 @@
+// Fills leaps with passing notes, which take their time from the end of the note before the leap.
+
+import ./checks { checks_around }
+import ./meter { Length, Span }
+import ./pitch { Pitch, distance }
+import ./rules { Style }
+import ./score { Note, NoteId, Score }
+import ./voice { Voice }
+
+// Decorates the line at an index, which has to have one note for each of the voice's slots.
+pub fn decorate(edit score: Score, line: Size, voice: Voice, style: Style, lengths: [Length]) {
+  // Going backward keeps the notes that are still to do at their slots' indexes.
+  for index in reverse 0..voice.slots.size {
+    // A leap from a pinned note stays, since filling it would shorten the pin.
+    if voice.slots[index] is :open(_) {
+      fill_leap(edit score, NoteId { line, index }, style, lengths)
+    }
+  }
+}
+
+// Fills the leap from a note, with the first length that breaks no hard rule and adds no penalty.
+fn fill_leap(edit score: Score, id: NoteId, style: Style, lengths: [Length]) {
+  next = score.after(id) else return
+  note = score.note(id)
+  pitches = steps_between(note.pitch, score.note(next).pitch, style) else return
+  for length in lengths {
+    run = run_from(note, pitches, length) else continue
+    plain = penalty_around(score, style, id.line, note.span)
+      else panic("the lines break a hard rule before decoration")
+
+    score.lines[id.line].notes.replace_range(id.index, id.index + 1, run)
+    if penalty_around(score, style, id.line, note.span) is some(filled) and filled <= plain {
+      return
+    }
+
+    score.lines[id.line].notes.replace_range(id.index, id.index + run.size, [note])
+  }
+}
+
+// Returns the fewest pitches of the scale that turn a leap into steps. Returns none if it's no
+// leap, or if the scale has a gap on the way.
+fn steps_between(start: Pitch, goal: Pitch, style: Style) -> List<Pitch>? {
+  var pitches = List<Pitch>(), at = start
+  while distance(at, goal) > style.largest_step {
+    decreases distance(at, goal)
+
+    at = try widest_step(at, goal, style)
+    pitches.push(at)
+  }
+
+  if pitches.is_empty() { none } else { pitches }
+}
+
+fn widest_step(start: Pitch, goal: Pitch, style: Style) -> Pitch? {
+  require distance(start, goal) > style.largest_step
+
+  for size in reverse 1..style.largest_step + 1 {
+    pitch = if goal > start { start + size } else { start - size }
+    if style.scale.has(pitch) { return pitch }
+  }
+
+  none
+}
+
+// Returns the shortened note and its passing notes. Returns none if they don't fit, or if their
+// length doesn't divide the note's, which would put them at odds with the rhythm.
+fn run_from(note: Note, pitches: [Pitch], length: Length) -> List<Note>? {
+  if note.span.length() % length != 0 or note.span.length() / length <= pitches.size { return none }
+
+  var start = note.span.end - pitches.size * length
+  var run: List<Note> = [Note { ..note, span: Span { ..note.span, end: start } }]
+  for pitch in pitches {
+    run.push(Note { pitch, span: Span { start, end: start + length }, is_passing: true })
+    start += length
+  }
+
+  run
+}
+
+// Returns the part of the penalty that a span of a line has a say in, or none if a hard rule is
+// broken there.
+fn penalty_around(score: Score, style: Style, line: Size, span: Span) -> Int? {
+  var total = 0
+  for check in checks_around(score, style, line, span) {
+    if not check.is_broken(style, id => score.note(id).pitch) { continue }
+    :soft(penalty) = style.rules[check.rule].severity else return none
+    total += penalty
+  }
+
+  total
+}

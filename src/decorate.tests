@@ -1,0 +1,103 @@
+import random
+import ./compose { Options, compose }
+import ./helpers { in_c, score_of }
+import ./meter { beat }
+import ./model
+import ./notation { format_notes, parse_slots }
+import ./pitch { Scale, full_range }
+import ./rules { Rule }
+import ./samples
+import ./textbook { textbook_style }
+
+const usual_lengths: List<Length> = [2 * beat, beat, beat / 2]
+
+// Decorates the first line, as if all of its slots were open.
+fn filled(lines: [Str], style: Style, lengths: [Length] = usual_lengths) -> Text {
+  var score = score_of(lines)
+  decorate(edit score, 0, Voice.following("line", full_range, score.lines[0].notes), style, lengths)
+  format_notes(score.lines[0].notes, :sharps)
+}
+
+test "a leap is filled with the longest passing notes that fit" {
+  free = in_c([])
+  expect filled(["C4:4 E4"], free) == "C4:2 D4 E4:4"
+  expect filled(["F4:4 C4"], free) == "F4:2 E4:1 D4 C4:4"
+  expect filled(["C4:2 G4"], free) == "C4:1/2 D4 E4 F4 G4:2"
+  expect filled(["C4:3 E4"], free) == "C4:2 D4:1 E4:3"
+  expect filled(["C4 F4"], free, [beat / 3]) == "C4:1/3 D4 E4 F4:1"
+}
+
+test "steps, rests and leaps with no room are left alone" {
+  line = each("C4 D4 D4", "C4 r E4", "C4 F4", "C4:1/2 E4")
+  expect filled([line], in_c([])) == line
+}
+
+test "passing notes follow the scale, and can't cross a gap in it" {
+  var style = Style { scale: Scale { tonic: 60, degrees: [0, 2, 4, 7, 9] }, rules: [] }
+  expect filled(["D4:2 G4"], style) == "D4:2 G4"
+  style.largest_step = 3
+  expect filled(["D4:2 G4"], style) == "D4 E4 G4:2"
+}
+
+test "a pinned note isn't shortened, but may be led into" {
+  var score = score_of(["C4:2 E4 G4"])
+  decorate(edit score, 0, Voice("line", full_range, parse_slots("C4:2 ? G4")), in_c([]), [beat])
+  expect format_notes(score.lines[0].notes, :sharps) == "C4:2 E4:1 F4 G4:2"
+  expect score.lines[0].notes.map(note => note.is_passing) == [false, false, true, false]
+}
+
+test "a passing note that would make parallel fifths is left out" {
+  fifths = Rule {
+    name: "fifths",
+    forbids: :between(:all_pairs, :parallel([7])),
+    severity: each(:hard, :soft(1)),
+  }
+
+  expect filled(["A4:2 F4", "C4:2 Bb3"], in_c([fifths])) == "A4:2 F4"
+  expect filled(["A4:2 F4", "C4:2 D4"], in_c([fifths])) == "A4 G4 F4:2"
+}
+
+test "shorter passing notes are tried if longer ones would clash on an accent" {
+  style = textbook_style(Scale.major(60))
+  expect filled(["C5:4 F5", "C4:4 A3"], style, [beat, beat / 3]) == "C5:10/3 D5:1/3 E5 F5:4"
+}
+
+// Judges each filling by the model's cost of the whole score.
+fn decorated_slowly(take score: Score, voices: [Voice], style: Style) -> Score {
+  for line, voice in voices {
+    for index, slot in reverse voice.slots {
+      notes = score.lines[line].notes
+      next = notes.get(index + 1) else continue
+      if slot is :pinned(_) or next.span.start != notes[index].span.end { continue }
+      pitches = steps_between(notes[index].pitch, next.pitch, style) else continue
+      plain = model.cost(score, style) else panic("a hard rule is broken")
+      for run in usual_lengths.filter_map(length => run_from(notes[index], pitches, length)) {
+        var trial = copy score
+        trial.lines[line].notes = notes[..index] + run + notes[index + 1..]
+        if model.cost(trial, style) is some(cost) and cost <= plain {
+          score = trial
+          break
+        }
+      }
+    }
+  }
+
+  score
+}
+
+test "looking just around a leap decides as looking at the whole score does" (seed: u64) {
+  var rng = random.new(seed)
+  (voices, style) = (samples.voices(edit rng, 7, 8, 100), samples.style(edit rng))
+  options = Options { meter: samples.meter(edit rng), beam_width: 3, passing_lengths: [] }
+
+  // Without this, the lines would seldom leap.
+  leaping = Style {
+    ..style,
+    rules: style.rules + [Rule.soft("no leap", 9, :in_line(:move_by([0, 1, 2])))],
+  }
+
+  :arranged(plain) = compose(voices, leaping, options) else return
+  var score = copy plain.score
+  for line, voice in voices { decorate(edit score, line, voice, style, usual_lengths) }
+  expect score == decorated_slowly(plain.score, voices, style)
+}
