@@ -13,15 +13,29 @@ pub data Check { rule: Size, at: Tick, notes: List<NoteId>, excuses: List<Excuse
 
 const max_notes = 4
 
-// Says whether the rule is broken. pitch_of returns none for a note that hasn't been chosen yet,
-// and such a note gets the benefit of the doubt.
-pub fn Check.is_broken(self, style: Style, pitch_of: fn(NoteId) -> Pitch?) -> Bool {
+// A check is pending while it depends on a note that hasn't been chosen.
+pub type Verdict = kept | pending | broken
+
+// pitch_of returns none for a note that hasn't been chosen yet.
+pub fn Check.verdict(self, style: Style, pitch_of: fn(NoteId) -> Pitch?) -> Verdict {
   var pitches: [Pitch; max_notes] = [0; max_notes]
-  for i, id in @notes { pitches[i] = pitch_of(id) else return false }
+  for i, id in @notes { pitches[i] = pitch_of(id) else return :pending }
   fault = style.rules[@rule].forbids
-  if not fault.is_made_by(pitches[..@notes.size], style) { return false }
-  :between(_, :clash(clashes)) = fault else return true
-  not @excuses.any(excuse => excuse.may_hold(clashes, style, pitch_of))
+  if not fault.is_made_by(pitches[..@notes.size], style) { return :kept }
+  :between(_, :clash(clashes)) = fault else return :broken
+
+  var verdict = Verdict.broken
+  for excuse in @excuses {
+    if not excuse.may_hold(clashes, style, pitch_of) { continue }
+    if excuse.is_complete(pitch_of) { return :kept }
+    verdict = :pending
+  }
+
+  verdict
+}
+
+pub fn Check.is_broken(self, score: Score, style: Style) -> Bool {
+  @verdict(style, id => score.note(id).pitch) == :broken
 }
 
 pub fn all_checks(score: Score, style: Style) -> List<Check> {

@@ -90,6 +90,13 @@ test "a dead end that a wider beam gets past isn't called certain" {
   expect lines_for(voices, style) is not none
 }
 
+test "the beam isn't filled with versions that count on an impossible resolution" {
+  // A clash with the held C3 looks like a suspension, but the bass has no note to step down to.
+  slots = "?:4 " + "? ".repeat(7)
+  voices = [alto("G3 D5", slots), alto("C3 G4", slots), alto("C3 C3", "?:28 ?:4")]
+  expect lines_for(voices, textbook_style(Scale.major(60)), Options { beam_width: 12 }) is not none
+}
+
 // A note's turn to be placed: its start, its rank, and minus its line. The rank is 0 in the
 // melody, 1 for another pin and 2 for an open slot.
 type Turn = (Int, Int, Int)

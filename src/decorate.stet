@@ -82,7 +82,7 @@ fn run_from(note: Note, pitches: [Pitch], length: Length) -> List<Note>? {
 fn penalty_around(score: Score, style: Style, line: Size, span: Span) -> Int? {
   var total = 0
   for check in checks_around(score, style, line, span) {
-    if not check.is_broken(style, id => score.note(id).pitch) { continue }
+    if not check.is_broken(score, style) { continue }
     :soft(penalty) = style.rules[check.rule].severity else return none
     total += penalty
   }

@@ -73,6 +73,12 @@ pub fn Excuse.may_hold(
   })
 }
 
+// Says whether the notes that end the figure have been chosen.
+pub fn Excuse.is_complete(self, pitch_of: fn(NoteId) -> Pitch?) -> Bool {
+  if @landing is some(landing) and pitch_of(landing) is none { return false }
+  pitch_of(@resolution) is not none
+}
+
 // Any note is settled against a rest.
 fn may_settle(
   clashes: Clashes,

@@ -57,7 +57,7 @@ pub fn mark(score: Score, style: Style) -> Marks fails OutOfOrder {
 pub fn mark_ordered(score: Score, style: Style) -> Marks {
   var violations = range_violations(score)
   for check in all_checks(score, style) {
-    if not check.is_broken(style, id => score.note(id).pitch) { continue }
+    if not check.is_broken(score, style) { continue }
     rule = style.rules[check.rule]
     violations.push(Violation {
       rule: rule.name,

@@ -4,7 +4,7 @@
 // the same future, so only the cheaper is kept. That stops near copies from filling the beam, and
 // makes the search exact whenever the beam has room for all the rest.
 
-import ./checks { Check }
+import ./checks { Check, Verdict }
 import ./marking { range_rule }
 import ./meter { Meter }
 import ./pitch { Pitch }
@@ -49,13 +49,16 @@ pub fn search(voices: [Voice], meter: Meter, style: Style, width: BeamWidth) -> 
   Found { choices: beam.best_choices(voices.size), stop: none }
 }
 
+// The debts are the clashes that will break a hard rule unless later notes resolve them.
+data Cost { penalty: Int = 0, debts: Int = 0 }
+
 // It has one pitch for each of the beam's remembered steps.
-data Version { penalty: Int, pitches: List<Pitch> }
+data Version { cost: Cost, pitches: List<Pitch> }
 
 // A version, by its index in the beam, and the index of the pitch that it goes on with.
 data Link { version: Size, choice: Size }
 
-data Continuation { link: Link, penalty: Int }
+data Continuation { link: Link, cost: Cost }
 
 type Beam {
   plan: read Plan,
@@ -63,7 +66,7 @@ type Beam {
   width: BeamWidth,
 
   // The cheapest comes first.
-  versions: List<Version> = [Version { penalty: 0, pitches: [] }],
+  versions: List<Version> = [Version { cost: Cost {}, pitches: [] }],
 
   // The steps whose pitches are still needed. `columns[step]` is such a step's index in this list.
   remembered: List<Size> = [],
@@ -79,30 +82,35 @@ type Beam {
 // The index of the step that's being taken.
 fn Beam.now(self) -> Size { @trail.size }
 
-// Returns the ways to take this step that break no hard rule, cheapest first.
+// Returns the ways to take this step that break no hard rule.
 fn Beam.continuations(self, pitches: [Pitch]) -> List<Continuation> {
   var continuations = List<Continuation>()
   for index, version in @versions {
     for choice, pitch in pitches {
-      penalty = @penalty_with(version, pitch) else continue
-      continuations.push(Continuation { link: Link { version: index, choice }, penalty })
+      cost = @cost_with(version, pitch) else continue
+      continuations.push(Continuation { link: Link { version: index, choice }, cost })
     }
   }
 
-  continuations.sort_by_int(continuation => continuation.penalty)
   continuations
 }
 
 // Returns none if the pitch breaks a hard rule.
-fn Beam.penalty_with(self, version: Version, pitch: Pitch) -> Int? {
-  var total = version.penalty
-  is_allowed = @all_broken_rules(version, pitch, rule => {
-    :soft(penalty) = rule.severity else return false
-    total += penalty
+fn Beam.cost_with(self, version: Version, pitch: Pitch) -> Cost? {
+  var cost = version.cost
+  is_allowed = @all_changes(version, pitch, (rule, was, now) => {
+    match rule.severity {
+      :hard => {
+        if now == :broken { return false }
+        cost.debts += Int(now == :pending) - Int(was == :pending)
+      }
+      :soft(penalty) => if now == :broken { cost.penalty += penalty }
+    }
+
     true
   })
 
-  if is_allowed { total } else { none }
+  if is_allowed { cost } else { none }
 }
 
 // Returns the hard rules that stop this step, starting with the one that stops the most tries.
@@ -122,34 +130,41 @@ fn Beam.blockers(self, pitches: [Pitch]) -> List<Blocker> {
 
 fn Beam.hard_rules_broken(self, version: Version, pitch: Pitch) -> Set<Text> {
   var names = Set<Text>()
-  _ = @all_broken_rules(version, pitch, rule => {
-    if rule.severity is :hard { names.add(rule.name) }
+  _ = @all_changes(version, pitch, (rule, _, now) => {
+    if rule.severity is :hard and now == :broken { names.add(rule.name) }
     true
   })
 
   names
 }
 
-// Visits each rule that a version would newly break with this pitch, until `visit` returns false.
-fn Beam.all_broken_rules(self, version: Version, pitch: Pitch, visit: fn(Rule) -> Bool) -> Bool {
+// Visits each check whose verdict this pitch would change, until `visit` returns false. It's given
+// the rule and the verdicts before and after, where a check counts as kept until it falls due.
+fn Beam.all_changes(
+  self,
+  version: Version,
+  pitch: Pitch,
+  visit: fn(Rule, Verdict, Verdict) -> Bool,
+) -> Bool {
   step = @plan.steps[@now()]
   for index in step.checks {
     check = @plan.checks[index]
-    if @breaks(check, version, pitch) and not visit(@style.rules[check.rule]) { return false }
+    now = @verdict(check, version, pitch)
+    if now != :kept and not visit(@style.rules[check.rule], :kept, now) { return false }
   }
 
   for index in step.rechecks {
     check = @plan.checks[index]
-    is_new = @breaks(check, version, pitch) and not @breaks(check, version, none)
-    if is_new and not visit(@style.rules[check.rule]) { return false }
+    (was, now) = (@verdict(check, version, none), @verdict(check, version, pitch))
+    if now != was and not visit(@style.rules[check.rule], was, now) { return false }
   }
 
   true
 }
 
-// `pitch` is this step's, or none to ask whether the rule was broken before it.
-fn Beam.breaks(self, check: Check, version: Version, pitch: Pitch?) -> Bool {
-  check.is_broken(@style, id => {
+// `pitch` is this step's, or none for the verdict before it.
+fn Beam.verdict(self, check: Check, version: Version, pitch: Pitch?) -> Verdict {
+  check.verdict(@style, id => {
     step = @plan.step_of(id)
     if @plan.steps[step].pin is some(pin) { return pin }
     if step < @now() { return version.pitches[@columns[step]] }
@@ -157,36 +172,47 @@ fn Beam.breaks(self, check: Check, version: Version, pitch: Pitch?) -> Bool {
   })
 }
 
-// Ends this step, and keeps the cheapest continuations that differ in what's remembered.
-fn Beam.advance(edit self, continuations: [Continuation], pitches: [Pitch]) {
+// Ends this step. Most of the beam goes to the cheapest continuations. The last quarter goes to
+// those with the fewest debts, or else the cheap ones might all be counting on a resolution that
+// turns out to be impossible.
+fn Beam.advance(edit self, take continuations: List<Continuation>, pitches: [Pitch]) {
   now = @now()
   @remembered.push(now)
   @remembered.retain(step => @plan.steps[step].needed_until > now)
 
-  var versions = List<Version>(), links = List<Link>(), seen = Set<List<Pitch>>()
-  for Continuation { link, penalty } in continuations {
-    kept = @remembered.map(step => {
-      if step == now {
-        pitches[link.choice]
-      } else {
-        @versions[link.version].pitches[@columns[step]]
-      }
-    })
-
-    if seen.has(kept) { continue }
-    if versions.size == @width {
-      @has_overflowed = true
-      break
-    }
-
-    seen.add(kept)
-    versions.push(Version { penalty, pitches: kept })
-    links.push(link)
-  }
+  var kept = Map<List<Pitch>, Continuation>()
+  continuations.sort_by_int(continuation => continuation.cost.penalty)
+  var rest = continuations.split_off(@keep(edit kept, continuations, pitches, @width - @width / 4))
+  rest.sort_by_int(continuation => continuation.cost.debts)
+  if @keep(edit kept, rest, pitches, @width) < rest.size { @has_overflowed = true }
 
   for column, step in @remembered { @columns[step] = column }
-  @versions = versions
-  @trail.push(links)
+  @versions =
+    kept.map((recent, continuation) => Version { cost: continuation.cost, pitches: recent })
+  @trail.push(kept.map((_, continuation) => continuation.link))
+}
+
+// Keeps the first continuation for each list of remembered pitches, until `room` are kept. Returns
+// how many of the continuations it got through.
+fn Beam.keep(
+  self,
+  edit kept: Map<List<Pitch>, Continuation>,
+  continuations: [Continuation],
+  pitches: [Pitch],
+  room: Size,
+) -> Size {
+  for index, continuation in continuations {
+    Link { version, choice } = continuation.link
+    recent = @remembered.map(step => {
+      if step == @now() { pitches[choice] } else { @versions[version].pitches[@columns[step]] }
+    })
+
+    if kept.has(recent) { continue }
+    if kept.size == room { return index }
+    kept[recent] = continuation
+  }
+
+  continuations.size
 }
 
 fn Beam.best_choices(self, line_count: Size) -> List<List<Size>> {
