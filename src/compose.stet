@@ -52,7 +52,20 @@ DeadEnd is Shown {
   }
 }
 
+// Each voice has its line, which keeps its pinned notes and stays in its range.
+pub spec fn is_faithful(score: Score, voices: [Voice]) -> Bool {
+  score.lines.size == voices.size and every line, voice in voices {
+    voice.is_kept_in(score.lines[line].notes) and voice.can_reach(score.lines[line].notes)
+  }
+}
+
 pub fn compose(voices: [Voice], style: Style, options: Options) -> Outcome {
+  claim if result is :arranged(arrangement) { is_faithful(arrangement.score, voices) }
+  claim if result is :arranged(arrangement) {
+    arrangement.marks == mark_ordered(arrangement.score, style)
+      and arrangement.marks.obeys_hard_rules()
+  }
+
   found = search(voices, options.meter, style, options.beam_width)
   if found.stop is some(stop) {
     return :dead_end(dead_end(stop, voices, style.scale, options.meter, found.choices))
@@ -64,6 +77,11 @@ pub fn compose(voices: [Voice], style: Style, options: Options) -> Outcome {
   }
 
   for line, voice in voices {
+    invariant is_faithful(score, voices)
+    invariant every later in line..voices.size {
+      voices[later].is_outlined_by(score.lines[later].notes)
+    }
+
     decorate(edit score, line, voice, style, options.passing_lengths)
   }
 

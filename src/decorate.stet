@@ -9,8 +9,27 @@ import ./voice { Voice }
 
 // Decorates the line at an index, which has to have one note for each of the voice's slots.
 pub fn decorate(edit score: Score, line: Size, voice: Voice, style: Style, lengths: [Length]) {
+  proved require line < score.lines.size
+  proved require voice.is_outlined_by(score.lines[line].notes)
+  proved require voice.can_reach(score.lines[line].notes)
+  claim differs_only_in(line, score, old score)
+  claim voice.is_kept_in(score.lines[line].notes) and voice.can_reach(score.lines[line].notes)
+
   // Going backward keeps the notes that are still to do at their slots' indexes.
   for index in reverse 0..voice.slots.size {
+    invariant differs_only_in(line, score, old score)
+    invariant voice.can_reach(score.lines[line].notes)
+    invariant score.lines[line].notes.size >= index
+    invariant every i in 0..index {
+      score.lines[line].notes[i] == (old score).lines[line].notes[i]
+    }
+
+    invariant every i in index..voice.slots.size {
+      if voice.slots[i] is :pinned(note) { has_from(index, score.lines[line].notes, note) }
+    }
+
+    invariant if voice.is_all_pinned() { voice.is_outlined_by(score.lines[line].notes) }
+
     // A leap from a pinned note stays, since filling it would shorten the pin.
     if voice.slots[index] is :open(_) {
       fill_leap(edit score, NoteId { line, index }, style, lengths)
@@ -20,10 +39,17 @@ pub fn decorate(edit score: Score, line: Size, voice: Voice, style: Style, lengt
 
 // Fills the leap from a note, with the first length that breaks no hard rule and adds no penalty.
 fn fill_leap(edit score: Score, id: NoteId, style: Style, lengths: [Length]) {
+  proved require id.line < score.lines.size and id.index < score.lines[id.line].notes.size
+  claim differs_only_in(id.line, score, old score)
+  claim is_filled_at(id.index, score.lines[id.line].notes, (old score).lines[id.line].notes)
+
   next = score.after(id) else return
   note = score.note(id)
   pitches = steps_between(note.pitch, score.note(next).pitch, style) else return
   for length in lengths {
+    invariant differs_only_in(id.line, score, old score)
+    invariant score.lines[id.line].notes == (old score).lines[id.line].notes
+
     run = run_from(note, pitches, length) else continue
     plain = penalty_around(score, style, id.line, note.span)
       else panic("the lines break a hard rule before decoration")
@@ -40,6 +66,10 @@ fn fill_leap(edit score: Score, id: NoteId, style: Style, lengths: [Length]) {
 // Returns the fewest pitches of the scale that turn a leap into steps. Returns none if it's no
 // leap, or if the scale has a gap on the way.
 fn steps_between(start: Pitch, goal: Pitch, style: Style) -> List<Pitch>? {
+  claim if result is some(found) {
+    every pitch in found { min(start, goal) <= pitch <= max(start, goal) }
+  }
+
   var pitches = List<Pitch>(), at = start
   while distance(at, goal) > style.largest_step {
     decreases distance(at, goal)
@@ -65,6 +95,10 @@ fn widest_step(start: Pitch, goal: Pitch, style: Style) -> Pitch? {
 // Returns the shortened note and its passing notes. Returns none if they don't fit, or if their
 // length doesn't divide the note's, which would put them at odds with the rhythm.
 fn run_from(note: Note, pitches: [Pitch], length: Length) -> List<Note>? {
+  claim if result is some(notes) {
+    notes.size >= 1 and every part in notes { part.pitch == note.pitch or pitches.has(part.pitch) }
+  }
+
   if note.span.length() % length != 0 or note.span.length() / length <= pitches.size { return none }
 
   var start = note.span.end - pitches.size * length
@@ -88,4 +122,30 @@ fn penalty_around(score: Score, style: Style, line: Size, span: Span) -> Int? {
   }
 
   total
+}
+
+spec fn has_from(first: Size, notes: [Note], note: Note) -> Bool {
+  any i in first..notes.size { notes[i] == note }
+}
+
+pub spec fn differs_only_in(line: Size, score: Score, before: Score) -> Bool {
+  score.lines.size == before.lines.size and every other in 0..score.lines.size {
+    other == line or score.lines[other].notes == before.lines[other].notes
+  }
+}
+
+// Only the note at the index was replaced, and the line goes no higher or lower than it did.
+spec fn is_filled_at(index: Size, notes: [Note], before: [Note]) -> Bool {
+  notes.size >= before.size
+    and (every i, note in before {
+      if i < index {
+        notes[i] == note
+      } else {
+        i == index or notes[i + notes.size - before.size] == note
+      }
+    })
+    and every note in notes {
+      (any low in before { low.pitch <= note.pitch })
+        and any high in before { note.pitch <= high.pitch }
+    }
 }

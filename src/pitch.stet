@@ -33,6 +33,8 @@ pub fn Scale.has(self, pitch: Pitch) -> Bool { @degrees.has((pitch - @tonic).flo
 
 // Returns the scale's pitches that lie in a range, lowest first.
 pub fn Scale.pitches_in(self, range: Range) -> List<Pitch> {
+  claim every pitch in result { range.low <= pitch <= range.high }
+
   var pitches = List<Pitch>()
   for pitch in range.low..=range.high {
     if @has(pitch) { pitches.push(pitch) }

@@ -21,7 +21,7 @@ pub type Voice {
   pub readonly is_melody: Bool,
 }
   claim every slot in @slots {
-    if slot is :pinned(note) { @range.has(note.pitch) }
+    if slot is :pinned(note) { @range.low <= note.pitch <= @range.high }
   }
 
 // The slot at this index is pinned to a pitch that the voice can't reach.
@@ -80,4 +80,29 @@ pub fn Voice.line(self, pitch_at: fn(Size) -> Pitch) -> Line {
   })
 
   Line { name: @name, range: @range, notes, is_melody: @is_melody }
+}
+
+// The line has one note for each slot, with the pinned ones in their places.
+pub spec fn Voice.is_outlined_by(self, notes: [Note]) -> Bool {
+  notes.size == @slots.size and every index, slot in @slots {
+    if slot is :pinned(note) { notes[index] == note }
+  }
+}
+
+pub spec fn Voice.can_reach(self, notes: [Note]) -> Bool {
+  every note in notes { @range.low <= note.pitch <= @range.high }
+}
+
+// Each pinned note is there, with its pitch, start and end. A voice with no open slot, such as the
+// melody, has just its pins, in their order.
+pub spec fn Voice.is_kept_in(self, notes: [Note]) -> Bool {
+  has_pins = every slot in @slots {
+    if slot is :pinned(note) { notes.has(note) }
+  }
+
+  has_pins and if @is_all_pinned() { @is_outlined_by(notes) }
+}
+
+pub spec fn Voice.is_all_pinned(self) -> Bool {
+  every slot in @slots { slot is :pinned(_) }
 }
