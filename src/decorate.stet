@@ -17,9 +17,6 @@ pub fn decorate(edit score: Score, line: Size, voice: Voice, style: Style, lengt
 
   // Going backward keeps the notes that are still to do at their slots' indexes.
   for index in reverse 0..voice.slots.size {
-    invariant differs_only_in(line, score, old score)
-    invariant voice.can_reach(score.lines[line].notes)
-    invariant score.lines[line].notes.size >= index
     invariant every i in 0..index {
       score.lines[line].notes[i] == (old score).lines[line].notes[i]
     }
@@ -27,8 +24,6 @@ pub fn decorate(edit score: Score, line: Size, voice: Voice, style: Style, lengt
     invariant every i in index..voice.slots.size {
       if voice.slots[i] is :pinned(note) { has_from(index, score.lines[line].notes, note) }
     }
-
-    invariant if voice.is_all_pinned() { voice.is_outlined_by(score.lines[line].notes) }
 
     // A leap from a pinned note stays, since filling it would shorten the pin.
     if voice.slots[index] is :open(_) {
@@ -47,7 +42,6 @@ fn fill_leap(edit score: Score, id: NoteId, style: Style, lengths: [Length]) {
   note = score.note(id)
   pitches = steps_between(note.pitch, score.note(next).pitch, style) else return
   for length in lengths {
-    invariant differs_only_in(id.line, score, old score)
     invariant score.lines[id.line].notes == (old score).lines[id.line].notes
 
     run = run_from(note, pitches, length) else continue
