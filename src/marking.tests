@@ -121,6 +121,10 @@ test "a passing note is unaccented, and has a step on each side" {
   expect clashes_marked(passing_notes, upper, "C4:8") == "2"
 }
 
+test "a clash that is tied over the bar line is no passing note" {
+  expect clashes_marked(passing_notes, "r:2 A4:4 B4 C5:2", "D4:4 F4 E4") == "6"
+}
+
 test "a clash can't resolve into another" {
   expect clashes_marked(passing_notes, "E4:2 F4 G4:4", "C4:4 A3") == "2 4"
 }

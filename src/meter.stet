@@ -45,11 +45,25 @@ pub fn Meter.position(self, at: Tick) -> Position {
   }
 }
 
-// Says whether a span starts on a bar line, or at a stronger point of the bar than it ends. Accent
-// is relative because beat 3 of 4 is weak among half notes, and strong among quarter notes.
+// Says whether a span starts on a bar line, starts at a stronger point of the bar than it ends, or
+// is syncopated. Accent is relative because beat 3 of 4 is weak among half notes, and strong among
+// quarter notes.
 pub fn Meter.is_accented(self, span: Span) -> Bool {
   stress = @stress(span.start)
-  stress == :bar_line or Int(stress) > Int(@stress(span.end))
+  stress == :bar_line or Int(stress) > Int(@stress(span.end)) or @is_syncopated(span)
+}
+
+// Says whether a span is held through a beat that is stronger than its start. Half beats don't
+// count, or the middle of a triplet would be syncopated.
+fn Meter.is_syncopated(self, span: Span) -> Bool {
+  stress = @stress(span.start)
+  next_beat = span.start + beat - @position(span.start).ticks
+  end = min(span.end, span.start + Int(@beats_per_bar) * beat)
+  for at in next_beat..end by beat {
+    if Int(@stress(at)) > Int(stress) { return true }
+  }
+
+  false
 }
 
 // From weakest to strongest.

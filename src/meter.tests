@@ -21,3 +21,13 @@ test "an accent depends on where the note ends" {
   expect not common.is_accented(eighths(1, 2))
   expect not Meter { beats_per_bar: 3 }.is_accented(eighths(2, 4))
 }
+
+test "a note that is held through a stronger beat is accented" {
+  expect Meter {}.is_accented(each(eighths(4, 12), eighths(2, 6), eighths(1, 3), eighths(2, 8)))
+  expect Meter {}.is_accented(Span { start: 3 * beat / 4, end: 5 * beat / 4 })
+}
+
+test "the later notes of a triplet are unaccented" {
+  expect not Meter {}.is_accented(Span { start: beat / 3, end: 2 * beat / 3 })
+  expect not Meter {}.is_accented(Span { start: 2 * beat / 3, end: beat })
+}

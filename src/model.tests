@@ -231,8 +231,13 @@ fn is_figure(
     :moved(move(style, source, note))
   }
 
-  weight = strength(meter, max(note.span.start, against.span.start))
-  is_accented = weight == 4 or weight > strength(meter, next.span.start)
+  at = max(note.span.start, against.span.start)
+  weight = strength(meter, at)
+  var is_accented = weight == 4 or weight > strength(meter, next.span.start)
+  for tick in at..note.span.end {
+    if strength(meter, tick) > max(weight, 1) { is_accented = true }
+  }
+
   clashes.figures.has(Figure { entry, exit: move(style, note, next), is_accented })
 }
 
