@@ -15,3 +15,16 @@
 4. The lines that I get back break no hard rule, even after decoration.
 5. If no version survives, I'm told the beat and the rules that stopped them.
 6. Marking finds every broken rule and invents none, and the penalties add up to what was marked.
+
+## Other rules
+- A pinned note is judged like any other. Pins that break a hard rule are a dead end, and a pin
+  outside its voice's range is refused when the voice is made. A pin needn't be in the scale.
+- Notes of one line that overlap or are out of order are refused.
+- If a pin can't be reached, the dead end is at the last open note that could have led to it.
+- If a range has no pitch of the scale, the dead end names the rule "out of range".
+- A rest ends a line's motion, so no leap, parallel or resolution reaches across one.
+- Hard rules hold before decoration too. A forbidden leap isn't written in the hope of filling it.
+- Passing notes take their time from the end of the note before the leap, so a leap from a pinned
+  note is never filled. A leap is filled all the way, by steps of the scale, or not at all.
+- A fault between two lines counts in the penalty of each, and once in the total.
+- Only the cheapest version is returned.
