@@ -66,7 +66,7 @@ fn steps_between(start: Pitch, goal: Pitch, style: Style) -> List<Pitch>? {
 
   var pitches = List<Pitch>(), at = start
   while distance(at, goal) > style.largest_step {
-    decreases distance(at, goal)
+    decreases (at - goal).abs()
 
     at = try widest_step(at, goal, style)
     pitches.push(at)
@@ -77,6 +77,7 @@ fn steps_between(start: Pitch, goal: Pitch, style: Style) -> List<Pitch>? {
 
 fn widest_step(start: Pitch, goal: Pitch, style: Style) -> Pitch? {
   require distance(start, goal) > style.largest_step
+  claim if result is some(pitch) { (pitch - goal).abs() < (start - goal).abs() }
 
   for size in reverse 1..style.largest_step + 1 {
     pitch = if goal > start { start + size } else { start - size }
