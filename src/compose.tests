@@ -72,6 +72,35 @@ test "a dead end names the beat, the voice and each rule that stopped it" {
   expect written(stuck.so_far) == ["E4:4 G4:2", "C3:4 C3:2"]
 }
 
+test "a dead end's beat is counted in the caller's meter" {
+  waltz = Options { meter: Meter { beats_per_bar: 3, pickup: beat } }
+  stuck = try dead_end_for([alto("C3 C5", "C4 | D4 E4 F4 | G4 A4 C5")], in_c([steps_only]), waltz)
+  expect "{stuck}" == "bar 2, beat 3: alto is stopped by leap"
+}
+
+test "the rule that stopped the most tries is named first, and counts each try once" {
+  // Of the five pitches from F4 to C5, three are leaps, one is a repeat, and two break both of the
+  // rules called "too high".
+  too_high = Rule.hard("too high", :between(:all_pairs, :wider_than(9)))
+  rules = [steps_only, too_high, too_high, Rule.hard("still", :in_line(:move_by([0])))]
+  voices = [alto("F4 C5", "C5 ?"), melody("r C4")]
+  stuck = try dead_end_for(voices, in_c(each(rules[..], rules.reversed())))
+  expect stuck.blockers == [
+    Blocker { rule: "leap", tries: 3 },
+    Blocker { rule: "too high", tries: 2 },
+    Blocker { rule: "still", tries: 1 },
+  ]
+}
+
+test "a clash that was still waiting for its resolution isn't blamed" {
+  // F4 is the only pitch in the scale, and might have passed on to G4.
+  var style = textbook_style(Scale.major(60))
+  style.scale.degrees = [5]
+  style.rules.push(Rule.hard("semitone", :in_line(:move_by([1]))))
+  stuck = try dead_end_for([alto("E4 G4", "E4:2 ? ?"), melody("C4:6")], style)
+  expect "{stuck}" == "bar 1, beat 3: alto is stopped by semitone"
+}
+
 test "pins that break a hard rule by themselves are a dead end" {
   voices = [melody("C5 G4 A4 C5"), alto("C3 C5", "? C4 D4 ?")]
   stuck = try dead_end_for(voices, textbook_style(Scale.major(60)))
@@ -101,38 +130,67 @@ test "the beam isn't filled with versions that count on an impossible resolution
 // melody, 1 for another pin and 2 for an open slot.
 type Turn = (Int, Int, Int)
 
-// A breach is fatal as soon as its open notes are placed, or if it has none, its pinned ones.
-fn fatal_turn(breach: model.Breach, voices: [Voice]) -> Turn? {
-  turns = breach.notes.map(((line, start)) => {
+fn turns(notes: [(Int, Int)], voices: [Voice]) -> List<Turn> {
+  notes.map(((line, start)) => {
     is_open = voices[line].slots.any(slot => slot is :open(span) and span.start == start)
     (start, if is_open { 2 } else if voices[line].is_melody { 0 } else { 1 }, -line)
   })
+}
 
-  turns.filter(turn => turn.1 == 2).max() else turns.max()
+fn last_open_turn(notes: [(Int, Int)], voices: [Voice]) -> Turn? {
+  turns(notes, voices).filter(turn => turn.1 == 2).max()
+}
+
+// A breach is fatal as soon as its open notes are placed, or if it has none, its pinned ones. A
+// clash also waits until each figure that might have excused it has shown a flaw.
+fn fatal_turn(breach: model.Breach, score: Score, voices: [Voice], style: Style) -> Turn? {
+  due = try (last_open_turn(breach.notes, voices) else turns(breach.notes, voices).max())
+  (some(clashes), [upper, lower]) = (breach.clashes, breach.notes) else return due
+  var fatal = due
+  for figure in clashes.figures {
+    for (own, opposite) in [(upper, lower), (lower, upper)] {
+      flaws = model.flaws(score, style, clashes, figure, own, opposite)
+      fatal = max(fatal, try flaws.map(flaw => last_open_turn(flaw, voices) else due).min())
+    }
+  }
+
+  fatal
 }
 
 test "a dead end is where the longest lived versions die, and names just their rules" (seed: u64) {
   var rng = random.new(seed), style = samples.style(edit rng)
-  voices = samples.few_choices(edit rng)
+  (voices, meter) = (samples.few_choices(edit rng), samples.meter(edit rng))
 
-  // With no figures, a clash is fatal at once, so fatal_turn needn't know about resolutions.
-  for edit rule in style.rules {
-    if edit rule.forbids is :between(_, :clash(clashes)) { clashes.figures.clear() }
+  // With no figures, a clash is fatal at once, so dead ends come sooner and more often.
+  if each(true, false) {
+    for edit rule in style.rules {
+      if edit rule.forbids is :between(_, :clash(clashes)) { clashes.figures.clear() }
+    }
   }
 
-  stuck = dead_end_for(voices, style, unlimited) else return
-  var causes = Map<Turn, Set<Text>>()
-  for score in model.every_score(voices, Meter {}, style) {
+  stuck = dead_end_for(voices, style, Options { ..unlimited, meter }) else return
+  var causes = Map<Turn, Set<Text>>(), pasts = Map<Turn, Set<List<Text>>>()
+  for score in model.every_score(voices, meter, style) {
     fatal = model.breaches(score, style).filter(breach => breach.severity is :hard)
-    death = try fatal.filter_map(breach => fatal_turn(breach, voices)).min()
-    for breach in fatal {
-      if fatal_turn(breach, voices) == death { causes.get_or_insert(death, Set()).add(breach.rule) }
+    deaths = fatal.map(breach => fatal_turn(breach, score, voices, style) else panic("no flaw"))
+    death = try deaths.min()
+    pasts.get_or_insert(death, Set()).add(written_before(death.0, score))
+    for index, breach in fatal {
+      if deaths[index] == death { causes.get_or_insert(death, Set()).add(breach.rule) }
     }
   }
 
   last = try causes.keys().max()
   expect stuck.at == last.0 and stuck.note.line == -last.2
+  expect stuck.position == meter.position(last.0) and stuck.voice == voices[-last.2].name
+  expect voices[stuck.note.line].slots[stuck.note.index].span().start == last.0
   expect causes.get(last) == Set.of(stuck.blockers.map(blocker => blocker.rule))
+  expect stuck.blockers.map(blocker => -blocker.tries).is_sorted()
+  expect (try pasts.get(last)).has(written(stuck.so_far)) and stuck.so_far.meter == meter
+}
+
+fn written_before(at: Int, score: Score) -> List<Text> {
+  score.lines.map(line => format_notes(line.notes.filter(note => note.span.start < at), :sharps))
 }
 
 test "what comes back keeps the pins, rhythms and ranges, and breaks no hard rule" (seed: u64) {

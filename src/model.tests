@@ -7,8 +7,13 @@ import ./rules { Clashes, Entry, Figure, LineFault, Move, PairFault, Pairs, Seve
 import ./score { Line, Note, Score }
 import ./voice { Voice }
 
-// Each of the notes is a line's index and a start time.
-pub data Breach { rule: Text, severity: Severity, notes: List<(Int, Int)> }
+// Each of the notes is a line's index and a start time. A clash has the terms of its rule too.
+pub data Breach {
+  rule: Text,
+  severity: Severity,
+  notes: List<(Int, Int)>,
+  clashes: Clashes? = none,
+}
 
 pub fn breaches(score: Score, style: Style) -> List<Breach> {
   var found = List<Breach>()
@@ -26,8 +31,9 @@ pub fn breaches(score: Score, style: Style) -> List<Breach> {
       :between(pairs, fault) => pair_faults(score, style, pairs, fault)
     }
 
+    clashes: Clashes? = if rule.forbids is :between(_, :clash(terms)) { terms } else { none }
     for notes in places {
-      found.push(Breach { rule: rule.name, severity: rule.severity, notes })
+      found.push(Breach { rule: rule.name, severity: rule.severity, notes, clashes })
     }
   }
 
@@ -231,14 +237,54 @@ fn is_figure(
     :moved(move(style, source, note))
   }
 
+  is_accented = falls_on_accent(meter, note, against)
+  clashes.figures.has(Figure { entry, exit: move(style, note, next), is_accented })
+}
+
+fn falls_on_accent(meter: Meter, note: Note, against: Note) -> Bool {
   at = max(note.span.start, against.span.start)
   weight = strength(meter, at)
-  var is_accented = weight == 4 or weight > strength(meter, next.span.start)
   for tick in at..note.span.end {
-    if strength(meter, tick) > max(weight, 1) { is_accented = true }
+    if strength(meter, tick) > max(weight, 1) { return true }
   }
 
-  clashes.figures.has(Figure { entry, exit: move(style, note, next), is_accented })
+  weight == 4 or weight > strength(meter, note.span.end)
+}
+
+// Returns each group of notes whose pitches keep one note of a clash from making a figure. The
+// group is empty if the rhythm does.
+pub fn flaws(
+  score: Score,
+  style: Style,
+  clashes: Clashes,
+  figure: Figure,
+  own: (Int, Int),
+  opposite: (Int, Int),
+) -> List<List<(Int, Int)>> {
+  (line, other) = (score.lines[own.0], score.lines[opposite.0])
+  (some(note), some(against)) =
+    (heard(line, own.1), heard(other, opposite.1)) else panic("a breach's notes are in the score")
+  next = line.notes.first_where(later => later.span.start == note.span.end) else return [[]]
+  if figure.is_accented != falls_on_accent(score.meter, note, against) { return [[]] }
+  if (figure.entry is :held) != (note.span.start < against.span.start) { return [[]] }
+
+  var found = List<List<(Int, Int)>>(), must_settle: List<Note> = [next]
+  if move(style, note, next) != figure.exit { found.push([own, (own.0, next.span.start)]) }
+  match figure.entry {
+    :held => must_settle.push(note)
+    :moved(entry) => {
+      source = previous(line, note) else return [[]]
+      if move(style, source, note) != entry { found.push([(own.0, source.span.start), own]) }
+    }
+  }
+
+  for part in must_settle {
+    if heard(other, part.span.start) is some(met) and not starts_settled(clashes, part, other) {
+      found.push([(own.0, part.span.start), (opposite.0, met.span.start)])
+    }
+  }
+
+  found
 }
 
 fn starts_settled(clashes: Clashes, note: Note, other: Line) -> Bool {
