@@ -74,8 +74,9 @@ test "a dead end names the beat, the voice and each rule that stopped it" {
 
 test "a dead end's beat is counted in the caller's meter" {
   waltz = Options { meter: Meter { beats_per_bar: 3, pickup: beat } }
-  stuck = try dead_end_for([alto("C3 C5", "C4 | D4 E4 F4 | G4 A4 C5")], in_c([steps_only]), waltz)
-  expect "{stuck}" == "bar 2, beat 3: alto is stopped by leap"
+  stuck =
+    try dead_end_for([alto("C3 C5", "C4 | D4 E4 F4 | G4 A4 B4 | G4")], in_c([steps_only]), waltz)
+  expect "{stuck}" == "bar 3, beat 1: alto is stopped by leap"
 }
 
 test "the rule that stopped the most tries is named first, and counts each try once" {
@@ -101,6 +102,16 @@ test "a clash that was still waiting for its resolution isn't blamed" {
   expect "{stuck}" == "bar 1, beat 3: alto is stopped by semitone"
 }
 
+test "the music before a dead end is the cheapest version's" {
+  style = in_c([
+    Rule.hard("move", :in_line(:move_over(0))),
+    Rule.soft("not E", 1, :in_line(:outside(Scale { tonic: 64, degrees: [0] }))),
+  ])
+
+  stuck = try dead_end_for([alto("C4 C5", "? ? ? C#4")], style)
+  expect written(stuck.so_far) == ["E4 E4"]
+}
+
 test "pins that break a hard rule by themselves are a dead end" {
   voices = [melody("C5 G4 A4 C5"), alto("C3 C5", "? C4 D4 ?")]
   stuck = try dead_end_for(voices, textbook_style(Scale.major(60)))
@@ -117,6 +128,30 @@ test "a dead end that a wider beam gets past isn't called certain" {
   stuck = try dead_end_for(voices, style, Options { beam_width: 1 })
   expect "{stuck}" == "bar 1, beat 4: alto is stopped by leap (a wider beam might get through)"
   expect lines_for(voices, style) is not none
+}
+
+test "a dead end is certain if the beam was just full, and not if it was one short" {
+  // No voice can move, so there is one version for each of the eight pitches from C4 to C5.
+  style = in_c([Rule.hard("move", :in_line(:move_over(0)))])
+  voices = [alto("C4 C5", "? ? C#4")]
+  width = each(1..=10)
+  stuck = try dead_end_for(voices, style, Options { beam_width: width })
+  expect stuck.is_certain == (width >= 8)
+  expect stuck.blockers == [Blocker { rule: "move", tries: min(width, 8) * 8 }]
+}
+
+test "a dead end that is called certain is the same however wide the beam" (seed: u64) {
+  var rng = random.new(seed)
+  (voices, style) = (samples.few_choices(edit rng), samples.style(edit rng))
+  meter = samples.meter(edit rng)
+  widest = compose(voices, style, Options { ..unlimited, meter })
+  for beam_width in 1..=16 {
+    stuck = dead_end_for(voices, style, Options { beam_width, meter }) else continue
+    if not stuck.is_certain { continue }
+    expect widest is :dead_end(same)
+      and (same.note, same.blockers.sorted_by(blocker => blocker.rule))
+        == (stuck.note, stuck.blockers.sorted_by(blocker => blocker.rule))
+  }
 }
 
 test "the beam isn't filled with versions that count on an impossible resolution" {
