@@ -142,6 +142,7 @@ test "the marks are exactly those of a plain reading of the rules" (seed: u64) {
   found = marks.violations.map(violation => {
     notes = violation.notes.map(id => (id.line, score.note(id).span.start))
     expect notes.map(((_, start)) => start).max() == violation.at
+    expect violation.position == score.meter.position(violation.at)
     "{violation.rule} {violation.severity} {notes}"
   })
 

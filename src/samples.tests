@@ -3,8 +3,8 @@
 
 import random { Rng }
 import ./meter { Meter, Span, beat }
-import ./pitch { Range, Scale }
-import ./rules { Clashes, Pairs, Rule, Style }
+import ./pitch { Interval, Range, Scale }
+import ./rules { Clashes, Entry, Fault, Figure, Move, Pairs, Rule, Style }
 import ./score { Line, Note, Score }
 import ./textbook { appoggiaturas, consonances, textbook_style }
 import ./voice { Slot, Voice }
@@ -20,6 +20,10 @@ pub fn tune(edit rng: Rng, size: Size, first_pitch: Int) -> List<Note> {
   for _ in 0..size {
     start = now + pick(edit rng, [0, 0, 0, 0, 0, 0, 0, beat])
     now = start + pick(edit rng, [beat / 2, beat, beat, beat, 2 * beat, 2 * beat, 4 * beat])
+    if rng.below(16) == 0 {
+      now = start + pick(edit rng, [beat / 4, beat / 3, 3 * beat / 2, 7 * beat])
+    }
+
     notes.push(Note { pitch, span: Span { start, end: now } })
     pitch += pick(edit rng, [0, 1, 1, 2, 2, 2, 3, 4, 6, 7]) * pick(edit rng, [1, -1])
     if (pitch - first_pitch).abs() > 12 { pitch = first_pitch }
@@ -28,8 +32,13 @@ pub fn tune(edit rng: Rng, size: Size, first_pitch: Int) -> List<Note> {
   notes
 }
 
-// The textbook style, with some rules hardened, softened or left out.
+// The test that calls this runs with both kinds of style.
 pub fn style(edit rng: Rng) -> Style {
+  if each(true, false) { near_textbook(edit rng) } else { invented_style(edit rng) }
+}
+
+// The textbook style, with some rules hardened, softened or left out.
+fn near_textbook(edit rng: Rng) -> Style {
   var style = textbook_style(pick(edit rng, [
     Scale.major(60),
     Scale.minor(62),
@@ -48,6 +57,65 @@ pub fn style(edit rng: Rng) -> Style {
   }
 
   style
+}
+
+// Rules that no textbook has, with any limits, intervals and figures.
+fn invented_style(edit rng: Rng) -> Style {
+  rules = List.filled_by(1 + rng.below(6), index => Rule {
+    name: "rule {index}",
+    forbids: fault(edit rng),
+    severity: if rng.below(2) == 0 { :hard } else { :soft(u32(rng.below(10))) },
+  })
+
+  Style { scale: scale(edit rng), rules, largest_step: rng.below(5) }
+}
+
+fn fault(edit rng: Rng) -> Fault {
+  (limit, set, pairs) = (rng.below(10), intervals(edit rng, 3), pick(edit rng, Pairs.all))
+  match rng.below(20) {
+    0 => :in_line(:outside(scale(edit rng)))
+    1 => :in_line(:move_over(limit))
+    2 => :in_line(:move_by(set.map(size => size)))
+    3 => :in_line(:unrecovered_leap(limit))
+    4 => :between(pairs, :crossing)
+    5 => :between(pairs, :closer_than(limit))
+    6 => :between(pairs, :wider_than(2 * limit))
+    7 => :between(pairs, :struck(set))
+    8 => :between(pairs, :opening_outside(set))
+    9 => :between(pairs, :closing_outside(set))
+    10 => :between(pairs, :similar_motion)
+    11 => :between(pairs, :parallel(set))
+    12 => :between(pairs, :direct(set))
+    else => :between(pairs, :clash(clashes(edit rng)))
+  }
+}
+
+// About half of all the figures that there are.
+pub fn clashes(edit rng: Rng) -> Clashes {
+  var figures = List<Figure>()
+  for entry in [Entry.held] + Move.all.map(move => Entry.moved(move)) {
+    for exit in Move.all {
+      for is_accented in [true, false] {
+        if rng.below(2) == 0 { figures.push(Figure { entry, exit, is_accented }) }
+      }
+    }
+  }
+
+  Clashes { settled: intervals(edit rng, 8), figures }
+}
+
+fn scale(edit rng: Rng) -> Scale {
+  Scale { tonic: rng.below(128), degrees: intervals(edit rng, 7) }
+}
+
+// Returns about this many of the twelve intervals.
+fn intervals(edit rng: Rng, count: Size) -> List<Interval> {
+  var chosen = List<Interval>()
+  for interval in 0..12 {
+    if rng.below(12) < count { chosen.push(interval) }
+  }
+
+  chosen
 }
 
 pub fn score(edit rng: Rng) -> Score {
