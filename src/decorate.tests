@@ -1,6 +1,7 @@
 import random
 import ./compose { Options, compose }
 import ./helpers { in_c, score_of }
+import ./marking { mark }
 import ./meter { beat }
 import ./model
 import ./notation { format_notes, parse_slots }
@@ -37,6 +38,20 @@ test "passing notes follow the scale, and can't cross a gap in it" {
   expect filled(["D4:2 G4"], style) == "D4:2 G4"
   style.largest_step = 3
   expect filled(["D4:2 G4"], style) == "D4 E4 G4:2"
+}
+
+test "a leap is filled with the fewest steps" {
+  chromatic = Style { scale: Scale { tonic: 60, degrees: List.filled_by(12, i => i) }, rules: [] }
+  expect filled(["C4:4 F#4"], chromatic) == "C4:2 D4:1 E4 F#4:4"
+}
+
+test "a length that doesn't divide the note's is passed over" {
+  expect filled(["C4:5 E4"], in_c([])) == "C4:4 D4:1 E4:5"
+}
+
+test "by default, passing notes last two beats, one beat or half a beat" {
+  expect filled(["E4:4 C4:2 E4:1 C4:1/2 E4"], in_c([]), Options {}.passing_lengths)
+    == "E4:2 D4 C4:1 D4 E4:1/2 D4 C4 E4"
 }
 
 test "a pinned note isn't shortened, but may be led into" {
@@ -100,4 +115,24 @@ test "looking just around a leap decides as looking at the whole score does" (se
   var score = copy plain.score
   for line, voice in voices { decorate(edit score, line, voice, style, usual_lengths) }
   expect score == decorated_slowly(plain.score, voices, style)
+}
+
+// Real passing notes seldom disturb a distant figure, so this splits every note, to any pitch.
+test "splitting a note changes no mark beyond the ones that are looked at" (seed: u64) {
+  var rng = random.new(seed), style = samples.style(edit rng)
+  style.rules.push(Rule.hard("clash", :between(:all_pairs, :clash(samples.clashes(edit rng)))))
+  for edit rule in style.rules { rule.severity = :soft(u32(1 + rng.below(1000))) }
+  score = samples.score(edit rng)
+  whole = mark(score, style).penalty()
+  for line in 0..score.lines.size {
+    for index, note in score.lines[line].notes {
+      pitch = note.pitch + rng.below(7) - 3
+      run = try run_from(note, [pitch], note.span.length() / samples.pick(edit rng, [2, 4]))
+      var split = copy score
+      split.lines[line].notes.replace_range(index, index + 1, run)
+      before = try penalty_around(score, style, line, note.span)
+      after = try penalty_around(split, style, line, note.span)
+      expect after - before == mark(split, style).penalty() - whole
+    }
+  }
 }

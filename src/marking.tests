@@ -112,7 +112,7 @@ test "a clash is excused only by a figure that the rule allows" {
   expect clashes_marked(passing_notes, "C5:4 C5", "C4:2 D4 E4:4") == ""
   expect clashes_marked(passing_notes, "E4:2 F4 E4:4", "C4:4 C4") == "2"
   expect clashes_marked(neighbor_notes, "E4:2 F4 E4:4", "C4:4 C4") == ""
-  expect clashes_marked(appoggiaturas, "G4:4 D5:2 C5", "C4:4 C4") == ""
+  expect clashes_marked(appoggiaturas, each("G4:4 D5:2 C5", "G5:4 D5:2 E5"), "C4:4 C4") == ""
 }
 
 test "a passing note is unaccented, and has a step on each side" {

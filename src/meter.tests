@@ -22,6 +22,11 @@ test "an accent depends on where the note ends" {
   expect not Meter { beats_per_bar: 3 }.is_accented(eighths(2, 4))
 }
 
+test "among sixteenths, the one on the half beat is accented" {
+  expect Meter {}.is_accented(Span { start: beat / 2, end: 3 * beat / 4 })
+  expect not Meter {}.is_accented(Span { start: beat / 4, end: beat / 2 })
+}
+
 test "a note that is held through a stronger beat is accented" {
   expect Meter {}.is_accented(each(eighths(4, 12), eighths(2, 6), eighths(1, 3), eighths(2, 8)))
   expect Meter {}.is_accented(Span { start: 3 * beat / 4, end: 5 * beat / 4 })
