@@ -6,7 +6,7 @@ import ./meter { Length, Meter, Position, Tick, beat }
 import ./pitch { Scale }
 import ./rules { Style }
 import ./score { Line, NoteId, Score }
-import ./search { BeamWidth, Blocker, Stop, search }
+import ./search { BeamWidth, Blocker, Stop, is_worst_first, search }
 import ./voice { Voice }
 
 pub data Options {
@@ -59,11 +59,22 @@ pub spec fn is_faithful(score: Score, voices: [Voice]) -> Bool {
   }
 }
 
+// The voice, the time and the beat are all those of the note that the dead end names.
+pub spec fn DeadEnd.is_at_its_note(self, voices: [Voice], meter: Meter) -> Bool {
+  voice = voices.get(@note.line) else return false
+  slot = voice.slots.get(@note.index) else return false
+  @voice == voice.name and @at == slot.span().start and meter.names(@at, @position)
+}
+
 pub fn compose(voices: [Voice], style: Style, options: Options) -> Outcome {
   claim if result is :arranged(arrangement) { is_faithful(arrangement.score, voices) }
   claim if result is :arranged(arrangement) {
     arrangement.marks == mark_ordered(arrangement.score, style)
       and arrangement.marks.obeys_hard_rules()
+  }
+
+  claim if result is :dead_end(stuck) {
+    stuck.is_at_its_note(voices, options.meter) and is_worst_first(stuck.blockers)
   }
 
   found = search(voices, options.meter, style, options.beam_width)

@@ -33,9 +33,16 @@ pub fn in_beats(ticks: Int) -> Text {
   if common == beat { "{ticks / beat}" } else { "{ticks / common}/{beat / common}" }
 }
 
+// Counting bars, beats and ticks from the first bar line, as the position says, leads to the time.
+pub spec fn Meter.names(self, at: Int, position: Position) -> Bool {
+  beats = (position.bar - 1) * @beats_per_bar + position.beat - 1
+  1 <= position.beat <= @beats_per_bar
+    and 0 <= position.ticks < beat
+    and at == @pickup + beats * beat + position.ticks
+}
+
 pub fn Meter.position(self, at: Tick) -> Position {
-  claim 1 <= result.beat <= @beats_per_bar and 0 <= result.ticks < beat
-  claim at == @pickup + ((result.bar - 1) * @beats_per_bar + result.beat - 1) * beat + result.ticks
+  claim @names(at, result)
 
   beats = (at - @pickup).floor_div(beat)
   Position {

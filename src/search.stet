@@ -26,7 +26,14 @@ pub data Stop { note: NoteId, blockers: List<Blocker>, is_certain: Bool }
 // several rules.
 pub data Blocker { rule: Text, tries: Int }
 
+// No rule comes before one that stopped more tries.
+pub spec fn is_worst_first(blockers: [Blocker]) -> Bool {
+  every i in 1..blockers.size { blockers[i - 1].tries >= blockers[i].tries }
+}
+
 pub fn search(voices: [Voice], meter: Meter, style: Style, width: BeamWidth) -> Found {
+  claim if result.stop is some(stop) { is_worst_first(stop.blockers) }
+
   plan = Plan(voices, meter, style)
   palettes = voices.map(voice => style.scale.pitches_in(voice.range))
   var beam = Beam { plan, style, width, columns: List.filled(plan.steps.size, Size(0)) }
@@ -115,6 +122,8 @@ fn Beam.cost_with(self, version: Version, pitch: Pitch) -> Cost? {
 
 // Returns the hard rules that stop this step, starting with the one that stops the most tries.
 fn Beam.blockers(self, pitches: [Pitch]) -> List<Blocker> {
+  claim is_worst_first(result)
+
   // There was nothing to try, since the range has no pitch of the scale.
   if pitches.is_empty() { return [Blocker { rule: range_rule, tries: 0 }] }
 
