@@ -55,7 +55,9 @@ DeadEnd is Shown {
 // Each voice has its line, which keeps its pinned notes and stays in its range.
 pub spec fn is_faithful(score: Score, voices: [Voice]) -> Bool {
   score.lines.size == voices.size and every line, voice in voices {
-    voice.is_kept_in(score.lines[line].notes) and voice.can_reach(score.lines[line].notes)
+    voice.labels(score.lines[line])
+      and voice.is_kept_in(score.lines[line].notes)
+      and voice.can_reach(score.lines[line].notes)
   }
 }
 
@@ -68,6 +70,10 @@ pub spec fn DeadEnd.is_at_its_note(self, voices: [Voice], meter: Meter) -> Bool 
 
 pub fn compose(voices: [Voice], style: Style, options: Options) -> Outcome {
   claim if result is :arranged(arrangement) { is_faithful(arrangement.score, voices) }
+  claim if result is :arranged(arrangement) {
+    arrangement.score.is_in_order() and arrangement.score.meter == options.meter
+  }
+
   claim if result is :arranged(arrangement) {
     arrangement.marks == mark_ordered(arrangement.score, style)
       and arrangement.marks.obeys_hard_rules()
@@ -89,6 +95,7 @@ pub fn compose(voices: [Voice], style: Style, options: Options) -> Outcome {
 
   for line, voice in voices {
     invariant is_faithful(score, voices)
+    invariant score.is_in_order() and score.meter == options.meter
     invariant every later in line..voices.size {
       voices[later].is_outlined_by(score.lines[later].notes)
     }

@@ -4,7 +4,7 @@ import ./checks { checks_around }
 import ./meter { Length, Span }
 import ./pitch { Pitch, distance }
 import ./rules { Style }
-import ./score { Note, NoteId, Score }
+import ./score { Note, NoteId, Score, are_in_order }
 import ./voice { Voice }
 
 // Decorates the line at an index, which has to have one note for each of the voice's slots.
@@ -12,7 +12,8 @@ pub fn decorate(edit score: Score, line: Size, voice: Voice, style: Style, lengt
   proved require line < score.lines.size
   proved require voice.is_outlined_by(score.lines[line].notes)
   proved require voice.can_reach(score.lines[line].notes)
-  claim differs_only_in(line, score, old score)
+  proved require are_in_order(score.lines[line].notes)
+  claim differs_only_in(line, score, old score) and are_in_order(score.lines[line].notes)
   claim voice.is_kept_in(score.lines[line].notes) and voice.can_reach(score.lines[line].notes)
 
   // Going backward keeps the notes that are still to do at their slots' indexes.
@@ -35,7 +36,8 @@ pub fn decorate(edit score: Score, line: Size, voice: Voice, style: Style, lengt
 // Fills the leap from a note, with the first length that breaks no hard rule and adds no penalty.
 fn fill_leap(edit score: Score, id: NoteId, style: Style, lengths: [Length]) {
   proved require id.line < score.lines.size and id.index < score.lines[id.line].notes.size
-  claim differs_only_in(id.line, score, old score)
+  proved require are_in_order(score.lines[id.line].notes)
+  claim differs_only_in(id.line, score, old score) and are_in_order(score.lines[id.line].notes)
   claim is_filled_at(id.index, score.lines[id.line].notes, (old score).lines[id.line].notes)
 
   next = score.after(id) else return
@@ -94,11 +96,23 @@ fn run_from(note: Note, pitches: [Pitch], length: Length) -> List<Note>? {
     notes.size >= 1 and every part in notes { part.pitch == note.pitch or pitches.has(part.pitch) }
   }
 
+  claim if result is some(notes) {
+    are_in_order(notes) and every part in notes {
+      note.span.start <= part.span.start and part.span.end <= note.span.end
+    }
+  }
+
   if note.span.length() % length != 0 or note.span.length() / length <= pitches.size { return none }
 
   var start = note.span.end - pitches.size * length
   var run: List<Note> = [Note { ..note, span: Span { ..note.span, end: start } }]
-  for pitch in pitches {
+  for done, pitch in pitches {
+    invariant start == note.span.end - (pitches.size - done) * length
+    invariant are_in_order(run)
+    invariant every part in run {
+      note.span.start <= part.span.start and part.span.end <= start
+    }
+
     run.push(Note { pitch, span: Span { start, end: start + length }, is_passing: true })
     start += length
   }
@@ -123,10 +137,17 @@ spec fn has_from(first: Size, notes: [Note], note: Note) -> Bool {
   any i in first..notes.size { notes[i] == note }
 }
 
+// Nothing has changed but the notes of one line.
 pub spec fn differs_only_in(line: Size, score: Score, before: Score) -> Bool {
-  score.lines.size == before.lines.size and every other in 0..score.lines.size {
-    other == line or score.lines[other].notes == before.lines[other].notes
-  }
+  score.meter == before.meter
+    and score.lines.size == before.lines.size
+    and every index, now in score.lines {
+      was = before.lines[index]
+      now.name == was.name
+        and now.range == was.range
+        and now.is_melody == was.is_melody
+        and (index == line or now.notes == was.notes)
+    }
 }
 
 // Only the note at the index was replaced, and the line goes no higher or lower than it did.

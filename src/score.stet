@@ -25,10 +25,30 @@ OutOfOrder is Shown {
   }
 }
 
+// Each note has ended by the time that any later one starts.
+pub spec fn are_in_order(notes: [Note]) -> Bool {
+  every j in 0..notes.size {
+    every i in 0..j { notes[i].span.end <= notes[j].span.start }
+  }
+}
+
+pub spec fn Score.is_in_order(self) -> Bool {
+  every line in @lines { are_in_order(line.notes) }
+}
+
 pub fn check_order(line: Str, spans: [Span]) fails OutOfOrder {
   claim succeeds == every i in 1..spans.size { spans[i - 1].end <= spans[i].start }
+  claim if succeeds {
+    every j in 0..spans.size {
+      every i in 0..j { spans[i].end <= spans[j].start }
+    }
+  }
 
   for index in 1..spans.size {
+    invariant every j in 0..min(index, spans.size) {
+      every i in 0..j { spans[i].end <= spans[j].start }
+    }
+
     if spans[index].start < spans[index - 1].end { fail OutOfOrder { line, index } }
   }
 }

@@ -24,6 +24,10 @@ pub type Voice {
     if slot is :pinned(note) { @range.low <= note.pitch <= @range.high }
   }
 
+  claim every j in 0..@slots.size {
+    every i in 0..j { @slots[i].span().end <= @slots[j].span().start }
+  }
+
 // The slot at this index is pinned to a pitch that the voice can't reach.
 pub data PinOutOfRange { voice: Text, index: Size }
 
@@ -51,7 +55,9 @@ pub fn Voice.new(name: Str, range: Range, take slots: List<Slot>) -> Voice
 
 // Makes the voice that carries the given tune.
 pub fn Voice.melody(tune: [Note]) -> Voice fails OutOfOrder {
-  claim if succeeds { result.slots == tune.map(note => Slot.pinned(note)) }
+  claim if succeeds {
+    result.slots == tune.map(note => Slot.pinned(note)) and result.is_melody
+  }
 
   check_order("melody", tune.map(note => note.span))
   slots = tune.map(note => Slot.pinned(note))
@@ -91,6 +97,11 @@ pub spec fn Voice.is_outlined_by(self, notes: [Note]) -> Bool {
 
 pub spec fn Voice.can_reach(self, notes: [Note]) -> Bool {
   every note in notes { @range.low <= note.pitch <= @range.high }
+}
+
+// The rules judge a line by its range, and by whether it's the melody.
+pub spec fn Voice.labels(self, line: Line) -> Bool {
+  line.name == @name and line.range == @range and line.is_melody == @is_melody
 }
 
 // Each pinned note is there, with its pitch, start and end. A voice with no open slot, such as the
