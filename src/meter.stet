@@ -56,6 +56,8 @@ pub fn Meter.position(self, at: Tick) -> Position {
 // is syncopated. Accent is relative because beat 3 of 4 is weak among half notes, and strong among
 // quarter notes.
 pub fn Meter.is_accented(self, span: Span) -> Bool {
+  claim result == @accents(span.start, span.end)
+
   stress = @stress(span.start)
   stress == :bar_line or Int(stress) > Int(@stress(span.end)) or @is_syncopated(span)
 }
@@ -63,11 +65,21 @@ pub fn Meter.is_accented(self, span: Span) -> Bool {
 // Says whether a span is held through a beat that is stronger than its start. Half beats don't
 // count, or the middle of a triplet would be syncopated.
 fn Meter.is_syncopated(self, span: Span) -> Bool {
+  claim result == @is_outweighed(span.start, span.end)
+
+  // One bar is far enough to look, since nothing is stronger than the next bar line.
+  proof a_bar_line_is_near(self, span.start)
+
   stress = @stress(span.start)
-  next_beat = span.start + beat - @position(span.start).ticks
   end = min(span.end, span.start + Int(@beats_per_bar) * beat)
-  for at in next_beat..end by beat {
+  var at = span.start + beat - @position(span.start).ticks
+  while at < end {
+    invariant at > span.start and (at - @pickup).floor_mod(beat) == 0
+    invariant not @is_outweighed(span.start, at)
+    decreases end - at
+
     if Int(@stress(at)) > Int(stress) { return true }
+    at += beat
   }
 
   false
@@ -77,9 +89,44 @@ fn Meter.is_syncopated(self, span: Span) -> Bool {
 type Stress = off_beat | half_beat | on_beat | half_bar | bar_line
 
 fn Meter.stress(self, at: Tick) -> Stress {
+  claim Int(result) == @weight(at)
+
   position = @position(at)
   if position.ticks == beat / 2 { return :half_beat }
   if position.ticks != 0 { return :off_beat }
   if position.beat == 1 { return :bar_line }
   if (position.beat - 1) * 2 == @beats_per_bar { :half_bar } else { :on_beat }
+}
+
+// How strong a time is: 4 on a bar line, 3 on the beat that halves a bar, 2 on any other beat, 1
+// halfway through a beat, and otherwise 0.
+pub spec fn Meter.weight(self, at: Int) -> Int {
+  opaque
+
+  claim 0 <= result <= 4 and (result > 1) == ((at - @pickup).floor_mod(beat) == 0)
+
+  ticks = (at - @pickup).floor_mod(beat)
+  if ticks != 0 {
+    return if ticks * 2 == beat { 1 } else { 0 }
+  }
+
+  beats = (at - @pickup).floor_div(beat).floor_mod(@beats_per_bar)
+  if beats == 0 { 4 } else if beats * 2 == @beats_per_bar { 3 } else { 2 }
+}
+
+// Some beat between the two times is stronger than the first.
+pub spec fn Meter.is_outweighed(self, start: Int, end: Int) -> Bool {
+  any at in start..end { @weight(at) > max(@weight(start), 1) }
+}
+
+pub spec fn Meter.accents(self, start: Int, end: Int) -> Bool {
+  @weight(start) == 4 or @weight(start) > @weight(end) or @is_outweighed(start, end)
+}
+
+proof fn a_bar_line_is_near(meter: Meter, start: Tick) {
+  claim any at in start + 1..=start + meter.beats_per_bar * beat { meter.weight(at) == 4 }
+
+  bar = (start - meter.pickup).floor_div(beat).floor_div(meter.beats_per_bar) + 1
+  bar_line = meter.pickup + bar * meter.beats_per_bar * beat
+  prove start < bar_line <= start + meter.beats_per_bar * beat and meter.weight(bar_line) == 4
 }

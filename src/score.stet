@@ -83,6 +83,10 @@ pub fn Score.is_last(self, id: NoteId) -> Bool { id.index == @lines[id.line].not
 
 // Returns the note that a line is sounding at a time, or none during a rest.
 pub fn Score.sounding(self, line: Size, at: Tick) -> NoteId? {
+  claim if @is_in_order() {
+    every id: NoteId { (result == id) == (id.line == line and @sounds(id, at)) }
+  }
+
   notes = @lines[line].notes
   index = notes.partition_point(note => note.span.end <= at)
   if (try notes.get(index)).span.start <= at { NoteId { line, index } } else { none }
@@ -90,6 +94,8 @@ pub fn Score.sounding(self, line: Size, at: Tick) -> NoteId? {
 
 // Returns the notes that are sounding at a time, from the highest line to the lowest.
 pub fn Score.chord_at(self, at: Tick) -> List<NoteId> {
+  claim if @is_in_order() { @is_chord(result, at) }
+
   var chord = List<NoteId>()
   for line in 0..@lines.size {
     if @sounding(line, at) is some(id) { chord.push(id) }
@@ -100,6 +106,14 @@ pub fn Score.chord_at(self, at: Tick) -> List<NoteId> {
 
 // Returns the times from first to last, inclusive, at which a note starts.
 pub fn Score.onsets(self, first: Tick, last: Tick) -> List<Tick> {
+  claim if @is_in_order() {
+    every line in @lines {
+      every note in line.notes {
+        if first <= note.span.start <= last { result.has(note.span.start) }
+      }
+    }
+  }
+
   var times = List<Tick>()
   for line in @lines {
     for note in line.notes[line.notes.partition_point(note => note.span.start < first)..] {
@@ -115,5 +129,30 @@ pub fn Score.onsets(self, first: Tick, last: Tick) -> List<Tick> {
 
 // The time at which the last note ends.
 pub fn Score.end(self) -> Tick {
+  claim if @is_in_order() {
+    every line in @lines {
+      every note in line.notes { note.span.end <= result }
+    }
+  }
+
   @lines.filter_map(line => line.notes.last()?.span.end).max() else 0
+}
+
+pub spec fn Score.has(self, id: NoteId) -> Bool {
+  id.line < @lines.size and id.index < @lines[id.line].notes.size
+}
+
+pub spec fn Score.sounds(self, id: NoteId, at: Int) -> Bool {
+  @has(id) and @note(id).span.start <= at < @note(id).span.end
+}
+
+// These are all the notes that are sounding at a time, from the highest line to the lowest.
+pub spec fn Score.is_chord(self, chord: [NoteId], at: Int) -> Bool {
+  (every id in chord { @sounds(id, at) })
+    and (every id: NoteId {
+      if @sounds(id, at) { chord.has(id) }
+    })
+    and every j in 0..chord.size {
+      every i in 0..j { chord[i].line < chord[j].line }
+    }
 }
