@@ -1,7 +1,8 @@
 // Finds each place where a rule applies. That depends on the rhythms alone, so the search lists the
 // checks once, and tries them on the pitches of every version.
 
-import ./excuses { Excuse, excuses_for }
+import ./excuses { Excuse, are_excuses, excuses_for }
+import ./meaning { are_faulty, breaks, is_excused, is_place, meeting_time, size_of }
 import ./meter { Span, Tick }
 import ./pitch { Pitch }
 import ./rules { PairFault, Pairs, Style }
@@ -25,7 +26,11 @@ pub fn Check.verdict(self, style: Style, pitch_of: fn(NoteId) -> Pitch?) -> Verd
   :between(_, :clash(clashes)) = fault else return :broken
 
   var verdict = Verdict.broken
-  for excuse in @excuses {
+  for done, excuse in @excuses {
+    invariant verdict != :kept
+    invariant (verdict == :pending)
+      == any earlier in @excuses[..done] { earlier.may_hold(clashes, style, pitch_of) }
+
     if not excuse.may_hold(clashes, style, pitch_of) { continue }
     if excuse.is_complete(pitch_of) { return :kept }
     verdict = :pending
@@ -34,8 +39,38 @@ pub fn Check.verdict(self, style: Style, pitch_of: fn(NoteId) -> Pitch?) -> Verd
   verdict
 }
 
+// The check is at a place where its rule applies, and has that place's time and excuses.
+pub spec fn Check.fits(self, score: Score, style: Style) -> Bool {
+  rule = style.rules.get(@rule) else return false
+  is_place(score, rule.forbids, @notes) and match rule.forbids {
+    :in_line(_) => @at == score.note(@notes[@notes.size - 1]).span.start
+    :between(_, fault) => {
+      @at == meeting_time(score, @notes[0], @notes[1])
+        and (fault is not :clash(_) or are_excuses(@excuses, score, @notes[0], @notes[1]))
+    }
+  }
+}
+
 pub fn Check.is_broken(self, score: Score, style: Style) -> Bool {
-  @verdict(style, id => score.note(id).pitch) == :broken
+  claim if @fits(score, style) {
+    result == breaks(score, style, style.rules[@rule].forbids, @notes)
+  }
+
+  prove if @fits(score, style) and style.rules[@rule].forbids is :between(_, :clash(clashes)) {
+    every excuse in @excuses {
+      excuse.is_complete(id => score.pitch_of(id))
+        and excuse.may_hold(clashes, style, id => score.pitch_of(id))
+          == if excuse.describes(score, @notes[0], @notes[1]) {
+            is_excused(score, style, clashes, @notes[0], @notes[1])
+          } else {
+            is_excused(score, style, clashes, @notes[1], @notes[0])
+          }
+    }
+  }
+
+  verdict = @verdict(style, id => score.pitch_of(id))
+  if verdict == :pending { panic("a check names a note that isn't in the score") }
+  verdict == :broken
 }
 
 pub fn all_checks(score: Score, style: Style) -> List<Check> {

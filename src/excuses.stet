@@ -1,5 +1,6 @@
 // Decides whether a clash is approached and resolved in a way that its rule allows.
 
+import ./meaning { is_excused, meeting_time, starts_settled }
 import ./meter { Span }
 import ./pitch { Pitch }
 import ./rules { Clashes, Move, Style }
@@ -21,10 +22,22 @@ pub type Approach = held(NoteId?) | moved(NoteId)
 
 // Returns an excuse for each of two overlapping notes whose rhythm allows a figure.
 pub fn excuses_for(score: Score, a: NoteId, b: NoteId) -> List<Excuse> {
+  claim if score.is_in_order() and score.has(a) and score.has(b) {
+    are_excuses(result, score, a, b)
+  }
+
   [(a, b), (b, a)].filter_map(((note, other)) => excuse_for(score, note, other))
 }
 
 fn excuse_for(score: Score, note: NoteId, other: NoteId) -> Excuse? {
+  claim if score.is_in_order() and score.has(note) and score.has(other) {
+    if result is some(excuse) {
+      excuse.describes(score, note, other)
+    } else {
+      not has_room(score, note, other)
+    }
+  }
+
   span = score.note(note).span
   clash_start = max(span.start, score.note(other).span.start)
   approach: Approach = if span.start < clash_start {
@@ -94,4 +107,84 @@ fn may_settle(
 fn may_move(style: Style, move: Move, before: Pitch?, after: Pitch?) -> Bool {
   (some(a), some(b)) = (before, after) else return true
   style.move(a, b) == move
+}
+
+// There is an excuse for each of the two notes that has room for a figure, and no other.
+pub spec fn are_excuses(excuses: [Excuse], score: Score, a: NoteId, b: NoteId) -> Bool {
+  require score.has(a) and score.has(b)
+
+  (every excuse in excuses {
+    excuse.describes(score, a, b) or excuse.describes(score, b, a)
+  })
+    and (not has_room(score, a, b) or any excuse in excuses { excuse.describes(score, a, b) })
+    and (not has_room(score, b, a) or any excuse in excuses { excuse.describes(score, b, a) })
+}
+
+// The note leads into another, and either is held into the clash or has one that leads into it.
+pub spec fn has_room(score: Score, id: NoteId, other: NoteId) -> Bool {
+  require score.has(id) and score.has(other)
+
+  (notes, span) = (score.lines[id.line].notes, score.note(id).span)
+  (notes.get(id.index + 1) is some(next) and next.span.start == span.end)
+    and (span.start < meeting_time(score, id, other)
+      or (notes.get(id.index - 1) is some(source) and source.span.end == span.start))
+}
+
+pub spec fn Excuse.describes(self, score: Score, note: NoteId, other: NoteId) -> Bool {
+  require score.has(note) and score.has(other)
+
+  (span, at) = (score.note(note).span, meeting_time(score, note, other))
+  @note == note
+    and score.leads_into(note, @resolution)
+    and is_heard(@landing, score, other.line, span.end)
+    and @is_accented == score.meter.accents(at, span.end)
+    and match @approach {
+      :held(heard) => span.start < at and is_heard(heard, score, other.line, span.start)
+      :moved(source) => span.start == at and score.leads_into(source, note)
+    }
+}
+
+// This is the one note that a line is sounding at a time, or none if it's resting.
+spec fn is_heard(heard: NoteId?, score: Score, line: Size, at: Int) -> Bool {
+  claim if result and heard is some(id) { id.line == line and score.sounds(id, at) }
+
+  every id: NoteId { (heard == id) == (id.line == line and score.sounds(id, at)) }
+}
+
+pub proof fn may_hold_is_exact(
+  excuse: Excuse,
+  score: Score,
+  style: Style,
+  clashes: Clashes,
+  note: NoteId,
+  other: NoteId,
+) {
+  about excuse.describes(score, note, other), is_excused(score, style, clashes, note, other)
+
+  require score.has(note) and score.has(other) and excuse.describes(score, note, other)
+
+  claim excuse.may_hold(clashes, style, id => score.pitch_of(id))
+    == is_excused(score, style, clashes, note, other)
+
+  notes = score.lines[note.line].notes
+  against = score.lines[other.line]
+  settles_exactly(score, clashes, excuse.resolution, excuse.landing, other.line)
+  if excuse.approach is :held(heard) { settles_exactly(score, clashes, note, heard, other.line) }
+}
+
+proof fn settles_exactly(score: Score, clashes: Clashes, note: NoteId, heard: NoteId?, line: Size) {
+  require score.has(note) and line < score.lines.size
+  require is_heard(heard, score, line, score.note(note).span.start)
+  claim may_settle(clashes, note, heard, id => score.pitch_of(id))
+    == starts_settled(clashes, score.note(note), score.lines[line])
+
+  at = score.note(note).span.start
+  prove if heard is some(id) {
+    score.sounds(id, at) and score.lines[line].notes[id.index] == score.note(id)
+  }
+
+  prove every index, sounding in score.lines[line].notes {
+    score.sounds(NoteId { line, index }, at) == (sounding.span.start <= at < sounding.span.end)
+      and (heard == NoteId { line, index }) == score.sounds(NoteId { line, index }, at)
+  }
 }

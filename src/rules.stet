@@ -1,6 +1,7 @@
 // Rules as data, and what each one says of a few pitches. Which notes a rule is applied to is
 // decided in checks.stet.
 
+import ./meaning { are_faulty, is_among, size_of }
 import ./pitch { Interval, Pitch, Scale, Semitones, distance, interval }
 
 // New notes are drawn from the scale. A move of up to largest_step is a step, and a wider one is a
@@ -99,6 +100,8 @@ fn is_similar_motion(pitches: [Pitch]) -> Bool {
 }
 
 pub fn Fault.is_made_by(self, pitches: [Pitch], style: Style) -> Bool {
+  claim if pitches.size == size_of(self) { result == are_faulty(style, self, pitches) }
+
   match self {
     :in_line(fault) => fault.is_made_by(pitches, style)
     :between(_, fault) => fault.is_made_by(pitches, style)
@@ -110,7 +113,11 @@ pub fn Fault.is_made_by(self, pitches: [Pitch], style: Style) -> Bool {
 // the other line.
 pub data Clashes { settled: List<Interval>, figures: List<Figure> }
 
-pub fn Clashes.is_settled(self, a: Pitch, b: Pitch) -> Bool { @settled.has(interval(a, b)) }
+pub fn Clashes.is_settled(self, a: Pitch, b: Pitch) -> Bool {
+  claim result == is_among(@settled, a - b)
+
+  @settled.has(interval(a, b))
+}
 
 // One way into a clash and out of it. A clash is accented if it falls on a bar line, falls at a
 // stronger point of the bar than its resolution, or its note is held through a stronger beat.

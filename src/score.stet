@@ -59,6 +59,12 @@ pub fn Line.melody(take notes: List<Note>) -> Line {
 
 pub fn Score.note(self, id: NoteId) -> Note { @lines[id.line].notes[id.index] }
 
+pub fn Score.pitch_of(self, id: NoteId) -> Pitch? {
+  claim if @has(id) { result == @lines[id.line].notes[id.index].pitch }
+
+  (try (try @lines.get(id.line)).notes.get(id.index)).pitch
+}
+
 // Returns the note that leads straight into this one, or none after a rest.
 pub fn Score.before(self, id: NoteId) -> NoteId? {
   before = NoteId { ..id, index: try Size.of(id.index - 1) }
@@ -144,6 +150,15 @@ pub spec fn Score.has(self, id: NoteId) -> Bool {
 
 pub spec fn Score.sounds(self, id: NoteId, at: Int) -> Bool {
   @has(id) and @note(id).span.start <= at < @note(id).span.end
+}
+
+// The second note comes straight after the first, with no rest between them.
+pub spec fn Score.leads_into(self, a: NoteId, b: NoteId) -> Bool {
+  @has(a)
+    and @has(b)
+    and a.line == b.line
+    and a.index + 1 == b.index
+    and @note(a).span.end == @note(b).span.start
 }
 
 // These are all the notes that are sounding at a time, from the highest line to the lowest.
