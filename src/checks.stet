@@ -1,8 +1,12 @@
 // Finds each place where a rule applies. That depends on the rhythms alone, so the search lists the
 // checks once, and tries them on the pitches of every version.
 
+part proofs/checks
+
 import ./excuses { Excuse, are_excuses, excuses_for }
-import ./meaning { are_faulty, breaks, is_excused, is_place, meeting_time, size_of }
+import ./meaning {
+  are_silent, breaks, is_excused, is_pair, is_place, is_timed_for, meeting_time, time_of,
+}
 import ./meter { Span, Tick }
 import ./pitch { Pitch }
 import ./rules { PairFault, Pairs, Style }
@@ -42,13 +46,10 @@ pub fn Check.verdict(self, style: Style, pitch_of: fn(NoteId) -> Pitch?) -> Verd
 // The check is at a place where its rule applies, and has that place's time and excuses.
 pub spec fn Check.fits(self, score: Score, style: Style) -> Bool {
   rule = style.rules.get(@rule) else return false
-  is_place(score, rule.forbids, @notes) and match rule.forbids {
-    :in_line(_) => @at == score.note(@notes[@notes.size - 1]).span.start
-    :between(_, fault) => {
-      @at == meeting_time(score, @notes[0], @notes[1])
-        and (fault is not :clash(_) or are_excuses(@excuses, score, @notes[0], @notes[1]))
-    }
-  }
+  is_place(score, rule.forbids, @notes)
+    and @at == time_of(score, rule.forbids, @notes)
+    and (rule.forbids is not :between(_, :clash(_))
+      or are_excuses(@excuses, score, @notes[0], @notes[1]))
 }
 
 pub fn Check.is_broken(self, score: Score, style: Style) -> Bool {
@@ -73,8 +74,36 @@ pub fn Check.is_broken(self, score: Score, style: Style) -> Bool {
   verdict == :broken
 }
 
+// Each rule is checked just once at each place where it applies, and nowhere else.
+pub spec fn lists_every_place(checks: [Check], score: Score, style: Style) -> Bool {
+  all_fit(checks, score, style) and every index, rule in style.rules {
+    every notes: List<NoteId> {
+      tally(checks, index, notes) == Int(is_place(score, rule.forbids, notes))
+    }
+  }
+}
+
+pub spec fn all_fit(checks: [Check], score: Score, style: Style) -> Bool {
+  every check in checks { check.fits(score, style) }
+}
+
+// How many of the checks are of the rule at this index, on these notes.
+pub spec fn tally(checks: [Check], rule: Int, notes: [NoteId]) -> Int {
+  checks.count(check => check.rule == rule and check.notes == notes)
+}
+
 pub fn all_checks(score: Score, style: Style) -> List<Check> {
-  score.onsets(0, score.end()).flat_map(at => checks_at(score, style, at))
+  claim if score.is_in_order() { lists_every_place(result, score, style) }
+
+  var checks = List<Check>()
+  times = score.onsets(0, score.end())
+  for done, at in times {
+    invariant if score.is_in_order() { lists_places_at(times[..done], checks, score, style) }
+
+    checks.append(checks_at(score, style, at))
+  }
+
+  checks
 }
 
 // Returns every check that might change if a line's note over this span were split into several,
@@ -101,12 +130,27 @@ pub fn checks_around(score: Score, style: Style, line: Size, span: Span) -> List
 }
 
 fn checks_at(score: Score, style: Style, at: Tick) -> List<Check> {
+  claim if score.is_in_order() { lists_places_at([at], result, score, style) }
+
   var checks = List<Check>()
   chord = score.chord_at(at)
   for high, upper in chord {
+    invariant if score.is_in_order() {
+      is_done_before(Turn { at, upper: line_at(high, chord, score) }, checks, score, style)
+    }
+
     upper_starts = score.note(upper).span.start == at
     if upper_starts { add_line_checks(edit checks, score, style, upper) }
     for low in high + 1..chord.size {
+      invariant if score.is_in_order() {
+        is_done_before(
+          Turn { at, upper: upper.line, lower: line_at(low, chord, score) },
+          checks,
+          score,
+          style,
+        )
+      }
+
       lower = chord[low]
       if not upper_starts and score.note(lower).span.start != at { continue }
       meeting = Meeting {
@@ -127,8 +171,19 @@ fn checks_at(score: Score, style: Style, at: Tick) -> List<Check> {
 
 // Adds a check for each run of notes that ends with this one.
 fn add_line_checks(edit checks: List<Check>, score: Score, style: Style, last: NoteId) {
+  spec turn = Turn { at: start_of(last, score), upper: last.line, lower: last.line }
+  spec is_due =
+    score.has(last) and score.is_in_order() and is_done_before(turn, old checks, score, style)
+  claim if is_due {
+    is_done_before(Turn { ..turn, lower: last.line + 1 }, checks, score, style)
+  }
+
   if score.lines[last.line].is_melody { return }
   for index, rule in style.rules {
+    invariant if is_due {
+      is_done_before(Turn { ..turn, rule: index }, checks, score, style)
+    }
+
     if rule.forbids is :in_line(fault) and score.run_to(last, fault.note_count()) is some(notes) {
       checks.push(Check { rule: index, at: score.note(last).span.start, notes })
     }
@@ -146,7 +201,17 @@ data Meeting {
 }
 
 fn add_pair_checks(edit checks: List<Check>, score: Score, style: Style, meeting: Meeting) {
+  spec turn = Turn { at: meeting.at, upper: meeting.upper.line, lower: meeting.lower.line }
+  spec is_due = meeting.is_true_of(score) and is_done_before(turn, old checks, score, style)
+  claim if is_due {
+    is_done_before(Turn { ..turn, lower: turn.lower + 1 }, checks, score, style)
+  }
+
   for index, rule in style.rules {
+    invariant if is_due {
+      is_done_before(Turn { ..turn, rule: index }, checks, score, style)
+    }
+
     :between(pairs, fault) = rule.forbids else continue
     if meeting.is_among(pairs) and meeting.notes_for(fault, score) is some(notes) {
       var check = Check { rule: index, at: meeting.at, notes }
@@ -171,6 +236,16 @@ fn Meeting.is_among(self, pairs: Pairs) -> Bool {
 
 // Returns the notes that could make a fault here, or none if the rhythm rules it out.
 fn Meeting.notes_for(self, fault: PairFault, score: Score) -> List<NoteId>? {
+  claim if score.has(@upper) and score.has(@lower) {
+    every notes: List<NoteId> {
+      (result == notes)
+        == (notes.size >= 2
+          and notes[0] == @upper
+          and notes[1] == @lower
+          and is_timed_for(score, fault, notes))
+    }
+  }
+
   pair: List<NoteId> = [@upper, @lower]
   both_start = score.note(@upper).span.start == score.note(@lower).span.start
   match fault {

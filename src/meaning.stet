@@ -38,6 +38,16 @@ pub spec fn is_run(score: Score, notes: [NoteId]) -> Bool {
     and every i in 1..notes.size { score.leads_into(notes[i - 1], notes[i]) }
 }
 
+// A fault happens when the last of its notes starts.
+pub spec fn time_of(score: Score, fault: Fault, notes: [NoteId]) -> Int {
+  require is_place(score, fault, notes)
+
+  match fault {
+    :in_line(_) => score.note(notes[notes.size - 1]).span.start
+    :between(_, _) => meeting_time(score, notes[0], notes[1])
+  }
+}
+
 // The time at which the later of two notes starts.
 pub spec fn meeting_time(score: Score, a: NoteId, b: NoteId) -> Int {
   require score.has(a) and score.has(b)

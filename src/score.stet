@@ -1,5 +1,6 @@
 // Written music: notes, the lines that they make, and a score of lines that sound together.
 
+import ./meaning { is_run }
 import ./meter { Meter, Span, Tick }
 import ./pitch { Pitch, Range, full_range }
 
@@ -80,8 +81,26 @@ pub fn Score.after(self, id: NoteId) -> NoteId? {
 
 // Returns `count` notes that end with `last`, or none if a rest or the line's start is in the way.
 pub fn Score.run_to(self, last: NoteId, count: Size) -> List<NoteId>? {
+  claim if @has(last) and count >= 1 {
+    every notes: List<NoteId> {
+      (result == notes)
+        == (notes.size == count and notes[count - 1] == last and is_run(self, notes))
+    }
+  }
+
   var run: List<NoteId> = [last]
-  for _ in 1..count { run.insert(0, try @before(run[0])) }
+  for size in 1..count {
+    invariant run.size == size and run[size - 1] == last
+    invariant if @has(last) { is_run(self, run) }
+    invariant every notes: List<NoteId> {
+      if count >= 1 and notes.size == count and notes[count - 1] == last and is_run(self, notes) {
+        every i in 0..size { run[i] == notes[count - size + i] }
+      }
+    }
+
+    run.insert(0, try @before(run[0]))
+  }
+
   run
 }
 
@@ -112,6 +131,10 @@ pub fn Score.chord_at(self, at: Tick) -> List<NoteId> {
 
 // Returns the times from first to last, inclusive, at which a note starts.
 pub fn Score.onsets(self, first: Tick, last: Tick) -> List<Tick> {
+  claim every j in 0..result.size {
+    every i in 0..j { result[i] < result[j] }
+  }
+
   claim if @is_in_order() {
     every line in @lines {
       every note in line.notes {
