@@ -1,6 +1,6 @@
 // The package's promises, stated of the calls that a user makes.
 
-import ./descant { Note, Options, Slot, Style, Voice, compose }
+import ./descant { Note, Options, Score, Slot, Style, Voice, compose, mark }
 
 pub proof fn the_melody_never_changes(
   tune: [Note],
@@ -37,4 +37,8 @@ pub proof fn every_note_is_in_range(voices: [Voice], line: Size, style: Style, o
       }
     }
   }
+}
+
+pub proof fn marking_is_exact(score: Score, style: Style) {
+  claim if mark(score, style) returns marks { marks.are_exact(score, style) }
 }

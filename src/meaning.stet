@@ -5,6 +5,13 @@ import ./pitch { Interval, Pitch, Scale }
 import ./rules { Clashes, Fault, Figure, LineFault, Move, PairFault, Pairs, Style }
 import ./score { Line, Note, NoteId, Score }
 
+// This is one note, which is outside its line's range.
+pub spec fn is_out_of_range(score: Score, notes: [NoteId]) -> Bool {
+  if notes.size != 1 or not score.has(notes[0]) { return false }
+  (range, pitch) = (score.lines[notes[0].line].range, score.note(notes[0]).pitch)
+  pitch < range.low or pitch > range.high
+}
+
 // These notes make the fault. They are listed as a violation lists them.
 pub spec fn breaks(score: Score, style: Style, fault: Fault, notes: [NoteId]) -> Bool {
   is_place(score, fault, notes) and is_wrong(score, style, fault, notes)

@@ -1,0 +1,119 @@
+// The proof that one mark for each broken check makes one for each breach.
+
+part of marking
+
+// The violations are those of the notes before one note that are out of range.
+spec fn are_range_marks_before(
+  line: Int,
+  index: Int,
+  violations: [Violation],
+  score: Score,
+) -> Bool {
+  every name: Text {
+    every severity: Severity {
+      every notes: List<NoteId> {
+        count_marks(violations, name, severity, notes) == Int(
+          name == range_rule
+            and severity == :hard
+            and is_out_of_range(score, notes)
+            and (notes[0].line < line or (notes[0].line == line and notes[0].index < index))
+        )
+      }
+    }
+  }
+}
+
+// The violations are those of range, and one for each of these checks that is broken.
+spec fn are_marks_of(checks: [Check], violations: [Violation], score: Score, style: Style) -> Bool {
+  every name: Text {
+    every severity: Severity {
+      every notes: List<NoteId> {
+        count_marks(violations, name, severity, notes)
+          == Int(name == range_rule and severity == :hard and is_out_of_range(score, notes))
+            + count_broken(checks, style.rules.size, score, style, name, severity, notes)
+      }
+    }
+  }
+}
+
+spec fn is_breach(
+  rule: Rule,
+  score: Score,
+  style: Style,
+  name: Text,
+  severity: Severity,
+  notes: [NoteId],
+) -> Bool {
+  rule.name == name and rule.severity == severity and breaks(score, style, rule.forbids, notes)
+}
+
+// Counts the checks that find such a breach of one of the first few rules.
+spec fn count_broken(
+  checks: [Check],
+  rules: Int,
+  score: Score,
+  style: Style,
+  name: Text,
+  severity: Severity,
+  notes: [NoteId],
+) -> Int {
+  checks.count(
+    check => check.rule < rules
+      and check.notes == notes
+      and style.rules.get(check.rule) is some(rule)
+      and is_breach(rule, score, style, name, severity, notes)
+  )
+}
+
+proof fn every_breach_is_counted(checks: [Check], score: Score, style: Style) {
+  require lists_every_place(checks, score, style)
+  claim every name: Text {
+    every severity: Severity {
+      every notes: List<NoteId> {
+        count_broken(checks, style.rules.size, score, style, name, severity, notes)
+          == style.rules.count(rule => is_breach(rule, score, style, name, severity, notes))
+      }
+    }
+  } by {
+    counts_agree(checks, style.rules.size, score, style, name, severity, notes)
+  }
+}
+
+proof fn counts_agree(
+  checks: [Check],
+  rules: Int,
+  score: Score,
+  style: Style,
+  name: Text,
+  severity: Severity,
+  notes: List<NoteId>,
+) {
+  require lists_every_place(checks, score, style) and 0 <= rules <= style.rules.size
+  claim count_broken(checks, rules, score, style, name, severity, notes)
+    == style.rules[..rules].count(rule => is_breach(rule, score, style, name, severity, notes))
+  decreases rules
+
+  if rules > 0 {
+    counts_agree(checks, rules - 1, score, style, name, severity, notes)
+    one_more_rule(checks, rules - 1, score, style, name, severity, notes)
+  }
+}
+
+proof fn one_more_rule(
+  checks: [Check],
+  rule: Int,
+  score: Score,
+  style: Style,
+  name: Text,
+  severity: Severity,
+  notes: [NoteId],
+) {
+  require 0 <= rule < style.rules.size
+  claim count_broken(checks, rule + 1, score, style, name, severity, notes)
+    == count_broken(checks, rule, score, style, name, severity, notes)
+      + if is_breach(style.rules[rule], score, style, name, severity, notes) {
+        tally(checks, rule, notes)
+      } else {
+        0
+      }
+}
