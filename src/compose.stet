@@ -2,6 +2,7 @@
 
 import ./decorate { decorate }
 import ./marking { Marks, mark_ordered }
+import ./meaning { obeys }
 import ./meter { Length, Meter, Position, Tick, beat }
 import ./pitch { Scale }
 import ./rules { Style }
@@ -77,6 +78,10 @@ pub fn compose(voices: [Voice], style: Style, options: Options) -> Outcome {
   claim if result is :arranged(arrangement) {
     arrangement.marks == mark_ordered(arrangement.score, style)
       and arrangement.marks.obeys_hard_rules()
+  }
+
+  claim if result is :arranged(arrangement) {
+    obeys(arrangement.score, style) and arrangement.marks.are_exact(arrangement.score, style)
   }
 
   claim if result is :dead_end(stuck) {

@@ -3,7 +3,7 @@
 part proofs/marking
 
 import ./checks { Check, all_checks, lists_every_place, tally }
-import ./meaning { breaks, is_out_of_range }
+import ./meaning { breaks, is_out_of_range, obeys }
 import ./meter { Position, Tick }
 import ./rules { Rule, Severity, Style }
 import ./score { NoteId, OutOfOrder, Score, check_order }
@@ -114,6 +114,11 @@ pub fn mark(score: Score, style: Style) -> Marks fails OutOfOrder {
 pub fn mark_ordered(score: Score, style: Style) -> Marks {
   proved require score.is_in_order()
   claim result.are_exact(score, style)
+  claim result.obeys_hard_rules()
+      == (obeys(score, style)
+        and every notes: List<NoteId> { not is_out_of_range(score, notes) }) by {
+    hard_marks_are_hard_breaches(result, score, style)
+  }
 
   var violations = range_violations(score)
   checks = all_checks(score, style)

@@ -5,6 +5,15 @@ import ./pitch { Interval, Pitch, Scale }
 import ./rules { Clashes, Fault, Figure, LineFault, Move, PairFault, Pairs, Style }
 import ./score { Line, Note, NoteId, Score }
 
+// No hard rule is broken by any notes of the score.
+pub spec fn obeys(score: Score, style: Style) -> Bool {
+  every rule in style.rules {
+    if rule.severity is :hard {
+      every notes: List<NoteId> { not breaks(score, style, rule.forbids, notes) }
+    }
+  }
+}
+
 // This is one note, which is outside its line's range.
 pub spec fn is_out_of_range(score: Score, notes: [NoteId]) -> Bool {
   if notes.size != 1 or not score.has(notes[0]) { return false }

@@ -117,3 +117,26 @@ proof fn one_more_rule(
         0
       }
 }
+
+proof fn hard_marks_are_hard_breaches(marks: Marks, score: Score, style: Style) {
+  require marks.are_exact(score, style)
+  claim marks.obeys_hard_rules()
+    == (obeys(score, style) and every notes: List<NoteId> { not is_out_of_range(score, notes) })
+
+  prove every mark in marks.violations {
+    count_marks(marks.violations, mark.rule, mark.severity, mark.notes) > 0
+  }
+
+  prove every rule in style.rules {
+    every notes: List<NoteId> {
+      if breaks(score, style, rule.forbids, notes) {
+        count_breaches(score, style, rule.name, rule.severity, notes) > 0
+          and count_marks(marks.violations, rule.name, rule.severity, notes) > 0
+      }
+    }
+  }
+
+  prove every notes: List<NoteId> {
+    if is_out_of_range(score, notes) { count_marks(marks.violations, range_rule, :hard, notes) > 0 }
+  }
+}
