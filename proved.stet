@@ -53,36 +53,124 @@ pub proof fn no_hard_rule_is_broken(voices: [Voice], style: Style, options: Opti
   }
 }
 
-// The harms that the textbook style is there to prevent, in terms of the notes alone.
-
-pub proof fn textbook_lines_never_leap_awkwardly(
+pub proof fn a_dead_end_names_the_beat_of_its_note(
   voices: [Voice],
-  line: Size,
-  index: Size,
-  scale: Scale,
+  style: Style,
   options: Options,
 ) {
-  require line < voices.size and not voices[line].is_melody
-  claim if compose(voices, textbook_style(scale), options) returns outcome {
-    if outcome is :arranged(arrangement)
-        and move_at(arrangement.score, line, index) is some((before, after)) {
-      size = (after.pitch - before.pitch).abs()
-      size <= 12 and size != 6 and size != 10 and size != 11
-    }
-  }
-
-  if compose(voices, textbook_style(scale), options) is :arranged(arrangement)
-      and move_at(arrangement.score, line, index) is not none {
-    notes = [NoteId { line, index: index - 1 }, NoteId { line, index }]
-    style = textbook_style(scale)
-    prove not breaks(arrangement.score, style, :in_line(:move_over(12)), notes)
-    prove not breaks(arrangement.score, style, :in_line(:move_by([6, 10, 11])), notes)
+  claim if compose(voices, style, options) returns outcome {
+    if outcome is :dead_end(stuck) { stuck.is_at_its_note(voices, options.meter) }
   }
 }
 
-// A note of a line and the one that leads straight into it, in order of time.
-spec fn move_at(score: Score, line: Int, index: Int) -> (Note, Note)? {
-  notes = (try score.lines.get(line)).notes
-  (before, after) = (try notes.get(index - 1), try notes.get(index))
+// The rest are the harms that the textbook style is there to prevent. They hold of any score that
+// obeys it, and so of every arrangement, and they're worded without the help of src/meaning.stet.
+
+pub proof fn no_line_leaps_awkwardly(score: Score, scale: Scale, id: NoteId) {
+  require obeys(score, textbook_style(scale))
+  claim if move_into(score, id) is some((before, after)) and not score.lines[id.line].is_melody {
+    size = (after.pitch - before.pitch).abs()
+    size <= 12 and size != 6 and size != 10 and size != 11
+  }
+
+  if move_into(score, id) is not none {
+    (style, notes) = (textbook_style(scale), [previous(id), id])
+    prove not breaks(score, style, :in_line(:move_over(12)), notes)
+    prove not breaks(score, style, :in_line(:move_by([6, 10, 11])), notes)
+  }
+}
+
+pub proof fn no_lines_cross(score: Score, scale: Scale, upper: NoteId, lower: NoteId) {
+  require obeys(score, textbook_style(scale)) and upper.line < lower.line
+  claim if note_at(score, upper) is some(a) and note_at(score, lower) is some(b) and overlap(a, b) {
+    a.pitch >= b.pitch
+  }
+
+  prove not breaks(score, textbook_style(scale), :between(:all_pairs, :crossing), [upper, lower])
+}
+
+pub proof fn no_lines_move_in_fifths_or_octaves(
+  score: Score,
+  scale: Scale,
+  upper: NoteId,
+  lower: NoteId,
+) {
+  require obeys(score, textbook_style(scale)) and upper.line < lower.line
+  claim if reached_perfect_together(score, upper, lower) is some((from_a, a, from_b, b)) {
+    (from_a.pitch - from_b.pitch).abs() % 12 != (a.pitch - b.pitch).abs() % 12
+  }
+
+  // Between the highest line and the lowest, the highest doesn't leap into one either.
+  claim if reached_perfect_together(score, upper, lower) is some((from_a, a, _, _))
+      and upper.line == 0
+      and lower.line == score.lines.size - 1 {
+    (a.pitch - from_a.pitch).abs() <= 2
+  }
+
+  if reached_perfect_together(score, upper, lower) is not none {
+    (style, notes) = (textbook_style(scale), [upper, lower, previous(upper), previous(lower)])
+    prove not breaks(score, style, :between(:all_pairs, :parallel([7])), notes)
+    prove not breaks(score, style, :between(:all_pairs, :parallel([0])), notes)
+    prove not breaks(score, style, :between(:outer, :direct([0, 7])), notes)
+  }
+}
+
+pub proof fn a_second_or_seventh_is_left_by_step(
+  score: Score,
+  scale: Scale,
+  upper: NoteId,
+  lower: NoteId,
+) {
+  require obeys(score, textbook_style(scale)) and upper.line < lower.line
+  claim if note_at(score, upper) is some(a)
+      and note_at(score, lower) is some(b)
+      and overlap(a, b)
+      and (a.pitch - b.pitch).abs() % 12 is 1 | 2 | 10 | 11 {
+    steps_on(score, upper) or steps_on(score, lower)
+  }
+
+  style = textbook_style(scale)
+  prove every rule in style.rules {
+    rule.severity is not :hard or not breaks(score, style, rule.forbids, [upper, lower])
+  }
+}
+
+spec fn note_at(score: Score, id: NoteId) -> Note? {
+  (try score.lines.get(id.line)).notes.get(id.index)
+}
+
+spec fn overlap(a: Note, b: Note) -> Bool {
+  a.span.start < b.span.end and b.span.start < a.span.end
+}
+
+spec fn previous(id: NoteId) -> NoteId { NoteId { ..id, index: max(id.index - 1, 0) } }
+
+// The note that leads straight into this one, and then this one.
+spec fn move_into(score: Score, id: NoteId) -> (Note, Note)? {
+  notes = (try score.lines.get(id.line)).notes
+  (before, after) = (try notes.get(id.index - 1), try notes.get(id.index))
   if before.span.end == after.span.start { (before, after) } else { none }
+}
+
+// The note leads straight into one that is a tone or a semitone away.
+spec fn steps_on(score: Score, id: NoteId) -> Bool {
+  note = note_at(score, id) else return false
+  next = score.lines[id.line].notes.get(id.index + 1) else return false
+  note.span.end == next.span.start and 1 <= (next.pitch - note.pitch).abs() <= 2
+}
+
+// The moves of two lines that go the same way at once, and reach a fifth, a unison or an octave.
+spec fn reached_perfect_together(
+  score: Score,
+  upper: NoteId,
+  lower: NoteId,
+) -> (Note, Note, Note, Note)? {
+  ((from_a, a), (from_b, b)) = (try move_into(score, upper), try move_into(score, lower))
+  is_together =
+    a.span.start == b.span.start and (a.pitch - from_a.pitch) * (b.pitch - from_b.pitch) > 0
+  if is_together and (a.pitch - b.pitch).abs() % 12 is 0 | 7 {
+    (from_a, a, from_b, b)
+  } else {
+    none
+  }
 }
