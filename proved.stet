@@ -75,7 +75,11 @@ pub proof fn no_line_leaps_awkwardly(score: Score, scale: Scale, id: NoteId) {
 
   if move_into(score, id) is not none {
     (style, notes) = (textbook_style(scale), [previous(id), id])
+
+    // One rule forbids the leaps over an octave.
     prove not breaks(score, style, :in_line(:move_over(12)), notes)
+
+    // Another forbids the tritone and the sevenths.
     prove not breaks(score, style, :in_line(:move_by([6, 10, 11])), notes)
   }
 }

@@ -22,10 +22,6 @@ pub fn decorate(edit score: Score, line: Size, voice: Voice, style: Style, lengt
       score.lines[line].notes[i] == (old score).lines[line].notes[i]
     }
 
-    invariant every i in index..voice.slots.size {
-      if voice.slots[i] is :pinned(note) { has_from(index, score.lines[line].notes, note) }
-    }
-
     // A leap from a pinned note stays, since filling it would shorten the pin.
     if voice.slots[index] is :open(_) {
       fill_leap(edit score, NoteId { line, index }, style, lengths)
@@ -108,7 +104,6 @@ fn run_from(note: Note, pitches: [Pitch], length: Length) -> List<Note>? {
   var run: List<Note> = [Note { ..note, span: Span { ..note.span, end: start } }]
   for done, pitch in pitches {
     invariant start == note.span.end - (pitches.size - done) * length
-    invariant are_in_order(run)
     invariant every part in run {
       note.span.start <= part.span.start and part.span.end <= start
     }
@@ -131,10 +126,6 @@ fn penalty_around(score: Score, style: Style, line: Size, span: Span) -> Int? {
   }
 
   total
-}
-
-spec fn has_from(first: Size, notes: [Note], note: Note) -> Bool {
-  any i in first..notes.size { notes[i] == note }
 }
 
 // Nothing has changed but the notes of one line.

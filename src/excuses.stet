@@ -1,5 +1,7 @@
 // Decides whether a clash is approached and resolved in a way that its rule allows.
 
+part proofs/excuses
+
 import ./meaning { is_excused, meeting_time, starts_settled }
 import ./meter { Span }
 import ./pitch { Pitch }
@@ -149,42 +151,4 @@ spec fn is_heard(heard: NoteId?, score: Score, line: Size, at: Int) -> Bool {
   claim if result and heard is some(id) { id.line == line and score.sounds(id, at) }
 
   every id: NoteId { (heard == id) == (id.line == line and score.sounds(id, at)) }
-}
-
-pub proof fn may_hold_is_exact(
-  excuse: Excuse,
-  score: Score,
-  style: Style,
-  clashes: Clashes,
-  note: NoteId,
-  other: NoteId,
-) {
-  about excuse.describes(score, note, other), is_excused(score, style, clashes, note, other)
-
-  require score.has(note) and score.has(other) and excuse.describes(score, note, other)
-
-  claim excuse.may_hold(clashes, style, id => score.pitch_of(id))
-    == is_excused(score, style, clashes, note, other)
-
-  notes = score.lines[note.line].notes
-  against = score.lines[other.line]
-  settles_exactly(score, clashes, excuse.resolution, excuse.landing, other.line)
-  if excuse.approach is :held(heard) { settles_exactly(score, clashes, note, heard, other.line) }
-}
-
-proof fn settles_exactly(score: Score, clashes: Clashes, note: NoteId, heard: NoteId?, line: Size) {
-  require score.has(note) and line < score.lines.size
-  require is_heard(heard, score, line, score.note(note).span.start)
-  claim may_settle(clashes, note, heard, id => score.pitch_of(id))
-    == starts_settled(clashes, score.note(note), score.lines[line])
-
-  at = score.note(note).span.start
-  prove if heard is some(id) {
-    score.sounds(id, at) and score.lines[line].notes[id.index] == score.note(id)
-  }
-
-  prove every index, sounding in score.lines[line].notes {
-    score.sounds(NoteId { line, index }, at) == (sounding.span.start <= at < sounding.span.end)
-      and (heard == NoteId { line, index }) == score.sounds(NoteId { line, index }, at)
-  }
 }

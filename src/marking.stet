@@ -153,7 +153,6 @@ fn range_violations(score: Score) -> List<Violation> {
     invariant are_range_marks_before(line_index, 0, violations, score)
 
     for index, note in line.notes {
-      invariant every violation in violations { violation.is_on_time(score) }
       invariant are_range_marks_before(line_index, index, violations, score)
 
       if line.range.has(note.pitch) { continue }

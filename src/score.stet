@@ -46,10 +46,6 @@ pub fn check_order(line: Str, spans: [Span]) fails OutOfOrder {
   }
 
   for index in 1..spans.size {
-    invariant every j in 0..min(index, spans.size) {
-      every i in 0..j { spans[i].end <= spans[j].start }
-    }
-
     if spans[index].start < spans[index - 1].end { fail OutOfOrder { line, index } }
   }
 }
