@@ -50,6 +50,12 @@ test "marks come in order of time, with their notes and penalties" {
   expect not marks.obeys_hard_rules() and marks.of_line(1).obeys_hard_rules()
 }
 
+test "a fault between two lines counts for each of them, and once in the total" {
+  fifths = Rule.soft("fifths", 5, :between(:all_pairs, :parallel([7])))
+  marks = mark(score_of(["G4 A4", "E4 E4", "C4 D4"]), in_c([fifths]))
+  expect [0, 1, 2].map(line => marks.of_line(line).penalty()) == [5, 0, 5] and marks.penalty() == 5
+}
+
 test "a line whose notes are out of order is refused" {
   score = Score { lines: [Line.melody(parse_notes("C4 D4").reversed())] }
   expect mark(score, in_c([])) fails OutOfOrder { line: "melody", index: 1 }
