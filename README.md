@@ -89,18 +89,41 @@ of chords, so pin the notes of a cadence if you want a particular one.
   parallel fifths`. If `is_certain` is false, a wider beam might get through.
 
 ## What's proved
-**Proved,** of every arrangement that `compose` returns, passing notes included
-([proved.stet](proved.stet)):
+The promises are stated in [proved.stet](proved.stet). They cover the calls that return: nothing
+proves that a call won't panic, or that `compose` finds an arrangement when there is one.
+
+**Proved of every arrangement,** passing notes included:
 - The melody comes back exactly as it was given.
 - Every pinned note is in its voice's line, with the same pitch, start and length.
-- Every note lies in its voice's range.
+- Every note lies in its voice's range, and the notes of a line are in order and don't overlap.
 
-**Checked on every call:** the finished score is marked afresh, and `compose` panics sooner than
-return one that breaks a hard rule.
+**Proved of marking,** both of `mark` and of an arrangement's marks:
+- Each breach of a rule or a range is marked once, with its rule, severity, notes and beat, and
+  nothing else is marked. The marks are in order of time, and `penalty()` adds up their penalties.
+- `mark` refuses a score just when some line's notes overlap or are out of order.
+
+These stop at [src/meaning.stet](src/meaning.stet), which says what it is to break each kind of rule,
+and at the definition of an accent in [src/meter.stet](src/meter.stet). No musician has checked those.
+
+**Checked on every call:** an arrangement breaks no hard rule. `compose` marks the finished score,
+and panics sooner than return one that breaks a hard rule. That check is proved to miss nothing.
+That the search and the decoration never set it off is only tested.
+
+**Proved of any score that breaks no hard rule of the textbook style,** such as an arrangement in it:
+- No line but the melody leaps by a tritone, a seventh or more than an octave.
+- No two lines cross, or move in parallel fifths or octaves.
+- The first and last lines never move the same way into a fifth or an octave with a leap on top.
+- Where two lines make a second or a seventh, one of them leaves it by step.
+
+**Proved of a dead end:** its voice, time and beat are those of the note that it names, counted in
+your meter, and its rules are in order of their `tries`.
 
 **Only tested,** by examples and against a slow, separate reading of the rules on random music:
-- Marking finds exactly the rules that are broken, and the penalties add up.
-- The lines keep their rhythms, and decoration never raises the penalty.
+- A dead end names the right note and just the rules that stopped it, and `so_far` leads up to it.
+  The counts of `tries` are tested by examples alone.
+- A dead end is called certain just when no version was dropped, and then no wider beam gets past it.
 - A beam with room for every version finds the cheapest undecorated lines whenever any are legal.
   A narrower one may miss them.
-- A dead end names the right beat and rules.
+- The lines keep their rhythms, new notes are in the scale, and decoration never raises the penalty.
+- The rest of the textbook style: its other clashes, its figures and its penalties.
+- `marks.of_line`, and reading and writing the notation.
