@@ -204,24 +204,44 @@ test "a dead end is where the longest lived versions die, and names just their r
   }
 
   stuck = dead_end_for(voices, style, Options { ..unlimited, meter }) else return
+  expect_as_modeled(stuck, voices, meter, style)
+}
+
+test "a range with no pitch of the scale is blamed only if some version gets that far" {
+  (slots, blamed) = each(("C#4 C#4 ?", "out of range"), ("C#4 D#4 ?", "move"))
+  style = Style {
+    scale: Scale { tonic: 60, degrees: [0] },
+    rules: [Rule.hard("move", :in_line(:move_over(0)))],
+  }
+
+  voices = [alto("C#4 D#4", slots)]
+  stuck = try dead_end_for(voices, style)
+  expect stuck.blockers.map(blocker => blocker.rule) == [blamed]
+  expect_as_modeled(stuck, voices, Meter {}, style)
+}
+
+fn expect_as_modeled(stuck: DeadEnd, voices: [Voice], meter: Meter, style: Style) {
   var causes = Map<Turn, Set<Text>>(), pasts = Map<Turn, Set<List<Text>>>()
   for score in model.every_score(voices, meter, style) {
     fatal = model.breaches(score, style).filter(breach => breach.severity is :hard)
     deaths = fatal.map(breach => fatal_turn(breach, score, voices, style) else panic("no flaw"))
-    death = try deaths.min()
+    death = deaths.min() else panic("a legal score was missed")
     pasts.get_or_insert(death, Set()).add(written_before(death.0, score))
     for index, breach in fatal {
       if deaths[index] == death { causes.get_or_insert(death, Set()).add(breach.rule) }
     }
   }
 
-  last = try causes.keys().max()
+  last = causes.keys().max() else panic("the model has no score")
+
+  // With no pitch to try, no other rule had a say.
+  if causes[last].has("out of range") { causes[last] = Set.of<Text>(["out of range"]) }
   expect stuck.at == last.0 and stuck.note.line == -last.2
   expect stuck.position == meter.position(last.0) and stuck.voice == voices[-last.2].name
   expect voices[stuck.note.line].slots[stuck.note.index].span().start == last.0
   expect causes.get(last) == Set.of(stuck.blockers.map(blocker => blocker.rule))
   expect stuck.blockers.map(blocker => -blocker.tries).is_sorted()
-  expect (try pasts.get(last)).has(written(stuck.so_far)) and stuck.so_far.meter == meter
+  expect pasts[last].has(written(stuck.so_far)) and stuck.so_far.meter == meter
 }
 
 fn written_before(at: Int, score: Score) -> List<Text> {

@@ -51,7 +51,8 @@ pub fn cost(score: Score, style: Style) -> Int? {
   total
 }
 
-// Fills the open slots in every way that the ranges and the scale allow.
+// Fills the open slots in every way that the ranges and the scale allow. Where they allow none, a
+// slot gets a pitch that is out of range, so that the notes before it can still be judged.
 pub fn every_score(voices: [Voice], meter: Meter, style: Style) -> List<Score> {
   var scores: List<Score> = [Score { lines: [], meter }]
   for voice in voices {
@@ -66,13 +67,17 @@ pub fn every_score(voices: [Voice], meter: Meter, style: Style) -> List<Score> {
 fn every_line(voice: Voice, scale: Scale) -> List<Line> {
   var tunes: List<List<Note>> = [[]]
   for slot in voice.slots {
-    options: List<Note> = match slot {
+    var options: List<Note> = match slot {
       :pinned(note) => [note]
       :open(span) => List
         .filled_by(128, pitch => Note { pitch, span })
         .filter(
           note => voice.range.low <= note.pitch <= voice.range.high and is_in(scale, note.pitch)
         )
+    }
+
+    if options.is_empty() and slot is :open(span) {
+      options.push(Note { pitch: (voice.range.high + 1) % 128, span })
     }
 
     tunes = tunes.flat_map(notes => options.map(note => notes + [note]))
