@@ -33,6 +33,14 @@ test "a note that is held into a clash has to resolve" {
   expect lines_for(voices, textbook_style(Scale.major(60))) == ["r:2 C5:4 B4:2", "E4:4 D4"]
 }
 
+test "a long note of the melody doesn't excuse a clash on a weak beat" {
+  // C5 is the cheaper note, but it's a seventh over D4 and is never resolved.
+  voices = [alto("B4 C5", "B4 ?"), melody("D4:4 C4")]
+  var style = textbook_style(Scale.major(60))
+  style.rules.retain(rule => rule.severity is :hard or rule.name == "repeated note")
+  expect lines_for(voices, style) == ["B4 B4", "D4:4 C4"]
+}
+
 test "nothing to write is no failure" {
   expect lines_for([], in_c([])) == []
   expect lines_for([melody(""), alto("C3 C4", "r")], textbook_style(Scale.major(60))) == ["", ""]

@@ -75,6 +75,10 @@ test "a clash may pass, be a neighbor or be suspended, and nothing else" {
   expect forbidden(["r:2 C5:4 D5:2", "E4:4 D4"]) == "unresolved clash"
 }
 
+test "a clash on a weak beat is no suspension, wherever the long note under it goes next" {
+  expect forbidden(["F4 C5 A4 F4 | G4:4", each("D4:4 E4", "D4:4 C4")]) == "unresolved clash"
+}
+
 // Returns the soft rules that some lines break, with their penalties.
 fn charged(lines: [Str]) -> Text {
   charges = mark(score_of(lines), c_major()).violations.filter_map(breach => {
