@@ -139,6 +139,30 @@ pub proof fn a_second_or_seventh_is_left_by_step(
   }
 }
 
+pub proof fn a_second_or_seventh_is_stepped_into_or_suspended(
+  score: Score,
+  scale: Scale,
+  upper: NoteId,
+  lower: NoteId,
+) {
+  require obeys(score, textbook_style(scale)) and upper.line < lower.line
+  claim if note_at(score, upper) is some(a)
+      and note_at(score, lower) is some(b)
+      and overlap(a, b)
+      and (a.pitch - b.pitch).abs() % 12 is 1 | 2 | 10 | 11 {
+    at = max(a.span.start, b.span.start)
+    steps_in(score, upper, at)
+      or steps_in(score, lower, at)
+      or is_suspended(score, a, at)
+      or is_suspended(score, b, at)
+  }
+
+  style = textbook_style(scale)
+  prove every rule in style.rules {
+    rule.severity is not :hard or not breaks(score, style, rule.forbids, [upper, lower])
+  }
+}
+
 spec fn note_at(score: Score, id: NoteId) -> Note? {
   (try score.lines.get(id.line)).notes.get(id.index)
 }
@@ -161,6 +185,18 @@ spec fn steps_on(score: Score, id: NoteId) -> Bool {
   note = note_at(score, id) else return false
   next = score.lines[id.line].notes.get(id.index + 1) else return false
   note.span.end == next.span.start and 1 <= (next.pitch - note.pitch).abs() <= 2
+}
+
+// The note starts at this time, a tone or a semitone from the one that leads into it.
+spec fn steps_in(score: Score, id: NoteId, at: Int) -> Bool {
+  (before, note) = move_into(score, id) else return false
+  note.span.start == at and 1 <= (note.pitch - before.pitch).abs() <= 2
+}
+
+// The note is held into this time, which is a bar line or a stronger point than the note ends on.
+spec fn is_suspended(score: Score, note: Note, at: Int) -> Bool {
+  weight = score.meter.weight(at)
+  note.span.start < at and (weight == 4 or weight > score.meter.weight(note.span.end))
 }
 
 // The moves of two lines that go the same way at once, and reach a fifth, a unison or an octave.
