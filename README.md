@@ -113,7 +113,8 @@ That the search and the decoration never set it off is only tested.
 - No line but the melody leaps by a tritone, a seventh or more than an octave.
 - No two lines cross, or move in parallel fifths or octaves.
 - The first and last lines never move the same way into a fifth or an octave with a leap on top.
-- Where two lines make a second or a seventh, one of them leaves it by step.
+- Where two lines make a second or a seventh, one of them leaves it by step. And one of them either
+  steps into it, or is held into it on a bar line or at a stronger point than its note ends on.
 
 **Proved of a dead end:** its voice, time and beat are those of the note that it names, counted in
 your meter, and its rules are in order of their `tries`.

@@ -2,7 +2,7 @@
 
 part proofs/excuses
 
-import ./meaning { is_excused, meeting_time, starts_settled }
+import ./meaning { is_accented_at, is_excused, meeting_time, starts_settled }
 import ./meter { Span }
 import ./pitch { Pitch }
 import ./rules { Clashes, Move, Style }
@@ -42,10 +42,11 @@ fn excuse_for(score: Score, note: NoteId, other: NoteId) -> Excuse? {
 
   span = score.note(note).span
   clash_start = max(span.start, score.note(other).span.start)
-  approach: Approach = if span.start < clash_start {
-    :held(score.sounding(other.line, span.start))
+  (approach, is_accented) = if span.start < clash_start {
+    held = Approach.held(score.sounding(other.line, span.start))
+    (held, score.meter.starts_strong(Span { start: clash_start, end: span.end }))
   } else {
-    :moved(try score.before(note))
+    (Approach.moved(try score.before(note)), score.meter.is_accented(span))
   }
 
   Excuse {
@@ -53,7 +54,7 @@ fn excuse_for(score: Score, note: NoteId, other: NoteId) -> Excuse? {
     approach,
     resolution: try score.after(note),
     landing: score.sounding(other.line, span.end),
-    is_accented: score.meter.is_accented(Span { start: clash_start, end: span.end }),
+    is_accented,
   }
 }
 
@@ -139,7 +140,7 @@ pub spec fn Excuse.describes(self, score: Score, note: NoteId, other: NoteId) ->
   @note == note
     and score.leads_into(note, @resolution)
     and is_heard(@landing, score, other.line, span.end)
-    and @is_accented == score.meter.accents(at, span.end)
+    and @is_accented == is_accented_at(score, score.note(note), at)
     and match @approach {
       :held(heard) => span.start < at and is_heard(heard, score, other.line, span.start)
       :moved(source) => span.start == at and score.leads_into(source, note)

@@ -204,7 +204,7 @@ pub spec fn is_excused(
   next.span.start == note.span.end
     and starts_settled(clashes, next, against)
     and any figure in clashes.figures {
-      figure.is_accented == score.meter.accents(at, note.span.end)
+      figure.is_accented == is_accented_at(score, note, at)
         and is_move(style, figure.exit, next.pitch - note.pitch)
         and match figure.entry {
           :held => note.span.start < at and starts_settled(clashes, note, against)
@@ -216,6 +216,16 @@ pub spec fn is_excused(
           }
         }
     }
+}
+
+// A note's clash at this time is accented. Syncopation counts only if the note starts with the
+// clash, or else any long note would make a suspension of whatever is played against it.
+pub spec fn is_accented_at(score: Score, note: Note, at: Int) -> Bool {
+  if note.span.start < at {
+    score.meter.is_strong(at, note.span.end)
+  } else {
+    score.meter.accents(at, note.span.end)
+  }
 }
 
 // The note is settled against whatever the other line is sounding when it starts.

@@ -52,14 +52,20 @@ pub fn Meter.position(self, at: Tick) -> Position {
   }
 }
 
-// Says whether a span starts on a bar line, starts at a stronger point of the bar than it ends, or
-// is syncopated. Accent is relative because beat 3 of 4 is weak among half notes, and strong among
-// quarter notes.
+// Says whether a span starts on a bar line, or at a stronger point of the bar than it ends. That is
+// relative because beat 3 of 4 is weak among half notes, and strong among quarter notes.
+pub fn Meter.starts_strong(self, span: Span) -> Bool {
+  claim result == @is_strong(span.start, span.end)
+
+  stress = @stress(span.start)
+  stress == :bar_line or Int(stress) > Int(@stress(span.end))
+}
+
+// Says whether a note that is played over this span is heard as accented.
 pub fn Meter.is_accented(self, span: Span) -> Bool {
   claim result == @accents(span.start, span.end)
 
-  stress = @stress(span.start)
-  stress == :bar_line or Int(stress) > Int(@stress(span.end)) or @is_syncopated(span)
+  @starts_strong(span) or @is_syncopated(span)
 }
 
 // Says whether a span is held through a beat that is stronger than its start. Half beats don't
@@ -119,8 +125,12 @@ pub spec fn Meter.is_outweighed(self, start: Int, end: Int) -> Bool {
   any at in start..end { @weight(at) > max(@weight(start), 1) }
 }
 
+pub spec fn Meter.is_strong(self, start: Int, end: Int) -> Bool {
+  @weight(start) == 4 or @weight(start) > @weight(end)
+}
+
 pub spec fn Meter.accents(self, start: Int, end: Int) -> Bool {
-  @weight(start) == 4 or @weight(start) > @weight(end) or @is_outweighed(start, end)
+  @is_strong(start, end) or @is_outweighed(start, end)
 }
 
 proof fn a_bar_line_is_near(meter: Meter, start: Tick) {

@@ -250,7 +250,7 @@ fn falls_on_accent(meter: Meter, note: Note, against: Note) -> Bool {
   at = max(note.span.start, against.span.start)
   weight = strength(meter, at)
   for tick in at..note.span.end {
-    if strength(meter, tick) > max(weight, 1) { return true }
+    if note.span.start == at and strength(meter, tick) > max(weight, 1) { return true }
   }
 
   weight == 4 or weight > strength(meter, note.span.end)

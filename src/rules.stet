@@ -119,8 +119,9 @@ pub fn Clashes.is_settled(self, a: Pitch, b: Pitch) -> Bool {
   @settled.has(interval(a, b))
 }
 
-// One way into a clash and out of it. A clash is accented if it falls on a bar line, falls at a
-// stronger point of the bar than its resolution, or its note is held through a stronger beat.
+// One way into a clash and out of it. A clash is accented if it falls on a bar line, or at a
+// stronger point of the bar than its resolution. For a note that moves into the clash, it's also
+// accented if that note is syncopated, by lasting through a stronger beat.
 pub data Figure { entry: Entry, exit: Move, is_accented: Bool }
 
 // A held note started before the clash did, and was settled against the other line then.
