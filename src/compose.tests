@@ -41,6 +41,19 @@ test "a long note of the melody doesn't excuse a clash on a weak beat" {
   expect lines_for(voices, style) == ["B4 B4", "D4:4 C4"]
 }
 
+const perfect_opening = Rule.hard("opening", :between(:outer, :opening_outside([0, 7])))
+
+test "a voice that enters after the tune's pickup obeys a hard rule about the opening" {
+  voices = [melody("G4 | C5:4"), alto("D3 B3", "r | ?:4")]
+  expect lines_for(voices, in_c([perfect_opening])) == ["G4 C5:4", "r F3:4"]
+}
+
+test "passing notes don't spoil an opening that comes partway through a note" {
+  voices = [melody("r:2 C5 | C5:4"), alto("F3 C4", "?:4 C4")]
+  expect lines_for(voices, in_c([perfect_opening]), Options { passing_lengths: [beat] })
+    == ["r:2 C5 C5:4", "F3:4 C4"]
+}
+
 test "nothing to write is no failure" {
   expect lines_for([], in_c([])) == []
   expect lines_for([melody(""), alto("C3 C4", "r")], textbook_style(Scale.major(60))) == ["", ""]

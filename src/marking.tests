@@ -79,6 +79,15 @@ test "the opening and the close are where the first and the last notes meet" {
   expect marked_between(:closing_outside([0]), "E4 D5", "C4 D4") == ""
 }
 
+test "an opening is judged after a pickup, and a close is judged before a tail" {
+  expect marked_between(:opening_outside([0, 7]), "G4 C5 G5", "r E3 C3") == "1"
+  expect marked_between(:opening_outside([0, 7]), "r C5 G5", "B2 E3 C3") == "1"
+  expect marked_between(:opening_outside([0, 7]), "A4 C5 E5", "r C3 C3") == ""
+  expect marked_between(:closing_outside([0]), "C5 C5 G4", "C3 E3") == "1"
+  expect marked_between(:closing_outside([0]), "C5 C5", "C3 E3 A2") == "1"
+  expect marked_between(:closing_outside([0]), "E5 C5 G4", "C3 C3") == ""
+}
+
 test "parallels need both lines to move the same way at once" {
   fifths = PairFault.parallel([7])
   expect marked_between(fifths, each("G4 A4", "G4 A5"), "C4 D4") == "1"
