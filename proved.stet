@@ -1,7 +1,8 @@
 // The package's promises, stated of the calls that a user makes.
 
 import ./descant {
-  Note, NoteId, Options, Scale, Score, Slot, Style, Voice, compose, mark, textbook_style,
+  Note, NoteId, Options, Pairs, Rule, Scale, Score, Slot, Style, Tick, Voice, compose, mark,
+  textbook_style,
 }
 import ./src/meaning { breaks, obeys }
 
@@ -61,6 +62,55 @@ pub proof fn a_dead_end_names_the_beat_of_its_note(
   claim if compose(voices, style, options) returns outcome {
     if outcome is :dead_end(stuck) { stuck.is_at_its_note(voices, options.meter) }
   }
+}
+
+// No rhythm gets two lines past a hard rule about how they open or close. It's worded by what is
+// heard, without the help of src/meaning.stet.
+pub proof fn lines_open_and_close_as_told(
+  score: Score,
+  style: Style,
+  rule: Rule,
+  upper: NoteId,
+  lower: NoteId,
+  at: Tick,
+) {
+  require obeys(score, style) and style.rules.has(rule) and rule.severity is :hard
+  require upper.line < lower.line and score.sounds(upper, at) and score.sounds(lower, at)
+
+  spec interval = (score.note(upper).pitch - score.note(lower).pitch).abs() % 12
+  claim if rule.forbids is :between(pairs, :opening_outside(allowed))
+      and is_always_among(pairs, score, upper, lower)
+      and every time: Int {
+        time >= at or not are_both_heard(score, upper.line, lower.line, time)
+      } {
+    any one in allowed { one == interval }
+  }
+
+  claim if rule.forbids is :between(pairs, :closing_outside(allowed))
+      and is_always_among(pairs, score, upper, lower)
+      and every time: Int {
+        time <= at or not are_both_heard(score, upper.line, lower.line, time)
+      } {
+    any one in allowed { one == interval }
+  }
+
+  // Any two notes that overlap are both heard as they begin to, and just before they part.
+  prove every i, a in score.lines[upper.line].notes {
+    every j, b in score.lines[lower.line].notes {
+      (first, last) = (max(a.span.start, b.span.start), min(a.span.end, b.span.end) - 1)
+      (high, low) = (NoteId { ..upper, index: i }, NoteId { ..lower, index: j })
+      if overlap(a, b) {
+        score.sounds(high, first)
+          and score.sounds(low, first)
+          and score.sounds(high, last)
+          and score.sounds(low, last)
+          and are_both_heard(score, upper.line, lower.line, first)
+          and are_both_heard(score, upper.line, lower.line, last)
+      }
+    }
+  }
+
+  prove not breaks(score, style, rule.forbids, [upper, lower])
 }
 
 // The rest are the harms that the textbook style is there to prevent. They hold of any score that
@@ -169,6 +219,19 @@ spec fn note_at(score: Score, id: NoteId) -> Note? {
 
 spec fn overlap(a: Note, b: Note) -> Bool {
   a.span.start < b.span.end and b.span.start < a.span.end
+}
+
+spec fn are_both_heard(score: Score, upper: Int, lower: Int, at: Int) -> Bool {
+  (any id: NoteId { id.line == upper and score.sounds(id, at) })
+    and any id: NoteId { id.line == lower and score.sounds(id, at) }
+}
+
+// The notes' lines are one of these pairs, whichever other lines are resting.
+spec fn is_always_among(pairs: Pairs, score: Score, upper: NoteId, lower: NoteId) -> Bool {
+  (is_first, is_last) = (upper.line == 0, lower.line == score.lines.size - 1)
+  pairs == :all_pairs
+    or (pairs == :with_bass and is_last)
+    or (pairs == :outer and is_first and is_last)
 }
 
 spec fn previous(id: NoteId) -> NoteId { NoteId { ..id, index: max(id.index - 1, 0) } }
