@@ -27,6 +27,8 @@
   listed as one.
 - If a range has no pitch of the scale, the dead end names the rule "out of range".
 - A rest ends a line's motion, so no leap, parallel or resolution reaches across one.
+- Two lines open where they first sound together, and close where they last do. So a pickup in one
+  line is passed over, and a voice that enters late or leaves early is judged where it does so.
 - Hard rules hold before decoration too. A forbidden leap isn't written in the hope of filling it.
 - Passing notes take their time from the end of the note before the leap, so a leap from a pinned
   note is never filled. A leap is filled all the way, by steps of the scale, or not at all.

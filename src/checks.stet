@@ -236,7 +236,7 @@ fn Meeting.is_among(self, pairs: Pairs) -> Bool {
 
 // Returns the notes that could make a fault here, or none if the rhythm rules it out.
 fn Meeting.notes_for(self, fault: PairFault, score: Score) -> List<NoteId>? {
-  claim if score.has(@upper) and score.has(@lower) {
+  claim if score.is_in_order() and score.overlap(@upper, @lower) {
     every notes: List<NoteId> {
       (result == notes)
         == (notes.size >= 2
@@ -251,8 +251,8 @@ fn Meeting.notes_for(self, fault: PairFault, score: Score) -> List<NoteId>? {
   match fault {
     :clash(_) | :crossing | :closer_than(_) | :wider_than(_) => pair
     :struck(_) => if both_start { pair } else { none }
-    :opening_outside(_) => if pair.all(id => id.index == 0) { pair } else { none }
-    :closing_outside(_) => if pair.all(id => score.is_last(id)) { pair } else { none }
+    :opening_outside(_) => if score.is_first_meeting(@upper, @lower) { pair } else { none }
+    :closing_outside(_) => if score.is_last_meeting(@upper, @lower) { pair } else { none }
     :similar_motion | :parallel(_) | :direct(_) => {
       if both_start { pair + [try score.before(@upper), try score.before(@lower)] } else { none }
     }

@@ -72,7 +72,7 @@ test "distances are judged whenever either line starts a note" {
   expect marked_between(:struck([7]), "G4:2 A4", "E4 C4 D3 D4") == "2"
 }
 
-test "the opening and the close are where the first and the last notes meet" {
+test "the opening and the close are where two lines first and last sound together" {
   expect marked_between(:opening_outside([0]), "r E4 F4", "C4:2 D4") == "1"
   expect marked_between(:opening_outside([0]), "C5 F4", "C4 D4") == ""
   expect marked_between(:closing_outside([0]), "E4 F4 A4", "C4 D4:2") == "2"

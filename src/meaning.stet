@@ -102,17 +102,38 @@ pub spec fn is_timed_for(score: Score, fault: PairFault, notes: [NoteId]) -> Boo
   match fault {
     :clash(_) | :crossing | :closer_than(_) | :wider_than(_) => notes.size == 2
     :struck(_) => notes.size == 2 and both_start
-    :opening_outside(_) => notes.size == 2 and upper.index == 0 and lower.index == 0
-    :closing_outside(_) => {
-      notes.size == 2
-        and upper.index + 1 == score.lines[upper.line].notes.size
-        and lower.index + 1 == score.lines[lower.line].notes.size
-    }
+    :opening_outside(_) => notes.size == 2 and meet_first(score, upper, lower)
+    :closing_outside(_) => notes.size == 2 and meet_last(score, upper, lower)
     :similar_motion | :parallel(_) | :direct(_) => {
       notes.size == 4
         and both_start
         and score.leads_into(notes[2], upper)
         and score.leads_into(notes[3], lower)
+    }
+  }
+}
+
+// The two notes' lines never sound together before these notes do.
+pub spec fn meet_first(score: Score, upper: NoteId, lower: NoteId) -> Bool {
+  require score.has(upper) and score.has(lower)
+
+  every a in score.lines[upper.line].notes {
+    every b in score.lines[lower.line].notes {
+      start = max(a.span.start, b.span.start)
+      if start < min(a.span.end, b.span.end) { start >= meeting_time(score, upper, lower) }
+    }
+  }
+}
+
+// The two notes' lines never sound together after these notes do.
+pub spec fn meet_last(score: Score, upper: NoteId, lower: NoteId) -> Bool {
+  require score.has(upper) and score.has(lower)
+
+  parting_time = min(score.note(upper).span.end, score.note(lower).span.end)
+  every a in score.lines[upper.line].notes {
+    every b in score.lines[lower.line].notes {
+      end = min(a.span.end, b.span.end)
+      if max(a.span.start, b.span.start) < end { end <= parting_time }
     }
   }
 }

@@ -13,6 +13,8 @@ pub data Span { start: Tick, end: Tick } where start < end
 
 pub fn Span.length(self) -> Length { @end - @start }
 
+pub fn Span.overlaps(self, other: Span) -> Bool { @start < other.end and other.start < @end }
+
 // The pickup is the number of ticks before the first full bar.
 pub data Meter { beats_per_bar: u16 = 4, pickup: Tick = 0 } where beats_per_bar >= 1
 

@@ -188,9 +188,8 @@ fn faulty_notes(
     :closer_than(limit) => width < limit
     :wider_than(limit) => width > limit
     :struck(set) => a.span.start == b.span.start and set.has(width % 12)
-    :opening_outside(set) => upper.notes[0] == a and lower.notes[0] == b and not set.has(width % 12)
-    :closing_outside(set) =>
-      upper.notes.last() == a and lower.notes.last() == b and not set.has(width % 12)
+    :opening_outside(set) => meetings(upper, lower).first() == (a, b) and not set.has(width % 12)
+    :closing_outside(set) => meetings(upper, lower).last() == (a, b) and not set.has(width % 12)
     :similar_motion | :parallel(_) | :direct(_) => {
       (some(from_a), some(from_b)) = (previous(upper, a), previous(lower, b)) else return []
       return if is_motion_fault(fault, style, from_a, a, from_b, b) {
@@ -202,6 +201,12 @@ fn faulty_notes(
   }
 
   if is_fault { [a, b] } else { [] }
+}
+
+// Returns each two notes of the lines that sound together, in order of time.
+fn meetings(upper: Line, lower: Line) -> List<(Note, Note)> {
+  pairs = upper.notes.flat_map(a => lower.notes.map(b => (a, b)))
+  pairs.filter(((a, b)) => max(a.span.start, b.span.start) < min(a.span.end, b.span.end))
 }
 
 fn is_motion_fault(

@@ -62,8 +62,8 @@ pub type PairFault =
   | closer_than(Semitones)
   | wider_than(Semitones)
   | struck(List<Interval>)  // Both start a note, at one of these intervals.
-  | opening_outside(List<Interval>)  // Their first notes make none of these intervals.
-  | closing_outside(List<Interval>)  // Their last notes make none of these intervals.
+  | opening_outside(List<Interval>)  // The first interval that they make is none of these.
+  | closing_outside(List<Interval>)  // The last interval that they make is none of these.
   | similar_motion  // Both move at once, in the same direction.
   | parallel(List<Interval>)  // Similar motion from one of these intervals to the same one.
   | direct(List<Interval>)  // Similar motion into one of these from another, with a leap on top.

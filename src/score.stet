@@ -1,6 +1,6 @@
 // Written music: notes, the lines that they make, and a score of lines that sound together.
 
-import ./meaning { is_run }
+import ./meaning { is_run, meet_first, meet_last }
 import ./meter { Meter, Span, Tick }
 import ./pitch { Pitch, Range, full_range }
 
@@ -113,6 +113,40 @@ pub fn Score.sounding(self, line: Size, at: Tick) -> NoteId? {
   if (try notes.get(index)).span.start <= at { NoteId { line, index } } else { none }
 }
 
+// Says whether two overlapping notes are the first of their lines to sound together.
+pub fn Score.is_first_meeting(self, a: NoteId, b: NoteId) -> Bool {
+  claim if @is_in_order() and @overlap(a, b) { result == meet_first(self, a, b) }
+
+  (own, other) = (@lines[a.line], @lines[b.line])
+  if other.notes.get(b.index - 1) is some(note) and note.span.overlaps(@note(a).span) {
+    return false
+  }
+
+  // Going backward stops at the latest meeting, so a long solo is passed over just once.
+  own.notes[..a.index].find_last_where(note => other.sounds_during(note.span)) is none
+}
+
+// Says whether two overlapping notes are the last of their lines to sound together.
+pub fn Score.is_last_meeting(self, a: NoteId, b: NoteId) -> Bool {
+  claim if @is_in_order() and @overlap(a, b) { result == meet_last(self, a, b) }
+
+  (own, other) = (@lines[a.line], @lines[b.line])
+  if other.notes.get(b.index + 1) is some(note) and note.span.overlaps(@note(a).span) {
+    return false
+  }
+
+  not own.notes[a.index + 1..].any(note => other.sounds_during(note.span))
+}
+
+fn Line.sounds_during(self, span: Span) -> Bool {
+  claim if are_in_order(@notes) {
+    result == any note in @notes { note.span.overlaps(span) }
+  }
+
+  @notes.get(@notes.partition_point(note => note.span.end <= span.start)) is some(first)
+    and first.span.start < span.end
+}
+
 // Returns the notes that are sounding at a time, from the highest line to the lowest.
 pub fn Score.chord_at(self, at: Tick) -> List<NoteId> {
   claim if @is_in_order() { @is_chord(result, at) }
@@ -169,6 +203,10 @@ pub spec fn Score.has(self, id: NoteId) -> Bool {
 
 pub spec fn Score.sounds(self, id: NoteId, at: Int) -> Bool {
   @has(id) and @note(id).span.start <= at < @note(id).span.end
+}
+
+pub spec fn Score.overlap(self, a: NoteId, b: NoteId) -> Bool {
+  @has(a) and @has(b) and @note(a).span.overlaps(@note(b).span)
 }
 
 // The second note comes straight after the first, with no rest between them.

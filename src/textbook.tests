@@ -102,5 +102,5 @@ test charged {
   ["C6", "C4"]              => "bare octave 3, wide spacing 3"
   ["C5", "A4", "C4"]        => "bare octave 3, inverted last chord 30"
   ["C5", "G4", "F4", "C4"]  => "bare octave 3, inverted last chord 30, struck clash 8, struck clash 8"
-  ["C5 D5 C5", "F4 G4:1/2"] => "bare fifth 1, bare fifth 1, similar motion 1"
+  ["C5 D5 C5", "F4 G4:1/2"] => "bare fifth 1, bare fifth 1, similar motion 1, weak ending 30"
 }
