@@ -11,6 +11,11 @@ test "a length holds until the next one, and a rest leaves a gap" {
     == [(60, 0, 480), (62, 480, 720), (64, 960, 1200)]
 }
 
+test "a bar line is ignored, even if it touches a note or is doubled" {
+  expect parse_notes(each("C4:2 D4|E4", "|C4:2| D4 E4|", "C4:2 D4 | E4 ||"))
+    == parse_notes("C4:2 D4 E4")
+}
+
 test "a length has to be a positive whole number of ticks" {
   length = each("", "0", "-1", "1/0", "-1/-1", "1/7", "1.5", "9223372036854775807")
   expect parse_notes("C4:{length}") fails :bad_length(_)
