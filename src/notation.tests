@@ -1,3 +1,6 @@
+import random
+import ./samples { pick }
+
 test "pitches are read with their accidentals and octaves" {
   expect ["C4", "F#4", "Bb3", "Cb4", "F##2", "C-1", "G9"].map(name => parse_pitch(name))
     == [60, 66, 58, 59, 43, 0, 127]
@@ -14,6 +17,18 @@ test "a length holds until the next one, and a rest leaves a gap" {
 test "a bar line is ignored, even if it touches a note or is doubled" {
   expect parse_notes(each("C4:2 D4|E4", "|C4:2| D4 E4|", "C4:2 D4 | E4 ||"))
     == parse_notes("C4:2 D4 E4")
+}
+
+test "any run of spaces and bar lines just parts two words" (seed: u64) {
+  var rng = random.new(seed), plain = "", barred = ""
+  for _ in 0..rng.below(8) {
+    word = pick(edit rng, ["C4", "Bb3:2", "F#4:1/2", "r", "r:3", "?", "?:3/2"])
+    plain.add("{word} ")
+    barred.add(word)
+    for _ in 0..=rng.below(3) { barred.add(pick(edit rng, ["|", "|", " ", "\t", "\r\n"])) }
+  }
+
+  expect parse_slots(each("", "|") + barred) == parse_slots(plain)
 }
 
 test "a length has to be a positive whole number of ticks" {
