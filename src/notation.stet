@@ -1,8 +1,8 @@
 // Music as text, such as "C4:2 D4 r:1 F#4:1/2 Bb3".
 //
 // A word is a pitch, `r` for a rest, or `?` for an open slot. A length in beats may follow a colon,
-// and holds for later words too. Until one is given, the length is one beat. A `|` is ignored, so
-// it can stand for a bar line.
+// and holds for later words too. Until one is given, the length is one beat. A `|` counts as a
+// space, so it can stand for a bar line.
 
 import ./meter { Length, Span, Tick, beat, in_beats }
 import ./pitch { Pitch, Range }
@@ -68,11 +68,13 @@ pub fn parse_slots(text: Str) -> List<Slot> fails BadNotation {
   })
 }
 
+const separators = ascii_set_where(c => c.is_space() or c == '|')
+
 // Works out when each word sounds, and leaves out the rests.
 fn timed_names(text: Str) -> List<(Str, Span)> fails BadNotation {
   var names = List<(Str, Span)>(), start: Tick = 0, length: Length = beat
-  for word in text.words() {
-    if word == "|" { continue }
+  for word in text.split_in(separators) {
+    if word.is_empty() { continue }
     (name, beats) = word.cut(':')
     if beats is some(written) { length = length_of(written) else fail :bad_length(word) }
     end = Tick.of(start + length) else fail :bad_length(word)
