@@ -7,6 +7,16 @@
   in full, give it as an ordinary voice whose notes are all pinned.
 - **Do intervals depend on spelling?** The spec speaks of distances, so they are counted in
   semitones. No rule can tell an augmented second from a minor third.
+- **How long may a suspension wait?** There's no limit. So a drone that ends by stepping down excuses
+  a clash on each bar line above it, even one that is leapt into and out of. The alternative is to
+  require a resolution within a bar, which would forbid most clashes over a pedal note.
+- **Is a chord judged again when its bass drops out?** No: two lines are judged only when one of them
+  starts a note. So `C5:4` and `G4:4` over `C3:1` get no mark for the bare fourth that is left.
+- **Do 9/8 and 12/8 need their own accents?** A meter has only a count of beats, so with nine to a
+  bar, beats 4 and 7 are weak and may carry a passing clash. Counting dotted beats, with lengths in
+  thirds, gets the accents right.
+- **Should pins that break a hard rule by themselves be a certain dead end?** It's called certain
+  only if no version was dropped on the way, so it may suggest a wider beam that can't help.
 
 ## Rules that must always hold
 1. My melody comes back exactly as I gave it.

@@ -56,7 +56,8 @@ List the voices from the highest to the lowest. The melody may stand anywhere am
 | `beam_width` | 100 | How many versions are kept. |
 | `passing_lengths` | 2, 1 and ½ beats | The lengths to try for passing notes. `[]` turns them off. |
 
-Four voices of 32 notes take about 50 ms. The time grows in step with the length and the beam.
+Four voices of 32 notes take about 50 ms. The time grows in step with the length and the beam,
+except over a drone that leads into another note: 2,000 notes over one take 5 s, and not 1 s.
 
 ## Rules
 A `Style` is a scale to draw notes from, and a list of rules. Each rule forbids a fault, and is hard
@@ -108,6 +109,9 @@ and at the definition of an accent in [src/meter.stet](src/meter.stet). No music
 **Checked on every call:** an arrangement breaks no hard rule. `compose` marks the finished score,
 and panics sooner than return one that breaks a hard rule. That check is proved to miss nothing.
 That the search and the decoration never set it off is only tested.
+
+**Proved of any score that breaks no hard rule:** if one says how two lines must open or close, it
+holds where they first or last sound together, whatever pickups and rests they have.
 
 **Proved of any score that breaks no hard rule of the textbook style,** such as an arrangement in it:
 - No line but the melody leaps by a tritone, a seventh or more than an octave.
