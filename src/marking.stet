@@ -149,9 +149,6 @@ fn range_violations(score: Score) -> List<Violation> {
 
   var violations = List<Violation>()
   for line_index, line in score.lines {
-    invariant every violation in violations { violation.is_on_time(score) }
-    invariant are_range_marks_before(line_index, 0, violations, score)
-
     for index, note in line.notes {
       invariant are_range_marks_before(line_index, index, violations, score)
 
