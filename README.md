@@ -111,7 +111,8 @@ and panics sooner than return one that breaks a hard rule. That check is proved 
 That the search and the decoration never set it off is only tested.
 
 **Proved of any score that breaks no hard rule:** if one says how two lines must open or close, it
-holds where they first or last sound together, whatever pickups and rests they have.
+holds where they first or last sound together, whatever pickups and rests they have. Which pairs
+count as outer, adjacent and so on is decided by the lines that are sounding there.
 
 **Proved of any score that breaks no hard rule of the textbook style,** such as an arrangement in it:
 - No line but the melody leaps by a tritone, a seventh or more than an octave.
