@@ -1,22 +1,7 @@
 # Notes
 
 ## Open questions
-- **Is the melody itself judged?** The spec says both that it never changes and that every returned
-  note obeys every hard rule. A tune with one wide leap could then never be accompanied. So rules
-  about a single line skip the melody, and rules between two lines include it. To have a tune judged
-  in full, give it as an ordinary voice whose notes are all pinned.
-- **Do intervals depend on spelling?** The spec speaks of distances, so they are counted in
-  semitones. No rule can tell an augmented second from a minor third.
-- **How long may a suspension wait?** There's no limit. So a drone that ends by stepping down excuses
-  a clash on each bar line above it, even one that is leapt into and out of. The alternative is to
-  require a resolution within a bar, which would forbid most clashes over a pedal note.
-- **Is a chord judged again when its bass drops out?** No: two lines are judged only when one of them
-  starts a note. So `C5:4` and `G4:4` over `C3:1` get no mark for the bare fourth that is left.
-- **Do 9/8 and 12/8 need their own accents?** A meter has only a count of beats, so with nine to a
-  bar, beats 4 and 7 are weak and may carry a passing clash. Counting dotted beats, with lengths in
-  thirds, gets the accents right.
-- **Should pins that break a hard rule by themselves be a certain dead end?** It's called certain
-  only if no version was dropped on the way, so it may suggest a wider beam that can't help.
+None.
 
 ## Rules that must always hold
 1. My melody comes back exactly as I gave it.
@@ -25,8 +10,13 @@
 4. The lines that I get back break no hard rule, even after decoration.
 5. If no version survives, I'm told the beat and the rules that stopped them.
 6. Marking finds every broken rule and invents none, and the penalties add up to what was marked.
+7. In the textbook style, each companion note that I get back belongs to every chord that it sounds
+   under, or is a passing note, a neighbor note or a suspension, even after decoration.
+8. With no chart, the rules about chords and the limits to where there's no chord change no answer.
 
 ## Other rules
+- Rules about a single line skip the melody, and rules between two lines include it. To have a tune
+  judged in full, give it as an ordinary voice whose notes are all pinned.
 - A pinned note is judged like any other. Pins that break a hard rule are a dead end, and a pin
   outside its voice's range is refused when the voice is made. A pin needn't be in the scale.
 - Notes of one line that overlap or are out of order are refused.
@@ -35,7 +25,8 @@
   one that was still waiting for its resolution.
 - A dead end's rules are listed from the one that stopped the most tries. Rules that share a name are
   listed as one.
-- If a range has no pitch of the scale, the dead end names the rule "out of range".
+- If a range has no pitch of the scale, nor of the chord that an open note starts under, the dead end
+  names the rule "out of range".
 - A rest ends a line's motion, so no leap, parallel or resolution reaches across one.
 - Two lines open where they first sound together, and close where they last do. So a pickup in one
   line is passed over, and a voice that enters late or leaves early is judged where it does so.
@@ -44,3 +35,35 @@
   note is never filled. A leap is filled all the way, by steps of the scale, or not at all.
 - A fault between two lines counts in the penalty of each, and once in the total.
 - Only the cheapest version is returned.
+
+## Rules about chords
+- Each symbol of a chart begins a new chord, even a repeated one.
+- An unknown symbol, a bass that isn't a tone of its chord, and chords that overlap or are out of
+  order are refused.
+- An open note may take the scale's pitches, or the tones of the chord that it starts under. Passing
+  notes come from the scale alone.
+- A foreign note is judged once for each chord that it overlaps, at the later of their starts, even
+  if no note starts there. It's always accented where the chord begins. In its figure, a note is
+  settled if it starts under no chord, or is a tone of the one that it starts under.
+- A chord's seventh is judged only if it ends when the chord does and its line goes straight on. It
+  has to repeat or step down. The mark has both notes, at the start of the second.
+- Foreign notes and unresolved sevenths aren't looked for in the melody.
+- The bass, a missing tone and a doubled leading note are judged just where a chord begins, if two or
+  more lines are sounding. Held notes and the melody count. Their marks have the last-listed line's
+  note, all the sounding notes, and all the leading notes.
+- The leading note is a semitone below the tonic of the style's scale, even if the scale lacks it.
+- A rule that is limited to where there's no chord goes by the time of its mark.
+- A dead end is at the start of the note that it names, even if that note is stopped by a chord that
+  begins while it's held.
+
+## Limits
+- Intervals and chord tones are counted in semitones, whatever their spelling. No rule can tell an
+  augmented second from a minor third.
+- A suspension may wait any time. So a drone that ends by stepping down excuses a clash on each bar
+  line above it, even one that is leapt into and out of, and is excused under each later chord.
+- Two lines are judged only when one of them starts a note, and not again when the bass drops out. So
+  `C5:4` and `G4:4` over `C3:1` get no mark for the bare fourth that is left.
+- 9/8 and 12/8 have no accents of their own, so with nine beats to a bar, beats 4 and 7 are weak.
+  Counting dotted beats, with lengths in thirds, gets the accents right.
+- A dead end is called certain only if no version was dropped on the way. So for pins that break a
+  hard rule by themselves, it may suggest a wider beam that can't help.
