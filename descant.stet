@@ -7,6 +7,7 @@
 
 pub module
 
+import ./src/chart as charts
 import ./src/compose as composer
 import ./src/marking
 import ./src/meter
@@ -21,6 +22,7 @@ import ./src/voice
 pub type BeamWidth = search.BeamWidth
 
 pub type Pitch = pitches.Pitch
+pub type PitchClass = pitches.PitchClass
 pub type Semitones = pitches.Semitones
 pub type Interval = pitches.Interval
 pub type Range = pitches.Range
@@ -41,6 +43,11 @@ pub type Line = scores.Line
 pub type Score = scores.Score
 pub type Slot = voice.Slot
 pub type Voice = voice.Voice
+
+pub type Chart = charts.Chart
+pub type Chord = charts.Chord
+pub type Quality = charts.Quality
+pub type Tone = charts.Tone
 
 pub type Style = rules.Style
 pub type Rule = rules.Rule
@@ -64,6 +71,7 @@ pub type Violation = marking.Violation
 
 pub type Spelling = notation.Spelling
 pub type BadNotation = notation.BadNotation
+pub type BadChart = charts.BadChart
 pub type OutOfOrder = scores.OutOfOrder
 pub type PinOutOfRange = voice.PinOutOfRange
 
@@ -98,6 +106,9 @@ pub fn parse_notes(text: Str) -> List<Note> fails BadNotation { notation.parse_n
 
 // Reads a rhythm in the same notation, where `?` is an open slot and a pitch is a pinned note.
 pub fn parse_slots(text: Str) -> List<Slot> fails BadNotation { notation.parse_slots(text) }
+
+// Reads chords such as "G:2 D7/F# | Em:1 r Am", which are timed as notes are. `r` means no chord.
+pub fn parse_chart(text: Str) -> Chart fails BadNotation | BadChart { notation.parse_chart(text) }
 
 pub fn pitch_name(pitch: Pitch, spelling: Spelling = :sharps) -> Text {
   notation.pitch_name(pitch, spelling)

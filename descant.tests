@@ -32,6 +32,9 @@ test "a refusal says what was wrong" {
     == "note 2 of alto starts before note 1 has ended"
   expect "{PinOutOfRange { voice: "alto", index: 0 }}"
     == "note 1 of alto is pinned outside the voice's range"
+  expect "{BadNotation.bad_chord("H7")}" == `"H7" isn't a chord such as G, F#m, Bbmaj7 or D7/F#`
+  expect "{BadChart.foreign_bass(0)}" == "the bass of chord 1 isn't one of its tones"
+  expect "{BadChart.out_of_order(1)}" == "chord 2 starts before chord 1 has ended"
 }
 
 expect pitch_name(61) == "C#4" and pitch_name(61, :flats) == "Db4"

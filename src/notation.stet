@@ -2,15 +2,16 @@
 //
 // A word is a pitch, `r` for a rest, or `?` for an open slot. A length in beats may follow a colon,
 // and holds for later words too. Until one is given, the length is one beat. A `|` counts as a
-// space, so it can stand for a bar line.
+// space, so it can stand for a bar line. In a chart, a word is a chord's symbol or `r`.
 
+import ./chart { BadChart, Chart, Chord, Quality }
 import ./meter { Length, Span, Tick, beat, in_beats }
-import ./pitch { Pitch, Range }
+import ./pitch { Pitch, PitchClass, Range }
 import ./score { Note, OutOfOrder, check_order }
 import ./voice { Slot }
 
 // Each case holds the text that couldn't be read.
-pub type BadNotation = bad_pitch(Text) | bad_length(Text) | bad_range(Text)
+pub type BadNotation = bad_pitch(Text) | bad_length(Text) | bad_range(Text) | bad_chord(Text)
 
 BadNotation is Shown {
   fn text(self) -> Text {
@@ -19,6 +20,7 @@ BadNotation is Shown {
       :bad_length(text) =>
         "\"{text}\" needs a length such as 2 or 3/2, in whole {beat}ths of a beat"
       :bad_range(text) => "\"{text}\" isn't a low pitch and a high one, such as \"E2 C4\""
+      :bad_chord(text) => "\"{text}\" isn't a chord such as G, F#m, Bbmaj7 or D7/F#"
     }
   }
 }
@@ -43,12 +45,17 @@ pub fn parse_pitch(name: Str) -> Pitch fails BadNotation {
 }
 
 fn pitch_named(name: [u8]) -> Pitch? {
-  letter = try name.slice(0, 1)
-  natural = try sharp_names.find_where(known => known.bytes == letter)
+  natural = try natural_of(name)
   sharps = name.skip(1, "#") - 1
   flats = name.skip(1, "b") - 1
   octave = try i8.of(try name[1 + sharps + flats..].to_int())
   Pitch.of((Int(octave) + 1) * 12 + natural + sharps - flats)
+}
+
+// Reads the letter that a name begins with.
+fn natural_of(name: [u8]) -> PitchClass? {
+  letter = try name.slice(0, 1)
+  try sharp_names.find_where(known => known.bytes == letter)
 }
 
 pub fn parse_range(text: Str) -> Range fails BadNotation {
@@ -66,6 +73,30 @@ pub fn parse_slots(text: Str) -> List<Slot> fails BadNotation {
   timed_names(text).map(((name, span)) => {
     if name == "?" { Slot.open(span) } else { Slot.pinned(Note { pitch: parse_pitch(name), span }) }
   })
+}
+
+pub fn parse_chart(text: Str) -> Chart fails BadNotation | BadChart {
+  Chart(timed_names(text).map(((symbol, span)) => {
+    chord_named(symbol, span) else fail BadNotation.bad_chord(symbol)
+  }))
+}
+
+fn chord_named(symbol: [u8], span: Span) -> Chord? {
+  (name, slash) = symbol.cut('/')
+  (root, suffix) = try split_root(name)
+  quality = try Quality.all.first_where(known => known.suffix.bytes == suffix)
+  (bass, rest) = try split_root(slash else name[..name.size - suffix.size])
+  if rest.is_empty() { Chord { root, quality, bass, span } } else { none }
+}
+
+// Reads a letter and an optional # or b, and returns what follows them too.
+fn split_root(name: [u8]) -> (PitchClass, [u8])? {
+  natural = try natural_of(name)
+  match name[1..] {
+    ['#', ..] => ((natural + 1) % 12, name[2..])
+    ['b', ..] => ((natural + 11) % 12, name[2..])
+    else => (natural, name[1..])
+  }
 }
 
 const separators = ascii_set_where(c => c.is_space() or c == '|')

@@ -42,6 +42,29 @@ test "only a rhythm may have open slots" {
   expect parse_notes("? C4") fails :bad_pitch("?")
 }
 
+test "a chart is timed like a tune, and the bass is the root unless a slash gives another" {
+  chords = parse_chart("G:2 D7/F# | Em:1 r Am|Am").chords
+  expect chords.map(chord => (chord.root, chord.quality, chord.bass))
+    == [(7, :major, 7), (2, :dominant_seventh, 6), (4, :minor, 4), (9, :minor, 9), (9, :minor, 9)]
+
+  expect chords.map(chord => chord.span)
+    == parse_notes("C4:2 C4 | C4:1 r C4|C4").map(note => note.span)
+  expect parse_chart(each("", "r:4 |")) == Chart {}
+}
+
+test "a root or a bass may have one accidental" {
+  expect parse_chart("Cb B# Bb F#m/Db").chords.map(chord => (chord.root, chord.bass))
+    == [(11, 11), (0, 0), (10, 10), (6, 1)]
+}
+
+test "a chart with an unknown symbol, a foreign bass or a bad length is refused" {
+  symbol =
+    each("H7", "Csus4", "c", "C##", "Bbb", "C4", "?", "é", "C/", "/C", "C/Em", "C/E/G", "r/C")
+  expect parse_chart("G {symbol}:2") fails BadNotation.bad_chord(named) and named == symbol
+  expect parse_chart("C/D") fails BadChart.foreign_bass(0)
+  expect parse_chart("C:0") fails BadNotation.bad_length("C:0")
+}
+
 test "a range runs from low to high" {
   expect parse_range("E2 C4") == Range { low: 40, high: 60 }
   expect parse_range(each("C4 E2", "C4", "C2 C3 C4")) fails :bad_range(_)

@@ -3,6 +3,9 @@
 // A MIDI note number. Middle C, or C4, is 60.
 pub type Pitch = Int where 0 <= it <= 127
 
+// A pitch in no particular octave. C is 0, and B is 11.
+pub type PitchClass = Int where 0 <= it <= 11
+
 // The distance between two pitches.
 pub type Semitones = Int where 0 <= it <= 127
 

@@ -1,0 +1,69 @@
+// Chords, and a chart that says which one holds at each time.
+
+import ./meter { Span, Tick }
+import ./pitch { Interval, Pitch, PitchClass }
+
+// Each kind of chord, with what follows the root in its symbol, and its tones above the root.
+pub table Quality    | suffix: Str | third: Interval | fifth: Interval | seventh: Interval? {
+  major              | ""          | 4               | 7               | none
+  minor              | "m"         | 3               | 7               | none
+  diminished         | "dim"       | 3               | 6               | none
+  augmented          | "aug"       | 4               | 8               | none
+  dominant_seventh   | "7"         | 4               | 7               | 10
+  minor_seventh      | "m7"        | 3               | 7               | 10
+  major_seventh      | "maj7"      | 4               | 7               | 11
+  half_diminished    | "m7b5"      | 3               | 6               | 10
+  diminished_seventh | "dim7"      | 3               | 6               | 9
+}
+
+pub type Tone = root | third | fifth | seventh
+
+pub data Chord { root: PitchClass, quality: Quality, bass: PitchClass, span: Span }
+
+// Returns none for the seventh of a triad.
+pub fn Chord.tone(self, tone: Tone) -> PitchClass? {
+  above_root = match tone {
+    :root => 0
+    :third => @quality.third
+    :fifth => @quality.fifth
+    :seventh => try @quality.seventh
+  }
+
+  (@root + above_root) % 12
+}
+
+// Says whether a pitch is one of the chord's tones, in any octave.
+pub fn Chord.has(self, pitch: Pitch) -> Bool { Tone.all.any(tone => @tone(tone) == pitch % 12) }
+
+// A gap between two chords has no chord. Make one with `Chart(chords)`, which says what is wrong
+// with chords that don't fit.
+pub data Chart { chords: List<Chord> = [] }
+  where every chord in chords { chord.has(chord.bass) }
+    and every i in 1..chords.size { chords[i - 1].span.end <= chords[i].span.start }
+
+// Each case holds the index of the chord.
+pub type BadChart = foreign_bass(Size) | out_of_order(Size)
+
+BadChart is Shown {
+  fn text(self) -> Text {
+    match self {
+      :foreign_bass(index) => "the bass of chord {index + 1} isn't one of its tones"
+      :out_of_order(index) => "chord {index + 1} starts before chord {index} has ended"
+    }
+  }
+}
+
+pub fn Chart.new(take chords: List<Chord>) -> Chart fails BadChart {
+  for index, chord in chords {
+    if not chord.has(chord.bass) { fail :foreign_bass(index) }
+    if index > 0 and chord.span.start < chords[index - 1].span.end { fail :out_of_order(index) }
+  }
+
+  Chart { chords }
+}
+
+// Returns the chord that holds at a time, if there is one.
+pub fn Chart.sounding(self, at: Tick) -> Chord? {
+  chord = try @chords.get(@chords.partition_point(chord => chord.span.end <= at))
+  if chord.span.start <= at { chord } else { none }
+}
