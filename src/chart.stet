@@ -1,7 +1,7 @@
 // Chords, and a chart that says which one holds at each time.
 
 import ./meter { Span, Tick }
-import ./pitch { Interval, Pitch, PitchClass }
+import ./pitch { Interval, Pitch, PitchClass, Range, Scale }
 
 // Each kind of chord, with what follows the root in its symbol, and its tones above the root.
 pub table Quality    | suffix: Str | third: Interval | fifth: Interval | seventh: Interval? {
@@ -66,4 +66,13 @@ pub fn Chart.new(take chords: List<Chord>) -> Chart fails BadChart {
 pub fn Chart.sounding(self, at: Tick) -> Chord? {
   chord = try @chords.get(@chords.partition_point(chord => chord.span.end <= at))
   if chord.span.start <= at { chord } else { none }
+}
+
+// Returns the pitches that an open note may take if it starts at a time, lowest first. They are
+// those of its range that are in the scale or in the chord.
+pub fn Chart.palette(self, at: Tick, scale: Scale, range: Range) -> List<Pitch> {
+  chord = @sounding(at) else return scale.pitches_in(range)
+  tones = Tone.all.filter_map(tone => chord.tone(tone))
+  added: List<Interval> = tones.map(tone => (tone - scale.tonic).floor_mod(12))
+  Scale { ..scale, degrees: scale.degrees + added }.pitches_in(range)
 }

@@ -1,5 +1,6 @@
 // Writes the open notes of some voices, and says how that went.
 
+import ./chart { Chart }
 import ./decorate { decorate }
 import ./marking { Marks, mark_ordered }
 import ./meaning { obeys }
@@ -18,6 +19,9 @@ pub data Options {
 
   // The lengths to try for passing notes, in order of preference. With none, no leap is filled.
   passing_lengths: List<Length> = [2 * beat, beat, beat / 2],
+
+  // The chords to write to. The score that comes back keeps them.
+  chart: Chart = Chart {},
 }
 
 pub type Outcome = arranged(Arrangement) | dead_end(DeadEnd)
@@ -37,8 +41,9 @@ pub data DeadEnd {
   // The rules that stopped it, starting with the one that stopped the most tries.
   blockers: List<Blocker>,
 
-  // If this is true, the rules can't be met with these rhythms, ranges and pins in this scale. If
-  // not, some versions had been dropped for lack of room, and a wider beam might get through.
+  // If this is true, the rules can't be met with these rhythms, ranges and pins in this scale and
+  // chart. If not, some versions had been dropped for lack of room, and a wider beam might get
+  // through.
   is_certain: Bool,
 
   // The notes before this point in the cheapest version, without decoration.
@@ -72,7 +77,9 @@ pub spec fn DeadEnd.is_at_its_note(self, voices: [Voice], meter: Meter) -> Bool 
 pub fn compose(voices: [Voice], style: Style, options: Options) -> Outcome {
   claim if result is :arranged(arrangement) { is_faithful(arrangement.score, voices) }
   claim if result is :arranged(arrangement) {
-    arrangement.score.is_in_order() and arrangement.score.meter == options.meter
+    arrangement.score.is_in_order()
+      and arrangement.score.meter == options.meter
+      and arrangement.score.chart == options.chart
   }
 
   claim if result is :arranged(arrangement) {
@@ -88,19 +95,20 @@ pub fn compose(voices: [Voice], style: Style, options: Options) -> Outcome {
     stuck.is_at_its_note(voices, options.meter) and is_worst_first(stuck.blockers)
   }
 
-  found = search(voices, options.meter, style, options.beam_width)
+  found = search(voices, options.meter, options.chart, style, options.beam_width)
   if found.stop is some(stop) {
-    return :dead_end(dead_end(stop, voices, style.scale, options.meter, found.choices))
+    return :dead_end(dead_end(stop, voices, style.scale, options, found.choices))
   }
 
   var score = Score {
-    lines: chosen_lines(voices, style.scale, found.choices),
+    lines: chosen_lines(voices, style.scale, options.chart, found.choices),
     meter: options.meter,
+    chart: options.chart,
   }
 
   for line, voice in voices {
     invariant is_faithful(score, voices)
-    invariant score.is_in_order() and score.meter == options.meter
+    invariant score.is_in_order() and score.meter == options.meter and score.chart == options.chart
     invariant every later in line..voices.size {
       voices[later].is_outlined_by(score.lines[later].notes)
     }
@@ -118,30 +126,32 @@ fn dead_end(
   stop: Stop,
   voices: [Voice],
   scale: Scale,
-  meter: Meter,
+  options: Options,
   choices: [List<Size>],
 ) -> DeadEnd {
   voice = voices[stop.note.line]
   at = voice.slots[stop.note.index].span().start
   DeadEnd {
     at,
-    position: meter.position(at),
+    position: options.meter.position(at),
     voice: voice.name,
     note: stop.note,
     blockers: stop.blockers,
     is_certain: stop.is_certain,
     so_far: Score {
-      lines: chosen_lines(voices.map(whole => whole.before(at)), scale, choices),
-      meter,
+      lines: chosen_lines(voices.map(whole => whole.before(at)), scale, options.chart, choices),
+      meter: options.meter,
+      chart: options.chart,
     },
   }
 }
 
-fn chosen_lines(voices: [Voice], scale: Scale, choices: [List<Size>]) -> List<Line> {
-  List.filled_by(voices.size, line => chosen_line(voices[line], scale, choices[line]))
+fn chosen_lines(voices: [Voice], scale: Scale, chart: Chart, choices: [List<Size>]) -> List<Line> {
+  List.filled_by(voices.size, line => chosen_line(voices[line], scale, chart, choices[line]))
 }
 
-fn chosen_line(voice: Voice, scale: Scale, choices: [Size]) -> Line {
-  palette = scale.pitches_in(voice.range)
-  voice.line(index => palette[choices[index]])
+fn chosen_line(voice: Voice, scale: Scale, chart: Chart, choices: [Size]) -> Line {
+  voice.line(index => {
+    chart.palette(voice.slots[index].span().start, scale, voice.range)[choices[index]]
+  })
 }

@@ -1,7 +1,7 @@
 import random
 import ./helpers { alto, in_c, melody }
 import ./model
-import ./notation { format_notes }
+import ./notation { format_notes, parse_chart }
 import ./rules { Rule }
 import ./samples
 import ./score { Note }
@@ -54,6 +54,21 @@ test "passing notes don't spoil an opening that comes partway through a note" {
     == ["r:2 C5 C5:4", "F3:4 C4"]
 }
 
+fn to_chart(text: Str) -> Options { Options { chart: parse_chart(text) } }
+
+test "an open note may take a tone of the chord that it starts under" {
+  voices = [alto("G#4 G#4", "r ?:2")]
+  expect lines_for(voices, in_c([]), to_chart(each("E:2", "C E", "C E C"))) == ["r G#4:2"]
+  stuck = try dead_end_for(voices, in_c([]), to_chart(each("E", "E r E", "E C E")))
+  expect "{stuck}" == "bar 1, beat 2: alto is stopped by out of range"
+}
+
+test "passing notes come from the scale, whatever the chord" {
+  // The chord's F sharp would have filled the leap by itself.
+  voices = [alto("E4 A4", "E4 ?:2 G#4")]
+  expect lines_for(voices, in_c([]), to_chart("D:5")) == ["E4 E4 F4:1/2 G4 G#4:2"]
+}
+
 test "nothing to write is no failure" {
   expect lines_for([], in_c([])) == []
   expect lines_for([melody(""), alto("C3 C4", "r")], textbook_style(Scale.major(60))) == ["", ""]
@@ -64,15 +79,16 @@ const unlimited = Options { beam_width: 1_000_000 }
 test "a beam with room for every version finds the cheapest, if any is legal" (seed: u64) {
   var rng = random.new(seed)
   (voices, style) = (samples.few_choices(edit rng), samples.style(edit rng))
-  meter = samples.meter(edit rng)
-  costs = model.every_score(voices, meter, style).filter_map(score => model.cost(score, style))
-  match compose(voices, style, Options { ..unlimited, meter, passing_lengths: [] }) {
+  (meter, chart) = (samples.meter(edit rng), samples.chart_for(edit rng, voices))
+  costs =
+    model.every_score(voices, meter, chart, style).filter_map(score => model.cost(score, style))
+  match compose(voices, style, Options { ..unlimited, meter, chart, passing_lengths: [] }) {
     :arranged(arrangement) => expect costs.min() == arrangement.marks.penalty()
     :dead_end(stuck) => expect costs.is_empty() and stuck.is_certain
   }
 
   // The model's scores have no passing notes, which may only lower the penalty.
-  if compose(voices, style, Options { ..unlimited, meter }) is :arranged(decorated) {
+  if compose(voices, style, Options { ..unlimited, meter, chart }) is :arranged(decorated) {
     expect decorated.marks.penalty() <= try costs.min()
   }
 }
@@ -164,10 +180,10 @@ test "a dead end is certain if the beam was just full, and not if it was one sho
 test "a dead end that is called certain is the same however wide the beam" (seed: u64) {
   var rng = random.new(seed)
   (voices, style) = (samples.few_choices(edit rng), samples.style(edit rng))
-  meter = samples.meter(edit rng)
-  widest = compose(voices, style, Options { ..unlimited, meter })
+  (meter, chart) = (samples.meter(edit rng), samples.chart_for(edit rng, voices))
+  widest = compose(voices, style, Options { ..unlimited, meter, chart })
   for beam_width in 1..=16 {
-    stuck = dead_end_for(voices, style, Options { beam_width, meter }) else continue
+    stuck = dead_end_for(voices, style, Options { beam_width, meter, chart }) else continue
     if not stuck.is_certain { continue }
     expect widest is :dead_end(same)
       and (same.note, same.blockers.sorted_by(blocker => blocker.rule))
@@ -216,6 +232,7 @@ fn fatal_turn(breach: model.Breach, score: Score, voices: [Voice], style: Style)
 test "a dead end is where the longest lived versions die, and names just their rules" (seed: u64) {
   var rng = random.new(seed), style = samples.style(edit rng)
   (voices, meter) = (samples.few_choices(edit rng), samples.meter(edit rng))
+  chart = samples.chart_for(edit rng, voices)
 
   // With no figures, a clash is fatal at once, so dead ends come sooner and more often.
   if each(true, false) {
@@ -224,8 +241,8 @@ test "a dead end is where the longest lived versions die, and names just their r
     }
   }
 
-  stuck = dead_end_for(voices, style, Options { ..unlimited, meter }) else return
-  expect_as_modeled(stuck, voices, meter, style)
+  stuck = dead_end_for(voices, style, Options { ..unlimited, meter, chart }) else return
+  expect_as_modeled(stuck, voices, meter, chart, style)
 }
 
 test "a range with no pitch of the scale is blamed only if some version gets that far" {
@@ -238,12 +255,12 @@ test "a range with no pitch of the scale is blamed only if some version gets tha
   voices = [alto("C#4 D#4", slots)]
   stuck = try dead_end_for(voices, style)
   expect stuck.blockers.map(blocker => blocker.rule) == [blamed]
-  expect_as_modeled(stuck, voices, Meter {}, style)
+  expect_as_modeled(stuck, voices, Meter {}, Chart {}, style)
 }
 
-fn expect_as_modeled(stuck: DeadEnd, voices: [Voice], meter: Meter, style: Style) {
+fn expect_as_modeled(stuck: DeadEnd, voices: [Voice], meter: Meter, chart: Chart, style: Style) {
   var causes = Map<Turn, Set<Text>>(), pasts = Map<Turn, Set<List<Text>>>()
-  for score in model.every_score(voices, meter, style) {
+  for score in model.every_score(voices, meter, chart, style) {
     fatal = model.breaches(score, style).filter(breach => breach.severity is :hard)
     deaths = fatal.map(breach => fatal_turn(breach, score, voices, style) else panic("no flaw"))
     death = deaths.min() else panic("a legal score was missed")
@@ -263,6 +280,7 @@ fn expect_as_modeled(stuck: DeadEnd, voices: [Voice], meter: Meter, style: Style
   expect causes.get(last) == Set.of(stuck.blockers.map(blocker => blocker.rule))
   expect stuck.blockers.map(blocker => -blocker.tries).is_sorted()
   expect pasts[last].has(written(stuck.so_far)) and stuck.so_far.meter == meter
+  expect stuck.so_far.chart == chart
 }
 
 fn written_before(at: Int, score: Score) -> List<Text> {
@@ -272,16 +290,22 @@ fn written_before(at: Int, score: Score) -> List<Text> {
 test "what comes back keeps the pins, rhythms and ranges, and breaks no hard rule" (seed: u64) {
   var rng = random.new(seed)
   (voices, style) = (samples.voices(edit rng, 12, 8, 100), samples.style(edit rng))
-  options = Options { meter: samples.meter(edit rng), beam_width: 1 + rng.below(8) }
+  options = Options {
+    meter: samples.meter(edit rng),
+    beam_width: 1 + rng.below(8),
+    chart: samples.chart_for(edit rng, voices),
+  }
+
   :arranged(Arrangement { score, marks }) = compose(voices, style, options) else return
   expect model.cost(score, style) == marks.penalty()
   expect score.meter == options.meter and score.lines.size == voices.size
+  expect score.chart == options.chart and mark_ordered(score, style) == marks
   for index, given in voices {
     line = score.lines[index]
     expect (line.name, line.range, line.is_melody) == (given.name, given.range, given.is_melody)
     runs = given.slots.map(slot => {
       run = line.notes.filter(note => slot.span().start <= note.span.start < slot.span().end)
-      expect_filled(slot, run, style.scale)
+      expect_filled(slot, run, style.scale, options.chart)
       run
     })
 
@@ -289,14 +313,19 @@ test "what comes back keeps the pins, rhythms and ranges, and breaks no hard rul
   }
 }
 
-fn expect_filled(slot: Slot, run: [Note], scale: Scale) {
+fn expect_filled(slot: Slot, run: [Note], scale: Scale, chart: Chart) {
   match slot {
     :pinned(note) => expect run == [note]
     :open(span) => {
       expect run.map(note => note.span.start) + [span.end]
         == [span.start] + run.map(note => note.span.end)
       for index, note in run {
-        expect scale.has(note.pitch) and note.is_passing == (index > 0)
+        expect note.is_passing == (index > 0)
+        expect if note.is_passing {
+          scale.has(note.pitch)
+        } else {
+          model.is_offered(note, scale, chart)
+        }
       }
     }
   }

@@ -131,6 +131,7 @@ fn penalty_around(score: Score, style: Style, line: Size, span: Span) -> Int? {
 // Nothing has changed but the notes of one line.
 pub spec fn differs_only_in(line: Size, score: Score, before: Score) -> Bool {
   score.meter == before.meter
+    and score.chart == before.chart
     and score.lines.size == before.lines.size
     and every index, now in score.lines {
       was = before.lines[index]

@@ -103,7 +103,12 @@ fn decorated_slowly(take score: Score, voices: [Voice], style: Style) -> Score {
 test "looking just around a leap decides as looking at the whole score does" (seed: u64) {
   var rng = random.new(seed)
   (voices, style) = (samples.voices(edit rng, 7, 8, 100), samples.style(edit rng))
-  options = Options { meter: samples.meter(edit rng), beam_width: 3, passing_lengths: [] }
+  options = Options {
+    meter: samples.meter(edit rng),
+    beam_width: 3,
+    passing_lengths: [],
+    chart: samples.chart_for(edit rng, voices),
+  }
 
   // Without this, the lines would seldom leap.
   leaping = Style {

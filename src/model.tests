@@ -1,6 +1,7 @@
 // A slow, plain reading of the rules, for tests to compare the package with. It shares the
 // package's types, and has to call none of its functions.
 
+import ./chart { Chart, Chord }
 import ./meter { Meter }
 import ./pitch { Scale }
 import ./rules { Clashes, Entry, Figure, LineFault, Move, PairFault, Pairs, Severity, Style }
@@ -51,20 +52,21 @@ pub fn cost(score: Score, style: Style) -> Int? {
   total
 }
 
-// Fills the open slots in every way that the ranges and the scale allow. Where they allow none, a
-// slot gets a pitch that is out of range, so that the notes before it can still be judged.
-pub fn every_score(voices: [Voice], meter: Meter, style: Style) -> List<Score> {
-  var scores: List<Score> = [Score { lines: [], meter }]
+// Fills the open slots in every way that the ranges, the scale and the chart allow. Where they
+// allow none, a slot gets a pitch that is out of range, so that the notes before it can still be
+// judged.
+pub fn every_score(voices: [Voice], meter: Meter, chart: Chart, style: Style) -> List<Score> {
+  var scores: List<Score> = [Score { lines: [], meter, chart }]
   for voice in voices {
-    lines = every_line(voice, style.scale)
+    lines = every_line(voice, style.scale, chart)
     scores =
-      scores.flat_map(score => lines.map(line => Score { lines: score.lines + [line], meter }))
+      scores.flat_map(score => lines.map(line => Score { ..score, lines: score.lines + [line] }))
   }
 
   scores
 }
 
-fn every_line(voice: Voice, scale: Scale) -> List<Line> {
+fn every_line(voice: Voice, scale: Scale, chart: Chart) -> List<Line> {
   var tunes: List<List<Note>> = [[]]
   for slot in voice.slots {
     var options: List<Note> = match slot {
@@ -72,7 +74,8 @@ fn every_line(voice: Voice, scale: Scale) -> List<Line> {
       :open(span) => List
         .filled_by(128, pitch => Note { pitch, span })
         .filter(
-          note => voice.range.low <= note.pitch <= voice.range.high and is_in(scale, note.pitch)
+          note => voice.range.low <= note.pitch <= voice.range.high
+            and is_offered(note, scale, chart)
         )
     }
 
@@ -90,6 +93,35 @@ fn every_line(voice: Voice, scale: Scale) -> List<Line> {
     is_melody: voice.is_melody,
   })
 }
+
+// An open note may take the scale's pitches, or the tones of the chord that it starts under.
+pub fn is_offered(note: Note, scale: Scale, chart: Chart) -> Bool {
+  is_in(scale, note.pitch)
+    or (chord_over(chart, note.span.start) is some(chord) and is_tone(chord, note.pitch))
+}
+
+fn chord_over(chart: Chart, at: Int) -> Chord? {
+  chart.chords.first_where(chord => chord.span.start <= at < chord.span.end)
+}
+
+// Stacks thirds on the root, so the tones are the root, the third, the fifth and any seventh.
+fn tones(chord: Chord) -> List<Int> {
+  thirds: List<Int> = match chord.quality {
+    :major => [4, 3]
+    :minor => [3, 4]
+    :diminished => [3, 3]
+    :augmented => [4, 4]
+    :dominant_seventh => [4, 3, 3]
+    :minor_seventh => [3, 4, 3]
+    :major_seventh => [4, 3, 4]
+    :half_diminished => [3, 3, 4]
+    :diminished_seventh => [3, 3, 3]
+  }
+
+  List.filled_by(thirds.size + 1, count => (chord.root + thirds[..count].sum()) % 12)
+}
+
+fn is_tone(chord: Chord, pitch: Int) -> Bool { tones(chord).has(pitch % 12) }
 
 fn is_in(scale: Scale, pitch: Int) -> Bool {
   scale.degrees.any(degree => (scale.tonic + degree - pitch) % 12 == 0)

@@ -1,5 +1,6 @@
 // Works out the order in which the search places notes, and which checks fall due at each one.
 
+import ./chart { Chart }
 import ./checks { Check, all_checks }
 import ./meter { Meter, Tick }
 import ./pitch { Pitch }
@@ -29,13 +30,13 @@ pub type Plan {
   step_indexes: List<List<Size>>,
 }
 
-pub fn Plan.new(voices: [Voice], meter: Meter, style: Style) -> Plan {
+pub fn Plan.new(voices: [Voice], meter: Meter, chart: Chart, style: Style) -> Plan {
   steps = steps_in_order(voices)
   var step_indexes = voices.map(_ => List<Size>())
   for index, step in steps { step_indexes[step.note.line].push(index) }
 
   // The checks depend on rhythm alone, so any pitch can stand in for an open slot's.
-  draft = Score { lines: voices.map(voice => voice.line(_ => voice.range.low)), meter }
+  draft = Score { lines: voices.map(voice => voice.line(_ => voice.range.low)), meter, chart }
   var plan = Plan { steps, checks: all_checks(draft, style), step_indexes }
 
   // Most pitches break a hard rule, and then the soft ones needn't be tried.

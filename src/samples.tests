@@ -2,6 +2,7 @@
 // that are drawn evenly hardly ever make a figure or a parallel.
 
 import random { Rng }
+import ./chart { Chart, Chord, Quality, Tone }
 import ./meter { Meter, Span, beat }
 import ./pitch { Interval, Range, Scale }
 import ./rules { Clashes, Entry, Fault, Figure, Move, Pairs, Rule, Style }
@@ -30,6 +31,29 @@ pub fn tune(edit rng: Rng, size: Size, first_pitch: Int) -> List<Note> {
   }
 
   notes
+}
+
+// Chords that tend to have the given notes among their tones. The test that calls this runs with no
+// chart too.
+pub fn chart(edit rng: Rng, notes: [Note]) -> Chart {
+  if each(true, false) { return Chart {} }
+  Chart(tune(edit rng, 1 + rng.below(12), 60).map(timing => {
+    span = timing.span
+    heard = notes.filter(note => note.span.overlaps(span))
+    candidates = List.filled_by(1 + rng.below(12), _ => chord(edit rng, span))
+    candidates.max_by(chord => heard.count(note => chord.has(note.pitch))) else panic("no chord")
+  }))
+}
+
+pub fn chart_for(edit rng: Rng, voices: [Voice]) -> Chart {
+  slots = voices.flat_map(voice => voice.slots)
+  chart(edit rng, slots.filter_map(slot => if slot is :pinned(note) { note } else { none }))
+}
+
+fn chord(edit rng: Rng, span: Span) -> Chord {
+  root = rng.below(12)
+  plain = Chord { root, quality: pick(edit rng, Quality.all), bass: root, span }
+  Chord { ..plain, bass: plain.tone(pick(edit rng, Tone.all)) else root }
 }
 
 // The test that calls this runs with both kinds of style.
@@ -126,7 +150,11 @@ pub fn score(edit rng: Rng) -> Score {
     is_melody: rng.below(4) == 0,
   })
 
-  Score { lines, meter: meter(edit rng) }
+  Score {
+    lines,
+    meter: meter(edit rng),
+    chart: chart(edit rng, lines.flat_map(line => line.notes)),
+  }
 }
 
 // Makes a melody and its companions. Each range reaches `reach` semitones either way from its

@@ -1,5 +1,6 @@
 // Written music: notes, the lines that they make, and a score of lines that sound together.
 
+import ./chart { Chart }
 import ./meaning { is_run, meet_first, meet_last }
 import ./meter { Meter, Span, Tick }
 import ./pitch { Pitch, Range, full_range }
@@ -12,7 +13,7 @@ pub data Note { pitch: Pitch, span: Span, is_passing: Bool = false }
 pub data Line { name: Text, range: Range, notes: List<Note>, is_melody: Bool = false }
 
 // The lines are listed from the highest to the lowest.
-pub data Score { lines: List<Line>, meter: Meter = Meter {} }
+pub data Score { lines: List<Line>, meter: Meter = Meter {}, chart: Chart = Chart {} }
 
 // Refers to `score.lines[line].notes[index]`.
 pub data NoteId { line: Size, index: Size }

@@ -4,6 +4,7 @@
 // the same future, so only the cheaper is kept. That stops near copies from filling the beam, and
 // makes the search exact whenever the beam has room for all the rest.
 
+import ./chart { Chart }
 import ./checks { Check, Verdict }
 import ./marking { range_rule }
 import ./meter { Meter }
@@ -16,7 +17,7 @@ import ./voice { Voice }
 pub type BeamWidth = Size where it >= 1
 
 // The cheapest version has a choice for each note that it placed, line by line. An open slot's is
-// an index into the scale's pitches in the voice's range.
+// an index into its palette.
 pub data Found { choices: List<List<Size>>, stop: Stop? }
 
 // The note that no version could place.
@@ -31,14 +32,24 @@ pub spec fn is_worst_first(blockers: [Blocker]) -> Bool {
   every i in 1..blockers.size { blockers[i - 1].tries >= blockers[i].tries }
 }
 
-pub fn search(voices: [Voice], meter: Meter, style: Style, width: BeamWidth) -> Found {
+pub fn search(
+  voices: [Voice],
+  meter: Meter,
+  chart: Chart,
+  style: Style,
+  width: BeamWidth,
+) -> Found {
   claim if result.stop is some(stop) { is_worst_first(stop.blockers) }
 
-  plan = Plan(voices, meter, style)
-  palettes = voices.map(voice => style.scale.pitches_in(voice.range))
+  plan = Plan(voices, meter, chart, style)
   var beam = Beam { plan, style, width, columns: List.filled(plan.steps.size, Size(0)) }
   for step in plan.steps {
-    pitches: List<Pitch> = if step.pin is some(pin) { [pin] } else { palettes[step.note.line] }
+    pitches: List<Pitch> = if step.pin is some(pin) {
+      [pin]
+    } else {
+      chart.palette(step.at, style.scale, voices[step.note.line].range)
+    }
+
     continuations = beam.continuations(pitches)
     if continuations.is_empty() {
       stop = Stop {
@@ -124,7 +135,7 @@ fn Beam.cost_with(self, version: Version, pitch: Pitch) -> Cost? {
 fn Beam.blockers(self, pitches: [Pitch]) -> List<Blocker> {
   claim is_worst_first(result)
 
-  // There was nothing to try, since the range has no pitch of the scale.
+  // There was nothing to try, since the range has no pitch of the scale or the chord.
   if pitches.is_empty() { return [Blocker { rule: range_rule, tries: 0 }] }
 
   var counts = Map<Text, Int>()
