@@ -4,7 +4,7 @@ import ./descant {
   Note, NoteId, Options, Pairs, Rule, Scale, Score, Slot, Style, Tick, Voice, compose, mark,
   textbook_style,
 }
-import ./src/meaning { breaks, obeys }
+import ./src/meaning { breaks, meeting_time, obeys }
 
 pub proof fn the_melody_never_changes(
   tune: [Note],
@@ -110,7 +110,7 @@ pub proof fn lines_open_and_close_as_told(
     }
   }
 
-  prove not breaks(score, style, rule.forbids, [upper, lower])
+  prove not breaks(score, style, rule.forbids, meeting_time(score, upper, lower), [upper, lower])
 }
 
 // The rest are the harms that the textbook style is there to prevent. They hold of any score that
@@ -124,13 +124,13 @@ pub proof fn no_line_leaps_awkwardly(score: Score, scale: Scale, id: NoteId) {
   }
 
   if move_into(score, id) is not none {
-    (style, notes) = (textbook_style(scale), [previous(id), id])
+    (style, at, notes) = (textbook_style(scale), score.note(id).span.start, [previous(id), id])
 
     // One rule forbids the leaps over an octave.
-    prove not breaks(score, style, :in_line(:move_over(12)), notes)
+    prove not breaks(score, style, :in_line(:move_over(12)), at, notes)
 
     // Another forbids the tritone and the sevenths.
-    prove not breaks(score, style, :in_line(:move_by([6, 10, 11])), notes)
+    prove not breaks(score, style, :in_line(:move_by([6, 10, 11])), at, notes)
   }
 }
 
@@ -140,7 +140,10 @@ pub proof fn no_lines_cross(score: Score, scale: Scale, upper: NoteId, lower: No
     a.pitch >= b.pitch
   }
 
-  prove not breaks(score, textbook_style(scale), :between(:all_pairs, :crossing), [upper, lower])
+  if score.overlap(upper, lower) {
+    (style, at) = (textbook_style(scale), meeting_time(score, upper, lower))
+    prove not breaks(score, style, :between(:all_pairs, :crossing), at, [upper, lower])
+  }
 }
 
 pub proof fn no_lines_move_in_fifths_or_octaves(
@@ -163,9 +166,10 @@ pub proof fn no_lines_move_in_fifths_or_octaves(
 
   if reached_perfect_together(score, upper, lower) is not none {
     (style, notes) = (textbook_style(scale), [upper, lower, previous(upper), previous(lower)])
-    prove not breaks(score, style, :between(:all_pairs, :parallel([7])), notes)
-    prove not breaks(score, style, :between(:all_pairs, :parallel([0])), notes)
-    prove not breaks(score, style, :between(:outer, :direct([0, 7])), notes)
+    at = score.note(upper).span.start
+    prove not breaks(score, style, :between(:all_pairs, :parallel([7])), at, notes)
+    prove not breaks(score, style, :between(:all_pairs, :parallel([0])), at, notes)
+    prove not breaks(score, style, :between(:outer, :direct([0, 7])), at, notes)
   }
 }
 
@@ -183,9 +187,11 @@ pub proof fn a_second_or_seventh_is_left_by_step(
     steps_on(score, upper) or steps_on(score, lower)
   }
 
-  style = textbook_style(scale)
-  prove every rule in style.rules {
-    rule.severity is not :hard or not breaks(score, style, rule.forbids, [upper, lower])
+  if score.overlap(upper, lower) {
+    (style, at) = (textbook_style(scale), meeting_time(score, upper, lower))
+    prove every rule in style.rules {
+      rule.severity is not :hard or not breaks(score, style, rule.forbids, at, [upper, lower])
+    }
   }
 }
 
@@ -207,9 +213,11 @@ pub proof fn a_second_or_seventh_is_stepped_into_or_suspended(
       or is_suspended(score, b, at)
   }
 
-  style = textbook_style(scale)
-  prove every rule in style.rules {
-    rule.severity is not :hard or not breaks(score, style, rule.forbids, [upper, lower])
+  if score.overlap(upper, lower) {
+    (style, at) = (textbook_style(scale), meeting_time(score, upper, lower))
+    prove every rule in style.rules {
+      rule.severity is not :hard or not breaks(score, style, rule.forbids, at, [upper, lower])
+    }
   }
 }
 

@@ -4,9 +4,7 @@
 part proofs/checks
 
 import ./excuses { Excuse, are_excuses, excuses_for }
-import ./meaning {
-  are_silent, breaks, is_excused, is_pair, is_place, is_timed_for, meeting_time, time_of,
-}
+import ./meaning { are_silent, breaks, is_excused, is_pair, is_place, is_timed_for, meeting_time }
 import ./meter { Span, Tick }
 import ./pitch { Pitch }
 import ./rules { PairFault, Pairs, Style }
@@ -43,18 +41,17 @@ pub fn Check.verdict(self, style: Style, pitch_of: fn(NoteId) -> Pitch?) -> Verd
   verdict
 }
 
-// The check is at a place where its rule applies, and has that place's time and excuses.
+// The check is at a place where its rule applies, and has that place's excuses.
 pub spec fn Check.fits(self, score: Score, style: Style) -> Bool {
   rule = style.rules.get(@rule) else return false
-  is_place(score, rule.forbids, @notes)
-    and @at == time_of(score, rule.forbids, @notes)
+  is_place(score, rule.forbids, @at, @notes)
     and (rule.forbids is not :between(_, :clash(_))
       or are_excuses(@excuses, score, @notes[0], @notes[1]))
 }
 
 pub fn Check.is_broken(self, score: Score, style: Style) -> Bool {
   claim if @fits(score, style) {
-    result == breaks(score, style, style.rules[@rule].forbids, @notes)
+    result == breaks(score, style, style.rules[@rule].forbids, @at, @notes)
   }
 
   prove if @fits(score, style) and style.rules[@rule].forbids is :between(_, :clash(clashes)) {
@@ -77,8 +74,10 @@ pub fn Check.is_broken(self, score: Score, style: Style) -> Bool {
 // Each rule is checked just once at each place where it applies, and nowhere else.
 pub spec fn lists_every_place(checks: [Check], score: Score, style: Style) -> Bool {
   all_fit(checks, score, style) and every index, rule in style.rules {
-    every notes: List<NoteId> {
-      tally(checks, index, notes) == Int(is_place(score, rule.forbids, notes))
+    every at: Tick {
+      every notes: List<NoteId> {
+        tally(checks, index, at, notes) == Int(is_place(score, rule.forbids, at, notes))
+      }
     }
   }
 }
@@ -87,9 +86,9 @@ pub spec fn all_fit(checks: [Check], score: Score, style: Style) -> Bool {
   every check in checks { check.fits(score, style) }
 }
 
-// How many of the checks are of the rule at this index, on these notes.
-pub spec fn tally(checks: [Check], rule: Int, notes: [NoteId]) -> Int {
-  checks.count(check => check.rule == rule and check.notes == notes)
+// How many of the checks are of the rule at this index, on these notes at this time.
+pub spec fn tally(checks: [Check], rule: Int, at: Int, notes: [NoteId]) -> Int {
+  checks.count(check => check.rule == rule and check.at == at and check.notes == notes)
 }
 
 pub fn all_checks(score: Score, style: Style) -> List<Check> {

@@ -3,7 +3,7 @@
 part proofs/marking
 
 import ./checks { Check, all_checks, lists_every_place, tally }
-import ./meaning { breaks, is_out_of_range, obeys }
+import ./meaning { breaks, is_in_range, is_out_of_range, obeys }
 import ./meter { Position, Tick }
 import ./rules { Rule, Severity, Style }
 import ./score { NoteId, OutOfOrder, Score, check_order }
@@ -61,9 +61,11 @@ pub fn Marks.of_line(self, line: Size) -> Marks {
 pub spec fn Marks.are_exact(self, score: Score, style: Style) -> Bool {
   (every name: Text {
     every severity: Severity {
-      every notes: List<NoteId> {
-        count_marks(@violations, name, severity, notes)
-          == count_breaches(score, style, name, severity, notes)
+      every at: Tick {
+        every notes: List<NoteId> {
+          count_marks(@violations, name, severity, at, notes)
+            == count_breaches(score, style, name, severity, at, notes)
+        }
       }
     }
   })
@@ -75,9 +77,15 @@ pub spec fn count_marks(
   violations: [Violation],
   name: Text,
   severity: Severity,
+  at: Int,
   notes: [NoteId],
 ) -> Int {
-  violations.count(mark => mark.rule == name and mark.severity == severity and mark.notes == notes)
+  violations.count(
+    mark => mark.rule == name
+      and mark.severity == severity
+      and mark.at == at
+      and mark.notes == notes
+  )
 }
 
 // Several rules may have the same name and severity, so the same notes may break more than one.
@@ -86,13 +94,14 @@ pub spec fn count_breaches(
   style: Style,
   name: Text,
   severity: Severity,
+  at: Int,
   notes: [NoteId],
 ) -> Int {
-  Int(name == range_rule and severity == :hard and is_out_of_range(score, notes))
+  Int(name == range_rule and severity == :hard and is_out_of_range(score, at, notes))
     + style.rules.count(
       rule => rule.name == name
         and rule.severity == severity
-        and breaks(score, style, rule.forbids, notes)
+        and breaks(score, style, rule.forbids, at, notes)
     )
 }
 
@@ -114,9 +123,7 @@ pub fn mark(score: Score, style: Style) -> Marks fails OutOfOrder {
 pub fn mark_ordered(score: Score, style: Style) -> Marks {
   proved require score.is_in_order()
   claim result.are_exact(score, style)
-  claim result.obeys_hard_rules()
-      == (obeys(score, style)
-        and every notes: List<NoteId> { not is_out_of_range(score, notes) }) by {
+  claim result.obeys_hard_rules() == (obeys(score, style) and is_in_range(score)) by {
     hard_marks_are_hard_breaches(result, score, style)
   }
 

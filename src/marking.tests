@@ -156,13 +156,12 @@ test "the marks are exactly those of a plain reading of the rules" (seed: u64) {
   marks = mark(score, style)
   found = marks.violations.map(violation => {
     notes = violation.notes.map(id => (id.line, score.note(id).span.start))
-    expect notes.map(((_, start)) => start).max() == violation.at
     expect violation.position == score.meter.position(violation.at)
-    "{violation.rule} {violation.severity} {notes}"
+    "{violation.rule} {violation.severity} {violation.at} {notes}"
   })
 
-  expected =
-    model.breaches(score, style).map(breach => "{breach.rule} {breach.severity} {breach.notes}")
+  expected = model.breaches(score, style)
+    .map(breach => "{breach.rule} {breach.severity} {breach.at} {breach.notes}")
   expect found.sorted() == expected.sorted()
   expect marks.violations.map(violation => violation.at).is_sorted()
   expect model.cost(score, style) == if marks.obeys_hard_rules() { marks.penalty() } else { none }

@@ -1,6 +1,7 @@
 // What it means to break a rule. Marking is proved against this, so it's the page to read to see
 // what the proofs promise. It has to call none of the code that finds or judges faults.
 
+import ./meter { Tick }
 import ./pitch { Interval, Pitch, Scale }
 import ./rules { Clashes, Fault, Figure, LineFault, Move, PairFault, Pairs, Style }
 import ./score { Line, Note, NoteId, Score }
@@ -9,33 +10,49 @@ import ./score { Line, Note, NoteId, Score }
 pub spec fn obeys(score: Score, style: Style) -> Bool {
   every rule in style.rules {
     if rule.severity is :hard {
-      every notes: List<NoteId> { not breaks(score, style, rule.forbids, notes) }
+      every at: Tick {
+        every notes: List<NoteId> { not breaks(score, style, rule.forbids, at, notes) }
+      }
     }
   }
 }
 
-// This is one note, which is outside its line's range.
-pub spec fn is_out_of_range(score: Score, notes: [NoteId]) -> Bool {
+pub spec fn is_in_range(score: Score) -> Bool {
+  every at: Tick {
+    every notes: List<NoteId> { not is_out_of_range(score, at, notes) }
+  }
+}
+
+// This is one note, which starts at this time and is outside its line's range.
+pub spec fn is_out_of_range(score: Score, at: Int, notes: [NoteId]) -> Bool {
   if notes.size != 1 or not score.has(notes[0]) { return false }
   (range, pitch) = (score.lines[notes[0].line].range, score.note(notes[0]).pitch)
-  pitch < range.low or pitch > range.high
+  score.note(notes[0]).span.start == at and (pitch < range.low or pitch > range.high)
 }
 
-// These notes make the fault. They are listed as a violation lists them.
-pub spec fn breaks(score: Score, style: Style, fault: Fault, notes: [NoteId]) -> Bool {
-  is_place(score, fault, notes) and is_wrong(score, style, fault, notes)
+// These notes make the fault at this time. They are listed as a violation lists them.
+pub spec fn breaks(score: Score, style: Style, fault: Fault, at: Int, notes: [NoteId]) -> Bool {
+  is_place(score, fault, at, notes) and is_wrong(score, style, fault, notes)
 }
 
-// The rhythm puts these notes where the fault could be made.
-pub spec fn is_place(score: Score, fault: Fault, notes: [NoteId]) -> Bool {
+// The rhythm puts these notes where the fault could be made, and the last of them starts at this
+// time.
+pub spec fn is_place(score: Score, fault: Fault, at: Int, notes: [NoteId]) -> Bool {
   claim if result {
     notes.size == size_of(fault) and every id in notes { score.has(id) }
   }
 
   notes.size == size_of(fault) and match fault {
-    :in_line(_) => is_run(score, notes) and not score.lines[notes[0].line].is_melody
-    :between(pairs, kind) =>
-      is_pair(score, pairs, notes[0], notes[1]) and is_timed_for(score, kind, notes)
+    :in_line(_) => {
+      is_run(score, notes)
+        and not score.lines[notes[0].line].is_melody
+        and at == score.note(notes[notes.size - 1]).span.start
+    }
+    :between(pairs, kind) => {
+      is_pair(score, pairs, notes[0], notes[1])
+        and is_timed_for(score, kind, notes)
+        and at == meeting_time(score, notes[0], notes[1])
+    }
   }
 }
 
@@ -52,16 +69,6 @@ pub spec fn size_of(fault: Fault) -> Int {
 pub spec fn is_run(score: Score, notes: [NoteId]) -> Bool {
   (every id in notes { score.has(id) })
     and every i in 1..notes.size { score.leads_into(notes[i - 1], notes[i]) }
-}
-
-// A fault happens when the last of its notes starts.
-pub spec fn time_of(score: Score, fault: Fault, notes: [NoteId]) -> Int {
-  require is_place(score, fault, notes)
-
-  match fault {
-    :in_line(_) => score.note(notes[notes.size - 1]).span.start
-    :between(_, _) => meeting_time(score, notes[0], notes[1])
-  }
 }
 
 // The time at which the later of two notes starts.

@@ -12,6 +12,7 @@ import ./voice { Voice }
 pub data Breach {
   rule: Text,
   severity: Severity,
+  at: Int,
   notes: List<(Int, Int)>,
   clashes: Clashes? = none,
 }
@@ -21,7 +22,12 @@ pub fn breaches(score: Score, style: Style) -> List<Breach> {
   for i, line in score.lines {
     for note in line.notes {
       if note.pitch < line.range.low or note.pitch > line.range.high {
-        found.push(Breach { rule: "out of range", severity: :hard, notes: [(i, note.span.start)] })
+        found.push(Breach {
+          rule: "out of range",
+          severity: :hard,
+          at: note.span.start,
+          notes: [(i, note.span.start)],
+        })
       }
     }
   }
@@ -34,7 +40,8 @@ pub fn breaches(score: Score, style: Style) -> List<Breach> {
 
     clashes: Clashes? = if rule.forbids is :between(_, :clash(terms)) { terms } else { none }
     for notes in places {
-      found.push(Breach { rule: rule.name, severity: rule.severity, notes, clashes })
+      at = notes.map(((_, start)) => start).max() else panic("a fault has notes")
+      found.push(Breach { rule: rule.name, severity: rule.severity, at, notes, clashes })
     }
   }
 

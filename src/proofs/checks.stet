@@ -4,10 +4,11 @@ part of checks
 
 spec fn lists_places_at(times: [Tick], checks: [Check], score: Score, style: Style) -> Bool {
   all_fit(checks, score, style) and every index, rule in style.rules {
-    every notes: List<NoteId> {
-      tally(checks, index, notes) == Int(
-        is_place(score, rule.forbids, notes) and times.has(time_of(score, rule.forbids, notes))
-      )
+    every at: Tick {
+      every notes: List<NoteId> {
+        tally(checks, index, at, notes)
+          == Int(is_place(score, rule.forbids, at, notes) and times.has(at))
+      }
     }
   }
 }
@@ -22,12 +23,14 @@ spec fn Turn.comes_after(self, upper: Int, lower: Int, rule: Int) -> Bool {
 
 spec fn is_done_before(turn: Turn, checks: [Check], score: Score, style: Style) -> Bool {
   all_fit(checks, score, style) and every index, rule in style.rules {
-    every notes: List<NoteId> {
-      tally(checks, index, notes) == Int(
-        is_place(score, rule.forbids, notes)
-          and time_of(score, rule.forbids, notes) == turn.at
-          and turn.comes_after(notes[0].line, notes[notes.size - 1].line, index)
-      )
+    every at: Tick {
+      every notes: List<NoteId> {
+        tally(checks, index, at, notes) == Int(
+          is_place(score, rule.forbids, at, notes)
+            and at == turn.at
+            and turn.comes_after(notes[0].line, notes[notes.size - 1].line, index)
+        )
+      }
     }
   }
 }

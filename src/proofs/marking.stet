@@ -11,13 +11,15 @@ spec fn are_range_marks_before(
 ) -> Bool {
   every name: Text {
     every severity: Severity {
-      every notes: List<NoteId> {
-        count_marks(violations, name, severity, notes) == Int(
-          name == range_rule
-            and severity == :hard
-            and is_out_of_range(score, notes)
-            and (notes[0].line < line or (notes[0].line == line and notes[0].index < index))
-        )
+      every at: Tick {
+        every notes: List<NoteId> {
+          count_marks(violations, name, severity, at, notes) == Int(
+            name == range_rule
+              and severity == :hard
+              and is_out_of_range(score, at, notes)
+              and (notes[0].line < line or (notes[0].line == line and notes[0].index < index))
+          )
+        }
       }
     }
   }
@@ -27,10 +29,12 @@ spec fn are_range_marks_before(
 spec fn are_marks_of(checks: [Check], violations: [Violation], score: Score, style: Style) -> Bool {
   every name: Text {
     every severity: Severity {
-      every notes: List<NoteId> {
-        count_marks(violations, name, severity, notes)
-          == Int(name == range_rule and severity == :hard and is_out_of_range(score, notes))
-            + count_broken(checks, style.rules.size, score, style, name, severity, notes)
+      every at: Tick {
+        every notes: List<NoteId> {
+          count_marks(violations, name, severity, at, notes)
+            == Int(name == range_rule and severity == :hard and is_out_of_range(score, at, notes))
+              + count_broken(checks, style.rules.size, score, style, name, severity, at, notes)
+        }
       }
     }
   }
@@ -42,9 +46,10 @@ spec fn is_breach(
   style: Style,
   name: Text,
   severity: Severity,
+  at: Int,
   notes: [NoteId],
 ) -> Bool {
-  rule.name == name and rule.severity == severity and breaks(score, style, rule.forbids, notes)
+  rule.name == name and rule.severity == severity and breaks(score, style, rule.forbids, at, notes)
 }
 
 // Counts the checks that find such a breach of one of the first few rules.
@@ -55,13 +60,15 @@ spec fn count_broken(
   style: Style,
   name: Text,
   severity: Severity,
+  at: Int,
   notes: [NoteId],
 ) -> Int {
   checks.count(
     check => check.rule < rules
+      and check.at == at
       and check.notes == notes
       and style.rules.get(check.rule) is some(rule)
-      and is_breach(rule, score, style, name, severity, notes)
+      and is_breach(rule, score, style, name, severity, at, notes)
   )
 }
 
@@ -69,13 +76,15 @@ proof fn every_breach_is_counted(checks: [Check], score: Score, style: Style) {
   require lists_every_place(checks, score, style)
   claim every name: Text {
     every severity: Severity {
-      every notes: List<NoteId> {
-        count_broken(checks, style.rules.size, score, style, name, severity, notes)
-          == style.rules.count(rule => is_breach(rule, score, style, name, severity, notes))
+      every at: Tick {
+        every notes: List<NoteId> {
+          count_broken(checks, style.rules.size, score, style, name, severity, at, notes)
+            == style.rules.count(rule => is_breach(rule, score, style, name, severity, at, notes))
+        }
       }
     }
   } by {
-    counts_agree(checks, style.rules.size, score, style, name, severity, notes)
+    counts_agree(checks, style.rules.size, score, style, name, severity, at, notes)
   }
 }
 
@@ -86,16 +95,17 @@ proof fn counts_agree(
   style: Style,
   name: Text,
   severity: Severity,
+  at: Tick,
   notes: List<NoteId>,
 ) {
   require lists_every_place(checks, score, style) and 0 <= rules <= style.rules.size
-  claim count_broken(checks, rules, score, style, name, severity, notes)
-    == style.rules[..rules].count(rule => is_breach(rule, score, style, name, severity, notes))
+  claim count_broken(checks, rules, score, style, name, severity, at, notes)
+    == style.rules[..rules].count(rule => is_breach(rule, score, style, name, severity, at, notes))
   decreases rules
 
   if rules > 0 {
-    counts_agree(checks, rules - 1, score, style, name, severity, notes)
-    one_more_rule(checks, rules - 1, score, style, name, severity, notes)
+    counts_agree(checks, rules - 1, score, style, name, severity, at, notes)
+    one_more_rule(checks, rules - 1, score, style, name, severity, at, notes)
   }
 }
 
@@ -106,13 +116,14 @@ proof fn one_more_rule(
   style: Style,
   name: Text,
   severity: Severity,
+  at: Int,
   notes: [NoteId],
 ) {
   require 0 <= rule < style.rules.size
-  claim count_broken(checks, rule + 1, score, style, name, severity, notes)
-    == count_broken(checks, rule, score, style, name, severity, notes)
-      + if is_breach(style.rules[rule], score, style, name, severity, notes) {
-        tally(checks, rule, notes)
+  claim count_broken(checks, rule + 1, score, style, name, severity, at, notes)
+    == count_broken(checks, rule, score, style, name, severity, at, notes)
+      + if is_breach(style.rules[rule], score, style, name, severity, at, notes) {
+        tally(checks, rule, at, notes)
       } else {
         0
       }
@@ -120,23 +131,28 @@ proof fn one_more_rule(
 
 proof fn hard_marks_are_hard_breaches(marks: Marks, score: Score, style: Style) {
   require marks.are_exact(score, style)
-  claim marks.obeys_hard_rules()
-    == (obeys(score, style) and every notes: List<NoteId> { not is_out_of_range(score, notes) })
+  claim marks.obeys_hard_rules() == (obeys(score, style) and is_in_range(score))
 
   prove every mark in marks.violations {
-    count_marks(marks.violations, mark.rule, mark.severity, mark.notes) > 0
+    count_marks(marks.violations, mark.rule, mark.severity, mark.at, mark.notes) > 0
   }
 
   prove every rule in style.rules {
-    every notes: List<NoteId> {
-      if breaks(score, style, rule.forbids, notes) {
-        count_breaches(score, style, rule.name, rule.severity, notes) > 0
-          and count_marks(marks.violations, rule.name, rule.severity, notes) > 0
+    every at: Tick {
+      every notes: List<NoteId> {
+        if breaks(score, style, rule.forbids, at, notes) {
+          count_breaches(score, style, rule.name, rule.severity, at, notes) > 0
+            and count_marks(marks.violations, rule.name, rule.severity, at, notes) > 0
+        }
       }
     }
   }
 
-  prove every notes: List<NoteId> {
-    if is_out_of_range(score, notes) { count_marks(marks.violations, range_rule, :hard, notes) > 0 }
+  prove every at: Tick {
+    every notes: List<NoteId> {
+      if is_out_of_range(score, at, notes) {
+        count_marks(marks.violations, range_rule, :hard, at, notes) > 0
+      }
+    }
   }
 }
