@@ -52,6 +52,7 @@ pub type Tone = charts.Tone
 pub type Style = rules.Style
 pub type Rule = rules.Rule
 pub type Severity = rules.Severity
+pub type Scope = rules.Scope
 pub type Fault = rules.Fault
 pub type LineFault = rules.LineFault
 pub type PairFault = rules.PairFault

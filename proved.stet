@@ -75,6 +75,7 @@ pub proof fn lines_open_and_close_as_told(
   at: Tick,
 ) {
   require obeys(score, style) and style.rules.has(rule) and rule.severity is :hard
+  require rule.scope == :everywhere or has_no_chord(score, upper, lower)
   require upper.line < lower.line and score.sounds(upper, at) and score.sounds(lower, at)
 
   spec interval = (score.note(upper).pitch - score.note(lower).pitch).abs() % 12
@@ -227,6 +228,13 @@ spec fn note_at(score: Score, id: NoteId) -> Note? {
 
 spec fn overlap(a: Note, b: Note) -> Bool {
   a.span.start < b.span.end and b.span.start < a.span.end
+}
+
+// There's no chord where the two notes begin to sound together.
+spec fn has_no_chord(score: Score, upper: NoteId, lower: NoteId) -> Bool {
+  (some(a), some(b)) = (note_at(score, upper), note_at(score, lower)) else return false
+  at = max(a.span.start, b.span.start)
+  every chord in score.chart.chords { at < chord.span.start or chord.span.end <= at }
 }
 
 spec fn are_both_heard(score: Score, upper: Int, lower: Int, at: Int) -> Bool {

@@ -1,5 +1,6 @@
 // Chords, and a chart that says which one holds at each time.
 
+import ./meaning { chord_over }
 import ./meter { Span, Tick }
 import ./pitch { Interval, Pitch, PitchClass, Range, Scale }
 
@@ -64,6 +65,8 @@ pub fn Chart.new(take chords: List<Chord>) -> Chart fails BadChart {
 
 // Returns the chord that holds at a time, if there is one.
 pub fn Chart.sounding(self, at: Tick) -> Chord? {
+  claim result == chord_over(self, at)
+
   chord = try @chords.get(@chords.partition_point(chord => chord.span.end <= at))
   if chord.span.start <= at { chord } else { none }
 }

@@ -4,7 +4,9 @@
 part proofs/checks
 
 import ./excuses { Excuse, are_excuses, excuses_for }
-import ./meaning { are_silent, breaks, is_excused, is_pair, is_place, is_timed_for, meeting_time }
+import ./meaning {
+  applies, are_silent, breaks, is_excused, is_pair, is_place, is_timed_for, meeting_time,
+}
 import ./meter { Span, Tick }
 import ./pitch { Pitch }
 import ./rules { PairFault, Pairs, Style }
@@ -76,7 +78,8 @@ pub spec fn lists_every_place(checks: [Check], score: Score, style: Style) -> Bo
   all_fit(checks, score, style) and every index, rule in style.rules {
     every at: Tick {
       every notes: List<NoteId> {
-        tally(checks, index, at, notes) == Int(is_place(score, rule.forbids, at, notes))
+        tally(checks, index, at, notes)
+          == Int(applies(score, rule, at) and is_place(score, rule.forbids, at, notes))
       }
     }
   }
@@ -130,6 +133,20 @@ pub fn checks_around(score: Score, style: Style, line: Size, span: Span) -> List
 
 fn checks_at(score: Score, style: Style, at: Tick) -> List<Check> {
   claim if score.is_in_order() { lists_places_at([at], result, score, style) }
+
+  var checks = note_checks_at(score, style, at)
+  if score.chart.sounding(at) is not none {
+    checks.retain(check => style.rules[check.rule].scope == :everywhere)
+  }
+
+  checks
+}
+
+// Returns the checks within a line and between two, whatever the scope of their rules.
+fn note_checks_at(score: Score, style: Style, at: Tick) -> List<Check> {
+  claim if score.is_in_order() {
+    is_done_before(Turn { at, upper: score.lines.size }, result, score, style)
+  }
 
   var checks = List<Check>()
   chord = score.chord_at(at)

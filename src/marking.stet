@@ -3,7 +3,7 @@
 part proofs/marking
 
 import ./checks { Check, all_checks, lists_every_place, tally }
-import ./meaning { breaks, is_in_range, is_out_of_range, obeys }
+import ./meaning { applies, breaks, is_in_range, is_out_of_range, obeys }
 import ./meter { Position, Tick }
 import ./rules { Rule, Severity, Style }
 import ./score { NoteId, OutOfOrder, Score, check_order }
@@ -101,6 +101,7 @@ pub spec fn count_breaches(
     + style.rules.count(
       rule => rule.name == name
         and rule.severity == severity
+        and applies(score, rule, at)
         and breaks(score, style, rule.forbids, at, notes)
     )
 }

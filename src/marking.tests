@@ -3,7 +3,7 @@ import ./model
 import ./samples
 import ./helpers { in_c, score_of }
 import ./meter { in_beats }
-import ./notation { parse_notes, parse_range }
+import ./notation { parse_chart, parse_notes, parse_range }
 import ./pitch { Scale }
 import ./rules { Clashes, Fault, Figure, PairFault, Pairs, Rule }
 import ./score { Line }
@@ -148,6 +148,23 @@ test "a suspension is prepared, held and resolved downward" {
   expect clashes_marked(suspensions, "r:2 C5:4 B4:2", "E4:4 D4") == ""
   expect clashes_marked(suspensions, each("r:2 C5:4 D5:2", "r:2 C5 C5 B4"), "E4:4 D4") == "4"
   expect clashes_marked(suspensions, "r:2 C5:4 B4:2", "G4:4 D4") == "2 4"
+}
+
+// Returns the times at which a rule is marked under a chart, in beats from 0.
+fn marked_to(chart: Str, rule: Rule, lines: [Str]) -> Text {
+  marks = mark(Score { ..score_of(lines), chart: parse_chart(chart) }, in_c([rule]))
+  marks.violations.map(violation => in_beats(violation.at)).join(" ")
+}
+
+test "a rule that is limited to where there's no chord goes by the time of its mark" {
+  leap = Rule.hard("leap", :in_line(:move_over(2)))
+  expect marked_to("C r C", leap, ["C4 E4 G4 C5"]) == "1 2 3"
+  expect marked_to("C r C", leap.where_no_chord(), ["C4 E4 G4 C5"]) == "1 3"
+  expect marked_to("", leap.where_no_chord(), ["C4 E4 G4 C5"]) == "1 2 3"
+
+  crossing = Rule.hard("crossing", :between(:all_pairs, :crossing)).where_no_chord()
+  expect marked_to("C r", crossing, ["C4:2", "r E4"]) == "1"
+  expect marked_to(each("r C", "r:1/2 C:1"), crossing, ["C4:2", "r E4"]) == ""
 }
 
 test "the marks are exactly those of a plain reading of the rules" (seed: u64) {

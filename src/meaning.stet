@@ -1,9 +1,10 @@
 // What it means to break a rule. Marking is proved against this, so it's the page to read to see
 // what the proofs promise. It has to call none of the code that finds or judges faults.
 
+import ./chart { Chart, Chord }
 import ./meter { Tick }
 import ./pitch { Interval, Pitch, Scale }
-import ./rules { Clashes, Fault, Figure, LineFault, Move, PairFault, Pairs, Style }
+import ./rules { Clashes, Fault, Figure, LineFault, Move, PairFault, Pairs, Rule, Style }
 import ./score { Line, Note, NoteId, Score }
 
 // No hard rule is broken by any notes of the score.
@@ -11,10 +12,20 @@ pub spec fn obeys(score: Score, style: Style) -> Bool {
   every rule in style.rules {
     if rule.severity is :hard {
       every at: Tick {
-        every notes: List<NoteId> { not breaks(score, style, rule.forbids, at, notes) }
+        every notes: List<NoteId> {
+          not (applies(score, rule, at) and breaks(score, style, rule.forbids, at, notes))
+        }
       }
     }
   }
+}
+
+pub spec fn applies(score: Score, rule: Rule, at: Int) -> Bool {
+  rule.scope == :everywhere or chord_over(score.chart, at) is none
+}
+
+pub spec fn chord_over(chart: Chart, at: Int) -> Chord? {
+  chart.chords.first_where(chord => chord.span.start <= at < chord.span.end)
 }
 
 pub spec fn is_in_range(score: Score) -> Bool {

@@ -41,6 +41,7 @@ pub fn breaches(score: Score, style: Style) -> List<Breach> {
     clashes: Clashes? = if rule.forbids is :between(_, :clash(terms)) { terms } else { none }
     for notes in places {
       at = notes.map(((_, start)) => start).max() else panic("a fault has notes")
+      if rule.scope == :where_no_chord and chord_over(score.chart, at) is not none { continue }
       found.push(Breach { rule: rule.name, severity: rule.severity, at, notes, clashes })
     }
   }

@@ -9,16 +9,22 @@ import ./pitch { Interval, Pitch, Scale, Semitones, distance, interval }
 pub data Style { scale: Scale, rules: List<Rule>, largest_step: Semitones = 2 }
 
 // The name is what a violation or a dead end calls the rule.
-pub data Rule { name: Text, forbids: Fault, severity: Severity }
+pub data Rule { name: Text, forbids: Fault, severity: Severity, scope: Scope = :everywhere }
 
 // A hard rule is never broken, and a soft one costs its penalty each time that it is.
 pub type Severity = hard | soft(u32)
+
+// Where a rule applies, going by the time that its mark would have.
+pub type Scope = everywhere | where_no_chord
 
 pub fn Rule.hard(name: Str, take forbids: Fault) -> Rule { Rule { name, forbids, severity: :hard } }
 
 pub fn Rule.soft(name: Str, penalty: u32, take forbids: Fault) -> Rule {
   Rule { name, forbids, severity: :soft(penalty) }
 }
+
+// Returns the same rule, limited to where there's no chord.
+pub fn Rule.where_no_chord(take self) -> Rule { Rule { ..self, scope: :where_no_chord } }
 
 pub type Fault = in_line(LineFault) | between(Pairs, PairFault)
 

@@ -5,7 +5,7 @@ import random { Rng }
 import ./chart { Chart, Chord, Quality, Tone }
 import ./meter { Meter, Span, beat }
 import ./pitch { Interval, Range, Scale }
-import ./rules { Clashes, Entry, Fault, Figure, Move, Pairs, Rule, Style }
+import ./rules { Clashes, Entry, Fault, Figure, Move, Pairs, Rule, Scope, Style }
 import ./score { Line, Note, Score }
 import ./textbook { appoggiaturas, consonances, textbook_style }
 import ./voice { Slot, Voice }
@@ -76,6 +76,7 @@ fn near_textbook(edit rng: Rng) -> Style {
     match rng.below(12) {
       0 => rule.severity = :hard
       1..=4 => rule.severity = :soft(u32(rng.below(10)))
+      5 => rule.scope = pick(edit rng, Scope.all)
       else => {}
     }
   }
@@ -89,6 +90,7 @@ fn invented_style(edit rng: Rng) -> Style {
     name: "rule {index}",
     forbids: fault(edit rng),
     severity: if rng.below(2) == 0 { :hard } else { :soft(u32(rng.below(10))) },
+    scope: if rng.below(4) == 0 { :where_no_chord } else { :everywhere },
   })
 
   Style { scale: scale(edit rng), rules, largest_step: rng.below(5) }

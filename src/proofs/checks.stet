@@ -6,8 +6,9 @@ spec fn lists_places_at(times: [Tick], checks: [Check], score: Score, style: Sty
   all_fit(checks, score, style) and every index, rule in style.rules {
     every at: Tick {
       every notes: List<NoteId> {
-        tally(checks, index, at, notes)
-          == Int(is_place(score, rule.forbids, at, notes) and times.has(at))
+        tally(checks, index, at, notes) == Int(
+          applies(score, rule, at) and is_place(score, rule.forbids, at, notes) and times.has(at)
+        )
       }
     }
   }

@@ -49,7 +49,10 @@ spec fn is_breach(
   at: Int,
   notes: [NoteId],
 ) -> Bool {
-  rule.name == name and rule.severity == severity and breaks(score, style, rule.forbids, at, notes)
+  rule.name == name
+    and rule.severity == severity
+    and applies(score, rule, at)
+    and breaks(score, style, rule.forbids, at, notes)
 }
 
 // Counts the checks that find such a breach of one of the first few rules.
@@ -140,7 +143,7 @@ proof fn hard_marks_are_hard_breaches(marks: Marks, score: Score, style: Style) 
   prove every rule in style.rules {
     every at: Tick {
       every notes: List<NoteId> {
-        if breaks(score, style, rule.forbids, at, notes) {
+        if applies(score, rule, at) and breaks(score, style, rule.forbids, at, notes) {
           count_breaches(score, style, rule.name, rule.severity, at, notes) > 0
             and count_marks(marks.violations, rule.name, rule.severity, at, notes) > 0
         }
