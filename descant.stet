@@ -56,6 +56,7 @@ pub type Scope = rules.Scope
 pub type Fault = rules.Fault
 pub type LineFault = rules.LineFault
 pub type PairFault = rules.PairFault
+pub type ChordFault = rules.ChordFault
 pub type Pairs = rules.Pairs
 pub type Clashes = rules.Clashes
 pub type Figure = rules.Figure

@@ -1,6 +1,6 @@
 // Chords, and a chart that says which one holds at each time.
 
-import ./meaning { chord_over }
+import ./meaning { chord_over, is_tone }
 import ./meter { Span, Tick }
 import ./pitch { Interval, Pitch, PitchClass, Range, Scale }
 
@@ -34,7 +34,11 @@ pub fn Chord.tone(self, tone: Tone) -> PitchClass? {
 }
 
 // Says whether a pitch is one of the chord's tones, in any octave.
-pub fn Chord.has(self, pitch: Pitch) -> Bool { Tone.all.any(tone => @tone(tone) == pitch % 12) }
+pub fn Chord.has(self, pitch: Pitch) -> Bool {
+  claim result == is_tone(self, pitch)
+
+  Tone.all.any(tone => @tone(tone) == pitch % 12)
+}
 
 // A gap between two chords has no chord. Make one with `Chart(chords)`, which says what is wrong
 // with chords that don't fit.
@@ -69,6 +73,16 @@ pub fn Chart.sounding(self, at: Tick) -> Chord? {
 
   chord = try @chords.get(@chords.partition_point(chord => chord.span.end <= at))
   if chord.span.start <= at { chord } else { none }
+}
+
+// Returns the times from first to last, inclusive, at which a chord begins.
+pub fn Chart.onsets(self, first: Tick, last: Tick) -> List<Tick> {
+  claim every chord in @chords {
+    if first <= chord.span.start <= last { result.has(chord.span.start) }
+  }
+
+  later = @chords[@chords.partition_point(chord => chord.span.start < first)..]
+  later[..later.partition_point(chord => chord.span.start <= last)].map(chord => chord.span.start)
 }
 
 // Returns the pitches that an open note may take if it starts at a time, lowest first. They are

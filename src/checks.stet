@@ -1,21 +1,29 @@
-// Finds each place where a rule applies. That depends on the rhythms alone, so the search lists the
-// checks once, and tries them on the pitches of every version.
+// Finds each place where a rule applies. That depends on the rhythms and the chart alone, so the
+// search lists the checks once, and tries them on the pitches of every version.
 
-part proofs/checks
+part chord_checks, proofs/checks
 
-import ./excuses { Excuse, are_excuses, excuses_for }
+import ./chart { Chord }
+import ./excuses { Excuse, are_chart_excuses, are_excuses, excuse_for, excuses_for }
 import ./meaning {
-  applies, are_silent, breaks, is_excused, is_pair, is_place, is_timed_for, meeting_time,
+  applies, are_silent, breaks, chord_for, is_excused, is_pair, is_place, is_timed_for, meeting_time,
 }
 import ./meter { Span, Tick }
-import ./pitch { Pitch }
-import ./rules { PairFault, Pairs, Style }
+import ./pitch { Interval, Pitch }
+import ./rules { ChordFault, Clashes, Fault, Figure, PairFault, Pairs, Style }
 import ./score { NoteId, Score }
 
 // One rule, by its index in the style, and the notes that might break it at one time. Only a clash
-// has excuses.
-pub data Check { rule: Size, at: Tick, notes: List<NoteId>, excuses: List<Excuse> = [] }
+// or a foreign note has excuses, and only a fault against a chord has a chord.
+pub data Check {
+  rule: Size,
+  at: Tick,
+  notes: List<NoteId>,
+  excuses: List<Excuse> = [],
+  chord: Chord? = none,
+}
 
+// The most that a fault within a line or between two has.
 const max_notes = 4
 
 // A check is pending while it depends on a note that hasn't been chosen.
@@ -23,19 +31,31 @@ pub type Verdict = kept | pending | broken
 
 // pitch_of returns none for a note that hasn't been chosen yet.
 pub fn Check.verdict(self, style: Style, pitch_of: fn(NoteId) -> Pitch?) -> Verdict {
+  fault = style.rules[@rule].forbids
+  if fault is :with_chord(_) { return @chord_verdict(fault, style, pitch_of) }
+
   var pitches: [Pitch; max_notes] = [0; max_notes]
   for i, id in @notes { pitches[i] = pitch_of(id) else return :pending }
-  fault = style.rules[@rule].forbids
   if not fault.is_made_by(pitches[..@notes.size], style) { return :kept }
   :between(_, :clash(clashes)) = fault else return :broken
+  @excuses_verdict(clashes.settled, clashes.figures, style, pitch_of)
+}
 
+// The verdict on a fault that has been made, and that these figures would excuse.
+fn Check.excuses_verdict(
+  self,
+  settled: [Interval],
+  figures: [Figure],
+  style: Style,
+  pitch_of: fn(NoteId) -> Pitch?,
+) -> Verdict {
   var verdict = Verdict.broken
   for done, excuse in @excuses {
     invariant verdict != :kept
     invariant (verdict == :pending)
-      == any earlier in @excuses[..done] { earlier.may_hold(clashes, style, pitch_of) }
+      == any earlier in @excuses[..done] { earlier.may_hold(settled, figures, style, pitch_of) }
 
-    if not excuse.may_hold(clashes, style, pitch_of) { continue }
+    if not excuse.may_hold(settled, figures, style, pitch_of) { continue }
     if excuse.is_complete(pitch_of) { return :kept }
     verdict = :pending
   }
@@ -43,12 +63,16 @@ pub fn Check.verdict(self, style: Style, pitch_of: fn(NoteId) -> Pitch?) -> Verd
   verdict
 }
 
-// The check is at a place where its rule applies, and has that place's excuses.
+// The check is at a place where its rule applies, and has that place's chord and excuses.
 pub spec fn Check.fits(self, score: Score, style: Style) -> Bool {
   rule = style.rules.get(@rule) else return false
   is_place(score, rule.forbids, @at, @notes)
-    and (rule.forbids is not :between(_, :clash(_))
-      or are_excuses(@excuses, score, @notes[0], @notes[1]))
+    and @chord == chord_for(score, rule.forbids, @at)
+    and match rule.forbids {
+      :between(_, :clash(_)) => are_excuses(@excuses, score, @notes[0], @notes[1])
+      :with_chord(:foreign_note(_)) => are_chart_excuses(@excuses, score, @notes[0], @at)
+      else => true
+    }
 }
 
 pub fn Check.is_broken(self, score: Score, style: Style) -> Bool {
@@ -56,14 +80,15 @@ pub fn Check.is_broken(self, score: Score, style: Style) -> Bool {
     result == breaks(score, style, style.rules[@rule].forbids, @at, @notes)
   }
 
-  prove if @fits(score, style) and style.rules[@rule].forbids is :between(_, :clash(clashes)) {
+  prove if @fits(score, style)
+      and style.rules[@rule].forbids is :between(_, :clash(Clashes { settled, figures })) {
     every excuse in @excuses {
       excuse.is_complete(id => score.pitch_of(id))
-        and excuse.may_hold(clashes, style, id => score.pitch_of(id))
-          == if excuse.describes(score, @notes[0], @notes[1]) {
-            is_excused(score, style, clashes, @notes[0], @notes[1])
+        and excuse.may_hold(settled, figures, style, id => score.pitch_of(id))
+          == if excuse.describes(score, @notes[0], @at, :line(@notes[1].line)) {
+            is_excused(score, style, settled, figures, @notes[0], @at, :line(@notes[1].line))
           } else {
-            is_excused(score, style, clashes, @notes[1], @notes[0])
+            is_excused(score, style, settled, figures, @notes[1], @at, :line(@notes[0].line))
           }
     }
   }
@@ -134,7 +159,7 @@ pub fn checks_around(score: Score, style: Style, line: Size, span: Span) -> List
 fn checks_at(score: Score, style: Style, at: Tick) -> List<Check> {
   claim if score.is_in_order() { lists_places_at([at], result, score, style) }
 
-  var checks = note_checks_at(score, style, at)
+  var checks = chord_checks_at(score, style, at) + note_checks_at(score, style, at)
   if score.chart.sounding(at) is not none {
     checks.retain(check => style.rules[check.rule].scope == :everywhere)
   }

@@ -214,11 +214,16 @@ fn last_open_turn(notes: [(Int, Int)], voices: [Voice]) -> Turn? {
 }
 
 // A breach is fatal as soon as its open notes are placed, or if it has none, its pinned ones. A
-// clash also waits until each figure that might have excused it has shown a flaw.
+// clash or a foreign note also waits until each figure that might have excused it has shown a flaw.
 fn fatal_turn(breach: model.Breach, score: Score, voices: [Voice], style: Style) -> Turn? {
   due = try (last_open_turn(breach.notes, voices) else turns(breach.notes, voices).max())
-  (some(clashes), [upper, lower]) = (breach.clashes, breach.notes) else return due
   var fatal = due
+  for figure in breach.figures {
+    flaws = model.foreign_flaws(score, style, figure, breach.notes[0], breach.at)
+    fatal = max(fatal, try flaws.map(flaw => last_open_turn(flaw, voices) else due).min())
+  }
+
+  (some(clashes), [upper, lower]) = (breach.clashes, breach.notes) else return fatal
   for figure in clashes.figures {
     for (own, opposite) in [(upper, lower), (lower, upper)] {
       flaws = model.flaws(score, style, clashes, figure, own, opposite)

@@ -126,6 +126,9 @@ test "looking just around a leap decides as looking at the whole score does" (se
 test "splitting a note changes no mark beyond the ones that are looked at" (seed: u64) {
   var rng = random.new(seed), style = samples.style(edit rng)
   style.rules.push(Rule.hard("clash", :between(:all_pairs, :clash(samples.clashes(edit rng)))))
+  style.rules.push(
+    Rule.hard("foreign", :with_chord(:foreign_note(samples.clashes(edit rng).figures)))
+  )
   for edit rule in style.rules { rule.severity = :soft(u32(1 + rng.below(1000))) }
   score = samples.score(edit rng)
   whole = mark(score, style).penalty()

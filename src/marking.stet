@@ -3,7 +3,7 @@
 part proofs/marking
 
 import ./checks { Check, all_checks, lists_every_place, tally }
-import ./meaning { applies, breaks, is_in_range, is_out_of_range, obeys }
+import ./meaning { applies, breaks, chord_over, is_in_range, is_out_of_range, obeys }
 import ./meter { Position, Tick }
 import ./rules { Rule, Severity, Style }
 import ./score { NoteId, OutOfOrder, Score, check_order }
@@ -11,7 +11,8 @@ import ./score { NoteId, OutOfOrder, Score, check_order }
 // The name of the hard rule, part of every style, that a note lies in its line's range.
 pub const range_rule = "out of range"
 
-// The notes are those that make the fault, and the time is when the last of them starts.
+// The notes are those that make the fault, and the time is when the last of them starts, or
+// when their chord begins if that is later.
 pub data Violation {
   rule: Text,
   severity: Severity,
@@ -57,7 +58,7 @@ pub fn Marks.of_line(self, line: Size) -> Marks {
 }
 
 // Each breach is marked once, with its rule's name and severity, and nothing else is marked. The
-// marks are in order of time, and each has the time and the beat of its last note.
+// marks are in order of time, and each has the time and the beat of its last note or its chord.
 pub spec fn Marks.are_exact(self, score: Score, style: Style) -> Bool {
   (every name: Text {
     every severity: Severity {
@@ -109,7 +110,8 @@ pub spec fn count_breaches(
 pub spec fn Violation.is_on_time(self, score: Score) -> Bool {
   score.meter.names(@at, @position)
     and (every id in @notes { score.has(id) and score.note(id).span.start <= @at })
-    and any id in @notes { score.has(id) and score.note(id).span.start == @at }
+    and ((any id in @notes { score.has(id) and score.note(id).span.start == @at })
+      or (chord_over(score.chart, @at) is some(chord) and chord.span.start == @at))
 }
 
 pub fn mark(score: Score, style: Style) -> Marks fails OutOfOrder {

@@ -167,6 +167,38 @@ test "a rule that is limited to where there's no chord goes by the time of its m
   expect marked_to(each("r C", "r:1/2 C:1"), crossing, ["C4:2", "r E4"]) == ""
 }
 
+fn foreign_marked(figures: [Figure], chart: Str, line: Str) -> Text {
+  marked_to(chart, Rule.hard("rule", :with_chord(:foreign_note(figures))), [line])
+}
+
+test "a foreign note is judged once for each chord, at the later of their starts" {
+  expect foreign_marked([], "C:4", "C4 D4 E4 F4") == "1 3"
+  expect foreign_marked([], "r C C G r F", "r:1/2 D4:7") == "1 2 5"
+  expect foreign_marked([], "C r G", "C4 F#4 r") == ""
+}
+
+test "a foreign note may pass, but not where its chord begins" {
+  expect foreign_marked(passing_notes, each("C:4", "C:2 Am", "C:2 r"), "C4 D4 E4") == ""
+  expect foreign_marked(passing_notes, "C C:3", "C4 D4 E4") == "1"
+  expect foreign_marked(passing_notes, "C:4", "r C4 D4 E4") == "2"
+  expect foreign_marked(appoggiaturas, "C C:3", "A3 D4 C4") == "0"
+}
+
+test "a foreign note resolves to a tone of the chord that the next note starts under" {
+  expect foreign_marked(passing_notes, "C:2 G", "C4 D4 E4") == "1 2"
+}
+
+test "a suspension is prepared under a chord of its own, or under none" {
+  expect foreign_marked(suspensions, each("C:2 G", "r:2 G", "C:1 G:3"), "C4:3 B3:1") == ""
+  expect foreign_marked(suspensions, "D:2 G", "C4:3 B3:1") == "0 2"
+  expect foreign_marked(suspensions, "C:2 G", each("C4:3 D4:1", "C4:4", "C4:2 C4:1 B3")) == "2"
+}
+
+test "the melody may be foreign to its chords" {
+  score = Score { lines: [Line.melody(parse_notes("D4"))], chart: parse_chart("C") }
+  expect mark(score, in_c([Rule.hard("rule", :with_chord(:foreign_note([])))])).violations == []
+}
+
 test "the marks are exactly those of a plain reading of the rules" (seed: u64) {
   var rng = random.new(seed)
   (score, style) = (samples.score(edit rng), samples.style(edit rng))

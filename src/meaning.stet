@@ -1,11 +1,13 @@
 // What it means to break a rule. Marking is proved against this, so it's the page to read to see
 // what the proofs promise. It has to call none of the code that finds or judges faults.
 
-import ./chart { Chart, Chord }
+import ./chart { Chart, Chord, Tone }
 import ./meter { Tick }
 import ./pitch { Interval, Pitch, Scale }
-import ./rules { Clashes, Fault, Figure, LineFault, Move, PairFault, Pairs, Rule, Style }
-import ./score { Line, Note, NoteId, Score }
+import ./rules {
+  ChordFault, Clashes, Fault, Figure, Ground, LineFault, Move, PairFault, Pairs, Rule, Style,
+}
+import ./score { Note, NoteId, Score }
 
 // No hard rule is broken by any notes of the score.
 pub spec fn obeys(score: Score, style: Style) -> Bool {
@@ -43,17 +45,16 @@ pub spec fn is_out_of_range(score: Score, at: Int, notes: [NoteId]) -> Bool {
 
 // These notes make the fault at this time. They are listed as a violation lists them.
 pub spec fn breaks(score: Score, style: Style, fault: Fault, at: Int, notes: [NoteId]) -> Bool {
-  is_place(score, fault, at, notes) and is_wrong(score, style, fault, notes)
+  is_place(score, fault, at, notes) and is_wrong(score, style, fault, at, notes)
 }
 
-// The rhythm puts these notes where the fault could be made, and the last of them starts at this
-// time.
+// The rhythm puts these notes where the fault could be made at this time.
 pub spec fn is_place(score: Score, fault: Fault, at: Int, notes: [NoteId]) -> Bool {
   claim if result {
-    notes.size == size_of(fault) and every id in notes { score.has(id) }
+    takes(fault, notes.size) and every id in notes { score.has(id) }
   }
 
-  notes.size == size_of(fault) and match fault {
+  takes(fault, notes.size) and match fault {
     :in_line(_) => {
       is_run(score, notes)
         and not score.lines[notes[0].line].is_melody
@@ -64,15 +65,44 @@ pub spec fn is_place(score: Score, fault: Fault, at: Int, notes: [NoteId]) -> Bo
         and is_timed_for(score, kind, notes)
         and at == meeting_time(score, notes[0], notes[1])
     }
+    :with_chord(kind) => {
+      chord_for(score, fault, at) is some(chord) and meets_chord(score, kind, chord, at, notes)
+    }
   }
 }
 
-pub spec fn size_of(fault: Fault) -> Int {
+// The fault is judged on this many notes.
+pub spec fn takes(fault: Fault, count: Int) -> Bool {
   match fault {
-    :in_line(:outside(_)) => 1
-    :in_line(:unrecovered_leap(_)) => 3
-    :between(_, :similar_motion | :parallel(_) | :direct(_)) => 4
-    else => 2
+    :in_line(:outside(_)) | :with_chord(:foreign_note(_)) => count == 1
+    :in_line(:unrecovered_leap(_)) => count == 3
+    :between(_, :similar_motion | :parallel(_) | :direct(_)) => count == 4
+    else => count == 2
+  }
+}
+
+// The chord that a fault at this time is judged by.
+pub spec fn chord_for(score: Score, fault: Fault, at: Int) -> Chord? {
+  match fault {
+    :in_line(_) | :between(_, _) => none
+    :with_chord(_) => chord_over(score.chart, at)
+  }
+}
+
+pub spec fn meets_chord(
+  score: Score,
+  fault: ChordFault,
+  chord: Chord,
+  at: Int,
+  notes: [NoteId],
+) -> Bool {
+  match fault {
+    :foreign_note(_) => {
+      notes.size == 1
+        and score.sounds(notes[0], at)
+        and not score.lines[notes[0].line].is_melody
+        and at == max(score.note(notes[0]).span.start, chord.span.start)
+    }
   }
 }
 
@@ -157,17 +187,23 @@ pub spec fn meet_last(score: Score, upper: NoteId, lower: NoteId) -> Bool {
 }
 
 // The pitches make the fault, and no figure excuses it.
-pub spec fn is_wrong(score: Score, style: Style, fault: Fault, notes: [NoteId]) -> Bool {
-  require notes.size == size_of(fault) and every id in notes { score.has(id) }
+pub spec fn is_wrong(score: Score, style: Style, fault: Fault, at: Int, notes: [NoteId]) -> Bool {
+  require takes(fault, notes.size) and every id in notes { score.has(id) }
 
-  if not are_faulty(style, fault, notes.map(id => score.pitch_of(id) else 0)) { return false }
-  :between(_, :clash(clashes)) = fault else return true
-  not is_excused(score, style, clashes, notes[0], notes[1])
-    and not is_excused(score, style, clashes, notes[1], notes[0])
+  pitches = notes.map(id => score.pitch_of(id) else 0)
+  are_faulty(style, fault, chord_for(score, fault, at), pitches) and match fault {
+    :between(_, :clash(Clashes { settled, figures })) => {
+      not is_excused(score, style, settled, figures, notes[0], at, :line(notes[1].line))
+        and not is_excused(score, style, settled, figures, notes[1], at, :line(notes[0].line))
+    }
+    :with_chord(:foreign_note(figures)) =>
+      not is_excused(score, style, [], figures, notes[0], at, :chart)
+    else => true
+  }
 }
 
-pub spec fn are_faulty(style: Style, fault: Fault, pitches: [Pitch]) -> Bool {
-  require pitches.size == size_of(fault)
+pub spec fn are_faulty(style: Style, fault: Fault, chord: Chord?, pitches: [Pitch]) -> Bool {
+  require takes(fault, pitches.size)
 
   match fault {
     :in_line(:outside(scale)) => not is_in_scale(scale, pitches[0])
@@ -198,6 +234,31 @@ pub spec fn are_faulty(style: Style, fault: Fault, pitches: [Pitch]) -> Bool {
         and was.abs() % 12 != now.abs() % 12
         and top_leaps
     }
+    :with_chord(:foreign_note(_)) => chord is some(over) and not is_tone(over, pitches[0])
+  }
+}
+
+pub spec fn is_tone(chord: Chord, pitch: Int) -> Bool {
+  plays(chord, :root, pitch)
+    or plays(chord, :third, pitch)
+    or plays(chord, :fifth, pitch)
+    or plays(chord, :seventh, pitch)
+}
+
+// The pitch is this tone of the chord, in some octave.
+pub spec fn plays(chord: Chord, tone: Tone, pitch: Int) -> Bool {
+  above_root = (pitch - chord.root).floor_mod(12)
+  match (tone, chord.quality) {
+    (:root, _) => above_root == 0
+    (:third, :major | :augmented | :dominant_seventh | :major_seventh) => above_root == 4
+    (:third, _) => above_root == 3
+    (:fifth, :diminished | :half_diminished | :diminished_seventh) => above_root == 6
+    (:fifth, :augmented) => above_root == 8
+    (:fifth, _) => above_root == 7
+    (:seventh, :diminished_seventh) => above_root == 9
+    (:seventh, :dominant_seventh | :minor_seventh | :half_diminished) => above_root == 10
+    (:seventh, :major_seventh) => above_root == 11
+    (:seventh, _) => false
   }
 }
 
@@ -227,26 +288,32 @@ pub spec fn is_move(style: Style, move: Move, rise: Int) -> Bool {
   }
 }
 
-// The first note, which clashes with the other, makes one of the rule's figures.
+pub spec fn has_ground(score: Score, ground: Ground) -> Bool {
+  if ground is :line(line) { line < score.lines.size }
+}
+
+// The note, which is at odds with its ground at this time, makes one of the figures. The settled
+// intervals only matter against a line.
 pub spec fn is_excused(
   score: Score,
   style: Style,
-  clashes: Clashes,
+  settled: [Interval],
+  figures: [Figure],
   id: NoteId,
-  other: NoteId,
+  at: Int,
+  ground: Ground,
 ) -> Bool {
-  require score.has(id) and score.has(other)
+  require score.has(id) and has_ground(score, ground)
 
-  (notes, against) = (score.lines[id.line].notes, score.lines[other.line])
-  (note, at) = (notes[id.index], meeting_time(score, id, other))
+  (notes, note) = (score.lines[id.line].notes, score.note(id))
   next = notes.get(id.index + 1) else return false
   next.span.start == note.span.end
-    and starts_settled(clashes, next, against)
-    and any figure in clashes.figures {
-      figure.is_accented == is_accented_at(score, note, at)
+    and starts_settled(score, settled, next, ground)
+    and any figure in figures {
+      figure.is_accented == is_accented_at(score, note, at, ground)
         and is_move(style, figure.exit, next.pitch - note.pitch)
         and match figure.entry {
-          :held => note.span.start < at and starts_settled(clashes, note, against)
+          :held => note.span.start < at and starts_settled(score, settled, note, ground)
           :moved(move) => {
             note.span.start == at
               and notes.get(id.index - 1) is some(source)
@@ -259,7 +326,11 @@ pub spec fn is_excused(
 
 // A note's clash at this time is accented. Syncopation counts only if the note starts with the
 // clash, or else any long note would make a suspension of whatever is played against it.
-pub spec fn is_accented_at(score: Score, note: Note, at: Int) -> Bool {
+pub spec fn is_accented_at(score: Score, note: Note, at: Int, ground: Ground) -> Bool {
+  if ground is :chart and chord_over(score.chart, at) is some(chord) and chord.span.start == at {
+    return true
+  }
+
   if note.span.start < at {
     score.meter.is_strong(at, note.span.end)
   } else {
@@ -267,11 +338,18 @@ pub spec fn is_accented_at(score: Score, note: Note, at: Int) -> Bool {
   }
 }
 
-// The note is settled against whatever the other line is sounding when it starts.
-pub spec fn starts_settled(clashes: Clashes, note: Note, other: Line) -> Bool {
-  every heard in other.notes {
-    if heard.span.start <= note.span.start < heard.span.end {
-      is_among(clashes.settled, note.pitch - heard.pitch)
+// The note is settled against whatever its ground is sounding when it starts.
+pub spec fn starts_settled(score: Score, settled: [Interval], note: Note, ground: Ground) -> Bool {
+  require has_ground(score, ground)
+
+  match ground {
+    :line(other) => every heard in score.lines[other].notes {
+      if heard.span.start <= note.span.start < heard.span.end {
+        is_among(settled, note.pitch - heard.pitch)
+      }
+    }
+    :chart => if chord_over(score.chart, note.span.start) is some(chord) {
+      is_tone(chord, note.pitch)
     }
   }
 }

@@ -4,17 +4,21 @@
 import ./chart { Chart, Chord }
 import ./meter { Meter }
 import ./pitch { Scale }
-import ./rules { Clashes, Entry, Figure, LineFault, Move, PairFault, Pairs, Severity, Style }
+import ./rules {
+  ChordFault, Clashes, Entry, Figure, LineFault, Move, PairFault, Pairs, Severity, Style,
+}
 import ./score { Line, Note, Score }
 import ./voice { Voice }
 
-// Each of the notes is a line's index and a start time. A clash has the terms of its rule too.
+// Each of the notes is a line's index and a start time. A clash has the terms of its rule too, and
+// a foreign note has its rule's figures.
 pub data Breach {
   rule: Text,
   severity: Severity,
   at: Int,
   notes: List<(Int, Int)>,
   clashes: Clashes? = none,
+  figures: List<Figure> = [],
 }
 
 pub fn breaches(score: Score, style: Style) -> List<Breach> {
@@ -34,19 +38,33 @@ pub fn breaches(score: Score, style: Style) -> List<Breach> {
 
   for rule in style.rules {
     places = match rule.forbids {
-      :in_line(fault) => line_faults(score, style, fault)
-      :between(pairs, fault) => pair_faults(score, style, pairs, fault)
+      :in_line(fault) => line_faults(score, style, fault).map(notes => timed(notes))
+      :between(pairs, fault) => pair_faults(score, style, pairs, fault).map(notes => timed(notes))
+      :with_chord(fault) =>
+        score.chart.chords.flat_map(chord => chord_faults(score, style, chord, fault))
     }
 
     clashes: Clashes? = if rule.forbids is :between(_, :clash(terms)) { terms } else { none }
-    for notes in places {
-      at = notes.map(((_, start)) => start).max() else panic("a fault has notes")
+    figures: List<Figure> = if rule.forbids is :with_chord(:foreign_note(terms)) {
+      terms
+    } else {
+      []
+    }
+
+    for (at, notes) in places {
       if rule.scope == :where_no_chord and chord_over(score.chart, at) is not none { continue }
-      found.push(Breach { rule: rule.name, severity: rule.severity, at, notes, clashes })
+      found.push(Breach { rule: rule.name, severity: rule.severity, at, notes, clashes, figures })
     }
   }
 
   found
+}
+
+// A fault's time, and its notes.
+type Place = (Int, List<(Int, Int)>)
+
+fn timed(notes: [(Int, Int)]) -> Place {
+  (notes.map(((_, start)) => start).max() else panic("a fault has notes"), notes)
 }
 
 // Returns none if a hard rule is broken.
@@ -331,6 +349,66 @@ pub fn flaws(
   for part in must_settle {
     if heard(other, part.span.start) is some(met) and not starts_settled(clashes, part, other) {
       found.push([(own.0, part.span.start), (opposite.0, met.span.start)])
+    }
+  }
+
+  found
+}
+
+fn chord_faults(score: Score, style: Style, chord: Chord, fault: ChordFault) -> List<Place> {
+  var places = List<Place>()
+  for i, line in score.lines {
+    if line.is_melody { continue }
+    for note in line.notes {
+      own = (Int(i), Int(note.span.start))
+      match fault {
+        :foreign_note(figures) => {
+          at = max(note.span.start, chord.span.start)
+          if at >= min(note.span.end, chord.span.end) or is_tone(chord, note.pitch) { continue }
+          if figures.any(figure => foreign_flaws(score, style, figure, own, at).is_empty()) {
+            continue
+          }
+
+          places.push((at, [own]))
+        }
+      }
+    }
+  }
+
+  places
+}
+
+// The same as `flaws`, for a note that is foreign to the chord at a time.
+pub fn foreign_flaws(
+  score: Score,
+  style: Style,
+  figure: Figure,
+  own: (Int, Int),
+  at: Int,
+) -> List<List<(Int, Int)>> {
+  line = score.lines[own.0]
+  note = heard(line, own.1) else panic("a breach's notes are in the score")
+  next = line.notes.first_where(later => later.span.start == note.span.end) else return [[]]
+  chord_begins = score.chart.chords.any(chord => chord.span.start == at)
+  if figure.is_accented != (chord_begins or falls_on_accent(score.meter, note, note)) {
+    return [[]]
+  }
+
+  if (figure.entry is :held) != (note.span.start < at) { return [[]] }
+
+  var found = List<List<(Int, Int)>>(), must_settle: List<Note> = [next]
+  if move(style, note, next) != figure.exit { found.push([own, (own.0, next.span.start)]) }
+  match figure.entry {
+    :held => must_settle.push(note)
+    :moved(entry) => {
+      source = previous(line, note) else return [[]]
+      if move(style, source, note) != entry { found.push([(own.0, source.span.start), own]) }
+    }
+  }
+
+  for part in must_settle {
+    if chord_over(score.chart, part.span.start) is some(chord) and not is_tone(chord, part.pitch) {
+      found.push([(own.0, part.span.start)])
     }
   }
 

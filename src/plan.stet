@@ -17,7 +17,7 @@ pub data Step {
   // The checks whose fault can first be seen here, as indexes into the plan's.
   checks: List<Size> = [],
 
-  // The earlier clashes whose excuse this note might spoil.
+  // The earlier clashes and foreign notes whose excuse this note might spoil.
   rechecks: List<Size> = [],
 
   // The last step that reads this note's pitch.
@@ -35,7 +35,8 @@ pub fn Plan.new(voices: [Voice], meter: Meter, chart: Chart, style: Style) -> Pl
   var step_indexes = voices.map(_ => List<Size>())
   for index, step in steps { step_indexes[step.note.line].push(index) }
 
-  // The checks depend on rhythm alone, so any pitch can stand in for an open slot's.
+  // The checks depend on the rhythms and the chart alone, so any pitch can stand in for an open
+  // slot's.
   draft = Score { lines: voices.map(voice => voice.line(_ => voice.range.low)), meter, chart }
   var plan = Plan { steps, checks: all_checks(draft, style), step_indexes }
 

@@ -1,7 +1,8 @@
 // Rules as data, and what each one says of a few pitches. Which notes a rule is applied to is
 // decided in checks.stet.
 
-import ./meaning { are_faulty, is_among, size_of }
+import ./chart { Chord }
+import ./meaning { are_faulty, is_among, takes }
 import ./pitch { Interval, Pitch, Scale, Semitones, distance, interval }
 
 // New notes are drawn from the scale. A move of up to largest_step is a step, and a wider one is a
@@ -26,7 +27,7 @@ pub fn Rule.soft(name: Str, penalty: u32, take forbids: Fault) -> Rule {
 // Returns the same rule, limited to where there's no chord.
 pub fn Rule.where_no_chord(take self) -> Rule { Rule { ..self, scope: :where_no_chord } }
 
-pub type Fault = in_line(LineFault) | between(Pairs, PairFault)
+pub type Fault = in_line(LineFault) | between(Pairs, PairFault) | with_chord(ChordFault)
 
 // A fault in notes that follow one another with no rest between them.
 pub type LineFault =
@@ -105,12 +106,26 @@ fn is_similar_motion(pitches: [Pitch]) -> Bool {
   (pitches[0] - pitches[2]) * (pitches[1] - pitches[3]) > 0
 }
 
-pub fn Fault.is_made_by(self, pitches: [Pitch], style: Style) -> Bool {
-  claim if pitches.size == size_of(self) { result == are_faulty(style, self, pitches) }
+// A fault against a chord of the chart.
+pub type ChordFault =
+  // A note that isn't a tone of a chord that it sounds under, and makes none of these figures. It's
+  // judged once for each chord, at the later of their starts. The melody is skipped.
+  | foreign_note(List<Figure>)
+
+fn ChordFault.is_made_by(self, pitches: [Pitch], chord: Chord) -> Bool {
+  match self {
+    :foreign_note(_) => not chord.has(pitches[0])
+  }
+}
+
+// The chord is the one that a fault against a chord is judged by.
+pub fn Fault.is_made_by(self, pitches: [Pitch], style: Style, chord: Chord? = none) -> Bool {
+  claim if takes(self, pitches.size) { result == are_faulty(style, self, chord, pitches) }
 
   match self {
     :in_line(fault) => fault.is_made_by(pitches, style)
     :between(_, fault) => fault.is_made_by(pitches, style)
+    :with_chord(fault) => chord is some(judged) and fault.is_made_by(pitches, judged)
   }
 }
 
@@ -127,11 +142,17 @@ pub fn Clashes.is_settled(self, a: Pitch, b: Pitch) -> Bool {
 
 // One way into a clash and out of it. A clash is accented if it falls on a bar line, or at a
 // stronger point of the bar than its resolution. For a note that moves into the clash, it's also
-// accented if that note is syncopated, by lasting through a stronger beat.
+// accented if that note is syncopated, by lasting through a stronger beat. A foreign note is judged
+// in the same way, and is also accented wherever its chord begins.
 pub data Figure { entry: Entry, exit: Move, is_accented: Bool }
 
-// A held note started before the clash did, and was settled against the other line then.
+// A held note started before the clash did, and was settled against the other line then. Against
+// the chart, a note is settled if it starts under no chord, or is a tone of the one it starts
+// under.
 pub type Entry = held | moved(Move)
+
+// What a figure is heard against: the line at this index, or the chart.
+pub type Ground = line(Size) | chart
 
 // How a line gets from one note to the next.
 pub type Move = repeat | step_up | step_down | leap_up | leap_down

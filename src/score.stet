@@ -160,7 +160,7 @@ pub fn Score.chord_at(self, at: Tick) -> List<NoteId> {
   chord
 }
 
-// Returns the times from first to last, inclusive, at which a note starts.
+// Returns the times from first to last, inclusive, at which a note or a chord starts.
 pub fn Score.onsets(self, first: Tick, last: Tick) -> List<Tick> {
   claim every j in 0..result.size {
     every i in 0..j { result[i] < result[j] }
@@ -174,7 +174,11 @@ pub fn Score.onsets(self, first: Tick, last: Tick) -> List<Tick> {
     }
   }
 
-  var times = List<Tick>()
+  claim every chord in @chart.chords {
+    if first <= chord.span.start <= last { result.has(chord.span.start) }
+  }
+
+  var times = @chart.onsets(first, last)
   for line in @lines {
     for note in line.notes[line.notes.partition_point(note => note.span.start < first)..] {
       if note.span.start > last { break }

@@ -67,7 +67,8 @@ pub fn search(
   Found { choices: beam.best_choices(voices.size), stop: none }
 }
 
-// The debts are the clashes that will break a hard rule unless later notes resolve them.
+// The debts are the clashes and foreign notes that will break a hard rule unless later notes
+// resolve them.
 data Cost { penalty: Int = 0, debts: Int = 0 }
 
 // It has one pitch for each of the beam's remembered steps.

@@ -28,6 +28,7 @@ spec fn is_done_before(turn: Turn, checks: [Check], score: Score, style: Style) 
       every notes: List<NoteId> {
         tally(checks, index, at, notes) == Int(
           is_place(score, rule.forbids, at, notes)
+            and rule.forbids is not :with_chord(_)
             and at == turn.at
             and turn.comes_after(notes[0].line, notes[notes.size - 1].line, index)
         )

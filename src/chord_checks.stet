@@ -1,0 +1,55 @@
+// The checks of notes against the chords of the chart.
+
+part of checks
+
+fn Check.chord_verdict(
+  self,
+  fault: Fault,
+  style: Style,
+  pitch_of: fn(NoteId) -> Pitch?,
+) -> Verdict {
+  pitches = @notes.filter_map(id => pitch_of(id))
+  if pitches.size < @notes.size { return :pending }
+  if not fault.is_made_by(pitches, style, @chord) { return :kept }
+  :with_chord(:foreign_note(figures)) = fault else return :broken
+  @excuses_verdict([], figures, style, pitch_of)
+}
+
+// Returns the checks against a chord at a time, whatever the scope of their rules.
+fn chord_checks_at(score: Score, style: Style, at: Tick) -> List<Check> {
+  var checks = List<Check>()
+  chord = score.chart.sounding(at) else return checks
+  heard = score.chord_at(at)
+  for index, rule in style.rules {
+    :with_chord(fault) = rule.forbids else continue
+    for notes in places_for(fault, score, chord, at, heard) {
+      var check = Check { rule: index, at, notes, chord }
+      if fault is :foreign_note(_) and excuse_for(score, notes[0], at, :chart) is some(excuse) {
+        check.excuses = [excuse]
+      }
+
+      checks.push(check)
+    }
+  }
+
+  checks
+}
+
+// Returns each group of notes that could make a fault at a time, given the notes that are heard
+// then.
+fn places_for(
+  fault: ChordFault,
+  score: Score,
+  chord: Chord,
+  at: Tick,
+  heard: [NoteId],
+) -> List<List<NoteId>> {
+  companions = heard.filter(id => not score.lines[id.line].is_melody)
+  match fault {
+    :foreign_note(_) => {
+      companions
+        .filter(id => max(score.note(id).span.start, chord.span.start) == at)
+        .map(id => [id])
+    }
+  }
+}
