@@ -18,10 +18,11 @@ fn Check.chord_verdict(
 // Returns the checks against a chord at a time, whatever the scope of their rules.
 fn chord_checks_at(score: Score, style: Style, at: Tick) -> List<Check> {
   var checks = List<Check>()
-  chord = score.chart.sounding(at) else return checks
+  if score.chart.chords.is_empty() { return checks }
   heard = score.chord_at(at)
   for index, rule in style.rules {
     :with_chord(fault) = rule.forbids else continue
+    chord = judging_chord(fault, score, at) else continue
     for notes in places_for(fault, score, chord, at, heard) {
       var check = Check { rule: index, at, notes, chord }
       if fault is :foreign_note(_) and excuse_for(score, notes[0], at, :chart) is some(excuse) {
@@ -33,6 +34,11 @@ fn chord_checks_at(score: Score, style: Style, at: Tick) -> List<Check> {
   }
 
   checks
+}
+
+// A seventh is marked once its chord is over, and any other fault while its chord holds.
+fn judging_chord(fault: ChordFault, score: Score, at: Tick) -> Chord? {
+  score.chart.sounding(if fault is :unresolved_seventh { try Tick.of(at - 1) } else { at })
 }
 
 // Returns each group of notes that could make a fault at a time, given the notes that are heard
@@ -50,6 +56,11 @@ fn places_for(
       companions
         .filter(id => max(score.note(id).span.start, chord.span.start) == at)
         .map(id => [id])
+    }
+    :unresolved_seventh => {
+      if at != chord.span.end { return [] }
+      starting = companions.filter(id => score.note(id).span.start == at)
+      starting.filter_map(id => [try score.before(id), id])
     }
   }
 }

@@ -199,6 +199,28 @@ test "the melody may be foreign to its chords" {
   expect mark(score, in_c([Rule.hard("rule", :with_chord(:foreign_note([])))])).violations == []
 }
 
+const seventh_rule = Rule.hard("rule", :with_chord(:unresolved_seventh))
+
+test "a seventh that ends with its chord has to repeat or step down" {
+  chart = each("G7 C", "G7", "G7 G7", "Gm7 C", "Gm7b5 C", "Gbmaj7 C", "G#dim7 C")
+  expect marked_to(chart, seventh_rule, [each("F4 F4", "F4 E4", "F4 Eb4", "F4 r G4", "B4 G4")])
+    == ""
+  expect marked_to(chart, seventh_rule, [each("F4 F#4", "F4 D4", "F4 F3", "F4 E5")]) == "1"
+}
+
+test "a seventh is judged however early it began, but only if it ends when its chord does" {
+  expect marked_to("F G7 C", seventh_rule, ["F4:2 G4"]) == "2"
+  expect marked_to("G7:2 C", seventh_rule, [each("F4 G4 G4", "F4:3 G4")]) == ""
+  expect marked_to("G C", seventh_rule, ["F4 G4"]) == ""
+}
+
+test "an unresolved seventh's mark has both notes, and the melody gets none" {
+  lines = [Line.melody(parse_notes("F5 G5"))] + score_of(["F4 G4"]).lines
+  marks = mark(Score { lines, chart: parse_chart("G7") }, in_c([seventh_rule.where_no_chord()]))
+  expect marks.violations.map(violation => violation.notes)
+    == [[NoteId { line: 1, index: 0 }, NoteId { line: 1, index: 1 }]]
+}
+
 test "the marks are exactly those of a plain reading of the rules" (seed: u64) {
   var rng = random.new(seed)
   (score, style) = (samples.score(edit rng), samples.style(edit rng))

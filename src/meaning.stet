@@ -85,6 +85,7 @@ pub spec fn takes(fault: Fault, count: Int) -> Bool {
 pub spec fn chord_for(score: Score, fault: Fault, at: Int) -> Chord? {
   match fault {
     :in_line(_) | :between(_, _) => none
+    :with_chord(:unresolved_seventh) => chord_over(score.chart, at - 1)
     :with_chord(_) => chord_over(score.chart, at)
   }
 }
@@ -102,6 +103,13 @@ pub spec fn meets_chord(
         and score.sounds(notes[0], at)
         and not score.lines[notes[0].line].is_melody
         and at == max(score.note(notes[0]).span.start, chord.span.start)
+    }
+    :unresolved_seventh => {
+      notes.size == 2
+        and score.leads_into(notes[0], notes[1])
+        and not score.lines[notes[0].line].is_melody
+        and at == score.note(notes[0]).span.end
+        and at == chord.span.end
     }
   }
 }
@@ -235,6 +243,11 @@ pub spec fn are_faulty(style: Style, fault: Fault, chord: Chord?, pitches: [Pitc
         and top_leaps
     }
     :with_chord(:foreign_note(_)) => chord is some(over) and not is_tone(over, pitches[0])
+    :with_chord(:unresolved_seventh) => {
+      chord is some(ended)
+        and plays(ended, :seventh, pitches[0])
+        and not (0 <= pitches[0] - pitches[1] <= style.largest_step)
+    }
   }
 }
 

@@ -371,6 +371,13 @@ fn chord_faults(score: Score, style: Style, chord: Chord, fault: ChordFault) -> 
 
           places.push((at, [own]))
         }
+        :unresolved_seventh => {
+          if note.span.end != chord.span.end or tones(chord).get(3) != note.pitch % 12 { continue }
+          next = heard(line, note.span.end) else continue
+          if move(style, note, next) is :step_up | :leap_up | :leap_down {
+            places.push((next.span.start, [own, (i, next.span.start)]))
+          }
+        }
       }
     }
   }

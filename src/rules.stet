@@ -112,9 +112,17 @@ pub type ChordFault =
   // judged once for each chord, at the later of their starts. The melody is skipped.
   | foreign_note(List<Figure>)
 
-fn ChordFault.is_made_by(self, pitches: [Pitch], chord: Chord) -> Bool {
+  // A chord's seventh that ends when the chord does, and goes straight on by anything but a repeat
+  // or a step down. The melody is skipped.
+  | unresolved_seventh
+
+fn ChordFault.is_made_by(self, pitches: [Pitch], chord: Chord, style: Style) -> Bool {
   match self {
     :foreign_note(_) => not chord.has(pitches[0])
+    :unresolved_seventh => {
+      chord.tone(:seventh) == pitches[0] % 12
+        and style.move(pitches[0], pitches[1]) is not :repeat | :step_down
+    }
   }
 }
 
@@ -125,7 +133,7 @@ pub fn Fault.is_made_by(self, pitches: [Pitch], style: Style, chord: Chord? = no
   match self {
     :in_line(fault) => fault.is_made_by(pitches, style)
     :between(_, fault) => fault.is_made_by(pitches, style)
-    :with_chord(fault) => chord is some(judged) and fault.is_made_by(pitches, judged)
+    :with_chord(fault) => chord is some(judged) and fault.is_made_by(pitches, judged, style)
   }
 }
 
