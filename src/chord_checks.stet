@@ -51,6 +51,7 @@ fn places_for(
   heard: [NoteId],
 ) -> List<List<NoteId>> {
   companions = heard.filter(id => not score.lines[id.line].is_melody)
+  begins_in_parts = at == chord.span.start and heard.size >= 2
   match fault {
     :foreign_note(_) => {
       companions
@@ -62,5 +63,7 @@ fn places_for(
       starting = companions.filter(id => score.note(id).span.start == at)
       starting.filter_map(id => [try score.before(id), id])
     }
+    :wrong_bass => if begins_in_parts { [[heard[heard.size - 1]]] } else { [] }
+    :missing(_) => if begins_in_parts { [heard] } else { [] }
   }
 }

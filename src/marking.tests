@@ -5,7 +5,7 @@ import ./helpers { in_c, score_of }
 import ./meter { in_beats }
 import ./notation { parse_chart, parse_notes, parse_range }
 import ./pitch { Scale }
-import ./rules { Clashes, Fault, Figure, PairFault, Pairs, Rule }
+import ./rules { ChordFault, Clashes, Fault, Figure, PairFault, Pairs, Rule }
 import ./score { Line }
 import ./textbook { appoggiaturas, consonances, neighbor_notes, passing_notes, suspensions }
 
@@ -219,6 +219,34 @@ test "an unresolved seventh's mark has both notes, and the melody gets none" {
   marks = mark(Score { lines, chart: parse_chart("G7") }, in_c([seventh_rule.where_no_chord()]))
   expect marks.violations.map(violation => violation.notes)
     == [[NoteId { line: 1, index: 0 }, NoteId { line: 1, index: 1 }]]
+}
+
+// Returns each mark's time in beats from 0, and the lines of its notes. The first is the melody.
+fn voicing_marked(fault: ChordFault, chart: Str, lines: [Str]) -> Text {
+  var score = Score { ..score_of(lines), chart: parse_chart(chart) }
+  score.lines[0].is_melody = true
+  marks = mark(score, in_c([Rule.hard("rule", :with_chord(fault))])).violations
+  marks.map(found => "{in_beats(found.at)}:{found.notes.map(id => "{id.line}").join("")}").join(" ")
+}
+
+test "the bass is the last line that's sounding where a chord begins" {
+  expect voicing_marked(:wrong_bass, "C:2 C/E", ["C5:4", "C3 G3 E3 C3"]) == ""
+  expect voicing_marked(:wrong_bass, "C C/E C", ["C5:3", "E4:3", "C3:2"]) == "1:2 2:1"
+  expect voicing_marked(:wrong_bass, "C", ["C3", "E4"]) == "0:1"
+}
+
+test "a tone is missing if the chord has it and no line sounds it as the chord begins" {
+  expect voicing_marked(:missing(:third), "C:2 Am", ["C5:4", "C4 E4 A3"]) == "0:01"
+  expect voicing_marked(:missing(:root), "C Am", ["C5:2", "r", "E4:2"]) == "1:02"
+  expect voicing_marked(:missing(:fifth), "C Caug", ["G4:2", "C4:2"]) == "1:01"
+  expect voicing_marked(:missing(:seventh), "C C7 Am7", ["G4:3", "C4:3"]) == "1:01"
+  six_lines = ["C6", "G5", "C5", "G4", "C4", "C3"]
+  expect voicing_marked(:missing(:third), "C", six_lines) == "0:012345"
+}
+
+test "a chord that begins under fewer than two lines isn't judged, even when more come in" {
+  fault: ChordFault = each(:wrong_bass, :missing(:third))
+  expect voicing_marked(fault, "G:2", [each("F4:2", "r F4"), "r F3"]) == ""
 }
 
 test "the marks are exactly those of a plain reading of the rules" (seed: u64) {

@@ -74,9 +74,10 @@ pub spec fn is_place(score: Score, fault: Fault, at: Int, notes: [NoteId]) -> Bo
 // The fault is judged on this many notes.
 pub spec fn takes(fault: Fault, count: Int) -> Bool {
   match fault {
-    :in_line(:outside(_)) | :with_chord(:foreign_note(_)) => count == 1
+    :in_line(:outside(_)) | :with_chord(:foreign_note(_) | :wrong_bass) => count == 1
     :in_line(:unrecovered_leap(_)) => count == 3
     :between(_, :similar_motion | :parallel(_) | :direct(_)) => count == 4
+    :with_chord(:missing(_)) => count >= 2
     else => count == 2
   }
 }
@@ -111,7 +112,26 @@ pub spec fn meets_chord(
         and at == score.note(notes[0]).span.end
         and at == chord.span.end
     }
+    :wrong_bass => {
+      heard = heard_at(score, at)
+      at == chord.span.start and heard.size >= 2 and notes == [heard[heard.size - 1]]
+    }
+    :missing(_) => at == chord.span.start and notes.size >= 2 and notes == heard_at(score, at)
   }
+}
+
+// The notes that are sounding at a time, from the highest line to the lowest.
+pub spec fn heard_at(score: Score, at: Int) -> [NoteId] { heard_above(score, score.lines.size, at) }
+
+// The same, in just the lines that are listed before this one.
+pub spec fn heard_above(score: Score, end: Int, at: Int) -> [NoteId] {
+  claim every id in result { score.sounds(id, at) }
+
+  if end <= 0 or end > score.lines.size { return [] }
+  (line, above) = (end - 1, heard_above(score, end - 1, at))
+  index = score.lines[line].notes.find_where(note => note.span.start <= at < note.span.end)
+    else return above
+  above + [NoteId { line, index }]
 }
 
 // The notes follow one another in one line, with no rest between them.
@@ -247,6 +267,12 @@ pub spec fn are_faulty(style: Style, fault: Fault, chord: Chord?, pitches: [Pitc
       chord is some(ended)
         and plays(ended, :seventh, pitches[0])
         and not (0 <= pitches[0] - pitches[1] <= style.largest_step)
+    }
+    :with_chord(:wrong_bass) => chord is some(over) and (pitches[0] - over.bass).floor_mod(12) != 0
+    :with_chord(:missing(tone)) => {
+      chord is some(over)
+        and not (tone == :seventh and over.quality is :major | :minor | :diminished | :augmented)
+        and every pitch in pitches { not plays(over, tone, pitch) }
     }
   }
 }

@@ -356,6 +356,7 @@ pub fn flaws(
 }
 
 fn chord_faults(score: Score, style: Style, chord: Chord, fault: ChordFault) -> List<Place> {
+  if fault is :wrong_bass | :missing(_) { return voicing_faults(score, chord, fault) }
   var places = List<Place>()
   for i, line in score.lines {
     if line.is_melody { continue }
@@ -378,11 +379,32 @@ fn chord_faults(score: Score, style: Style, chord: Chord, fault: ChordFault) -> 
             places.push((next.span.start, [own, (i, next.span.start)]))
           }
         }
+        else => panic("not a fault of one line")
       }
     }
   }
 
   places
+}
+
+fn voicing_faults(score: Score, chord: Chord, fault: ChordFault) -> List<Place> {
+  var sounding = List<(Int, Note)>()
+  for i, line in score.lines {
+    if heard(line, chord.span.start) is some(note) { sounding.push((i, note)) }
+  }
+
+  if sounding.size < 2 { return [] }
+  marked: List<(Int, Note)> = match fault {
+    :wrong_bass => sounding.last_items(1).filter(((_, note)) => note.pitch % 12 != chord.bass)
+    :missing(tone) => {
+      wanted = tones(chord).get(Int(tone)) else return []
+      if sounding.any(((_, note)) => note.pitch % 12 == wanted) { [] } else { sounding }
+    }
+    else => panic("not a fault of voicing")
+  }
+
+  if marked.is_empty() { return [] }
+  [(chord.span.start, marked.map(((i, note)) => (i, Int(note.span.start))))]
 }
 
 // The same as `flaws`, for a note that is foreign to the chord at a time.

@@ -1,7 +1,7 @@
 // Rules as data, and what each one says of a few pitches. Which notes a rule is applied to is
 // decided in checks.stet.
 
-import ./chart { Chord }
+import ./chart { Chord, Tone }
 import ./meaning { are_faulty, is_among, takes }
 import ./pitch { Interval, Pitch, Scale, Semitones, distance, interval }
 
@@ -116,6 +116,11 @@ pub type ChordFault =
   // or a step down. The melody is skipped.
   | unresolved_seventh
 
+  // The rest are judged just where a chord begins, if two or more lines are sounding. Held notes
+  // and the melody count.
+  | wrong_bass     // The last line that's sounding isn't on the chord's bass.
+  | missing(Tone)  // The chord has this tone, and no line sounds it.
+
 fn ChordFault.is_made_by(self, pitches: [Pitch], chord: Chord, style: Style) -> Bool {
   match self {
     :foreign_note(_) => not chord.has(pitches[0])
@@ -123,6 +128,9 @@ fn ChordFault.is_made_by(self, pitches: [Pitch], chord: Chord, style: Style) -> 
       chord.tone(:seventh) == pitches[0] % 12
         and style.move(pitches[0], pitches[1]) is not :repeat | :step_down
     }
+    :wrong_bass => pitches[0] % 12 != chord.bass
+    :missing(tone) =>
+      chord.tone(tone) is some(wanted) and pitches.all(pitch => pitch % 12 != wanted)
   }
 }
 

@@ -1,7 +1,7 @@
 // Written music: notes, the lines that they make, and a score of lines that sound together.
 
 import ./chart { Chart }
-import ./meaning { is_run, meet_first, meet_last }
+import ./meaning { heard_at, is_run, meet_first, meet_last }
 import ./meter { Meter, Span, Tick }
 import ./pitch { Pitch, Range, full_range }
 
@@ -150,7 +150,7 @@ fn Line.sounds_during(self, span: Span) -> Bool {
 
 // Returns the notes that are sounding at a time, from the highest line to the lowest.
 pub fn Score.chord_at(self, at: Tick) -> List<NoteId> {
-  claim if @is_in_order() { @is_chord(result, at) }
+  claim if @is_in_order() { @is_chord(result, at) and result == heard_at(self, at) }
 
   var chord = List<NoteId>()
   for line in 0..@lines.size {
