@@ -6,7 +6,8 @@ part chord_checks, proofs/checks
 import ./chart { Chord }
 import ./excuses { Excuse, are_chart_excuses, are_excuses, excuse_for, excuses_for }
 import ./meaning {
-  applies, are_silent, breaks, chord_for, is_excused, is_pair, is_place, is_timed_for, meeting_time,
+  applies, are_silent, blamed_notes, chord_for, is_excused, is_pair, is_place, is_timed_for,
+  is_wrong, meeting_time,
 }
 import ./meter { Span, Tick }
 import ./pitch { Interval, Pitch }
@@ -77,7 +78,7 @@ pub spec fn Check.fits(self, score: Score, style: Style) -> Bool {
 
 pub fn Check.is_broken(self, score: Score, style: Style) -> Bool {
   claim if @fits(score, style) {
-    result == breaks(score, style, style.rules[@rule].forbids, @at, @notes)
+    result == is_wrong(score, style, style.rules[@rule].forbids, @at, @notes)
   }
 
   prove if @fits(score, style)

@@ -9,10 +9,26 @@ fn Check.chord_verdict(
   pitch_of: fn(NoteId) -> Pitch?,
 ) -> Verdict {
   pitches = @notes.filter_map(id => pitch_of(id))
-  if pitches.size < @notes.size { return :pending }
+
+  // Two leading notes are doubled whatever the other lines take, so that check never waits for
+  // them.
+  if pitches.size < @notes.size and fault is not :with_chord(:doubled_leading_note) {
+    return :pending
+  }
+
   if not fault.is_made_by(pitches, style, @chord) { return :kept }
   :with_chord(:foreign_note(figures)) = fault else return :broken
   @excuses_verdict([], figures, style, pitch_of)
+}
+
+// Returns the notes that a mark has, if the check is broken.
+pub fn Check.blamed(self, score: Score, style: Style) -> List<NoteId> {
+  claim if @fits(score, style) {
+    result == blamed_notes(score, style, style.rules[@rule].forbids, @notes)
+  }
+
+  if style.rules[@rule].forbids is not :with_chord(:doubled_leading_note) { return @notes }
+  @notes.filter(id => style.scale.is_leading_note(score.note(id).pitch))
 }
 
 // Returns the checks against a chord at a time, whatever the scope of their rules.
@@ -64,6 +80,6 @@ fn places_for(
       starting.filter_map(id => [try score.before(id), id])
     }
     :wrong_bass => if begins_in_parts { [[heard[heard.size - 1]]] } else { [] }
-    :missing(_) => if begins_in_parts { [heard] } else { [] }
+    :missing(_) | :doubled_leading_note => if begins_in_parts { [heard] } else { [] }
   }
 }

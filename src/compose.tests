@@ -216,6 +216,7 @@ fn last_open_turn(notes: [(Int, Int)], voices: [Voice]) -> Turn? {
 // A breach is fatal as soon as its open notes are placed, or if it has none, its pinned ones. A
 // clash or a foreign note also waits until each figure that might have excused it has shown a flaw.
 fn fatal_turn(breach: model.Breach, score: Score, voices: [Voice], style: Style) -> Turn? {
+  if breach.is_doubling { return doubling_turn(breach.notes, voices) }
   due = try (last_open_turn(breach.notes, voices) else turns(breach.notes, voices).max())
   var fatal = due
   for figure in breach.figures {
@@ -232,6 +233,38 @@ fn fatal_turn(breach: model.Breach, score: Score, voices: [Voice], style: Style)
   }
 
   fatal
+}
+
+// A leading note is doubled by its second pin, or else as soon as an open note makes two.
+fn doubling_turn(notes: [(Int, Int)], voices: [Voice]) -> Turn? {
+  placed = turns(notes, voices).sorted()
+  pins = placed.filter(turn => turn.1 != 2)
+  pins.get(1) else placed.filter(turn => turn.1 == 2).get(1 - pins.size)
+}
+
+const no_doubling = Rule.hard("doubled", :with_chord(:doubled_leading_note))
+
+test "a doubled leading note stops the voice that doubles it, and not one that comes later" {
+  voices = [melody("B4"), alto("D4 G4", "?"), alto("B2 B2", each("?", "B2"))]
+  stuck = try dead_end_for(voices, in_c([no_doubling]), to_chart("G"))
+  expect "{stuck}" == "bar 1, beat 1: alto is stopped by doubled" and stuck.note.line == 2
+}
+
+test "a leading note that two pins double isn't blamed on a held open note" {
+  voices = [melody("r B4"), alto("D4 G4", "?:2"), alto("B2 B2", "r B2")]
+  stuck = try dead_end_for(voices, in_c([no_doubling]), to_chart("r G"))
+  expect stuck.note.line == 2 and stuck.at == beat
+}
+
+test "a leading note in three lines is charged for once" {
+  // Doubling is cheaper than leaving B in two lines, but not if it's charged for twice.
+  style = in_c([
+    Rule { ..no_doubling, severity: :soft(5) },
+    Rule.soft("not B", 3, :in_line(:outside(Scale { tonic: 59, degrees: [0] }))),
+  ])
+
+  voices = [alto("B4 C5", "?"), alto("B3 C4", "?"), alto("B2 C3", "?")]
+  expect lines_for(voices, style, to_chart("G")) == ["B4", "B3", "B2"]
 }
 
 test "a dead end is where the longest lived versions die, and names just their rules" (seed: u64) {

@@ -3,7 +3,7 @@
 part proofs/marking
 
 import ./checks { Check, all_checks, lists_every_place, tally }
-import ./meaning { applies, breaks, chord_over, is_in_range, is_out_of_range, obeys }
+import ./meaning { applies, breaks, chord_over, is_in_range, is_out_of_range, judged_notes, obeys }
 import ./meter { Position, Tick }
 import ./rules { Rule, Severity, Style }
 import ./score { NoteId, OutOfOrder, Score, check_order }
@@ -143,7 +143,7 @@ pub fn mark_ordered(score: Score, style: Style) -> Marks {
       severity: rule.severity,
       at: check.at,
       position: score.meter.position(check.at),
-      notes: check.notes,
+      notes: check.blamed(score, style),
     })
   }
 

@@ -2,7 +2,7 @@ import random
 import ./model
 import ./samples
 import ./helpers { in_c, score_of }
-import ./meter { in_beats }
+import ./meter { beat, in_beats }
 import ./notation { parse_chart, parse_notes, parse_range }
 import ./pitch { Scale }
 import ./rules { ChordFault, Clashes, Fault, Figure, PairFault, Pairs, Rule }
@@ -244,9 +244,25 @@ test "a tone is missing if the chord has it and no line sounds it as the chord b
   expect voicing_marked(:missing(:third), "C", six_lines) == "0:012345"
 }
 
+test "one mark has all the leading notes that are sounding as a chord begins" {
+  fault = ChordFault.doubled_leading_note
+  expect voicing_marked(fault, "G Em C", ["B4:3", "G4 B3 C4", "B2:2"]) == "0:02 1:012"
+  expect voicing_marked(fault, "G:2", ["B4:2", "G3 B3"]) == ""
+}
+
+test "the leading note of a minor key is the raised one" {
+  style = Style {
+    scale: Scale.minor(69),
+    rules: [Rule.hard("rule", :with_chord(:doubled_leading_note))],
+  }
+
+  score = Score { ..score_of(["G4 G#4", "G3 G#2"]), chart: parse_chart("Em E") }
+  expect mark(score, style).violations.map(violation => violation.at) == [beat]
+}
+
 test "a chord that begins under fewer than two lines isn't judged, even when more come in" {
-  fault: ChordFault = each(:wrong_bass, :missing(:third))
-  expect voicing_marked(fault, "G:2", [each("F4:2", "r F4"), "r F3"]) == ""
+  fault: ChordFault = each(:wrong_bass, :missing(:third), :doubled_leading_note)
+  expect voicing_marked(fault, "F:2", [each("B4:2", "r B4"), "r B3"]) == ""
 }
 
 test "the marks are exactly those of a plain reading of the rules" (seed: u64) {

@@ -45,7 +45,25 @@ pub spec fn is_out_of_range(score: Score, at: Int, notes: [NoteId]) -> Bool {
 
 // These notes make the fault at this time. They are listed as a violation lists them.
 pub spec fn breaks(score: Score, style: Style, fault: Fault, at: Int, notes: [NoteId]) -> Bool {
-  is_place(score, fault, at, notes) and is_wrong(score, style, fault, at, notes)
+  judged = judged_notes(score, fault, at, notes)
+  is_place(score, fault, at, judged)
+    and is_wrong(score, style, fault, at, judged)
+    and notes == blamed_notes(score, style, fault, judged)
+}
+
+// A doubled leading note is judged on all the notes that are sounding, and is blamed on just the
+// leading notes among them. Any other fault is judged on the notes that it's blamed on.
+pub spec fn judged_notes(score: Score, fault: Fault, at: Int, blamed: [NoteId]) -> [NoteId] {
+  if fault is :with_chord(:doubled_leading_note) { heard_at(score, at) } else { blamed }
+}
+
+pub spec fn blamed_notes(score: Score, style: Style, fault: Fault, judged: [NoteId]) -> [NoteId] {
+  if fault is not :with_chord(:doubled_leading_note) { return judged }
+  judged.filter(id => score.pitch_of(id) is some(pitch) and leads_to_tonic(style.scale, pitch))
+}
+
+spec fn leads_to_tonic(scale: Scale, pitch: Int) -> Bool {
+  (pitch + 1 - scale.tonic).floor_mod(12) == 0
 }
 
 // The rhythm puts these notes where the fault could be made at this time.
@@ -77,7 +95,7 @@ pub spec fn takes(fault: Fault, count: Int) -> Bool {
     :in_line(:outside(_)) | :with_chord(:foreign_note(_) | :wrong_bass) => count == 1
     :in_line(:unrecovered_leap(_)) => count == 3
     :between(_, :similar_motion | :parallel(_) | :direct(_)) => count == 4
-    :with_chord(:missing(_)) => count >= 2
+    :with_chord(:missing(_) | :doubled_leading_note) => count >= 2
     else => count == 2
   }
 }
@@ -116,7 +134,8 @@ pub spec fn meets_chord(
       heard = heard_at(score, at)
       at == chord.span.start and heard.size >= 2 and notes == [heard[heard.size - 1]]
     }
-    :missing(_) => at == chord.span.start and notes.size >= 2 and notes == heard_at(score, at)
+    :missing(_) | :doubled_leading_note =>
+      at == chord.span.start and notes.size >= 2 and notes == heard_at(score, at)
   }
 }
 
@@ -273,6 +292,9 @@ pub spec fn are_faulty(style: Style, fault: Fault, chord: Chord?, pitches: [Pitc
       chord is some(over)
         and not (tone == :seventh and over.quality is :major | :minor | :diminished | :augmented)
         and every pitch in pitches { not plays(over, tone, pitch) }
+    }
+    :with_chord(:doubled_leading_note) => {
+      chord is not none and pitches.count(pitch => leads_to_tonic(style.scale, pitch)) >= 2
     }
   }
 }

@@ -19,6 +19,7 @@ pub data Breach {
   notes: List<(Int, Int)>,
   clashes: Clashes? = none,
   figures: List<Figure> = [],
+  is_doubling: Bool = false,
 }
 
 pub fn breaches(score: Score, style: Style) -> List<Breach> {
@@ -53,7 +54,15 @@ pub fn breaches(score: Score, style: Style) -> List<Breach> {
 
     for (at, notes) in places {
       if rule.scope == :where_no_chord and chord_over(score.chart, at) is not none { continue }
-      found.push(Breach { rule: rule.name, severity: rule.severity, at, notes, clashes, figures })
+      found.push(Breach {
+        rule: rule.name,
+        severity: rule.severity,
+        at,
+        notes,
+        clashes,
+        figures,
+        is_doubling: rule.forbids is :with_chord(:doubled_leading_note),
+      })
     }
   }
 
@@ -356,7 +365,10 @@ pub fn flaws(
 }
 
 fn chord_faults(score: Score, style: Style, chord: Chord, fault: ChordFault) -> List<Place> {
-  if fault is :wrong_bass | :missing(_) { return voicing_faults(score, chord, fault) }
+  if fault is :wrong_bass | :missing(_) | :doubled_leading_note {
+    return voicing_faults(score, style, chord, fault)
+  }
+
   var places = List<Place>()
   for i, line in score.lines {
     if line.is_melody { continue }
@@ -387,7 +399,7 @@ fn chord_faults(score: Score, style: Style, chord: Chord, fault: ChordFault) -> 
   places
 }
 
-fn voicing_faults(score: Score, chord: Chord, fault: ChordFault) -> List<Place> {
+fn voicing_faults(score: Score, style: Style, chord: Chord, fault: ChordFault) -> List<Place> {
   var sounding = List<(Int, Note)>()
   for i, line in score.lines {
     if heard(line, chord.span.start) is some(note) { sounding.push((i, note)) }
@@ -399,6 +411,10 @@ fn voicing_faults(score: Score, chord: Chord, fault: ChordFault) -> List<Place> 
     :missing(tone) => {
       wanted = tones(chord).get(Int(tone)) else return []
       if sounding.any(((_, note)) => note.pitch % 12 == wanted) { [] } else { sounding }
+    }
+    :doubled_leading_note => {
+      leading = sounding.filter(((_, note)) => note.pitch % 12 == (style.scale.tonic + 11) % 12)
+      if leading.size >= 2 { leading } else { [] }
     }
     else => panic("not a fault of voicing")
   }

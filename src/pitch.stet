@@ -34,6 +34,9 @@ pub fn Scale.minor(tonic: Pitch) -> Scale { Scale { tonic, degrees: [0, 2, 3, 5,
 
 pub fn Scale.has(self, pitch: Pitch) -> Bool { @degrees.has((pitch - @tonic).floor_mod(12)) }
 
+// The leading note is a semitone below the tonic, in any octave, whether or not the scale has it.
+pub fn Scale.is_leading_note(self, pitch: Pitch) -> Bool { (pitch - @tonic).floor_mod(12) == 11 }
+
 // Returns the scale's pitches that lie in a range, lowest first.
 pub fn Scale.pitches_in(self, range: Range) -> List<Pitch> {
   claim every pitch in result { range.low <= pitch <= range.high }

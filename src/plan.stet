@@ -17,7 +17,8 @@ pub data Step {
   // The checks whose fault can first be seen here, as indexes into the plan's.
   checks: List<Size> = [],
 
-  // The earlier clashes and foreign notes whose excuse this note might spoil.
+  // The earlier checks that this note might break, by spoiling an excuse or doubling a leading
+  // note.
   rechecks: List<Size> = [],
 
   // The last step that reads this note's pitch.
@@ -42,7 +43,7 @@ pub fn Plan.new(voices: [Voice], meter: Meter, chart: Chart, style: Style) -> Pl
 
   // Most pitches break a hard rule, and then the soft ones needn't be tried.
   plan.checks.sort_by(check => style.rules[check.rule].severity is not :hard)
-  for index in 0..plan.checks.size { plan.schedule(index) }
+  for index in 0..plan.checks.size { plan.schedule(index, style) }
   plan
 }
 
@@ -66,25 +67,35 @@ fn steps_in_order(voices: [Voice]) -> List<Step> {
   steps
 }
 
-// A pinned note is known from the start, so a check falls due with the last of its open notes. That
-// steers the versions toward a pin before they get there.
-fn Plan.schedule(edit self, index: Size) {
+fn Plan.schedule(edit self, index: Size, style: Style) {
   check = @checks[index]
-  fault_steps = @open_steps(check.notes)
-  excuse_steps = @open_steps(check.excuses.flat_map(excuse => excuse.notes()))
-  due = fault_steps.last()
-    else check.notes.map(id => @step_of(id)).max()
-    else panic("a check has notes")
-  last_due = max(due, excuse_steps.last() else due)
+  due = @due_step(check, style)
+  read_steps = @open_steps(check.notes + check.excuses.flat_map(excuse => excuse.notes()))
+  last_due = max(due, read_steps.last() else due)
 
   @steps[due].checks.push(index)
-  for step in excuse_steps {
+  for step in read_steps {
     if step > due { @steps[step].rechecks.push(index) }
-  }
-
-  for step in fault_steps + excuse_steps {
     @steps[step].needed_until = max(@steps[step].needed_until, last_due)
   }
+}
+
+// A pinned note is known from the start, so a check falls due with the last of its open notes. That
+// steers the versions toward a pin before they get there.
+fn Plan.due_step(self, check: Check, style: Style) -> Size {
+  var steps = check.notes.map(id => @step_of(id))
+  steps.sort()
+  open = steps.filter(step => @steps[step].pin is none)
+  due = if style.rules[check.rule].forbids is :with_chord(:doubled_leading_note) {
+    // Any two of the notes can make this fault. If no two pins do, each open note is tried in turn.
+    leading_pins =
+      steps.filter(step => @steps[step].pin is some(pin) and style.scale.is_leading_note(pin))
+    leading_pins.get(1) else open.first()
+  } else {
+    open.last()
+  }
+
+  due else steps.last() else panic("a check has notes")
 }
 
 // Returns the steps that choose a pitch for one of these notes, in order.

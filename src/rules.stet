@@ -118,8 +118,9 @@ pub type ChordFault =
 
   // The rest are judged just where a chord begins, if two or more lines are sounding. Held notes
   // and the melody count.
-  | wrong_bass     // The last line that's sounding isn't on the chord's bass.
-  | missing(Tone)  // The chord has this tone, and no line sounds it.
+  | wrong_bass            // The last line that's sounding isn't on the chord's bass.
+  | missing(Tone)         // The chord has this tone, and no line sounds it.
+  | doubled_leading_note  // Two or more lines are on the leading note.
 
 fn ChordFault.is_made_by(self, pitches: [Pitch], chord: Chord, style: Style) -> Bool {
   match self {
@@ -131,6 +132,7 @@ fn ChordFault.is_made_by(self, pitches: [Pitch], chord: Chord, style: Style) -> 
     :wrong_bass => pitches[0] % 12 != chord.bass
     :missing(tone) =>
       chord.tone(tone) is some(wanted) and pitches.all(pitch => pitch % 12 != wanted)
+    :doubled_leading_note => pitches.count(pitch => style.scale.is_leading_note(pitch)) >= 2
   }
 }
 

@@ -98,7 +98,7 @@ fn invented_style(edit rng: Rng) -> Style {
 
 fn fault(edit rng: Rng) -> Fault {
   (limit, set, pairs) = (rng.below(10), intervals(edit rng, 3), pick(edit rng, Pairs.all))
-  match rng.below(29) {
+  match rng.below(32) {
     0 => :in_line(:outside(scale(edit rng)))
     1 => :in_line(:move_over(limit))
     2 => :in_line(:move_by(set.map(size => size)))
@@ -116,6 +116,7 @@ fn fault(edit rng: Rng) -> Fault {
     17 | 18 => :with_chord(:unresolved_seventh)
     19 => :with_chord(:wrong_bass)
     20 | 21 => :with_chord(:missing(pick(edit rng, Tone.all)))
+    22..=24 => :with_chord(:doubled_leading_note)
     else => :between(pairs, :clash(clashes(edit rng)))
   }
 }

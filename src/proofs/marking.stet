@@ -69,8 +69,8 @@ spec fn count_broken(
   checks.count(
     check => check.rule < rules
       and check.at == at
-      and check.notes == notes
       and style.rules.get(check.rule) is some(rule)
+      and check.notes == judged_notes(score, rule.forbids, at, notes)
       and is_breach(rule, score, style, name, severity, at, notes)
   )
 }
@@ -126,7 +126,7 @@ proof fn one_more_rule(
   claim count_broken(checks, rule + 1, score, style, name, severity, at, notes)
     == count_broken(checks, rule, score, style, name, severity, at, notes)
       + if is_breach(style.rules[rule], score, style, name, severity, at, notes) {
-        tally(checks, rule, at, notes)
+        tally(checks, rule, at, judged_notes(score, style.rules[rule].forbids, at, notes))
       } else {
         0
       }
