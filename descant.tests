@@ -38,3 +38,126 @@ test "a refusal says what was wrong" {
 }
 
 expect pitch_name(61) == "C#4" and pitch_name(61, :flats) == "Db4"
+
+// The first line is the melody.
+fn marks_for(chart: Str, lines: [Str]) -> Marks {
+  companions = lines[1..].map(text => Line {
+    name: "line",
+    range: parse_range("C2 C6"),
+    notes: parse_notes(text),
+  })
+
+  mark(
+    Score { lines: [Line.melody(parse_notes(lines[0]))] + companions, chart: parse_chart(chart) },
+    c_major(),
+  )
+}
+
+// Names the rules that are marked on a beat of the first bar, in alphabetical order.
+fn on_beat(marks: Marks, number: Int) -> Text {
+  position = Position { bar: 1, beat: number, ticks: 0 }
+  marks.violations
+    .filter(found => found.position == position)
+    .map(found => found.rule)
+    .sorted()
+    .join(", ")
+}
+
+test "a minor key gets its leading note from the chart, and marking again gives the same marks" {
+  tune = parse_notes("C5:2 B4 | C5:4")
+  voices = [
+    Voice.melody(tune),
+    Voice.following("alto", parse_range("C4 A4"), tune),
+    Voice.following("bass", parse_range("E3 C4"), tune),
+  ]
+
+  (style, chart) = (textbook_style(Scale.minor(parse_pitch("A4"))), parse_chart("Am:2 E | Am:4"))
+  :arranged(Arrangement { score, marks }) =
+    compose(voices, style, Options { chart }) else panic("a dead end")
+  expect score.lines[1..].map(line => format_notes(line.notes)) == ["E4:2 G#4 E4:4", "A3:2 E3 A3:4"]
+  expect marks.penalty() == 7 and mark(score, style) == marks
+}
+
+test "a dominant seventh is no clash, but has to resolve" {
+  right = marks_for("G7:2 C", ["B4:2 C5", "F4:2 E4", "D4:2 C4", "G3:2 C3"])
+  expect right.obeys_hard_rules() and right.penalty() == 12
+  wrong = marks_for("G7:2 C", ["B4:2 C5", "F4:2 G4", "D4:2 C4", "G3:2 C3"])
+  added = wrong.violations.filter(found => not right.violations.has(found))
+  expect added.map(found => "{found}")
+    == ["bar 1, beat 3: unresolved seventh", "bar 1, beat 3: missing third (penalty 10)"]
+}
+
+test "a badly voiced chord is charged for, and a note that two chords share may repeat" {
+  marks = marks_for("G7:2 C", ["B4:2 C5", "G4:2 G4", "B3:2 E4", "D3:2 C3"])
+  expect on_beat(marks, 1) == "bare octave, doubled leading note, missing seventh, wrong bass"
+  expect on_beat(marks, 3) == "bare octave, leap" and marks.penalty() == 43
+}
+
+test "a note that is held into a new chord has to be a suspension" {
+  resolved = marks_for("C:2 G", ["E4:2 D4", "C4:3 B3:1", "C3:2 G2"])
+  expect resolved.obeys_hard_rules() and resolved.penalty() == 19
+  expect on_beat(resolved, 3) == "bare fifth, leap, missing third, similar motion, wide spacing"
+  held = marks_for("C:2 G", ["E4:2 D4", "C4:4", "C3:2 G2"])
+  expect on_beat(held, 3)
+    == "bare fifth, foreign note, leap, missing third, similar motion, wide spacing"
+}
+
+test "a passing note stays clear of the start of a chord" {
+  (chart, line, penalty) =
+    each(("C:2 C/E", "C3 D3 E3:2", 13), ("C:1 C C/E:2", "C3:3/2 D3:1/2 E3:2", 23))
+  voices = [
+    Voice.melody(parse_notes("C4:4")),
+    Voice("bass", parse_range("C3 E3"), parse_slots("?:2 ?")),
+  ]
+  :arranged(Arrangement { score, marks }) =
+    compose(voices, c_major(), Options { chart: parse_chart(chart) }) else panic("a dead end")
+  expect format_notes(score.lines[1].notes) == line and marks.penalty() == penalty
+}
+
+test "a pin that is foreign to its chord is a dead end" {
+  voices = [
+    Voice.melody(parse_notes("E4:2 D4")),
+    Voice("bass", parse_range("E2 C4"), parse_slots("?:2 A2")),
+  ]
+  expect compose(voices, c_major(), Options { chart: parse_chart("C:2 G") }) is :dead_end(stuck)
+    and "{stuck}" == "bar 1, beat 3: bass is stopped by foreign note"
+}
+
+test "the rules about clashes and endings come back where the chart has no chord" {
+  lines = ["E4:2 D4", "C3:2 C3"]
+  expect marks_for("C:2 C", lines).violations.map(found => "{found}")
+    == ["bar 1, beat 3: missing third (penalty 10)"]
+  marks = marks_for("C:2 r", lines)
+  expect marks.violations.size == 5
+    and on_beat(marks, 3)
+      == "inverted last chord, repeated note, struck clash, unresolved clash, weak ending"
+}
+
+test "Old Hundredth is set to its chart, and opens and closes in G" {
+  tune = parse_notes(
+    "G4:1 | G4 F#4 E4 D4 | G4 A4 B4 B4 | B4 B4 A4 G4 | C5 B4 A4 G4 | A4 B4 A4 G4 | "
+      + "E4 F#4 G4 D5 | B4 G4 A4 C5 | B4 A4 G4:2"
+  )
+
+  chart = parse_chart(
+    "G:1 | G D Em Bm | Em D G G | G G D Em | C G D Em | D G D G | "
+      + "C D7/A G G | G Em D Am/C | G/D D7 G:2"
+  )
+
+  voices = [
+    Voice.melody(tune),
+    Voice.following("alto", parse_range("G3 D5"), tune),
+    Voice.following("tenor", parse_range("C3 G4"), tune),
+    Voice.following("bass", parse_range("E2 C4"), tune),
+  ]
+
+  style = textbook_style(Scale.major(parse_pitch("G4")))
+  options = Options { meter: Meter { pickup: beat }, chart }
+  :arranged(Arrangement { score, marks }) = compose(voices, style, options) else panic("a dead end")
+  basses = chart.chords.map(chord => {
+    score.note(score.sounding(3, chord.span.start) else panic("the bass rests")).pitch % 12
+  })
+
+  expect basses[0] == 7 and basses.last_items(2) == [2, 7]
+  expect mark(score, style) == marks
+}

@@ -184,11 +184,12 @@ pub proof fn a_second_or_seventh_is_left_by_step(
   claim if note_at(score, upper) is some(a)
       and note_at(score, lower) is some(b)
       and overlap(a, b)
+      and has_no_chord(score, upper, lower)
       and (a.pitch - b.pitch).abs() % 12 is 1 | 2 | 10 | 11 {
     steps_on(score, upper) or steps_on(score, lower)
   }
 
-  if score.overlap(upper, lower) {
+  if score.overlap(upper, lower) and has_no_chord(score, upper, lower) {
     (style, at) = (textbook_style(scale), meeting_time(score, upper, lower))
     prove every rule in style.rules {
       rule.severity is not :hard or not breaks(score, style, rule.forbids, at, [upper, lower])
@@ -206,6 +207,7 @@ pub proof fn a_second_or_seventh_is_stepped_into_or_suspended(
   claim if note_at(score, upper) is some(a)
       and note_at(score, lower) is some(b)
       and overlap(a, b)
+      and has_no_chord(score, upper, lower)
       and (a.pitch - b.pitch).abs() % 12 is 1 | 2 | 10 | 11 {
     at = max(a.span.start, b.span.start)
     steps_in(score, upper, at)
@@ -214,7 +216,7 @@ pub proof fn a_second_or_seventh_is_stepped_into_or_suspended(
       or is_suspended(score, b, at)
   }
 
-  if score.overlap(upper, lower) {
+  if score.overlap(upper, lower) and has_no_chord(score, upper, lower) {
     (style, at) = (textbook_style(scale), meeting_time(score, upper, lower))
     prove every rule in style.rules {
       rule.severity is not :hard or not breaks(score, style, rule.forbids, at, [upper, lower])

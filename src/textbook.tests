@@ -3,8 +3,9 @@
 
 import ./helpers { score_of }
 import ./marking { mark }
-import ./notation { pitch_name }
+import ./notation { parse_chart, pitch_name }
 import ./pitch { Pitch }
+import ./score { Score }
 
 fn c_major() -> Style { textbook_style(Scale.major(60)) }
 
@@ -103,4 +104,32 @@ test charged {
   ["C5", "A4", "C4"]        => "bare octave 3, inverted last chord 30"
   ["C5", "G4", "F4", "C4"]  => "bare octave 3, inverted last chord 30, struck clash 8, struck clash 8"
   ["C5 D5 C5", "F4 G4:1/2"] => "bare fifth 1, bare fifth 1, similar motion 1, weak ending 30"
+}
+
+// Returns each rule that some lines break under a chart, with its penalty if it has one.
+fn marked_to(chart: Str, lines: [Str]) -> Text {
+  marks = mark(Score { ..score_of(lines), chart: parse_chart(chart) }, c_major()).violations
+  names = marks.map(breach => {
+    if breach.severity is :soft(penalty) { "{breach.rule} {penalty}" } else { breach.rule }
+  })
+
+  names.sorted().join(", ")
+}
+
+test marked_to {
+  "D:2", ["F#4 F#4"]               => ""
+  "C7", ["Bb4", "G4", "E4", "C4"]  => ""
+  "G7/D", ["G4", "F4", "B3", "D3"] => ""
+  "Am/C", ["A4", "E4", "C4"]       => ""
+  "C", ["E4", "C4"]                => ""
+  "C/E", ["G4", "E4"]              => "missing root 6"
+  "C", ["G4", "C4"]                => "bare fifth 1, missing third 10"
+  "C7", ["E4", "C4"]               => "missing seventh 6"
+  "C", ["C5", "E4"]                => "wrong bass 20"
+  "G", ["B4", "B3", "G3"]          => "bare octave 3, doubled leading note 10"
+  "C:4", ["E4 F4 G4"]              => ""
+  "C:4", ["E4 F4 E4"]              => ""
+  "C:2 G", ["C4:3 B3"]             => ""
+  "C:4", ["C4:2 F4:1 E4"]          => "foreign note, leap 1"
+  "G7 C", ["F4 G4"]                => "unresolved seventh"
 }
