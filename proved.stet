@@ -4,7 +4,7 @@ import ./descant {
   Note, NoteId, Options, Pairs, Rule, Scale, Score, Slot, Style, Tick, Voice, compose, mark,
   textbook_style,
 }
-import ./src/meaning { breaks, meeting_time, obeys }
+import ./src/meaning { applies, breaks, is_place, is_wrong, meeting_time, obeys }
 
 pub proof fn the_melody_never_changes(
   tune: [Note],
@@ -143,7 +143,9 @@ pub proof fn no_lines_cross(score: Score, scale: Scale, upper: NoteId, lower: No
 
   if score.overlap(upper, lower) {
     (style, at) = (textbook_style(scale), meeting_time(score, upper, lower))
-    prove not breaks(score, style, :between(:all_pairs, :crossing), at, [upper, lower])
+
+    // The style's third rule is the one on crossing.
+    is_obeyed(score, style, style.rules[2], at, [upper, lower])
   }
 }
 
@@ -168,9 +170,15 @@ pub proof fn no_lines_move_in_fifths_or_octaves(
   if reached_perfect_together(score, upper, lower) is not none {
     (style, notes) = (textbook_style(scale), [upper, lower, previous(upper), previous(lower)])
     at = score.note(upper).span.start
-    prove not breaks(score, style, :between(:all_pairs, :parallel([7])), at, notes)
-    prove not breaks(score, style, :between(:all_pairs, :parallel([0])), at, notes)
-    prove not breaks(score, style, :between(:outer, :direct([0, 7])), at, notes)
+    prove is_place(score, :between(:all_pairs, :parallel([7])), at, notes)
+    prove is_place(score, :between(:all_pairs, :parallel([0])), at, notes)
+
+    // These are the rules on parallel fifths, parallel octaves, and direct ones.
+    is_obeyed(score, style, style.rules[12], at, notes)
+    is_obeyed(score, style, style.rules[13], at, notes)
+    is_obeyed(score, style, style.rules[14], at, notes)
+    prove not is_wrong(score, style, :between(:all_pairs, :parallel([7])), at, notes)
+    prove not is_wrong(score, style, :between(:all_pairs, :parallel([0])), at, notes)
   }
 }
 
@@ -191,9 +199,10 @@ pub proof fn a_second_or_seventh_is_left_by_step(
 
   if score.overlap(upper, lower) and has_no_chord(score, upper, lower) {
     (style, at) = (textbook_style(scale), meeting_time(score, upper, lower))
-    prove every rule in style.rules {
-      rule.severity is not :hard or not breaks(score, style, rule.forbids, at, [upper, lower])
-    }
+
+    // The style's first two rules are those on clashes.
+    is_obeyed(score, style, style.rules[0], at, [upper, lower])
+    is_obeyed(score, style, style.rules[1], at, [upper, lower])
   }
 }
 
@@ -218,10 +227,17 @@ pub proof fn a_second_or_seventh_is_stepped_into_or_suspended(
 
   if score.overlap(upper, lower) and has_no_chord(score, upper, lower) {
     (style, at) = (textbook_style(scale), meeting_time(score, upper, lower))
-    prove every rule in style.rules {
-      rule.severity is not :hard or not breaks(score, style, rule.forbids, at, [upper, lower])
-    }
+
+    // The style's first two rules are those on clashes.
+    is_obeyed(score, style, style.rules[0], at, [upper, lower])
+    is_obeyed(score, style, style.rules[1], at, [upper, lower])
   }
+}
+
+proof fn is_obeyed(score: Score, style: Style, rule: Rule, at: Tick, notes: List<NoteId>) {
+  require obeys(score, style) and style.rules.has(rule) and rule.severity is :hard
+  require applies(score, rule, at)
+  claim not breaks(score, style, rule.forbids, at, notes)
 }
 
 spec fn note_at(score: Score, id: NoteId) -> Note? {

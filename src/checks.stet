@@ -6,8 +6,8 @@ part chord_checks, proofs/checks
 import ./chart { Chord }
 import ./excuses { Excuse, are_chart_excuses, are_excuses, excuse_for, excuses_for }
 import ./meaning {
-  applies, are_silent, blamed_notes, chord_for, is_excused, is_pair, is_place, is_timed_for,
-  is_wrong, meeting_time,
+  applies, are_silent, blamed_notes, chord_for, chord_over, is_excused, is_pair, is_place,
+  is_timed_for, is_wrong, heard_at, meets_chord, meeting_time,
 }
 import ./meter { Span, Tick }
 import ./pitch { Interval, Pitch }
@@ -161,7 +161,9 @@ fn checks_at(score: Score, style: Style, at: Tick) -> List<Check> {
   claim if score.is_in_order() { lists_places_at([at], result, score, style) }
 
   var checks = chord_checks_at(score, style, at) + note_checks_at(score, style, at)
+  prove if score.is_in_order() { lists_unscoped_places(at, checks, score, style) }
   if score.chart.sounding(at) is not none {
+    proof scoping_keeps_the_rest(at, checks, score, style)
     checks.retain(check => style.rules[check.rule].scope == :everywhere)
   }
 

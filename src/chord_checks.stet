@@ -33,15 +33,26 @@ pub fn Check.blamed(self, score: Score, style: Style) -> List<NoteId> {
 
 // Returns the checks against a chord at a time, whatever the scope of their rules.
 fn chord_checks_at(score: Score, style: Style, at: Tick) -> List<Check> {
+  claim if score.is_in_order() {
+    lists_chord_places(at, style.rules.size, 0, result, score, style)
+  }
+
   var checks = List<Check>()
   if score.chart.chords.is_empty() { return checks }
   heard = score.chord_at(at)
   for index, rule in style.rules {
+    invariant if score.is_in_order() { lists_chord_places(at, index, 0, checks, score, style) }
+
     :with_chord(fault) = rule.forbids else continue
     chord = judging_chord(fault, score, at) else continue
-    for notes in places_for(fault, score, chord, at, heard) {
+    for done, last in heard {
+      invariant if score.is_in_order() {
+        lists_chord_places(at, index, line_at(done, heard, score), checks, score, style)
+      }
+
+      notes = notes_up_to(last, fault, score, chord, at, heard) else continue
       var check = Check { rule: index, at, notes, chord }
-      if fault is :foreign_note(_) and excuse_for(score, notes[0], at, :chart) is some(excuse) {
+      if fault is :foreign_note(_) and excuse_for(score, last, at, :chart) is some(excuse) {
         check.excuses = [excuse]
       }
 
@@ -57,29 +68,38 @@ fn judging_chord(fault: ChordFault, score: Score, at: Tick) -> Chord? {
   score.chart.sounding(if fault is :unresolved_seventh { try Tick.of(at - 1) } else { at })
 }
 
-// Returns each group of notes that could make a fault at a time, given the notes that are heard
-// then.
-fn places_for(
+// Returns the notes that could make a fault at a time, and that end with one of those that are
+// heard then. Returns none if the rhythm rules it out.
+fn notes_up_to(
+  last: NoteId,
   fault: ChordFault,
   score: Score,
   chord: Chord,
   at: Tick,
   heard: [NoteId],
-) -> List<List<NoteId>> {
-  companions = heard.filter(id => not score.lines[id.line].is_melody)
-  begins_in_parts = at == chord.span.start and heard.size >= 2
+) -> List<NoteId>? {
+  claim if score.sounds(last, at) and heard == heard_at(score, at) {
+    every notes: List<NoteId> {
+      (result == notes) == (meets_chord(score, fault, chord, at, notes) and notes.last() == last)
+    }
+  }
+
+  (start, is_companion) = (score.note(last).span.start, not score.lines[last.line].is_melody)
+  is_bass_of_new_chord = at == chord.span.start and heard.size >= 2 and heard.last() == last
   match fault {
-    :foreign_note(_) => {
-      companions
-        .filter(id => max(score.note(id).span.start, chord.span.start) == at)
-        .map(id => [id])
+    :foreign_note(_) => if is_companion and at == max(start, chord.span.start) {
+      [last]
+    } else {
+      none
     }
     :unresolved_seventh => {
-      if at != chord.span.end { return [] }
-      starting = companions.filter(id => score.note(id).span.start == at)
-      starting.filter_map(id => [try score.before(id), id])
+      if is_companion and at == start and at == chord.span.end {
+        [try score.before(last), last]
+      } else {
+        none
+      }
     }
-    :wrong_bass => if begins_in_parts { [[heard[heard.size - 1]]] } else { [] }
-    :missing(_) | :doubled_leading_note => if begins_in_parts { [heard] } else { [] }
+    :wrong_bass => if is_bass_of_new_chord { [last] } else { none }
+    :missing(_) | :doubled_leading_note => if is_bass_of_new_chord { heard } else { none }
   }
 }

@@ -116,6 +116,14 @@ pub spec fn meets_chord(
   at: Int,
   notes: [NoteId],
 ) -> Bool {
+  opaque
+
+  claim if result {
+    notes.size >= 1
+      and score.sounds(notes[notes.size - 1], at)
+      and every id in notes { score.has(id) }
+  }
+
   match fault {
     :foreign_note(_) => {
       notes.size == 1
@@ -144,7 +152,9 @@ pub spec fn heard_at(score: Score, at: Int) -> [NoteId] { heard_above(score, sco
 
 // The same, in just the lines that are listed before this one.
 pub spec fn heard_above(score: Score, end: Int, at: Int) -> [NoteId] {
-  claim every id in result { score.sounds(id, at) }
+  opaque
+
+  claim result.size <= max(end, 0) and every id in result { score.sounds(id, at) }
 
   if end <= 0 or end > score.lines.size { return [] }
   (line, above) = (end - 1, heard_above(score, end - 1, at))

@@ -27,8 +27,8 @@ spec fn is_done_before(turn: Turn, checks: [Check], score: Score, style: Style) 
     every at: Tick {
       every notes: List<NoteId> {
         tally(checks, index, at, notes) == Int(
-          is_place(score, rule.forbids, at, notes)
-            and rule.forbids is not :with_chord(_)
+          rule.forbids is not :with_chord(_)
+            and is_place(score, rule.forbids, at, notes)
             and at == turn.at
             and turn.comes_after(notes[0].line, notes[notes.size - 1].line, index)
         )
@@ -53,4 +53,49 @@ spec fn Meeting.is_true_of(self, score: Score) -> Bool {
     and @has_top == are_silent(score, 0, @upper.line, @at)
     and @has_bass == are_silent(score, @lower.line + 1, score.lines.size, @at)
     and @is_adjacent == are_silent(score, @upper.line + 1, @lower.line, @at)
+}
+
+// The checks against a chord at one time are listed by their rule, and then by the line of their
+// last note. These are the ones before that of a rule and a line.
+spec fn lists_chord_places(
+  time: Int,
+  next_rule: Int,
+  next_line: Int,
+  checks: [Check],
+  score: Score,
+  style: Style,
+) -> Bool {
+  all_fit(checks, score, style) and every index, rule in style.rules {
+    every at: Tick {
+      every notes: List<NoteId> {
+        tally(checks, index, at, notes) == Int(
+          rule.forbids is :with_chord(_)
+            and at == time
+            and is_place(score, rule.forbids, at, notes)
+            and (index < next_rule
+              or (index == next_rule and notes[notes.size - 1].line < next_line))
+        )
+      }
+    }
+  }
+}
+
+// The checks are those of one time, as if no rule were limited to where there's no chord.
+spec fn lists_unscoped_places(time: Int, checks: [Check], score: Score, style: Style) -> Bool {
+  all_fit(checks, score, style) and every index, rule in style.rules {
+    every at: Tick {
+      every notes: List<NoteId> {
+        tally(checks, index, at, notes)
+          == Int(at == time and is_place(score, rule.forbids, at, notes))
+      }
+    }
+  }
+}
+
+proof fn scoping_keeps_the_rest(time: Tick, checks: [Check], score: Score, style: Style) {
+  claim if lists_unscoped_places(time, checks, score, style)
+      and chord_over(score.chart, time) is not none {
+    kept = checks.filter(check => style.rules[check.rule].scope == :everywhere)
+    lists_places_at([time], kept, score, style)
+  }
 }
