@@ -1,9 +1,10 @@
 // The package's promises, stated of the calls that a user makes.
 
 import ./descant {
-  Note, NoteId, Options, Pairs, Rule, Scale, Score, Slot, Style, Tick, Voice, compose, mark,
+  Chord, Note, NoteId, Options, Pairs, Rule, Scale, Score, Slot, Style, Tick, Voice, compose, mark,
   textbook_style,
 }
+import ./src/chart { chords_hold_alone }
 import ./src/meaning { applies, breaks, is_place, is_wrong, meeting_time, obeys }
 
 pub proof fn the_melody_never_changes(
@@ -43,6 +44,19 @@ pub proof fn every_note_is_in_range(voices: [Voice], line: Size, style: Style, o
   }
 }
 
+pub proof fn an_arrangement_keeps_its_chart_and_its_marks(
+  voices: [Voice],
+  style: Style,
+  options: Options,
+) {
+  claim if compose(voices, style, options) returns outcome {
+    if outcome is :arranged(arrangement) {
+      arrangement.score.chart == options.chart
+        and if mark(arrangement.score, style) returns marks { marks == arrangement.marks }
+    }
+  }
+}
+
 pub proof fn marking_is_exact(score: Score, style: Style) {
   claim if mark(score, style) returns marks { marks.are_exact(score, style) }
 }
@@ -51,6 +65,13 @@ pub proof fn marking_is_exact(score: Score, style: Style) {
 pub proof fn no_hard_rule_is_broken(voices: [Voice], style: Style, options: Options) {
   claim if compose(voices, style, options) returns outcome {
     if outcome is :arranged(arrangement) { obeys(arrangement.score, style) }
+  }
+
+  // No companion is let off a rule by coming back as a melody.
+  claim if compose(voices, style, options) returns outcome {
+    if outcome is :arranged(arrangement) {
+      every line, voice in voices { arrangement.score.lines[line].is_melody == voice.is_melody }
+    }
   }
 }
 
@@ -234,6 +255,41 @@ pub proof fn a_second_or_seventh_is_stepped_into_or_suspended(
   }
 }
 
+pub proof fn a_companion_note_fits_its_chord(score: Score, scale: Scale, id: NoteId, chord: Chord) {
+  require obeys(score, textbook_style(scale)) and score.chart.chords.has(chord)
+  claim if note_at(score, id) is some(note)
+      and not score.lines[id.line].is_melody
+      and note.span.overlaps(chord.span) {
+    chord.has(note.pitch) or passes_under(score, id, chord) or is_suspended_into(score, id, chord)
+  }
+
+  if note_at(score, id) is some(note) and note.span.overlaps(chord.span) {
+    (style, at) = (textbook_style(scale), max(note.span.start, chord.span.start))
+    chords_hold_alone(score.chart, at)
+    chords_hold_alone(score.chart, note.span.start)
+    chords_hold_alone(score.chart, note.span.end)
+
+    // This is the rule on foreign notes.
+    is_obeyed(score, style, style.rules[23], at, [id])
+  }
+}
+
+pub proof fn a_seventh_stays_or_steps_down(score: Score, scale: Scale, id: NoteId, chord: Chord) {
+  require obeys(score, textbook_style(scale)) and score.chart.chords.has(chord)
+  claim if move_into(score, id) is some((seventh, next))
+      and not score.lines[id.line].is_melody
+      and chord.tone(:seventh) == seventh.pitch % 12
+      and seventh.span.end == chord.span.end {
+    0 <= seventh.pitch - next.pitch <= 2
+  }
+
+  style = textbook_style(scale)
+  chords_hold_alone(score.chart, chord.span.end - 1)
+
+  // This is the rule on sevenths.
+  is_obeyed(score, style, style.rules[24], chord.span.end, [previous(id), id])
+}
+
 proof fn is_obeyed(score: Score, style: Style, rule: Rule, at: Tick, notes: List<NoteId>) {
   require obeys(score, style) and style.rules.has(rule) and rule.severity is :hard
   require applies(score, rule, at)
@@ -294,6 +350,39 @@ spec fn steps_in(score: Score, id: NoteId, at: Int) -> Bool {
 spec fn is_suspended(score: Score, note: Note, at: Int) -> Bool {
   weight = score.meter.weight(at)
   note.span.start < at and (weight == 4 or weight > score.meter.weight(note.span.end))
+}
+
+// The note is a tone of any chord that it starts under.
+spec fn starts_in_chord(score: Score, note: Note) -> Bool {
+  every chord in score.chart.chords {
+    if chord.span.start <= note.span.start < chord.span.end { chord.has(note.pitch) }
+  }
+}
+
+// A passing or neighbor note starts after its chord does, at a weak point, and has a step on each
+// side. It leads to a tone of the chord that is heard then, if there is one.
+spec fn passes_under(score: Score, id: NoteId, chord: Chord) -> Bool {
+  note = note_at(score, id) else return false
+  next = score.lines[id.line].notes.get(id.index + 1) else return false
+  weight = score.meter.weight(note.span.start)
+  chord.span.start < note.span.start
+    and weight < 4
+    and weight <= score.meter.weight(note.span.end)
+    and steps_in(score, id, note.span.start)
+    and steps_on(score, id)
+    and starts_in_chord(score, next)
+}
+
+// A suspension is held over from before the chord, and steps down. Neither it nor the note that it
+// leads to is foreign where it starts.
+spec fn is_suspended_into(score: Score, id: NoteId, chord: Chord) -> Bool {
+  note = note_at(score, id) else return false
+  next = score.lines[id.line].notes.get(id.index + 1) else return false
+  note.span.start < chord.span.start
+    and starts_in_chord(score, note)
+    and steps_on(score, id)
+    and next.pitch < note.pitch
+    and starts_in_chord(score, next)
 }
 
 // The moves of two lines that go the same way at once, and reach a fifth, a unison or an octave.

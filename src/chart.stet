@@ -59,6 +59,14 @@ BadChart is Shown {
 }
 
 pub fn Chart.new(take chords: List<Chord>) -> Chart fails BadChart {
+  claim succeeds
+    == ((every chord in old chords { is_tone(chord, chord.bass) })
+      and every i in 1..(old chords).size {
+        (old chords)[i - 1].span.end <= (old chords)[i].span.start
+      })
+
+  claim if succeeds { result.chords == old chords }
+
   for index, chord in chords {
     if not chord.has(chord.bass) { fail :foreign_bass(index) }
     if index > 0 and chord.span.start < chords[index - 1].span.end { fail :out_of_order(index) }
@@ -92,4 +100,15 @@ pub fn Chart.palette(self, at: Tick, scale: Scale, range: Range) -> List<Pitch> 
   tones = Tone.all.filter_map(tone => chord.tone(tone))
   added: List<Interval> = tones.map(tone => (tone - scale.tonic).floor_mod(12))
   Scale { ..scale, degrees: scale.degrees + added }.pitches_in(range)
+}
+
+// No other chord holds while one does.
+pub proof fn chords_hold_alone(chart: Chart, at: Tick) {
+  claim every chord in chart.chords {
+    if chord.span.start <= at < chord.span.end { chord_over(chart, at) == chord }
+  }
+
+  prove every j in 0..chart.chords.size {
+    every i in 0..j { chart.chords[i].span.end <= chart.chords[j].span.start }
+  }
 }

@@ -116,7 +116,9 @@ pub spec fn Violation.is_on_time(self, score: Score) -> Bool {
 
 pub fn mark(score: Score, style: Style) -> Marks fails OutOfOrder {
   claim succeeds == score.is_in_order()
-  claim if succeeds { result.are_exact(score, style) }
+  claim if succeeds {
+    result.are_exact(score, style) and result == mark_ordered(score, style)
+  }
 
   for line in score.lines { check_order(line.name, line.notes.map(note => note.span)) }
   mark_ordered(score, style)
