@@ -55,12 +55,16 @@ None.
 - A rule that is limited to where there's no chord goes by the time of its mark.
 - A dead end is at the start of the note that it names, even if that note is stopped by a chord that
   begins while it's held.
+- A hard rule on doubled leading notes stops the second pin that is on one. Short of two such pins, it
+  stops the open note that makes two.
 
 ## Limits
 - Intervals and chord tones are counted in semitones, whatever their spelling. No rule can tell an
   augmented second from a minor third.
 - A suspension may wait any time. So a drone that ends by stepping down excuses a clash on each bar
   line above it, even one that is leapt into and out of, and is excused under each later chord.
+- In the textbook style, a note under a chord is judged against the chord, and not for clashes with
+  other lines. So a chord tone a semitone from a foreign note of the melody gets no mark.
 - Two lines are judged only when one of them starts a note, and not again when the bass drops out. So
   `C5:4` and `G4:4` over `C3:1` get no mark for the bare fourth that is left.
 - 9/8 and 12/8 have no accents of their own, so with nine beats to a bar, beats 4 and 7 are weak.

@@ -1,9 +1,10 @@
 # descant
 
 A Stet package that writes companion voices for a melody, and marks the mistakes in lines written by
-hand. You give it a tune, each voice's range and rhythm, and rules about intervals and motion. It
-grows the voices note by note, keeping the most promising versions, and then fills leaps with passing
-notes. You get the lines with their penalties, or else the beat and the rules that stopped them.
+hand. You give it a tune, each voice's range and rhythm, and rules about intervals and motion,
+and if you like, a chord chart. It grows the voices note by note, keeping the most promising versions,
+and then fills leaps with passing notes. You get the lines with their penalties, or else the beat and
+the rules that stopped them.
 
 Add it with `stet add DIR music/descant`. `stet run demo/main.stet` shows more of what it does.
 
@@ -55,9 +56,57 @@ List the voices from the highest to the lowest. The melody may stand anywhere am
 | `meter` | 4 beats, no pickup | Decides the accents, and how beats are named. |
 | `beam_width` | 100 | How many versions are kept. |
 | `passing_lengths` | 2, 1 and ½ beats | The lengths to try for passing notes. `[]` turns them off. |
+| `chart` | no chords | The chords to write to. |
 
 Four voices of 32 notes take about 50 ms. The time grows in step with the length and the beam,
 except over a drone that leads into another note: 2,000 notes over one take 5 s, and not 1 s.
+
+## Chords
+Give `compose` a chart in its `Options`, or `mark` one in its `Score`. An arrangement keeps its chart,
+so marking it again gives the same marks.
+
+```stet
+import music/descant { Line, Options, Scale, Score, Voice, parse_chart, parse_notes, parse_range }
+
+fn main() {
+  style = descant.textbook_style(Scale.minor(descant.parse_pitch("A4")))
+  tune = parse_notes("C5:2 B4 | C5:4")
+  chart = parse_chart("Am:2 E | Am:4")
+  voices = [
+    Voice.melody(tune),
+    Voice.following("alto", parse_range("C4 A4"), tune),
+    Voice.following("bass", parse_range("E3 C4"), tune),
+  ]
+
+  if descant.compose(voices, style, Options { chart }) is :arranged(arrangement) {
+    for line in arrangement.score.lines[1..] { Console.print(descant.format_notes(line.notes)) }
+  }
+
+  student = Line { name: "bass", range: parse_range("E3 C4"), notes: parse_notes("A3:2 G3 | A3:4") }
+  marks = descant.mark(Score { lines: [Line.melody(tune), student], chart }, style)
+  for violation in marks.violations {
+    if violation.severity is :hard { Console.print("{violation}") }
+  }
+}
+```
+```text
+E4:2 G#4 E4:4
+A3:2 E3 A3:4
+bar 1, beat 3: foreign note
+```
+
+A chart is written like a tune, as in `G:2 D7/F# | Em:1 r Am`, where `r` means no chord. A symbol has
+a root (a letter and an optional `#` or `b`), then nothing for major or one of `m`, `dim`, `aug`, `7`,
+`m7`, `maj7`, `m7b5` and `dim7`, then an optional slash and bass. Each symbol begins a new chord, even
+a repeated one. To build a chart, pass `Chart(…)` a list of chords such as
+`Chord { root: 2, quality: :dominant_seventh, bass: 6, span }`, where C is 0 and B is 11. Both ways
+refuse a bass that isn't a tone of its chord, and chords that overlap or are out of order.
+
+An open note may take the scale's pitches, or the tones of the chord that it starts under. Passing
+notes come from the scale. In the textbook style, a companion note has to belong to its chord, or be
+a passing note, a neighbor note or a suspension. That takes the place of the rules on clashes, keys,
+repeated notes, openings and endings, which apply only where there's no chord. So a note that is held
+over a change of chord has few choices, and voices that hold many may need a wider beam.
 
 ## Rules
 A `Style` is a scale to draw notes from, and a list of rules. Each rule forbids a fault, and is hard
@@ -78,9 +127,10 @@ style.rules.push(descant.Rule.soft("leap over a third", 10, :in_line(:move_over(
 |-|-|
 | `:in_line(fault)` | `outside`, `move_over`, `move_by`, `unrecovered_leap` |
 | `:between(pairs, fault)` | `clash`, `crossing`, `closer_than`, `wider_than`, `struck`, `opening_outside`, `closing_outside`, `similar_motion`, `parallel`, `direct` |
+| `:with_chord(fault)` | `foreign_note`, `unresolved_seventh`, `wrong_bass`, `missing`, `doubled_leading_note` |
 
-The pairs are `all_pairs`, `outer`, `adjacent`, `with_bass` or `above_bass`. The rules know nothing
-of chords, so pin the notes of a cadence if you want a particular one.
+The pairs are `all_pairs`, `outer`, `adjacent`, `with_bass` or `above_bass`. `rule.where_no_chord()`
+limits any rule to where there's no chord, going by the time of its mark.
 
 ## Results
 - An **arrangement** has the `score` and its `marks`. Each violation has its rule, beat and notes.
@@ -97,14 +147,19 @@ proves that a call won't panic, or that `compose` finds an arrangement when ther
 - The melody comes back exactly as it was given.
 - Every pinned note is in its voice's line, with the same pitch, start and length.
 - Every note lies in its voice's range, and the notes of a line are in order and don't overlap.
+- Its score has the chart that was given, and marking it again gives the same marks.
+
+**Proved of a chart:** `Chart(chords)` keeps the chords as they are, and refuses them just when a bass
+isn't a tone of its chord, or they overlap or are out of order.
 
 **Proved of marking,** both of `mark` and of an arrangement's marks:
 - Each breach of a rule or a range is marked once, with its rule, severity, notes and beat, and
   nothing else is marked. The marks are in order of time, and `penalty()` adds up their penalties.
 - `mark` refuses a score just when some line's notes overlap or are out of order.
 
-These stop at [src/meaning.stet](src/meaning.stet), which says what it is to break each kind of rule,
-and at the definition of an accent in [src/meter.stet](src/meter.stet). No musician has checked those.
+These stop at [src/meaning.stet](src/meaning.stet), which says what it is to break each kind of rule
+and what each chord's tones are, and at the definition of an accent in
+[src/meter.stet](src/meter.stet). No musician has checked those.
 
 **Checked on every call:** an arrangement breaks no hard rule. `compose` marks the finished score,
 and panics sooner than return one that breaks a hard rule. That check is proved to miss nothing.
@@ -112,14 +167,22 @@ That the search and the decoration never set it off is only tested.
 
 **Proved of any score that breaks no hard rule:** if one says how two lines must open or close, it
 holds where they first or last sound together, whatever pickups and rests they have. Which pairs
-count as outer, adjacent and so on is decided by the lines that are sounding there.
+count as outer, adjacent and so on is decided by the lines that are sounding there. A rule that is
+limited to where there's no chord is let off if those two notes meet under one.
 
 **Proved of any score that breaks no hard rule of the textbook style,** such as an arrangement in it:
 - No line but the melody leaps by a tritone, a seventh or more than an octave.
 - No two lines cross, or move in parallel fifths or octaves.
 - The first and last lines never move the same way into a fifth or an octave with a leap on top.
-- Where two lines make a second or a seventh, one of them leaves it by step. And one of them either
-  steps into it, or is held into it on a bar line or at a stronger point than its note ends on.
+- Where two lines reach a second or a seventh under no chord, one of them leaves it by step. And one
+  of them either steps into it, or is held into it on a bar line or at a stronger point than its note
+  ends on.
+- Each note of a line other than the melody belongs to every chord that it sounds under, or else is a
+  passing or neighbor note (stepped into and out of, at a weak point after the chord has begun) or a
+  suspension (held over from where it wasn't foreign, and left by a step down). The note that follows
+  either belongs to any chord that it starts under.
+- If such a line has a chord's seventh that ends with the chord, and goes straight on, it repeats the
+  note or steps down.
 
 **Proved of a dead end:** its voice, time and beat are those of the note that it names, counted in
 your meter, and its rules are in order of their `tries`.
@@ -130,6 +193,7 @@ your meter, and its rules are in order of their `tries`.
 - A dead end is called certain just when no version was dropped, and then no wider beam gets past it.
 - A beam with room for every version finds the cheapest undecorated lines whenever any are legal.
   A narrower one may miss them.
-- The lines keep their rhythms, new notes are in the scale, and decoration never raises the penalty.
+- The lines keep their rhythms, new notes are in the scale or the chord that they start under,
+  passing notes are in the scale, and decoration never raises the penalty.
 - The rest of the textbook style: its other clashes, its figures and its penalties.
-- `marks.of_line`, and reading and writing the notation.
+- `marks.of_line`, and reading and writing the notation, charts included.

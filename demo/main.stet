@@ -1,9 +1,10 @@
-// Four things that a music tutor might do with the package.
+// Five things that a music tutor might do with the package.
 
 import descant { Line, Outcome, Rule, Scale, Score, Voice, parse_notes, parse_range, parse_slots }
 
 fn main() {
   harmonize_a_tune()
+  follow_a_chart()
   write_suspensions()
   explain_a_dead_end()
   mark_homework()
@@ -22,6 +23,23 @@ fn harmonize_a_tune() {
   ]
 
   show("A tune in three parts", descant.compose(voices, c_major()))
+}
+
+// The chart brings in the G sharp, which the natural minor scale lacks.
+fn follow_a_chart() {
+  tune = parse_notes("E5:2 F5 | D5 E5 | C5 D5 | B4 C5")
+  chart = descant.parse_chart("Am7:2 Dm7 | G7 Cmaj7 | Fmaj7 Bm7b5 | E7 Am")
+  voices = [
+    Voice.melody(tune),
+    Voice.following("alto", parse_range("G3 D5"), tune),
+    Voice.following("tenor", parse_range("C3 G4"), tune),
+    Voice.following("bass", parse_range("E2 C4"), tune),
+  ]
+
+  style = descant.textbook_style(Scale.minor(descant.parse_pitch("A4")))
+  show("A circle of fifths, from a chord chart", descant.compose(voices, style, descant.Options {
+    chart,
+  }))
 }
 
 // The upper voice is tied over each bar line, so any clash there has to resolve downward.
