@@ -195,5 +195,6 @@ your meter, and its rules are in order of their `tries`.
   A narrower one may miss them.
 - The lines keep their rhythms, new notes are in the scale or the chord that they start under,
   passing notes are in the scale, and decoration never raises the penalty.
+- With no chart, the rules about chords and `where_no_chord` change no outcome.
 - The rest of the textbook style: its other clashes, its figures and its penalties.
 - `marks.of_line`, and reading and writing the notation, charts included.

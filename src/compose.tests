@@ -368,3 +368,12 @@ fn expect_filled(slot: Slot, run: [Note], scale: Scale, chart: Chart) {
     }
   }
 }
+
+test "with no chart, the rules about chords and the limits on rules change nothing" (seed: u64) {
+  var rng = random.new(seed)
+  (voices, style) = (samples.voices(edit rng, 6, 6, 100), samples.style(edit rng))
+  others = style.rules.filter(rule => rule.forbids is not :with_chord(_))
+  plain = Style { ..style, rules: others.map(rule => Rule { ..rule, scope: :everywhere }) }
+  options = Options { meter: samples.meter(edit rng), beam_width: 1 + rng.below(8) }
+  expect compose(voices, style, options) == compose(voices, plain, options)
+}
