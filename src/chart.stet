@@ -107,8 +107,4 @@ pub proof fn chords_hold_alone(chart: Chart, at: Tick) {
   claim every chord in chart.chords {
     if chord.span.start <= at < chord.span.end { chord_over(chart, at) == chord }
   }
-
-  prove every j in 0..chart.chords.size {
-    every i in 0..j { chart.chords[i].span.end <= chart.chords[j].span.start }
-  }
 }

@@ -109,6 +109,8 @@ pub fn compose(voices: [Voice], style: Style, options: Options) -> Outcome {
   for line, voice in voices {
     invariant is_faithful(score, voices)
     invariant score.is_in_order() and score.meter == options.meter and score.chart == options.chart
+
+    // The lines that are still to be decorated have one note for each slot.
     invariant every later in line..voices.size {
       voices[later].is_outlined_by(score.lines[later].notes)
     }
