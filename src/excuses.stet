@@ -44,7 +44,9 @@ fn heard_in(score: Score, ground: Ground, at: Tick) -> Heard {
 
 // Returns an excuse for each of two overlapping notes whose rhythm allows a figure.
 pub fn excuses_for(score: Score, a: NoteId, b: NoteId) -> List<Excuse> {
-  claim if score.is_in_order() and score.overlap(a, b) { are_excuses(result, score, a, b) }
+  claim if score.is_in_order() and score.has(a) and score.has(b) {
+    are_excuses(result, score, a, b)
+  }
 
   at = max(score.note(a).span.start, score.note(b).span.start)
   [(a, b), (b, a)].filter_map(((note, other)) => excuse_for(score, note, at, :line(other.line)))
@@ -52,7 +54,7 @@ pub fn excuses_for(score: Score, a: NoteId, b: NoteId) -> List<Excuse> {
 
 // Returns none if the rhythm allows no figure for a note that is at odds with its ground at a time.
 pub fn excuse_for(score: Score, note: NoteId, at: Tick, ground: Ground) -> Excuse? {
-  claim if score.is_in_order() and score.sounds(note, at) {
+  claim if score.is_in_order() and score.has(note) and score.note(note).span.start <= at {
     if result is some(excuse) {
       excuse.describes(score, note, at, ground)
     } else {
