@@ -21,8 +21,8 @@ None.
   outside its voice's range is refused when the voice is made. A pin needn't be in the scale.
 - Notes of one line that overlap or are out of order are refused.
 - If a pin can't be reached, the dead end is at the last open note that could have led to it.
-- A clash stops a version only once no figure fits the notes that are known. A dead end doesn't name
-  one that was still waiting for its resolution.
+- A clash or a foreign note stops a version only once no figure fits the notes that are known. A dead
+  end doesn't name one that was still waiting for its resolution.
 - A dead end's rules are listed from the one that stopped the most tries. Rules that share a name are
   listed as one.
 - If a range has no pitch of the scale, nor of the chord that an open note starts under, the dead end
