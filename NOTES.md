@@ -1,18 +1,22 @@
 # Notes
 
 ## Open questions
-None.
+- The ticket on ties says that two notes in a row with the same pitch come back as one, and doesn't
+  mention pins or hard rules. Rules 1, 2 and 4 outrank it, so a repeat is struck again if either note
+  is pinned, or if the tie would break a hard rule. Should a pin ever be lengthened by a tie?
 
 ## Rules that must always hold
 1. My melody comes back exactly as I gave it.
 2. A note that I pinned keeps its pitch, its place and its length.
 3. No voice is given a note outside its range, not even a passing note.
-4. The lines that I get back break no hard rule, even after decoration.
+4. The lines that I get back break no hard rule, even after decoration and ties.
 5. If no version survives, I'm told the beat and the rules that stopped them.
 6. Marking finds every broken rule and invents none, and the penalties add up to what was marked.
 7. In the textbook style, each companion note that I get back belongs to every chord that it sounds
-   under, or is a passing note, a neighbor note or a suspension, even after decoration.
+   under, or is a passing note, a neighbor note or a suspension, even after decoration and ties.
 8. With no chart, the rules about chords and the limits to where there's no chord change no answer.
+9. At every moment, each voice sounds the same pitch with ties as without them, or rests in both.
+10. With ties off, no note is tied. Marking never ties any, and nor does a dead end.
 
 ## Other rules
 - Rules about a single line skip the melody, and rules between two lines include it. To have a tune
@@ -57,6 +61,15 @@ None.
   begins while it's held.
 - A hard rule on doubled leading notes stops the second pin that is on one. Short of two such pins, it
   stops the open note that makes two.
+
+## Rules about ties
+- Ties are made last. They change no choice of a pitch or a passing note.
+- A pinned note is tied neither to the note before it nor to the one after. The open notes on each
+  side of it are still tied among themselves.
+- If making every tie breaks no hard rule, every tie is made. Otherwise a repeat is left only where
+  tying it would break one, so part of a run may be tied.
+- Of two ties that can't both be made, the higher line's wins, and within a line, the later one.
+- A soft rule never stops a tie, so ties may raise the penalty.
 
 ## Limits
 - Intervals and chord tones are counted in semitones, whatever their spelling. No rule can tell an
