@@ -78,7 +78,8 @@ pub type OutOfOrder = scores.OutOfOrder
 pub type PinOutOfRange = voice.PinOutOfRange
 
 // Writes the open slots of the voices, which are listed from the highest to the lowest, and then
-// fills their leaps with passing notes. The same input always gives the same outcome.
+// fills their leaps with passing notes, and ties their repeats if asked. The same input always
+// gives the same outcome.
 pub fn compose(voices: [Voice], style: Style, options: Options = Options {}) -> Outcome {
   composer.compose(voices, style, options)
 }

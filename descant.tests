@@ -133,7 +133,7 @@ test "the rules about clashes and endings come back where the chart has no chord
       == "inverted last chord, repeated note, struck clash, unresolved clash, weak ending"
 }
 
-test "Old Hundredth is set to its chart, and opens and closes in G" {
+fn old_hundredth() -> (List<Voice>, Style, Options) {
   tune = parse_notes(
     "G4:1 | G4 F#4 E4 D4 | G4 A4 B4 B4 | B4 B4 A4 G4 | C5 B4 A4 G4 | A4 B4 A4 G4 | "
       + "E4 F#4 G4 D5 | B4 G4 A4 C5 | B4 A4 G4:2"
@@ -152,12 +152,84 @@ test "Old Hundredth is set to its chart, and opens and closes in G" {
   ]
 
   style = textbook_style(Scale.major(parse_pitch("G4")))
-  options = Options { meter: Meter { pickup: beat }, chart }
+  (voices, style, Options { meter: Meter { pickup: beat }, chart })
+}
+
+test "Old Hundredth is set to its chart, and opens and closes in G" {
+  (voices, style, options) = old_hundredth()
   :arranged(Arrangement { score, marks }) = compose(voices, style, options) else panic("a dead end")
-  basses = chart.chords.map(chord => {
+  basses = options.chart.chords.map(chord => {
     score.note(score.sounding(3, chord.span.start) else panic("the bass rests")).pitch % 12
   })
 
   expect basses[0] == 7 and basses.last_items(2) == [2, 7]
   expect mark(score, style) == marks
+}
+
+fn voice_in(name: Str, range: Str, slots: Str) -> Voice {
+  Voice(name, parse_range(range), parse_slots(slots))
+}
+
+fn set_in_c(tune: Str, companions: [Voice], chart: Str, tie_repeats: Bool = true) -> Outcome {
+  options = Options { chart: parse_chart(chart), tie_repeats }
+  compose([Voice.melody(parse_notes(tune))] + companions, c_major(), options)
+}
+
+// The companions' lines, and the penalty.
+fn summary(outcome: Outcome) -> Text {
+  :arranged(Arrangement { score, marks }) = outcome else panic("a dead end")
+  "{score.lines[1..].map(line => format_notes(line.notes)).join(", ")} for {marks.penalty()}"
+}
+
+test "a run of repeats comes back as one note, if ties are asked for" {
+  bass = voice_in("bass", "C3 D3", "?:1 ? ?:2")
+  expect summary(set_in_c("E4:1 E4 G4:2", [bass], "C:4")) == "C3:4 for 3"
+  expect summary(set_in_c("E4:1 E4 G4:2", [bass], "C:4", false)) == "C3 C3 C3:2 for 4"
+  expect not Options {}.tie_repeats
+}
+
+test "a tie crosses bar lines and changes of chord" {
+  voices = [voice_in("tenor", "G3 A3", "?:2 ? | ?:4"), voice_in("bass", "B2 C3", "?:2 ? | ?:4")]
+  expect summary(set_in_c("E4:2 D4 | E4:4", voices, "C:2 G/B | C:4")) == "G3:8, C3:2 B2 C3:4 for 2"
+}
+
+test "no tie crosses a rest" {
+  bass = voice_in("bass", "C3 D3", "?:1 r ? ?")
+  expect summary(set_in_c("E4:4", [bass], "C:4")) == "C3 r C3:2 for 0"
+}
+
+test "a tied note isn't marked as repeated or struck, but one written by hand is" {
+  outcome = set_in_c("C4:2 E4 | C4:4", [voice_in("bass", "C3 D3", "?:2 ? | ?:4")], "")
+  expect summary(outcome) == "C3:8 for 3"
+  expect outcome is :arranged(Arrangement { marks, .. })
+    and marks.violations.map(found => "{found}") == ["bar 1, beat 1: bare octave (penalty 3)"]
+  expect marks_for("", ["C4:2 E4 | C4:4", "C3:2 C3 | C3:4"]).penalty() == 14
+}
+
+test "a note that gave up time to a passing note is tied to the one before it" {
+  outcome = set_in_c("E4:4 | C4:4", [voice_in("bass", "C3 E3", "?:2 ? | ?:4")], "C:2 C | C/E:4")
+  expect summary(outcome) == "C3:3 D3:1 E3:4 for 0"
+  expect outcome is :arranged(Arrangement { score, .. })
+    and score.lines[1].notes.map(note => note.is_passing) == [false, true, false]
+}
+
+test "the music before a dead end isn't tied" {
+  bass = voice_in("bass", "C3 C3", "?:1 ? ?:2")
+  outcome = set_in_c("E4:1 E4 D4:2", [bass], "C:2 G")
+  expect outcome == set_in_c("E4:1 E4 D4:2", [bass], "C:2 G", false)
+  :dead_end(stuck) = outcome else panic("no dead end")
+  expect "{stuck}" == "bar 1, beat 3: bass is stopped by foreign note"
+  expect format_notes(stuck.so_far.lines[1].notes) == "C3 C3"
+}
+
+test "Old Hundredth's companions hold their repeats, and its tune doesn't" {
+  (voices, style, options) = old_hundredth()
+  (tie_repeats, sizes, penalty) = each((true, [21, 24, 27], 106), (false, [37, 33, 34], 144))
+  :arranged(Arrangement { score, marks }) =
+    compose(voices, style, Options { ..options, tie_repeats }) else panic("a dead end")
+  expect score.lines[1..].map(line => line.notes.size) == sizes and marks.penalty() == penalty
+  expect score.lines[0].notes.map(note => Slot.pinned(note)) == voices[0].slots
+  if tie_repeats {
+    expect format_notes(score.lines[1].notes[..4]) == "D4:5/2 C4:1/2 B3:3 D4:11/2"
+  }
 }

@@ -9,6 +9,7 @@ import ./pitch { Scale }
 import ./rules { Style }
 import ./score { Line, NoteId, Score }
 import ./search { BeamWidth, Blocker, Stop, is_worst_first, search }
+import ./ties { tie_repeats }
 import ./voice { Voice }
 
 pub data Options {
@@ -22,6 +23,10 @@ pub data Options {
 
   // The chords to write to. The score that comes back keeps them.
   chart: Chart = Chart {},
+
+  // Whether a voice holds a note instead of striking it again. A pinned note is never tied, and no
+  // tie is made that would break a hard rule.
+  tie_repeats: Bool = false,
 }
 
 pub type Outcome = arranged(Arrangement) | dead_end(DeadEnd)
@@ -117,6 +122,8 @@ pub fn compose(voices: [Voice], style: Style, options: Options) -> Outcome {
 
     decorate(edit score, line, voice, style, options.passing_lengths)
   }
+
+  if options.tie_repeats { tie_repeats(edit score, voices, style) }
 
   // The search and the decoration look at a few notes at a time, so the whole is marked afresh.
   marks = mark_ordered(score, style)

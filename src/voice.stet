@@ -78,6 +78,12 @@ pub fn Voice.before(self, at: Tick) -> Voice {
   Voice { ..self, slots: @slots.filter(slot => slot.span().start < at) }
 }
 
+// Says whether a pinned note starts at a time.
+pub fn Voice.has_pin_at(self, at: Tick) -> Bool {
+  @slots.get(@slots.partition_point(slot => slot.span().start < at)) is some(:pinned(note))
+    and note.span.start == at
+}
+
 // Writes the voice out. pitch_at gives the pitch for the open slot at an index.
 pub fn Voice.line(self, pitch_at: fn(Size) -> Pitch) -> Line {
   notes = List.filled_by(@slots.size, index => match @slots[index] {
