@@ -117,7 +117,7 @@ fn run_from(note: Note, pitches: [Pitch], length: Length) -> List<Note>? {
 
 // Returns the part of the penalty that a span of a line has a say in, or none if a hard rule is
 // broken there.
-fn penalty_around(score: Score, style: Style, line: Size, span: Span) -> Int? {
+pub fn penalty_around(score: Score, style: Style, line: Size, span: Span) -> Int? {
   var total = 0
   for check in checks_around(score, style, line, span) {
     if not check.is_broken(score, style) { continue }

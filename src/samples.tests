@@ -96,7 +96,7 @@ fn invented_style(edit rng: Rng) -> Style {
   Style { scale: scale(edit rng), rules, largest_step: rng.below(5) }
 }
 
-fn fault(edit rng: Rng) -> Fault {
+pub fn fault(edit rng: Rng) -> Fault {
   (limit, set, pairs) = (rng.below(10), intervals(edit rng, 3), pick(edit rng, Pairs.all))
   match rng.below(32) {
     0 => :in_line(:outside(scale(edit rng)))

@@ -1,16 +1,17 @@
-import random
+import random { Rng }
 import ./compose { Arrangement, Options, compose }
 import ./helpers { alto, in_c, melody, score_of }
 import ./model
-import ./notation { format_notes }
+import ./notation { format_notes, parse_chart }
 import ./pitch { Scale, full_range }
-import ./rules { Rule }
+import ./rules { Clashes, Figure, Move, Rule, Scope }
 import ./samples
+import ./score { Line }
 import ./textbook { textbook_style }
 
 // Ties the lines, as if all of their slots were open.
-fn tied(lines: [Str], style: Style) -> List<Text> {
-  var score = score_of(lines)
+fn tied(lines: [Str], style: Style, chart: Str = "") -> List<Text> {
+  var score = Score { ..score_of(lines), chart: parse_chart(chart) }
   expect model.cost(score, style) is not none
   voices = score.lines.map(line => Voice.following("line", full_range, line.notes))
   tie_repeats(edit score, voices, style)
@@ -42,6 +43,28 @@ test "a tie that would spoil a suspension isn't made, though the others are" {
   var style = textbook_style(Scale.major(60))
   style.scale.degrees = [0, 7]
   expect composed(voices, style) == ["r:2 C5 C5:6 B4:2", "D4:3 C4:5 D4:4", "r:10 G2:2"]
+}
+
+test "a run that can't be tied whole is tied as far as it can be" {
+  (style, tune) = (textbook_style(Scale.major(60)), "D4:3 C4:5 D4:4")
+  expect tied(["r:2 C5:2 C5:1 C5 C5 C5:3 B4:2", tune], style) == ["r:2 C5 C5:6 B4:2", tune]
+}
+
+// Where there's no chord, a second or a ninth has to have a note that repeats, and then so moves.
+fn restruck_second(exit: Move) -> Rule {
+  figures = [true, false].map(is_accented => Figure { entry: :moved(:repeat), exit, is_accented })
+  clashes = Clashes { settled: [0, 10], figures }
+  Rule.hard("second", :between(:all_pairs, :clash(clashes))).where_no_chord()
+}
+
+test "two ties that are legal only together are both made" {
+  style = in_c([restruck_second(:step_down), restruck_second(:step_up)])
+  expect tied(["D5 D5 C5", "C4 C4 D4"], style, "C") == ["D5:2 C5:1", "C4:2 D4:1"]
+}
+
+test "a tie is made once another has cleared its way" {
+  expect tied(["D5 D5 C5 D5", "C4 C4:2 C4:1 B3"], in_c([restruck_second(:step_down)]), "C")
+    == ["D5:2 C5:1 D5", "C4:3 C4:1 B3"]
 }
 
 fn sounding(notes: [Note], at: Int) -> Int? {
@@ -91,6 +114,14 @@ fn expect_as_modeled(plain: Score, score: Score, voices: [Voice], style: Style) 
 
   all_tied = tied_slowly(plain, voices, (_, _) => true)
   if model.cost(all_tied, style) is not none { expect score == all_tied }
+
+  // No repeat that is left could have been tied.
+  for line in 0..voices.size {
+    for note in score.lines[line].notes {
+      further = tied_slowly(score, voices, (index, at) => index == line and at == note.span.start)
+      expect further == score or model.cost(further, style) is none
+    }
+  }
 }
 
 test "ties change no sound and no dead end, and the marks are of the tied lines" (seed: u64) {
@@ -111,4 +142,40 @@ test "ties change no sound and no dead end, and the marks are of the tied lines"
       expect marks == mark_ordered(score, style) and model.cost(score, style) == marks.penalty()
     }
   }
+}
+
+// Ties seldom break a rule in composed music. So this draws many rules, and keeps those that the
+// untied lines obey.
+fn obeyed_style(edit rng: Rng, score: Score) -> Style {
+  rules = List.filled_by(60, index => Rule {
+    ..Rule.hard("rule {index}", samples.fault(edit rng)),
+    scope: samples.pick(edit rng, Scope.all),
+  })
+
+  marks = mark_ordered(score, in_c(rules)).violations
+  in_c(rules.filter(rule => not marks.any(mark => mark.rule == rule.name)))
+}
+
+fn repetitive_score(edit rng: Rng) -> Score {
+  lines = List.filled_by(2 + rng.below(2), index => {
+    var notes = samples.tune(edit rng, 2 + rng.below(7), 70 - 4 * index)
+    for i in 1..notes.size {
+      if rng.below(2) == 0 { notes[i].pitch = notes[i - 1].pitch }
+    }
+
+    Line { name: "line", range: full_range, notes }
+  })
+
+  chart = samples.chart(edit rng, lines.flat_map(line => line.notes))
+  Score { lines, meter: samples.meter(edit rng), chart }
+}
+
+test "a repeat is left only where a hard rule stands in the way" (seed: u64) {
+  var rng = random.new(seed)
+  plain = repetitive_score(edit rng)
+  style = obeyed_style(edit rng, plain)
+  voices = plain.lines.map(line => Voice.following("line", full_range, line.notes))
+  var score = copy plain
+  tie_repeats(edit score, voices, style)
+  expect_as_modeled(plain, score, voices, style)
 }
