@@ -6,6 +6,7 @@ import ./descant {
 }
 import ./src/chart { chords_hold_alone }
 import ./src/meaning { applies, breaks, is_place, is_wrong, meeting_time, obeys }
+import ./src/ties { plays }
 
 pub proof fn the_melody_never_changes(
   tune: [Note],
@@ -53,6 +54,24 @@ pub proof fn an_arrangement_keeps_its_chart_and_its_marks(
     if outcome is :arranged(arrangement) {
       arrangement.score.chart == options.chart
         and if mark(arrangement.score, style) returns marks { marks == arrangement.marks }
+    }
+  }
+}
+
+// Ties change neither what is heard nor a dead end.
+pub proof fn ties_change_no_sound(voices: [Voice], style: Style, options: Options) {
+  claim if compose(voices, style, Options { ..options, tie_repeats: false }) returns without
+      and compose(voices, style, Options { ..options, tie_repeats: true }) returns outcome {
+    match without {
+      :dead_end(_) => outcome == without
+      :arranged(plain) => outcome is :arranged(tied) and every line in 0..voices.size {
+        every at: Int {
+          every pitch: Int {
+            plays(tied.score.lines[line].notes, pitch, at)
+              == plays(plain.score.lines[line].notes, pitch, at)
+          }
+        }
+      }
     }
   }
 }

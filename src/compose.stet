@@ -105,30 +105,42 @@ pub fn compose(voices: [Voice], style: Style, options: Options) -> Outcome {
     return :dead_end(dead_end(stop, voices, style.scale, options, found.choices))
   }
 
-  var score = Score {
-    lines: chosen_lines(voices, style.scale, options.chart, found.choices),
-    meter: options.meter,
-    chart: options.chart,
-  }
-
-  for line, voice in voices {
-    invariant is_faithful(score, voices)
-    invariant score.is_in_order() and score.meter == options.meter and score.chart == options.chart
-
-    // The lines that are still to be decorated have one note for each slot.
-    invariant every later in line..voices.size {
-      voices[later].is_outlined_by(score.lines[later].notes)
-    }
-
-    decorate(edit score, line, voice, style, options.passing_lengths)
-  }
-
+  var score =
+    decorated(voices, style, options.meter, options.chart, options.passing_lengths, found.choices)
   if options.tie_repeats { tie_repeats(edit score, voices, style) }
 
   // The search and the decoration look at a few notes at a time, so the whole is marked afresh.
   marks = mark_ordered(score, style)
   if not marks.obeys_hard_rules() { panic("the lines that were written break a hard rule") }
   :arranged(Arrangement { score, marks })
+}
+
+// Writes out the search's choices, with their passing notes.
+fn decorated(
+  voices: [Voice],
+  style: Style,
+  meter: Meter,
+  chart: Chart,
+  lengths: [Length],
+  choices: [List<Size>],
+) -> Score {
+  claim is_faithful(result, voices)
+  claim result.is_in_order() and result.meter == meter and result.chart == chart
+
+  var score = Score { lines: chosen_lines(voices, style.scale, chart, choices), meter, chart }
+  for line, voice in voices {
+    invariant is_faithful(score, voices)
+    invariant score.is_in_order() and score.meter == meter and score.chart == chart
+
+    // The lines that are still to be decorated have one note for each slot.
+    invariant every later in line..voices.size {
+      voices[later].is_outlined_by(score.lines[later].notes)
+    }
+
+    decorate(edit score, line, voice, style, lengths)
+  }
+
+  score
 }
 
 fn dead_end(

@@ -80,6 +80,8 @@ pub fn Voice.before(self, at: Tick) -> Voice {
 
 // Says whether a pinned note starts at a time.
 pub fn Voice.has_pin_at(self, at: Tick) -> Bool {
+  claim result == @pins_at(at)
+
   @slots.get(@slots.partition_point(slot => slot.span().start < at)) is some(:pinned(note))
     and note.span.start == at
 }
@@ -118,6 +120,10 @@ pub spec fn Voice.is_kept_in(self, notes: [Note]) -> Bool {
   }
 
   has_pins and if @is_all_pinned() { @is_outlined_by(notes) }
+}
+
+pub spec fn Voice.pins_at(self, at: Int) -> Bool {
+  any slot in @slots { slot is :pinned(note) and note.span.start == at }
 }
 
 pub spec fn Voice.is_all_pinned(self) -> Bool {
