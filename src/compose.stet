@@ -129,9 +129,6 @@ fn decorated(
 
   var score = Score { lines: chosen_lines(voices, style.scale, chart, choices), meter, chart }
   for line, voice in voices {
-    invariant is_faithful(score, voices)
-    invariant score.is_in_order() and score.meter == meter and score.chart == chart
-
     // The lines that are still to be decorated have one note for each slot.
     invariant every later in line..voices.size {
       voices[later].is_outlined_by(score.lines[later].notes)

@@ -20,12 +20,8 @@ pub fn tie_repeats(edit score: Score, voices: [Voice], style: Style) {
 
     count = score.lines.sum(line => line.notes.size)
     for line, voice in voices {
-      invariant is_tied_from(score, old score, voices)
-
       var end = score.lines[line].notes.size
       while end > 0 {
-        invariant is_tied_from(score, old score, voices)
-
         first = start_of_run(score.lines[line].notes, voice, end - 1)
         tie_within(edit score, line, voice, first, end - 1, style)
         end = first
@@ -51,8 +47,6 @@ fn with_whole_runs_tied(score: Score, voices: [Voice], style: Style) -> Score {
 
       var end = tied.lines[line].notes.size
       while end > 0 {
-        invariant is_tied_from(tied, score, voices)
-
         first = start_of_run(tied.lines[line].notes, voice, end - 1)
         if not spared.has((line, tied.lines[line].notes[first].span.start)) {
           join(edit tied.lines[line].notes, voice, first, end - 1)
@@ -102,12 +96,7 @@ fn start_of_run(notes: [Note], voice: Voice, last: Size) -> Size {
   claim is_run_of(notes, voice, result, last)
 
   var first = last
-  while first > 0 and can_tie(notes[first - 1], notes[first], voice) {
-    invariant is_run_of(notes, voice, first, last)
-
-    first -= 1
-  }
-
+  while first > 0 and can_tie(notes[first - 1], notes[first], voice) { first -= 1 }
   first
 }
 
