@@ -68,7 +68,8 @@
   side of it are still tied among themselves.
 - If making every tie breaks no hard rule, every tie is made. Otherwise a repeat is left only where
   tying it would break one, so part of a run may be tied.
-- Of two ties that can't both be made, the higher line's wins, and within a line, the later one.
+- Where ties rule each other out, the first to be tried wins: whole runs before their parts, higher
+  lines before lower, and later notes before earlier.
 - A soft rule never stops a tie, so ties may raise the penalty.
 
 ## Limits

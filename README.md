@@ -57,6 +57,7 @@ List the voices from the highest to the lowest. The melody may stand anywhere am
 | `beam_width` | 100 | How many versions are kept. |
 | `passing_lengths` | 2, 1 and ½ beats | The lengths to try for passing notes. `[]` turns them off. |
 | `chart` | no chords | The chords to write to. |
+| `tie_repeats` | `false` | Holds a note instead of striking it again. See [Ties](#ties). |
 
 Four voices of 32 notes take about 50 ms. The time grows in step with the length and the beam,
 except over a drone that leads into another note: 2,000 notes over one take 5 s, and not 1 s.
@@ -108,6 +109,37 @@ a passing note, a neighbor note or a suspension. That takes the place of the rul
 repeated notes, openings and endings, which apply only where there's no chord. So a note that is held
 over a change of chord has few choices, and voices that hold many may need a wider beam.
 
+## Ties
+With `tie_repeats`, a companion's notes in a row that have the same pitch, with no rest between them,
+come back as one note, even across a bar line or a change of chord.
+
+```stet
+import music/descant { Options, Scale, Voice, parse_chart, parse_notes, parse_range }
+
+fn main() {
+  style = descant.textbook_style(Scale.major(descant.parse_pitch("C4")))
+  tune = parse_notes("E4:1 E4 G4:2")
+  voices = [Voice.melody(tune), Voice.following("bass", parse_range("C3 D3"), tune)]
+
+  for tie_repeats in [false, true] {
+    options = Options { chart: parse_chart("C:4"), tie_repeats }
+    if descant.compose(voices, style, options) is :arranged(arrangement) {
+      bass = descant.format_notes(arrangement.score.lines[1].notes)
+      Console.print("{bass}, penalty {arrangement.marks.penalty()}")
+    }
+  }
+}
+```
+```text
+C3 C3 C3:2, penalty 4
+C3:4, penalty 3
+```
+
+Ties are made last, so the pitches, the passing notes and any dead end are the same without them. The
+marks are those of the tied lines, and `mark` never ties anything. The melody and pinned notes are
+never tied. A repeat is also struck again if tying it would break a hard rule, as when a suspension
+would then begin in a clash.
+
 ## Rules
 A `Style` is a scale to draw notes from, and a list of rules. Each rule forbids a fault, and is hard
 or has a penalty. Start from [`textbook_style`](src/textbook.stet) or from nothing:
@@ -143,11 +175,15 @@ limits any rule to where there's no chord, going by the time of its mark.
 The promises are stated in [proved.stet](proved.stet). They cover the calls that return: nothing
 proves that a call won't panic, or that `compose` finds an arrangement when there is one.
 
-**Proved of every arrangement,** passing notes included:
+**Proved of every arrangement,** passing notes and ties included:
 - The melody comes back exactly as it was given.
 - Every pinned note is in its voice's line, with the same pitch, start and length.
 - Every note lies in its voice's range, and the notes of a line are in order and don't overlap.
 - Its score has the chart that was given, and marking it again gives the same marks.
+
+**Proved of ties:** at every moment, each voice sounds the same pitch with them as without them, or
+rests in both. They never make or mend a dead end, or change anything in one. Which repeats get tied
+is only tested.
 
 **Proved of a chart:** `Chart(chords)` keeps the chords as they are, and refuses them just when a bass
 isn't a tone of its chord, or they overlap or are out of order.
@@ -163,7 +199,7 @@ and what each chord's tones are, and at the definition of an accent in
 
 **Checked on every call:** an arrangement breaks no hard rule. `compose` marks the finished score,
 and panics sooner than return one that breaks a hard rule. That check is proved to miss nothing.
-That the search and the decoration never set it off is only tested.
+That the search, the decoration and the ties never set it off is only tested.
 
 **Proved of any score that breaks no hard rule:** if one says how two lines must open or close, it
 holds where they first or last sound together, whatever pickups and rests they have. Which pairs
@@ -193,8 +229,10 @@ your meter, and its rules are in order of their `tries`.
 - A dead end is called certain just when no version was dropped, and then no wider beam gets past it.
 - A beam with room for every version finds the cheapest undecorated lines whenever any are legal.
   A narrower one may miss them.
-- The lines keep their rhythms, new notes are in the scale or the chord that they start under,
-  passing notes are in the scale, and decoration never raises the penalty.
+- With ties off, the lines keep their rhythms, new notes are in the scale or the chord that they start
+  under, passing notes are in the scale, and decoration never raises the penalty.
+- With ties on, the lines differ by ties alone. Every repeat of open notes is tied if that breaks no
+  hard rule, and any that is left would break one if it were tied.
 - With no chart, the rules about chords and `where_no_chord` change no outcome.
 - The rest of the textbook style: its other clashes, its figures and its penalties.
 - `marks.of_line`, and reading and writing the notation, charts included.

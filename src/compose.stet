@@ -109,7 +109,7 @@ pub fn compose(voices: [Voice], style: Style, options: Options) -> Outcome {
     decorated(voices, style, options.meter, options.chart, options.passing_lengths, found.choices)
   if options.tie_repeats { tie_repeats(edit score, voices, style) }
 
-  // The search and the decoration look at a few notes at a time, so the whole is marked afresh.
+  // The steps above mostly look at a few notes at a time, so the whole is marked afresh.
   marks = mark_ordered(score, style)
   if not marks.obeys_hard_rules() { panic("the lines that were written break a hard rule") }
   :arranged(Arrangement { score, marks })
