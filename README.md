@@ -172,8 +172,10 @@ limits any rule to where there's no chord, going by the time of its mark.
   parallel fifths`. If `is_certain` is false, a wider beam might get through.
 
 ## What's proved
-The promises are stated in [proved.stet](proved.stet). They cover the calls that return: nothing
-proves that a call won't panic, or that `compose` finds an arrangement when there is one.
+Most of the promises are stated in [proved.stet](proved.stet), and the rest beside the code. They
+cover the calls that return: nothing proves that a call won't panic, or that `compose` finds an
+arrangement when there is one. A dead end's `so_far` isn't an arrangement. It's cut off, perhaps
+before a clash resolves, so it may break a hard rule.
 
 **Proved of every arrangement,** passing notes and ties included:
 - The melody comes back exactly as it was given.
@@ -201,24 +203,30 @@ and what each chord's tones are, and at the definition of an accent in
 and panics sooner than return one that breaks a hard rule. That check is proved to miss nothing.
 That the search, the decoration and the ties never set it off is only tested.
 
-**Proved of any score that breaks no hard rule:** if one says how two lines must open or close, it
-holds where they first or last sound together, whatever pickups and rests they have. Which pairs
-count as outer, adjacent and so on is decided by the lines that are sounding there. A rule that is
-limited to where there's no chord is let off if those two notes meet under one.
+**Proved of any score that breaks no hard rule:** a hard rule on how two lines open or close holds of
+the first or last two notes that they sound together, whatever pickups and rests they have.
+
+Whether the rule applies is decided at the moment when those two notes meet, by the lines and any
+chord that are sounding then. So a bass that comes in later, or drops out under them, doesn't change
+which pair is the outer one, and an ending may be judged on the wrong pair.
 
 **Proved of any score that breaks no hard rule of the textbook style,** such as an arrangement in it:
 - No line but the melody leaps by a tritone, a seventh or more than an octave.
 - No two lines cross, or move in parallel fifths or octaves.
 - The first and last lines never move the same way into a fifth or an octave with a leap on top.
-- Where two lines reach a second or a seventh under no chord, one of them leaves it by step. And one
-  of them either steps into it, or is held into it on a bar line or at a stronger point than its note
-  ends on.
+- Where two notes meet in a second or a seventh under no chord, one of them is followed by a step.
+  Also, one of them is stepped into there, or is already being held at a strong point: a bar line, or
+  a stronger point than it ends on.
 - Each note of a line other than the melody belongs to every chord that it sounds under, or else is a
   passing or neighbor note (stepped into and out of, at a weak point after the chord has begun) or a
   suspension (held over from where it wasn't foreign, and left by a step down). The note that follows
   either belongs to any chord that it starts under.
 - If such a line has a chord's seventh that ends with the chord, and goes straight on, it repeats the
   note or steps down.
+
+None of these limits how long a held note waits for its step. It may last through many chords, or
+until long after the other line has leapt away from the clash. Leaps and parallels aren't counted
+across a rest. Intervals are counted in semitones, so an augmented second passes as a third.
 
 **Proved of a dead end:** its voice, time and beat are those of the note that it names, counted in
 your meter, and its rules are in order of their `tries`.
