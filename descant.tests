@@ -40,7 +40,7 @@ test "a refusal says what was wrong" {
 expect pitch_name(61) == "C#4" and pitch_name(61, :flats) == "Db4"
 
 // The first line is the melody.
-fn marks_for(chart: Str, lines: [Str]) -> Marks {
+fn marks_for(chart: Str, lines: [Str], beats_per_bar: u16 = 4) -> Marks {
   companions = lines[1..].map(text => Line {
     name: "line",
     range: parse_range("C2 C6"),
@@ -48,7 +48,11 @@ fn marks_for(chart: Str, lines: [Str]) -> Marks {
   })
 
   mark(
-    Score { lines: [Line.melody(parse_notes(lines[0]))] + companions, chart: parse_chart(chart) },
+    Score {
+      lines: [Line.melody(parse_notes(lines[0]))] + companions,
+      meter: Meter { beats_per_bar },
+      chart: parse_chart(chart),
+    },
     c_major(),
   )
 }
@@ -232,4 +236,27 @@ test "Old Hundredth's companions hold their repeats, and its tune doesn't" {
   if tie_repeats {
     expect format_notes(score.lines[1].notes[..4]) == "D4:5/2 C4:1/2 B3:3 D4:11/2"
   }
+}
+
+fn hard_marks(marks: Marks) -> List<Text> {
+  marks.violations.filter(found => found.severity is :hard).map(found => "{found}")
+}
+
+test "in 9/8, a suspension may fall on beat 4" {
+  marks = marks_for("", ["C5:4 B4:2 C5:3", "C3:3 G3 C3"], 9)
+  expect hard_marks(marks) == [] and marks.penalty() == 25
+}
+
+test "in 12/8, beat 4 is strong among eighths, and weak among dotted quarters" {
+  expect hard_marks(marks_for("", ["C5:3 D5:1 E5:2 C5:6", "C3:12"], 12))
+    == ["bar 1, beat 4: unresolved clash"]
+  expect hard_marks(marks_for("", ["C5:3 D5 E5:6", "C3:12"], 12)) == []
+}
+
+test "in 12/8, the sixteenth of a dotted rhythm is weak" {
+  silent_night = ["G4:3/2 A4:1/2 G4:1 E4:3", "E4:3/2 F4:1/2 E4:1 C4:3", "C3:6"]
+  expect hard_marks(marks_for(each("C:6", ""), silent_night, 12)) == []
+  voices = [Voice.melody(parse_notes("C5:3/2 D5:1/2 E5:1 C5:9")), voice_in("bass", "E2 C4", "?:12")]
+  expect summary(compose(voices, c_major(), Options { meter: Meter { beats_per_bar: 12 } }))
+    == "C4:12 for 3"
 }
