@@ -1,8 +1,8 @@
 // The package's promises, stated of the calls that a user makes.
 
 import ./descant {
-  Chord, Note, NoteId, Options, Pairs, Rule, Scale, Score, Slot, Style, Tick, Voice, compose, mark,
-  textbook_style,
+  Chord, Meter, Note, NoteId, Options, Pairs, Rule, Scale, Score, Slot, Span, Style, Tick, Voice,
+  compose, mark, textbook_style,
 }
 import ./src/chart { chords_hold_alone }
 import ./src/meaning { applies, breaks, is_place, is_wrong, meeting_time, obeys }
@@ -102,6 +102,20 @@ pub proof fn a_dead_end_names_the_beat_of_its_note(
   claim if compose(voices, style, options) returns outcome {
     if outcome is :dead_end(stuck) { stuck.is_at_its_note(voices, options.meter) }
   }
+}
+
+// In a bar whose beats go in threes, the first of each three is stronger than the other beats, and
+// weaker than the bar line and the half bar. Those other beats are all alike.
+pub proof fn beats_go_in_threes(meter: Meter, span: Span) {
+  spec (start, end) = (meter.position(span.start), meter.position(span.end))
+
+  require meter.beats_per_bar % 3 == 0 and start.ticks == 0 and end.ticks == 0
+
+  spec half_bar = if meter.beats_per_bar % 2 == 0 { meter.beats_per_bar / 2 + 1 } else { 1 }
+  claim meter.starts_strong(span)
+    == (start.beat == 1
+      or (start.beat == half_bar and end.beat != 1 and end.beat != half_bar)
+      or (start.beat % 3 == 1 and end.beat % 3 != 1))
 }
 
 // No rhythm gets two lines past a hard rule about how they open or close. It's worded by what is

@@ -325,7 +325,7 @@ fn falls_on_accent(meter: Meter, note: Note, against: Note) -> Bool {
     if note.span.start == at and strength(meter, tick) > max(weight, 1) { return true }
   }
 
-  weight == 4 or weight > strength(meter, note.span.end)
+  weight == 5 or weight > strength(meter, note.span.end)
 }
 
 // Returns each group of notes whose pitches keep one note of a clash from making a figure. The
@@ -467,9 +467,10 @@ fn starts_settled(clashes: Clashes, note: Note, other: Line) -> Bool {
 
 fn strength(meter: Meter, at: Int) -> Int {
   (time, bar) = (at - meter.pickup, 480 * Int(meter.beats_per_bar))
-  if time % bar == 0 { return 4 }
+  if time % bar == 0 { return 5 }
   if time % 480 == 0 {
-    return if time % (bar / 2) == 0 { 3 } else { 2 }
+    if time % (bar / 2) == 0 { return 4 }
+    return if bar % (3 * 480) == 0 and time % (3 * 480) == 0 { 3 } else { 2 }
   }
 
   if time % 240 == 0 { 1 } else { 0 }

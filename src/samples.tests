@@ -13,7 +13,8 @@ import ./voice { Slot, Voice }
 pub fn pick<T: Copy>(edit rng: Rng, choices: [T]) -> T { choices[rng.below(choices.size)] }
 
 pub fn meter(edit rng: Rng) -> Meter {
-  Meter { beats_per_bar: u16(1 + rng.below(6)), pickup: pick(edit rng, [0, 0, beat, beat / 2]) }
+  beats_per_bar: u16 = pick(edit rng, [1, 2, 3, 4, 5, 6, 8, 9, 12])
+  Meter { beats_per_bar, pickup: pick(edit rng, [0, 0, beat, beat / 2]) }
 }
 
 pub fn tune(edit rng: Rng, size: Size, first_pitch: Int) -> List<Note> {
