@@ -81,7 +81,5 @@
   other lines. So a chord tone a semitone from a foreign note of the melody gets no mark.
 - Two lines are judged only when one of them starts a note, and not again when the bass drops out. So
   `C5:4` and `G4:4` over `C3:1` get no mark for the bare fourth that is left.
-- 9/8 and 12/8 have no accents of their own, so with nine beats to a bar, beats 4 and 7 are weak.
-  Counting dotted beats, with lengths in thirds, gets the accents right.
 - A dead end is called certain only if no version was dropped on the way. So for pins that break a
   hard rule by themselves, it may suggest a wider beam that can't help.

@@ -59,6 +59,10 @@ List the voices from the highest to the lowest. The melody may stand anywhere am
 | `chart` | no chords | The chords to write to. |
 | `tie_repeats` | `false` | Holds a note instead of striking it again. See [Ties](#ties). |
 
+A beat divides in two, so count 6/8, 9/8 and 12/8 in eighths, as 6, 9 and 12 beats to a bar. When a
+bar's beats are a multiple of three, they go in threes. The first of each three is stronger than the
+other beats, and weaker than the bar line and the half bar.
+
 Four voices of 32 notes take about 50 ms. The time grows in step with the length and the beam,
 except over a drone that leads into another note: 2,000 notes over one take 5 s, and not 1 s.
 
@@ -189,6 +193,8 @@ is only tested.
 
 **Proved of a chart:** `Chart(chords)` keeps the chords as they are, and refuses them just when a bass
 isn't a tone of its chord, or they overlap or are out of order.
+
+**Proved of a meter:** when its beats go in threes, they rank in strength as described above.
 
 **Proved of marking,** both of `mark` and of an arrangement's marks:
 - Each breach of a rule or a range is marked once, with its rule, severity, notes and beat, and

@@ -382,7 +382,7 @@ spec fn steps_in(score: Score, id: NoteId, at: Int) -> Bool {
 // The note is held into this time, which is a bar line or a stronger point than the note ends on.
 spec fn is_suspended(score: Score, note: Note, at: Int) -> Bool {
   weight = score.meter.weight(at)
-  note.span.start < at and (weight == 4 or weight > score.meter.weight(note.span.end))
+  note.span.start < at and (weight == 5 or weight > score.meter.weight(note.span.end))
 }
 
 // The note is a tone of any chord that it starts under.
@@ -399,7 +399,7 @@ spec fn passes_under(score: Score, id: NoteId, chord: Chord) -> Bool {
   next = score.lines[id.line].notes.get(id.index + 1) else return false
   weight = score.meter.weight(note.span.start)
   chord.span.start < note.span.start
-    and weight < 4
+    and weight < 5
     and weight <= score.meter.weight(note.span.end)
     and steps_in(score, id, note.span.start)
     and steps_on(score, id)

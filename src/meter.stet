@@ -93,8 +93,8 @@ fn Meter.is_syncopated(self, span: Span) -> Bool {
   false
 }
 
-// From weakest to strongest.
-type Stress = off_beat | half_beat | on_beat | half_bar | bar_line
+// From weakest to strongest. If a bar's beats are a multiple of three, they go in threes.
+type Stress = off_beat | half_beat | on_beat | first_of_three | half_bar | bar_line
 
 fn Meter.stress(self, at: Tick) -> Stress {
   claim Int(result) == @weight(at)
@@ -103,15 +103,17 @@ fn Meter.stress(self, at: Tick) -> Stress {
   if position.ticks == beat / 2 { return :half_beat }
   if position.ticks != 0 { return :off_beat }
   if position.beat == 1 { return :bar_line }
-  if (position.beat - 1) * 2 == @beats_per_bar { :half_bar } else { :on_beat }
+  if (position.beat - 1) * 2 == @beats_per_bar { return :half_bar }
+  if @beats_per_bar % 3 == 0 and position.beat % 3 == 1 { :first_of_three } else { :on_beat }
 }
 
-// How strong a time is: 4 on a bar line, 3 on the beat that halves a bar, 2 on any other beat, 1
-// halfway through a beat, and otherwise 0.
+// How strong a time is: 5 on a bar line, 4 on the beat that halves a bar, 3 on the first of each
+// three beats if the bar's go in threes, 2 on any other beat, 1 halfway through a beat, and
+// otherwise 0.
 pub spec fn Meter.weight(self, at: Int) -> Int {
   opaque
 
-  claim 0 <= result <= 4 and (result > 1) == ((at - @pickup).floor_mod(beat) == 0)
+  claim 0 <= result <= 5 and (result > 1) == ((at - @pickup).floor_mod(beat) == 0)
 
   ticks = (at - @pickup).floor_mod(beat)
   if ticks != 0 {
@@ -119,7 +121,9 @@ pub spec fn Meter.weight(self, at: Int) -> Int {
   }
 
   beats = (at - @pickup).floor_div(beat).floor_mod(@beats_per_bar)
-  if beats == 0 { 4 } else if beats * 2 == @beats_per_bar { 3 } else { 2 }
+  if beats == 0 { return 5 }
+  if beats * 2 == @beats_per_bar { return 4 }
+  if @beats_per_bar % 3 == 0 and beats % 3 == 0 { 3 } else { 2 }
 }
 
 // Some beat between the two times is stronger than the first.
@@ -128,7 +132,7 @@ pub spec fn Meter.is_outweighed(self, start: Int, end: Int) -> Bool {
 }
 
 pub spec fn Meter.is_strong(self, start: Int, end: Int) -> Bool {
-  @weight(start) == 4 or @weight(start) > @weight(end)
+  @weight(start) == 5 or @weight(start) > @weight(end)
 }
 
 pub spec fn Meter.accents(self, start: Int, end: Int) -> Bool {
@@ -136,9 +140,9 @@ pub spec fn Meter.accents(self, start: Int, end: Int) -> Bool {
 }
 
 proof fn a_bar_line_is_near(meter: Meter, start: Tick) {
-  claim any at in start + 1..=start + meter.beats_per_bar * beat { meter.weight(at) == 4 }
+  claim any at in start + 1..=start + meter.beats_per_bar * beat { meter.weight(at) == 5 }
 
   bar = (start - meter.pickup).floor_div(beat).floor_div(meter.beats_per_bar) + 1
   bar_line = meter.pickup + bar * meter.beats_per_bar * beat
-  prove start < bar_line <= start + meter.beats_per_bar * beat and meter.weight(bar_line) == 4
+  prove start < bar_line <= start + meter.beats_per_bar * beat and meter.weight(bar_line) == 5
 }
