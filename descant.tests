@@ -260,3 +260,15 @@ test "in 12/8, the sixteenth of a dotted rhythm is weak" {
   expect summary(compose(voices, c_major(), Options { meter: Meter { beats_per_bar: 12 } }))
     == "C4:12 for 3"
 }
+
+test "a suspension has to resolve by the next bar line" {
+  expect hard_marks(marks_for("", ["E4:4 | B4 | G4 | G4", "C4:12 B3:4"]))
+    == ["bar 2, beat 1: unresolved clash"]
+  expect hard_marks(marks_for("", ["E4:4 | D4 | D4", "C4:8 B3:4"])) == []
+}
+
+test "a bass isn't held through two bars of chords that it's foreign to" {
+  bass = voice_in("bass", "G2 C3", "?:12 ?:4")
+  expect set_in_c("E5:4 | F#5 | G#5 | D5", [bass], "C:4 B E G", false) is :dead_end(stuck)
+    and "{stuck}" == "bar 1, beat 1: bass is stopped by foreign note"
+}
