@@ -380,9 +380,17 @@ spec fn steps_in(score: Score, id: NoteId, at: Int) -> Bool {
 }
 
 // The note is held into this time, which is a bar line or a stronger point than the note ends on.
+// It ends by the next bar line.
 spec fn is_suspended(score: Score, note: Note, at: Int) -> Bool {
   weight = score.meter.weight(at)
-  note.span.start < at and (weight == 5 or weight > score.meter.weight(note.span.end))
+  note.span.start < at
+    and (weight == 5 or weight > score.meter.weight(note.span.end))
+    and ends_by_the_bar_line(score, note, at)
+}
+
+// The note isn't held over any bar line that comes after this time.
+spec fn ends_by_the_bar_line(score: Score, note: Note, at: Int) -> Bool {
+  every time in at + 1..note.span.end { score.meter.weight(time) < 5 }
 }
 
 // The note is a tone of any chord that it starts under.
@@ -406,12 +414,13 @@ spec fn passes_under(score: Score, id: NoteId, chord: Chord) -> Bool {
     and starts_in_chord(score, next)
 }
 
-// A suspension is held over from before the chord, and steps down. Neither it nor the note that it
-// leads to is foreign where it starts.
+// A suspension is held over from before the chord, and steps down by the next bar line. Neither it
+// nor the note that it leads to is foreign where it starts.
 spec fn is_suspended_into(score: Score, id: NoteId, chord: Chord) -> Bool {
   note = note_at(score, id) else return false
   next = score.lines[id.line].notes.get(id.index + 1) else return false
   note.span.start < chord.span.start
+    and ends_by_the_bar_line(score, note, chord.span.start)
     and starts_in_chord(score, note)
     and steps_on(score, id)
     and next.pitch < note.pitch

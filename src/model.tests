@@ -308,6 +308,7 @@ fn is_figure(
   if not starts_settled(clashes, next, other) { return false }
   entry: Entry = if note.span.start < against.span.start {
     if not starts_settled(clashes, note, other) { return false }
+    if waits_too_long(meter, note, against.span.start) { return false }
     :held
   } else {
     source = previous(line, note) else return false
@@ -326,6 +327,13 @@ fn falls_on_accent(meter: Meter, note: Note, against: Note) -> Bool {
   }
 
   weight == 5 or weight > strength(meter, note.span.end)
+}
+
+// Says whether a held note ends later than the first bar line after a time.
+fn waits_too_long(meter: Meter, note: Note, at: Int) -> Bool {
+  var bar_line = at + 1
+  while strength(meter, bar_line) != 5 { bar_line += 1 }
+  note.span.end > bar_line
 }
 
 // Returns each group of notes whose pitches keep one note of a clash from making a figure. The
@@ -348,7 +356,10 @@ pub fn flaws(
   var found = List<List<(Int, Int)>>(), must_settle: List<Note> = [next]
   if move(style, note, next) != figure.exit { found.push([own, (own.0, next.span.start)]) }
   match figure.entry {
-    :held => must_settle.push(note)
+    :held => {
+      if waits_too_long(score.meter, note, against.span.start) { return [[]] }
+      must_settle.push(note)
+    }
     :moved(entry) => {
       source = previous(line, note) else return [[]]
       if move(style, source, note) != entry { found.push([(own.0, source.span.start), own]) }
@@ -444,7 +455,10 @@ pub fn foreign_flaws(
   var found = List<List<(Int, Int)>>(), must_settle: List<Note> = [next]
   if move(style, note, next) != figure.exit { found.push([own, (own.0, next.span.start)]) }
   match figure.entry {
-    :held => must_settle.push(note)
+    :held => {
+      if waits_too_long(score.meter, note, at) { return [[]] }
+      must_settle.push(note)
+    }
     :moved(entry) => {
       source = previous(line, note) else return [[]]
       if move(style, source, note) != entry { found.push([(own.0, source.span.start), own]) }
