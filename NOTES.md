@@ -75,8 +75,6 @@
 ## Limits
 - Intervals and chord tones are counted in semitones, whatever their spelling. No rule can tell an
   augmented second from a minor third.
-- A suspension may wait any time. So a drone that ends by stepping down excuses a clash on each bar
-  line above it, even one that is leapt into and out of, and is excused under each later chord.
 - In the textbook style, a note under a chord is judged against the chord, and not for clashes with
   other lines. So a chord tone a semitone from a foreign note of the melody gets no mark.
 - Two lines are judged only when one of them starts a note, and not again when the bass drops out. So

@@ -168,6 +168,9 @@ style.rules.push(descant.Rule.soft("leap over a third", 10, :in_line(:move_over(
 The pairs are `all_pairs`, `outer`, `adjacent`, `with_bass` or `above_bass`. `rule.where_no_chord()`
 limits any rule to where there's no chord, going by the time of its mark.
 
+In any style, a figure that is entered by holding, such as a suspension, excuses a clash or a foreign
+note only if the held note ends no later than the first bar line after the moment that's judged.
+
 ## Results
 - An **arrangement** has the `score` and its `marks`. Each violation has its rule, beat and notes.
   `marks.penalty()` is the total, and `marks.of_line(i)` is what one line has a part in.
@@ -221,18 +224,17 @@ which pair is the outer one, and an ending may be judged on the wrong pair.
 - No two lines cross, or move in parallel fifths or octaves.
 - The first and last lines never move the same way into a fifth or an octave with a leap on top.
 - Where two notes meet in a second or a seventh under no chord, one of them is followed by a step.
-  Also, one of them is stepped into there, or is already being held at a strong point: a bar line, or
-  a stronger point than it ends on.
+  Also, one of them is stepped into there, or is already being held at a strong point (a bar line, or
+  a stronger point than it ends on) and ends by the next bar line.
 - Each note of a line other than the melody belongs to every chord that it sounds under, or else is a
   passing or neighbor note (stepped into and out of, at a weak point after the chord has begun) or a
-  suspension (held over from where it wasn't foreign, and left by a step down). The note that follows
-  either belongs to any chord that it starts under.
+  suspension (held over from where it wasn't foreign, and left by a step down by the first bar line
+  after the chord begins). The note that follows either belongs to any chord that it starts under.
 - If such a line has a chord's seventh that ends with the chord, and goes straight on, it repeats the
   note or steps down.
 
-None of these limits how long a held note waits for its step. It may last through many chords, or
-until long after the other line has leapt away from the clash. Leaps and parallels aren't counted
-across a rest. Intervals are counted in semitones, so an augmented second passes as a third.
+Leaps and parallels aren't counted across a rest. Intervals are counted in semitones, so an augmented
+second passes as a third.
 
 **Proved of a dead end:** its voice, time and beat are those of the note that it names, counted in
 your meter, and its rules are in order of their `tries`.

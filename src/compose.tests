@@ -193,8 +193,9 @@ test "a dead end that is called certain is the same however wide the beam" (seed
 
 test "the beam isn't filled with versions that count on an impossible resolution" {
   // A clash with the held C3 looks like a suspension, but the bass has no note to step down to.
-  slots = "?:4 " + "? ".repeat(7)
-  voices = [alto("G3 D5", slots), alto("C3 G4", slots), alto("C3 C3", "?:28 ?:4")]
+  (first, bass) = each(("?:4 ", "?:28 ?:4"), ("?:1 ", "?:15/2 ?:1/2"))
+  slots = "{first}" + "? ".repeat(7)
+  voices = [alto("G3 D5", slots), alto("C3 G4", slots), alto("C3 C3", bass)]
   expect lines_for(voices, textbook_style(Scale.major(60)), Options { beam_width: 12 }) is not none
 }
 

@@ -5,7 +5,7 @@ part proofs/excuses
 
 import ./chart { Chord }
 import ./meaning {
-  chord_over, has_ground, is_accented_at, is_excused, meeting_time, starts_settled,
+  chord_over, has_ground, is_accented_at, is_excused, is_held_in_time, meeting_time, starts_settled,
 }
 import ./meter { Span, Tick }
 import ./pitch { Interval, Pitch, interval }
@@ -64,6 +64,7 @@ pub fn excuse_for(score: Score, note: NoteId, at: Tick, ground: Ground) -> Excus
 
   span = score.note(note).span
   (approach, is_strong) = if span.start < at {
+    if at < score.meter.bar_line_before(span.end) { return none }
     held = Approach.held(heard_in(score, ground, span.start))
     (held, score.meter.starts_strong(Span { start: at, end: span.end }))
   } else {
@@ -163,14 +164,15 @@ spec fn has_excuse(excuses: [Excuse], score: Score, id: NoteId, at: Int, ground:
   not has_room(score, id, at) or any excuse in excuses { excuse.describes(score, id, at, ground) }
 }
 
-// The note leads into another, and either is held into this time or has one that leads into it.
+// The note leads into another, and either is held into this time and ends soon enough, or has one
+// that leads into it then.
 pub spec fn has_room(score: Score, id: NoteId, at: Int) -> Bool {
   require score.has(id)
 
   (notes, span) = (score.lines[id.line].notes, score.note(id).span)
   (notes.get(id.index + 1) is some(next) and next.span.start == span.end)
-    and (span.start < at
-      or (notes.get(id.index - 1) is some(source) and source.span.end == span.start))
+    and (is_held_in_time(score, score.note(id), at)
+      or (span.start == at and notes.get(id.index - 1) is some(source) and source.span.end == at))
 }
 
 pub spec fn Excuse.describes(self, score: Score, note: NoteId, at: Int, ground: Ground) -> Bool {
@@ -182,7 +184,9 @@ pub spec fn Excuse.describes(self, score: Score, note: NoteId, at: Int, ground: 
     and is_heard(@landing, score, ground, span.end)
     and @is_accented == is_accented_at(score, score.note(note), at, ground)
     and match @approach {
-      :held(heard) => span.start < at and is_heard(heard, score, ground, span.start)
+      :held(heard) => {
+        is_held_in_time(score, score.note(note), at) and is_heard(heard, score, ground, span.start)
+      }
       :moved(source) => span.start == at and score.leads_into(source, note)
     }
 }

@@ -384,7 +384,7 @@ pub spec fn is_excused(
       figure.is_accented == is_accented_at(score, note, at, ground)
         and is_move(style, figure.exit, next.pitch - note.pitch)
         and match figure.entry {
-          :held => note.span.start < at and starts_settled(score, settled, note, ground)
+          :held => is_held_in_time(score, note, at) and starts_settled(score, settled, note, ground)
           :moved(move) => {
             note.span.start == at
               and notes.get(id.index - 1) is some(source)
@@ -393,6 +393,11 @@ pub spec fn is_excused(
           }
         }
     }
+}
+
+// The note is held into this time, and ends no later than the first bar line after it.
+pub spec fn is_held_in_time(score: Score, note: Note, at: Int) -> Bool {
+  note.span.start < at and not score.meter.has_bar_line_between(at, note.span.end)
 }
 
 // A note's clash at this time is accented. Syncopation counts only if the note starts with the

@@ -54,6 +54,13 @@ pub fn Meter.position(self, at: Tick) -> Position {
   }
 }
 
+// Returns the last bar line before a time. It may be from before the piece began.
+pub fn Meter.bar_line_before(self, at: Tick) -> Int {
+  claim result < at and @weight(result) == 5 and not @has_bar_line_between(result, at)
+
+  at - 1 - (at - 1 - @pickup).floor_mod(Int(@beats_per_bar) * beat)
+}
+
 // Says whether a span starts on a bar line, or at a stronger point of the bar than it ends. That is
 // relative because beat 3 of 4 is weak among half notes, and strong among quarter notes.
 pub fn Meter.starts_strong(self, span: Span) -> Bool {
@@ -124,6 +131,10 @@ pub spec fn Meter.weight(self, at: Int) -> Int {
   if beats == 0 { return 5 }
   if beats * 2 == @beats_per_bar { return 4 }
   if @beats_per_bar % 3 == 0 and beats % 3 == 0 { 3 } else { 2 }
+}
+
+pub spec fn Meter.has_bar_line_between(self, start: Int, end: Int) -> Bool {
+  any at in start + 1..end { @weight(at) == 5 }
 }
 
 // Some beat between the two times is stronger than the first.

@@ -36,3 +36,9 @@ test "the later notes of a triplet are unaccented" {
   expect not Meter {}.is_accented(Span { start: beat / 3, end: 2 * beat / 3 })
   expect not Meter {}.is_accented(Span { start: 2 * beat / 3, end: beat })
 }
+
+test "the bar line before a time is never that time, and may come before a pickup" {
+  waltz = Meter { beats_per_bar: 3, pickup: beat }
+  expect waltz.bar_line_before(each(beat + 1, 4 * beat)) == beat
+  expect waltz.bar_line_before(each(1, beat)) == -2 * beat
+}

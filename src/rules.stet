@@ -164,9 +164,9 @@ pub fn Clashes.is_settled(self, a: Pitch, b: Pitch) -> Bool {
 // in the same way, and is also accented wherever its chord begins.
 pub data Figure { entry: Entry, exit: Move, is_accented: Bool }
 
-// A held note started before the clash did, and was settled against the other line then. Against
-// the chart, a note is settled if it starts under no chord, or is a tone of the one it starts
-// under.
+// A held note started before the clash did, was settled against the other line then, and ends no
+// later than the first bar line after the clash. Against the chart, a note is settled if it starts
+// under no chord, or is a tone of the one it starts under.
 pub type Entry = held | moved(Move)
 
 // What a figure is heard against: the line at this index, or the chart.
