@@ -272,3 +272,19 @@ test "a bass isn't held through two bars of chords that it's foreign to" {
   expect set_in_c("E5:4 | F#5 | G#5 | D5", [bass], "C:4 B E G", false) is :dead_end(stuck)
     and "{stuck}" == "bar 1, beat 1: bass is stopped by foreign note"
 }
+
+test "a suspension still holds when the bass strikes its note again, but not in another octave" {
+  marks = marks_for("", ["C5:5 B4:1 | C5:3", "C3:3 | G3:1 G3 G3 | C3:3"], 3)
+  expect hard_marks(marks) == [] and marks.penalty() == 36
+  expect hard_marks(marks_for("", ["C5:5 B4:1 | C5:3", "C3:3 | G3:1 G2 G2 | C3:3"], 3))
+    == ["bar 2, beat 2: unresolved clash"]
+}
+
+test "a passing note still passes when the melody strikes its note again" {
+  expect hard_marks(marks_for("", ["C5:1 C5 C5 C5 | C5:4", "C3:2 D3 | E3:4"])) == []
+}
+
+test "a clash with no excuse is marked at each strike" {
+  expect hard_marks(marks_for("", ["C5:4", "C3:1 G3 G3 G3"]))
+    == [2, 3, 4].map(number => "bar 1, beat {number}: unresolved clash")
+}
