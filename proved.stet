@@ -1,11 +1,11 @@
 // The package's promises, stated of the calls that a user makes.
 
 import ./descant {
-  Chord, Meter, Note, NoteId, Options, Pairs, Rule, Scale, Score, Slot, Span, Style, Tick, Voice,
-  compose, mark, textbook_style,
+  Chord, Clashes, Fault, Meter, Note, NoteId, Options, Pairs, Rule, Scale, Score, Slot, Span, Style,
+  Tick, Voice, compose, mark, textbook_style,
 }
 import ./src/chart { chords_hold_alone }
-import ./src/meaning { applies, breaks, is_place, is_wrong, meeting_time, obeys }
+import ./src/meaning { applies, breaks, is_excused, is_place, is_wrong, meeting_time, obeys }
 import ./src/ties { plays }
 
 pub proof fn the_melody_never_changes(
@@ -116,6 +116,35 @@ pub proof fn beats_go_in_threes(meter: Meter, span: Span) {
     == (start.beat == 1
       or (start.beat == half_bar and end.beat != 1 and end.beat != half_bar)
       or (start.beat % 3 == 1 and end.beat % 3 != 1))
+}
+
+// A note that is excused against another isn't marked when that one is struck again, in any style.
+// That goes for any number of strikes, since it's then excused against the repeat too.
+pub proof fn a_repeat_spoils_no_figure(
+  score: Score,
+  style: Style,
+  pairs: Pairs,
+  clashes: Clashes,
+  id: NoteId,
+  other: NoteId,
+  repeat: NoteId,
+) {
+  require score.is_in_order() and score.overlap(id, other) and score.overlap(id, repeat)
+  require score.leads_into(other, repeat) and score.note(other).pitch == score.note(repeat).pitch
+  require is_excused(
+    score,
+    style,
+    clashes.settled,
+    clashes.figures,
+    id,
+    meeting_time(score, id, other),
+    :line(other.line),
+  )
+
+  spec (fault, at) = (Fault.between(pairs, :clash(clashes)), meeting_time(score, id, repeat))
+  claim is_excused(score, style, clashes.settled, clashes.figures, id, at, :line(repeat.line))
+  claim not breaks(score, style, fault, at, [id, repeat])
+    and not breaks(score, style, fault, at, [repeat, id])
 }
 
 // No rhythm gets two lines past a hard rule about how they open or close. It's worded by what is

@@ -228,8 +228,9 @@ fn fatal_turn(breach: model.Breach, score: Score, voices: [Voice], style: Style)
   (some(clashes), [upper, lower]) = (breach.clashes, breach.notes) else return fatal
   for figure in clashes.figures {
     for (own, opposite) in [(upper, lower), (lower, upper)] {
-      flaws = model.flaws(score, style, clashes, figure, own, opposite)
-      fatal = max(fatal, try flaws.map(flaw => last_open_turn(flaw, voices) else due).min())
+      for flaws in model.chances(score, style, clashes, figure, own, opposite) {
+        fatal = max(fatal, try flaws.map(flaw => last_open_turn(flaw, voices) else due).min())
+      }
     }
   }
 

@@ -2,11 +2,11 @@ import random
 import ./model
 import ./samples
 import ./helpers { in_c, score_of }
-import ./meter { beat, in_beats }
+import ./meter { Span, beat, in_beats }
 import ./notation { parse_chart, parse_notes, parse_range }
 import ./pitch { Scale }
 import ./rules { ChordFault, Clashes, Fault, Figure, PairFault, Pairs, Rule }
-import ./score { Line }
+import ./score { Line, Note }
 import ./textbook { appoggiaturas, consonances, neighbor_notes, passing_notes, suspensions }
 
 // Returns the times at which a fault is marked, in beats from 0.
@@ -280,4 +280,28 @@ test "the marks are exactly those of a plain reading of the rules" (seed: u64) {
   expect found.sorted() == expected.sorted()
   expect marks.violations.map(violation => violation.at).is_sorted()
   expect model.cost(score, style) == if marks.obeys_hard_rules() { marks.penalty() } else { none }
+}
+
+test "striking a note again and again spoils no figure that is made against it" (seed: u64) {
+  var rng = random.new(seed)
+  style = in_c([Rule.hard("clash", :between(:all_pairs, :clash(samples.clashes(edit rng))))])
+  (meter, line) = (samples.meter(edit rng), Line.melody(samples.tune(edit rng, 8, 70)))
+  tune = samples.tune(edit rng, 8, 62)
+
+  // The other line stops with the note that is struck, which so makes no figure of its own.
+  for index, note in tune {
+    length = note.span.length() / samples.pick(edit rng, [2, 4, 8])
+    var strikes = List<Note>()
+    for start in note.span.start..note.span.end by length {
+      strikes.push(Note { ..note, span: Span { start, end: start + length } })
+    }
+
+    [held, struck] = [[note], strikes].map(ending => {
+      score = Score { lines: [line, Line.melody(tune[..index] + ending)], meter }
+      marks = mark(score, style).violations.filter(found => found.notes[1].index >= index)
+      Set.of(marks.map(found => found.notes[0]))
+    }) else panic("two endings")
+
+    expect held.has_all(struck)
+  }
 }

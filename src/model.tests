@@ -248,8 +248,8 @@ fn faulty_notes(
   is_fault = match fault {
     :clash(clashes) => {
       not clashes.settled.has(width % 12)
-        and not is_figure(clashes, style, meter, upper, a, lower, b)
-        and not is_figure(clashes, style, meter, lower, b, upper, a)
+        and not is_excused(clashes, style, meter, upper, a, lower, b)
+        and not is_excused(clashes, style, meter, lower, b, upper, a)
     }
     :crossing => b.pitch > a.pitch
     :closer_than(limit) => width < limit
@@ -295,6 +295,35 @@ fn is_motion_fault(
   }
 }
 
+// A figure goes on excusing its note while the other line strikes the same pitch again.
+fn is_excused(
+  clashes: Clashes,
+  style: Style,
+  meter: Meter,
+  line: Line,
+  note: Note,
+  other: Line,
+  against: Note,
+) -> Bool {
+  for strike in strikes_up_to(against, other, note) {
+    if strike.pitch != against.pitch { break }
+    if is_figure(clashes, style, meter, line, note, other, strike) { return true }
+  }
+
+  false
+}
+
+// Goes back from a note of a line, as far as a rest or the start of a note that is held against it.
+fn strikes_up_to(last: Note, line: Line, held: Note) -> List<Note> {
+  var strikes: List<Note> = [last], strike = last
+  while strike.span.start > held.span.start {
+    strike = previous(line, strike) else break
+    strikes.push(strike)
+  }
+
+  strikes
+}
+
 fn is_figure(
   clashes: Clashes,
   style: Style,
@@ -336,9 +365,32 @@ fn waits_too_long(meter: Meter, note: Note, at: Int) -> Bool {
   note.span.end > bar_line
 }
 
+// One note of a clash has a chance to make a figure at each of the other line's strikes so far.
+// Returns the flaws of each chance.
+pub fn chances(
+  score: Score,
+  style: Style,
+  clashes: Clashes,
+  figure: Figure,
+  own: (Int, Int),
+  opposite: (Int, Int),
+) -> List<List<List<(Int, Int)>>> {
+  (line, other) = (score.lines[own.0], score.lines[opposite.0])
+  (some(note), some(against)) =
+    (heard(line, own.1), heard(other, opposite.1)) else panic("a breach's notes are in the score")
+  var found = List<List<List<(Int, Int)>>>(), changes = List<List<(Int, Int)>>()
+  for strike in strikes_up_to(against, other, note) {
+    struck = (opposite.0, Int(strike.span.start))
+    if strike.pitch != against.pitch { changes.push([struck, opposite]) }
+    found.push(changes + flaws(score, style, clashes, figure, own, struck))
+  }
+
+  found
+}
+
 // Returns each group of notes whose pitches keep one note of a clash from making a figure. The
 // group is empty if the rhythm does.
-pub fn flaws(
+fn flaws(
   score: Score,
   style: Style,
   clashes: Clashes,

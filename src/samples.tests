@@ -19,6 +19,7 @@ pub fn meter(edit rng: Rng) -> Meter {
 
 pub fn tune(edit rng: Rng, size: Size, first_pitch: Int) -> List<Note> {
   var notes = List<Note>(), pitch = first_pitch, now = 0
+  is_repetitive = rng.below(4) == 0
   for _ in 0..size {
     start = now + pick(edit rng, [0, 0, 0, 0, 0, 0, 0, beat])
     now = start + pick(edit rng, [beat / 2, beat, beat, beat, 2 * beat, 2 * beat, 4 * beat])
@@ -27,6 +28,7 @@ pub fn tune(edit rng: Rng, size: Size, first_pitch: Int) -> List<Note> {
     }
 
     notes.push(Note { pitch, span: Span { start, end: now } })
+    if is_repetitive and rng.below(3) > 0 { continue }
     pitch += pick(edit rng, [0, 1, 1, 2, 2, 2, 3, 4, 6, 7]) * pick(edit rng, [1, -1])
     if (pitch - first_pitch).abs() > 12 { pitch = first_pitch }
   }
