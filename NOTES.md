@@ -17,6 +17,7 @@
 8. With no chart, the rules about chords and the limits to where there's no chord change no answer.
 9. At every moment, each voice sounds the same pitch with ties as without them, or rests in both.
 10. With ties off, no note is tied. Marking never ties any, and nor does a dead end.
+11. A figure that excuses a note still does when the other line strikes its own pitch again.
 
 ## Other rules
 - Rules about a single line skip the melody, and rules between two lines include it. To have a tune
@@ -27,6 +28,8 @@
 - If a pin can't be reached, the dead end is at the last open note that could have led to it.
 - A clash or a foreign note stops a version only once no figure fits the notes that are known. A dead
   end doesn't name one that was still waiting for its resolution.
+- An excuse can begin at any of the other line's strikes, and covers the repeats that follow but not
+  those before. It counts even if the rule didn't apply at that strike, as under a chord.
 - A dead end's rules are listed from the one that stopped the most tries. Rules that share a name are
   listed as one.
 - If a range has no pitch of the scale, nor of the chord that an open note starts under, the dead end

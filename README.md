@@ -64,7 +64,8 @@ bar's beats are a multiple of three, they go in threes. The first of each three 
 other beats, and weaker than the bar line and the half bar.
 
 Four voices of 32 notes take about 50 ms. The time grows in step with the length and the beam,
-except over a drone that leads into another note: 2,000 notes over one take 5 s, and not 1 s.
+unless the style allows accented figures such as appoggiaturas and a drone has a note on each side.
+Then 2,000 notes over it take 2 s, and not half of one.
 
 ## Chords
 Give `compose` a chart in its `Options`, or `mark` one in its `Score`. An arrangement keeps its chart,
@@ -168,6 +169,10 @@ style.rules.push(descant.Rule.soft("leap over a third", 10, :in_line(:move_over(
 The pairs are `all_pairs`, `outer`, `adjacent`, `with_bass` or `above_bass`. `rule.where_no_chord()`
 limits any rule to where there's no chord, going by the time of its mark.
 
+When a note's figure excuses its clash, it goes on excusing it while that note lasts and the other
+line strikes the same pitch again, in the same octave and with no rest between. A clash with no excuse
+is marked at each strike.
+
 In any style, a figure that is entered by holding, such as a suspension, excuses a clash or a foreign
 note only if the held note ends no later than the first bar line after the moment that's judged.
 
@@ -202,6 +207,7 @@ isn't a tone of its chord, or they overlap or are out of order.
 **Proved of marking,** both of `mark` and of an arrangement's marks:
 - Each breach of a rule or a range is marked once, with its rule, severity, notes and beat, and
   nothing else is marked. The marks are in order of time, and `penalty()` adds up their penalties.
+- A note whose figure excuses its clash isn't marked when the other line strikes its pitch again.
 - `mark` refuses a score just when some line's notes overlap or are out of order.
 
 These stop at [src/meaning.stet](src/meaning.stet), which says what it is to break each kind of rule
@@ -225,7 +231,8 @@ which pair is the outer one, and an ending may be judged on the wrong pair.
 - The first and last lines never move the same way into a fifth or an octave with a leap on top.
 - Where two notes meet in a second or a seventh under no chord, one of them is followed by a step.
   Also, one of them is stepped into there, or is already being held at a strong point (a bar line, or
-  a stronger point than it ends on) and ends by the next bar line.
+  a stronger point than it ends on) and ends by the next bar line. If the other note is a repeat,
+  that may have happened at an earlier strike of it.
 - Each note of a line other than the melody belongs to every chord that it sounds under, or else is a
   passing or neighbor note (stepped into and out of, at a weak point after the chord has begun) or a
   suspension (held over from where it wasn't foreign, and left by a step down by the first bar line

@@ -131,18 +131,10 @@ pub proof fn a_repeat_spoils_no_figure(
 ) {
   require score.is_in_order() and score.overlap(id, other) and score.overlap(id, repeat)
   require score.leads_into(other, repeat) and score.note(other).pitch == score.note(repeat).pitch
-  require is_excused(
-    score,
-    style,
-    clashes.settled,
-    clashes.figures,
-    id,
-    meeting_time(score, id, other),
-    :line(other.line),
-  )
+  require is_excused(score, style, clashes, id, other)
 
   spec (fault, at) = (Fault.between(pairs, :clash(clashes)), meeting_time(score, id, repeat))
-  claim is_excused(score, style, clashes.settled, clashes.figures, id, at, :line(repeat.line))
+  claim is_excused(score, style, clashes, id, repeat)
   claim not breaks(score, style, fault, at, [id, repeat])
     and not breaks(score, style, fault, at, [repeat, id])
 }
@@ -301,11 +293,7 @@ pub proof fn a_second_or_seventh_is_stepped_into_or_suspended(
       and overlap(a, b)
       and has_no_chord(score, upper, lower)
       and (a.pitch - b.pitch).abs() % 12 is 1 | 2 | 10 | 11 {
-    at = max(a.span.start, b.span.start)
-    steps_in(score, upper, at)
-      or steps_in(score, lower, at)
-      or is_suspended(score, a, at)
-      or is_suspended(score, b, at)
+    enters_well(score, upper, lower) or enters_well(score, lower, upper)
   }
 
   if score.overlap(upper, lower) and has_no_chord(score, upper, lower) {
@@ -406,6 +394,21 @@ spec fn steps_on(score: Score, id: NoteId) -> Bool {
 spec fn steps_in(score: Score, id: NoteId, at: Int) -> Bool {
   (before, note) = move_into(score, id) else return false
   note.span.start == at and 1 <= (note.pitch - before.pitch).abs() <= 2
+}
+
+// The note is stepped into or suspended where it meets the other, or where it meets an earlier note
+// that is struck again, with no rest, all the way up to the other.
+spec fn enters_well(score: Score, id: NoteId, other: NoteId) -> Bool {
+  note = note_at(score, id) else return false
+  notes = score.lines.get(other.line)?.notes else return false
+  other.index < notes.size and any first in 0..other.index + 1 {
+    at = max(note.span.start, notes[first].span.start)
+    overlap(note, notes[first])
+      and (steps_in(score, id, at) or is_suspended(score, note, at))
+      and every i in first..other.index {
+        notes[i].pitch == notes[other.index].pitch and notes[i].span.end == notes[i + 1].span.start
+      }
+  }
 }
 
 // The note is held into this time, which is a bar line or a stronger point than the note ends on.

@@ -4,10 +4,12 @@
 part chord_checks, proofs/checks
 
 import ./chart { Chord }
-import ./excuses { Excuse, are_chart_excuses, are_excuses, excuse_for, excuses_for }
+import ./excuses {
+  Excuse, are_chart_excuses, are_excuses, excuse_for, excuses_are_exact, excuses_for,
+}
 import ./meaning {
-  applies, are_silent, blamed_notes, chord_for, chord_over, is_excused, is_pair, is_place,
-  is_timed_for, is_wrong, heard_at, meets_chord, meeting_time,
+  applies, are_silent, blamed_notes, chord_for, chord_over, is_pair, is_place, is_timed_for,
+  is_wrong, heard_at, makes_figure, meets_chord, meeting_time,
 }
 import ./meter { Span, Tick }
 import ./pitch { Interval, Pitch }
@@ -70,7 +72,8 @@ pub spec fn Check.fits(self, score: Score, style: Style) -> Bool {
   is_place(score, rule.forbids, @at, @notes)
     and @chord == chord_for(score, rule.forbids, @at)
     and match rule.forbids {
-      :between(_, :clash(_)) => are_excuses(@excuses, score, @notes[0], @notes[1])
+      :between(_, :clash(clashes)) =>
+        are_excuses(@excuses, score, clashes.figures, @notes[0], @notes[1])
       :with_chord(:foreign_note(_)) => are_chart_excuses(@excuses, score, @notes[0], @at)
       else => true
     }
@@ -81,16 +84,16 @@ pub fn Check.is_broken(self, score: Score, style: Style) -> Bool {
     result == is_wrong(score, style, style.rules[@rule].forbids, @at, @notes)
   }
 
+  proof if @fits(score, style) and style.rules[@rule].forbids is :between(_, :clash(clashes)) {
+    excuses_are_exact(@excuses, score, style, clashes, @notes[0], @notes[1])
+  }
+
   prove if @fits(score, style)
-      and style.rules[@rule].forbids is :between(_, :clash(Clashes { settled, figures })) {
+      and style.rules[@rule].forbids is :with_chord(:foreign_note(figures)) {
     every excuse in @excuses {
       excuse.is_complete(id => score.pitch_of(id))
-        and excuse.may_hold(settled, figures, style, id => score.pitch_of(id))
-          == if excuse.describes(score, @notes[0], @at, :line(@notes[1].line)) {
-            is_excused(score, style, settled, figures, @notes[0], @at, :line(@notes[1].line))
-          } else {
-            is_excused(score, style, settled, figures, @notes[1], @at, :line(@notes[0].line))
-          }
+        and excuse.may_hold([], figures, style, id => score.pitch_of(id))
+          == makes_figure(score, style, [], figures, @notes[0], @at, :chart)
     }
   }
 
@@ -135,7 +138,7 @@ pub fn all_checks(score: Score, style: Style) -> List<Check> {
 }
 
 // Returns every check that might change if a line's note over this span were split into several,
-// with its first pitch kept.
+// with its first pitch kept, or had just been tied from several.
 pub fn checks_around(score: Score, style: Style, line: Size, span: Span) -> List<Check> {
   var first = span.start, last = span.end
 
@@ -147,9 +150,20 @@ pub fn checks_around(score: Score, style: Style, line: Size, span: Span) -> List
 
   // One that starts during it may prepare a later clash. This also takes in the line's own next
   // note, at whose end a leap is recovered.
+  var held_until = span.end
   for id in score.chord_at(span.end) {
     other = score.note(id).span
     if other.start > span.start { last = max(last, other.end) }
+    if other.start < span.end { held_until = max(held_until, other.end) }
+  }
+
+  // One that is held past it may stay excused for as long as the line strikes one pitch.
+  if score.sounding(line, span.end) is some(next) {
+    notes = score.lines[line].notes[next.index..]
+    for note in notes {
+      if note.span.start >= held_until or note.pitch != notes[0].pitch { break }
+      last = max(last, note.span.start)
+    }
   }
 
   var checks = score.onsets(first, last).flat_map(at => checks_at(score, style, at))
@@ -259,8 +273,8 @@ fn add_pair_checks(edit checks: List<Check>, score: Score, style: Style, meeting
     :between(pairs, fault) = rule.forbids else continue
     if meeting.is_among(pairs) and meeting.notes_for(fault, score) is some(notes) {
       var check = Check { rule: index, at: meeting.at, notes }
-      if fault is :clash(_) {
-        check.excuses = excuses_for(score, meeting.upper, meeting.lower)
+      if fault is :clash(clashes) {
+        check.excuses = excuses_for(score, clashes.figures, meeting.upper, meeting.lower)
       }
 
       checks.push(check)

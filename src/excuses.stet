@@ -5,11 +5,12 @@ part proofs/excuses
 
 import ./chart { Chord }
 import ./meaning {
-  chord_over, has_ground, is_accented_at, is_excused, is_held_in_time, meeting_time, starts_settled,
+  chord_over, has_ground, is_accented_at, has_one_pitch, is_excused, is_held_in_time, lasts_from,
+  makes_figure, meeting_time, starts_settled,
 }
 import ./meter { Span, Tick }
 import ./pitch { Interval, Pitch, interval }
-import ./rules { Figure, Ground, Move, Style }
+import ./rules { Clashes, Figure, Ground, Move, Style }
 import ./score { NoteId, Score }
 
 // The surroundings of a foreign note, or of one of a clash's two notes, which may turn out to make
@@ -20,7 +21,12 @@ pub data Excuse {
   resolution: NoteId,
   landing: Heard,
   is_accented: Bool,
+  strikes: Strikes? = none,
 }
+
+// The other line's notes, from the one that a figure is made against to the one that the clash is
+// judged on. The figure excuses that clash only if they all have one pitch.
+pub data Strikes { first: NoteId, last: NoteId }
 
 // A held note has what its ground was sounding when it started, and one that moved has the note
 // that it came from.
@@ -42,21 +48,84 @@ fn heard_in(score: Score, ground: Ground, at: Tick) -> Heard {
   }
 }
 
-// Returns an excuse for each of two overlapping notes whose rhythm allows a figure.
-pub fn excuses_for(score: Score, a: NoteId, b: NoteId) -> List<Excuse> {
-  claim if score.is_in_order() and score.has(a) and score.has(b) {
-    are_excuses(result, score, a, b)
+// Returns the excuses that the rhythm allows for each of two overlapping notes.
+pub fn excuses_for(score: Score, figures: [Figure], a: NoteId, b: NoteId) -> List<Excuse> {
+  claim if score.is_in_order() and score.overlap(a, b) { are_excuses(result, score, figures, a, b) }
+
+  excuses_against(score, figures, a, b) + excuses_against(score, figures, b, a)
+}
+
+// Returns a note's excuses from where it meets the other, and from the earlier strikes of that
+// line.
+fn excuses_against(score: Score, figures: [Figure], note: NoteId, other: NoteId) -> List<Excuse> {
+  spec is_due = score.is_in_order() and score.overlap(note, other)
+  claim if is_due {
+    (every excuse in result { excuse.is_for(score, note, other) })
+      and has_excuses(result, score, figures, note, other, 0)
   }
 
-  at = max(score.note(a).span.start, score.note(b).span.start)
-  [(a, b), (b, a)].filter_map(((note, other)) => excuse_for(score, note, at, :line(other.line)))
+  var excuses = List<Excuse>(), first = other
+  earliest = earliest_figure(score, figures, note, :line(other.line))
+  loop {
+    invariant if is_due {
+      lasts_from(score, note, first, other)
+        and (every excuse in excuses {
+          excuse.is_for(score, note, other)
+            and excuse.strikes is some(strikes)
+            and strikes.first.index > first.index
+        })
+        and has_excuses(excuses, score, figures, note, other, first.index + 1)
+    }
+
+    decreases first.index
+
+    at = max(score.note(note).span.start, score.note(first).span.start)
+    if excuse_for(score, note, at, :line(other.line)) is some(excuse)
+        and (first == other or excuse.adds_to(excuses, figures)) {
+      excuses.push(Excuse { ..excuse, strikes: Strikes { first, last: other } })
+    }
+
+    if at <= earliest { return excuses }
+    first = score.before(first) else return excuses
+  }
+}
+
+// Returns a time before which a note makes none of the figures. It spares each clash over a drone
+// from being traced back to the drone's start.
+fn earliest_figure(score: Score, figures: [Figure], note: NoteId, ground: Ground) -> Int {
+  span = score.note(note).span
+  last_bar = score.meter.bar_line_before(span.end)
+  if last_bar <= span.start { return span.start }
+  may_move_in =
+    excuse_for(score, note, span.start, ground) is some(excuse) and excuse.suits(figures)
+  if may_move_in { span.start } else { last_bar }
+}
+
+// An excuse from an earlier strike is of no use if a later one has the same entry and accent.
+fn Excuse.adds_to(self, later: [Excuse], figures: [Figure]) -> Bool {
+  @suits(figures) and not later.any(other => other.timing() == @timing())
+}
+
+// Says whether one of the figures has this excuse's timing.
+fn Excuse.suits(self, figures: [Figure]) -> Bool {
+  figures.any(
+    figure => Timing { is_held: figure.entry is :held, is_accented: figure.is_accented }
+      == @timing()
+  )
+}
+
+// What a figure asks of the rhythm.
+data Timing { is_held: Bool, is_accented: Bool }
+
+fn Excuse.timing(self) -> Timing {
+  Timing { is_held: @approach is :held(_), is_accented: @is_accented }
 }
 
 // Returns none if the rhythm allows no figure for a note that is at odds with its ground at a time.
 pub fn excuse_for(score: Score, note: NoteId, at: Tick, ground: Ground) -> Excuse? {
   claim if score.is_in_order() and score.has(note) and score.note(note).span.start <= at {
     if result is some(excuse) {
-      excuse.describes(score, note, at, ground)
+      excuse.describes(score, note, at, ground) and excuse.strikes is none
     } else {
       not has_room(score, note, at)
     }
@@ -87,7 +156,12 @@ pub fn Excuse.notes(self) -> List<NoteId> {
     :moved(before) => before
   }
 
-  [some(@note), source, some(@resolution), @landing.note_id()].filter_map(id => id)
+  var notes = [some(@note), source, some(@resolution), @landing.note_id()].filter_map(id => id)
+  if @strikes is some(Strikes { first, last }) {
+    for index in first.index..=last.index { notes.push(NoteId { ..last, index }) }
+  }
+
+  notes
 }
 
 // Says whether some figure fits the pitches that are known. So the search drops a clash that was
@@ -100,7 +174,7 @@ pub fn Excuse.may_hold(
   pitch_of: fn(NoteId) -> Pitch?,
 ) -> Bool {
   if not may_settle(settled, @resolution, @landing, pitch_of) { return false }
-  figures.any(figure => {
+  fits = figures.any(figure => {
     if figure.is_accented != @is_accented { return false }
     enters = match (figure.entry, @approach) {
       (:held, :held(other)) => may_settle(settled, @note, other, pitch_of)
@@ -110,6 +184,15 @@ pub fn Excuse.may_hold(
 
     enters and may_move(style, figure.exit, pitch_of(@note), pitch_of(@resolution))
   })
+
+  fits and if @strikes is some(strikes) { strikes.may_repeat(pitch_of) } else { true }
+}
+
+fn Strikes.may_repeat(self, pitch_of: fn(NoteId) -> Pitch?) -> Bool {
+  pitch = pitch_of(@last) else return true
+  every index in @first.index..@last.index {
+    (pitch_of(NoteId { ..@last, index }) else pitch) == pitch
+  }
 }
 
 // Says whether the notes that end the figure have been chosen.
@@ -138,30 +221,75 @@ fn may_move(style: Style, move: Move, before: Pitch?, after: Pitch?) -> Bool {
   style.move(a, b) == move
 }
 
-// There is an excuse for each of the two notes that has room for a figure, and no other.
-pub spec fn are_excuses(excuses: [Excuse], score: Score, a: NoteId, b: NoteId) -> Bool {
+// Each excuse is for one of the two notes, and none that could matter is missing.
+pub spec fn are_excuses(
+  excuses: [Excuse],
+  score: Score,
+  figures: [Figure],
+  a: NoteId,
+  b: NoteId,
+) -> Bool {
   require score.has(a) and score.has(b)
 
-  (at, under_a, under_b) = (meeting_time(score, a, b), Ground.line(b.line), Ground.line(a.line))
-  (every excuse in excuses {
-    excuse.describes(score, a, at, under_a) or excuse.describes(score, b, at, under_b)
-  })
-    and has_excuse(excuses, score, a, at, under_a)
-    and has_excuse(excuses, score, b, at, under_b)
+  (every excuse in excuses { excuse.is_for(score, a, b) or excuse.is_for(score, b, a) })
+    and has_excuses(excuses, score, figures, a, b, 0)
+    and has_excuses(excuses, score, figures, b, a, 0)
 }
 
 // The same, for one note against the chart.
 pub spec fn are_chart_excuses(excuses: [Excuse], score: Score, id: NoteId, at: Int) -> Bool {
   require score.has(id)
 
-  (every excuse in excuses { excuse.describes(score, id, at, :chart) })
-    and has_excuse(excuses, score, id, at, :chart)
+  (every excuse in excuses {
+    excuse.describes(score, id, at, :chart) and excuse.strikes is none
+  }) and (not has_room(score, id, at) or excuses.size > 0)
 }
 
-spec fn has_excuse(excuses: [Excuse], score: Score, id: NoteId, at: Int, ground: Ground) -> Bool {
+// The excuse is from where the note meets one of the strikes that lead up to the other.
+spec fn Excuse.is_for(self, score: Score, note: NoteId, other: NoteId) -> Bool {
+  @strikes is some(strikes)
+    and strikes.last == other
+    and lasts_from(score, note, strikes.first, other)
+    and @describes(score, note, meeting_time(score, note, strikes.first), :line(other.line))
+}
+
+// Take any strike from this index on at which the rhythm suits a figure. There's an excuse with the
+// same timing, from that strike or a later one.
+spec fn has_excuses(
+  excuses: [Excuse],
+  score: Score,
+  figures: [Figure],
+  note: NoteId,
+  other: NoteId,
+  index: Int,
+) -> Bool {
+  every first: NoteId {
+    if first.index >= index and lasts_from(score, note, first, other) {
+      at = meeting_time(score, note, first)
+      timing = timing_at(score, note, at, :line(other.line))
+      if has_room(score, note, at) and is_wanted(timing, figures) {
+        any excuse in excuses {
+          excuse.is_for(score, note, other)
+            and excuse.timing() == timing
+            and excuse.strikes is some(strikes)
+            and strikes.first.index >= first.index
+        }
+      }
+    }
+  }
+}
+
+spec fn timing_at(score: Score, id: NoteId, at: Int, ground: Ground) -> Timing {
   require score.has(id)
 
-  not has_room(score, id, at) or any excuse in excuses { excuse.describes(score, id, at, ground) }
+  note = score.note(id)
+  Timing { is_held: note.span.start < at, is_accented: is_accented_at(score, note, at, ground) }
+}
+
+spec fn is_wanted(timing: Timing, figures: [Figure]) -> Bool {
+  any figure in figures {
+    (figure.entry is :held) == timing.is_held and figure.is_accented == timing.is_accented
+  }
 }
 
 // The note leads into another, and either is held into this time and ends soon enough, or has one

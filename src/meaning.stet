@@ -249,12 +249,12 @@ pub spec fn is_wrong(score: Score, style: Style, fault: Fault, at: Int, notes: [
 
   pitches = notes.map(id => score.pitch_of(id) else 0)
   are_faulty(style, fault, chord_for(score, fault, at), pitches) and match fault {
-    :between(_, :clash(Clashes { settled, figures })) => {
-      not is_excused(score, style, settled, figures, notes[0], at, :line(notes[1].line))
-        and not is_excused(score, style, settled, figures, notes[1], at, :line(notes[0].line))
+    :between(_, :clash(clashes)) => {
+      not is_excused(score, style, clashes, notes[0], notes[1])
+        and not is_excused(score, style, clashes, notes[1], notes[0])
     }
     :with_chord(:foreign_note(figures)) =>
-      not is_excused(score, style, [], figures, notes[0], at, :chart)
+      not makes_figure(score, style, [], figures, notes[0], at, :chart)
     else => true
   }
 }
@@ -363,9 +363,51 @@ pub spec fn has_ground(score: Score, ground: Ground) -> Bool {
   if ground is :line(line) { line < score.lines.size }
 }
 
+// The note makes a figure where it meets the other, or did so against an earlier note whose pitch
+// the other line has only struck again since.
+pub spec fn is_excused(
+  score: Score,
+  style: Style,
+  clashes: Clashes,
+  id: NoteId,
+  other: NoteId,
+) -> Bool {
+  require score.has(id) and score.has(other)
+
+  any first: NoteId {
+    lasts_from(score, id, first, other)
+      and has_one_pitch(score, first, other)
+      and makes_figure(
+        score,
+        style,
+        clashes.settled,
+        clashes.figures,
+        id,
+        meeting_time(score, id, first),
+        :line(other.line),
+      )
+  }
+}
+
+// The note meets `first`, from which the other line goes on to `last` with no rest.
+pub spec fn lasts_from(score: Score, id: NoteId, first: NoteId, last: NoteId) -> Bool {
+  if not (score.overlap(id, first) and score.has(last)) { return false }
+  notes = score.lines[last.line].notes
+  first.line == last.line
+    and first.index <= last.index
+    and every i in first.index..last.index { notes[i].span.end == notes[i + 1].span.start }
+}
+
+pub spec fn has_one_pitch(score: Score, first: NoteId, last: NoteId) -> Bool {
+  require score.has(last)
+
+  notes = score.lines[last.line].notes
+  every i in first.index..last.index { notes[i].pitch == notes[last.index].pitch }
+}
+
 // The note, which is at odds with its ground at this time, makes one of the figures. The settled
 // intervals only matter against a line.
-pub spec fn is_excused(
+pub spec fn makes_figure(
   score: Score,
   style: Style,
   settled: [Interval],

@@ -149,7 +149,8 @@ pub fn Fault.is_made_by(self, pitches: [Pitch], style: Style, chord: Chord? = no
 
 // Which intervals sound settled, and how the others have to be handled. A clash is excused if
 // either of its notes makes one of the figures, and then lands on a note that is settled against
-// the other line.
+// the other line. The figure goes on excusing it while that note lasts and the other line strikes
+// the same pitch again, with no rest between.
 pub data Clashes { settled: List<Interval>, figures: List<Figure> }
 
 pub fn Clashes.is_settled(self, a: Pitch, b: Pitch) -> Bool {

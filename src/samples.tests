@@ -189,5 +189,21 @@ pub fn voices(edit rng: Rng, size: Size, reach: Size, open_slots: Size) -> List<
   })
 }
 
-// Makes voices that can be written out in every possible way.
-pub fn few_choices(edit rng: Rng) -> List<Voice> { voices(edit rng, 4, 3, 4) }
+// Makes voices that can be written out in every possible way. The test that calls this also runs
+// with short notes against a long one, where a clash may depend on an earlier strike.
+pub fn few_choices(edit rng: Rng) -> List<Voice> {
+  if each(true, false) { return voices(edit rng, 4, 3, 4) }
+  var pitch = 70, start = 0
+  tune = [1, 3, 1].map(beats => {
+    span = Span { start, end: start + beats * beat }
+    (pitch, start) = (pitch + rng.below(5) - 2, span.end)
+    Note { pitch, span }
+  })
+
+  slots = List.filled_by(5, index => {
+    span = Span { start: index * beat, end: (index + 1) * beat }
+    if rng.below(2) == 0 { Slot.open(span) } else { Slot.pinned(Note { pitch: 64, span }) }
+  })
+
+  [Voice.melody(tune), Voice("voice 1", Range { low: 62, high: 65 }, slots)]
+}

@@ -76,6 +76,12 @@ pub fn Score.after(self, id: NoteId) -> NoteId? {
   if @note(after).span.start == @note(id).span.end { after } else { none }
 }
 
+// Returns the note that leads straight into this one, if it has the same pitch.
+pub fn Score.struck_before(self, id: NoteId) -> NoteId? {
+  before = try @before(id)
+  if @note(before).pitch == @note(id).pitch { before } else { none }
+}
+
 // Returns `count` notes that end with `last`, or none if a rest or the line's start is in the way.
 pub fn Score.run_to(self, last: NoteId, count: Size) -> List<NoteId>? {
   claim if @has(last) and count >= 1 {

@@ -58,9 +58,16 @@ fn with_whole_runs_tied(score: Score, voices: [Voice], style: Style) -> Score {
 
     breaches = mark_ordered(tied, style).violations.filter(mark => mark.severity is :hard)
     if breaches.is_empty() { return tied }
-    blamed = breaches.flat_map(mark => mark.notes).map(id => (id.line, tied.note(id).span.start))
-    if blamed.all(run => spared.has(run)) { panic("the lines break a hard rule before ties") }
-    spared.extend(blamed)
+    var blamed = breaches.flat_map(mark => mark.notes)
+
+    // If none of those notes was tied, a tie before one of them took away the strike that excused
+    // its clash.
+    while blamed.all(id => spared.has((id.line, tied.note(id).span.start))) {
+      blamed = blamed.filter_map(id => tied.struck_before(id))
+      if blamed.is_empty() { panic("the lines break a hard rule before ties") }
+    }
+
+    spared.extend(blamed.map(id => (id.line, tied.note(id).span.start)))
   }
 }
 

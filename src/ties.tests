@@ -179,3 +179,12 @@ test "a repeat is left only where a hard rule stands in the way" (seed: u64) {
   tie_repeats(edit score, voices, style)
   expect_as_modeled(plain, score, voices, style)
 }
+
+test "a tie isn't made if a later repeat needs the suspension at its strike" {
+  // C5 is suspended over the G3 on beat 3, and that excuses it over each pin that has no chord.
+  voices = [melody("C5:3 B4:1"), alto("G3 G3", "r ? ?:1/4 G3 G3 G3 G3:1")]
+  options = Options { chart: parse_chart(each("C:2", "C:2 r:1/4 C:1/2")), tie_repeats: true }
+  style = textbook_style(Scale.major(60))
+  expect compose(voices, style, options) is :arranged(Arrangement { score, .. })
+    and format_notes(score.lines[1].notes, :sharps) == "r G3 G3:1/4 G3 G3 G3 G3:1"
+}

@@ -2,6 +2,21 @@
 
 part of excuses
 
+pub proof fn excuses_are_exact(
+  excuses: [Excuse],
+  score: Score,
+  style: Style,
+  clashes: Clashes,
+  a: NoteId,
+  b: NoteId,
+) {
+  require score.has(a) and score.has(b) and are_excuses(excuses, score, clashes.figures, a, b)
+  claim every excuse in excuses { excuse.is_complete(id => score.pitch_of(id)) }
+  claim (any excuse in excuses {
+    excuse.may_hold(clashes.settled, clashes.figures, style, id => score.pitch_of(id))
+  }) == (is_excused(score, style, clashes, a, b) or is_excused(score, style, clashes, b, a))
+}
+
 pub proof fn may_hold_is_exact(
   excuse: Excuse,
   score: Score,
@@ -13,16 +28,29 @@ pub proof fn may_hold_is_exact(
   ground: Ground,
 ) {
   about excuse.describes(score, note, at, ground),
-    is_excused(score, style, settled, figures, note, at, ground)
+    makes_figure(score, style, settled, figures, note, at, ground)
 
   require score.has(note)
     and has_ground(score, ground)
     and excuse.describes(score, note, at, ground)
+    and if excuse.strikes is some(strikes) { score.has(strikes.last) }
 
   claim excuse.may_hold(settled, figures, style, id => score.pitch_of(id))
-    == is_excused(score, style, settled, figures, note, at, ground)
+    == (makes_figure(score, style, settled, figures, note, at, ground)
+      and if excuse.strikes is some(strikes) { has_one_pitch(score, strikes.first, strikes.last) })
 
   settles_exactly(score, settled, excuse.resolution, excuse.landing, ground)
+  if excuse.strikes is some(strikes) { repeats_exactly(score, strikes) }
+}
+
+proof fn repeats_exactly(score: Score, strikes: Strikes) {
+  require score.has(strikes.last)
+  claim strikes.may_repeat(id => score.pitch_of(id))
+    == has_one_pitch(score, strikes.first, strikes.last)
+
+  prove every index, note in score.lines[strikes.last.line].notes {
+    score.pitch_of(NoteId { ..strikes.last, index }) == note.pitch
+  }
 }
 
 proof fn settles_exactly(
