@@ -288,3 +288,28 @@ test "a clash with no excuse is marked at each strike" {
   expect hard_marks(marks_for("", ["C5:4", "C3:1 G3 G3 G3"]))
     == [2, 3, 4].map(number => "bar 1, beat {number}: unresolved clash")
 }
+
+test "an ending counts a bass that comes in after the beat, and one that leaves early" {
+  late = marks_for("", ["G4:4 | C5:4", "E4:4 | E4", "C3:4 | r:1 C3:3"])
+  expect late.violations.map(found => found.rule) == ["bare fifth", "repeated note"]
+  expect late.penalty() == 5
+  early = marks_for("", ["C5:4", "E4:4", "C3:1"])
+  expect early.violations.map(found => found.rule) == ["bare octave"] and early.penalty() == 3
+}
+
+test "a hard rule on endings can be met over a bass that comes in after the beat" {
+  var style = c_major()
+  style.rules.push(Rule.hard("end on an octave", :between(:outer, :closing_outside([0]))))
+  voices = [
+    Voice.melody(parse_notes("G4:4 | C5:4")),
+    voice_in("alto", "E4 G4", "?:4 | ?"),
+    voice_in("bass", "C3 C3", "?:4 | r:1 ?:3"),
+  ]
+
+  expect summary(compose(voices, style)) == "E4:4 E4, C3:4 r:1 C3:3 for 5"
+}
+
+test "a tie doesn't spoil an ending over a bass that comes in late" {
+  voices = [voice_in("alto", "E4 E4", "?:4 | ?:2 ?"), voice_in("bass", "C3 C3", "?:4 | r:2 ?")]
+  expect summary(set_in_c("G4:4 | C5:4", voices, "")) == "E4:8, C3:4 r:2 C3 for 1"
+}
