@@ -1,8 +1,8 @@
 // The package's promises, stated of the calls that a user makes.
 
 import ./descant {
-  Chord, Clashes, Fault, Meter, Note, NoteId, Options, Pairs, Rule, Scale, Score, Slot, Span, Style,
-  Tick, Voice, compose, mark, textbook_style,
+  Chord, Clashes, Fault, Interval, Meter, Note, NoteId, Options, Pairs, Rule, Scale, Score, Slot,
+  Span, Style, Tick, Voice, compose, mark, textbook_style,
 }
 import ./src/chart { chords_hold_alone }
 import ./src/meaning { applies, breaks, is_excused, is_place, is_wrong, meeting_time, obeys }
@@ -187,6 +187,38 @@ pub proof fn lines_open_and_close_as_told(
   }
 
   prove not breaks(score, style, rule.forbids, meeting_time(score, upper, lower), [upper, lower])
+}
+
+// An ending is never judged as if a line that is heard under, over or between its notes weren't
+// there, however late that line comes in or early it leaves.
+pub proof fn an_ending_counts_every_line(
+  score: Score,
+  style: Style,
+  pairs: Pairs,
+  allowed: List<Interval>,
+  upper: NoteId,
+  lower: NoteId,
+  third: NoteId,
+  at: Tick,
+) {
+  require score.sounds(upper, at) and score.sounds(lower, at) and score.sounds(third, at)
+
+  spec (fault, time) =
+    (Fault.between(pairs, :closing_outside(allowed)), meeting_time(score, upper, lower))
+  claim if breaks(score, style, fault, time, [upper, lower]) {
+    match pairs {
+      :outer => upper.line <= third.line <= lower.line
+      :adjacent => not (upper.line < third.line < lower.line)
+      :with_bass => third.line <= lower.line
+      :all_pairs | :above_bass => true
+    }
+  }
+
+  // Nor does a line under them get the two off a rule for the lines above the bass.
+  claim if pairs == :above_bass and third.line > lower.line {
+    breaks(score, style, fault, time, [upper, lower])
+      == breaks(score, style, :between(:all_pairs, :closing_outside(allowed)), time, [upper, lower])
+  }
 }
 
 // The rest are the harms that the textbook style is there to prevent. They hold of any score that

@@ -204,8 +204,12 @@ fn pair_faults(
     for i, upper in score.lines[..j] {
       for a in upper.notes {
         for b in lower.notes {
-          at = max(a.span.start, b.span.start)
-          if at >= min(a.span.end, b.span.end) or not is_pair(score, pairs, i, j, at) { continue }
+          (at, end) = (max(a.span.start, b.span.start), min(a.span.end, b.span.end))
+          if at >= end { continue }
+
+          // A close counts every line that sounds at any time while its notes sound together.
+          last = if fault is :closing_outside(_) { end - 1 } else { at }
+          if not is_pair(score, pairs, i, j, at, last) { continue }
           notes = faulty_notes(fault, style, score.meter, upper, a, lower, b)
           if notes.is_empty() { continue }
           places.push(
@@ -222,8 +226,10 @@ fn pair_faults(
   places
 }
 
-fn is_pair(score: Score, pairs: Pairs, i: Size, j: Size, at: Int) -> Bool {
-  sounds = score.lines.map(line => heard(line, at) is not none)
+fn is_pair(score: Score, pairs: Pairs, i: Size, j: Size, first: Int, last: Int) -> Bool {
+  sounds = score.lines.map(
+    line => line.notes.any(note => note.span.start <= last and first < note.span.end)
+  )
   (above, inside, below) =
     (sounds[..i].has(true), sounds[i + 1..j].has(true), sounds[j + 1..].has(true))
   match pairs {
