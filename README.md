@@ -167,7 +167,9 @@ style.rules.push(descant.Rule.soft("leap over a third", 10, :in_line(:move_over(
 | `:with_chord(fault)` | `foreign_note`, `unresolved_seventh`, `wrong_bass`, `missing`, `doubled_leading_note` |
 
 The pairs are `all_pairs`, `outer`, `adjacent`, `with_bass` or `above_bass`. `rule.where_no_chord()`
-limits any rule to where there's no chord, going by the time of its mark.
+limits any rule to where there's no chord, going by the time of its mark. Pairs are chosen among the
+lines that are sounding then, but a rule on closing counts every line that sounds at any time while
+the two lines' last notes sound together. So a bass that comes in after the beat is still the bass.
 
 When a note's figure excuses its clash, it goes on excusing it while that note lasts and the other
 line strikes the same pitch again, in the same octave and with no rest between. A clash with no excuse
@@ -221,9 +223,9 @@ That the search, the decoration and the ties never set it off is only tested.
 **Proved of any score that breaks no hard rule:** a hard rule on how two lines open or close holds of
 the first or last two notes that they sound together, whatever pickups and rests they have.
 
-Whether the rule applies is decided at the moment when those two notes meet, by the lines and any
-chord that are sounding then. So a bass that comes in later, or drops out under them, doesn't change
-which pair is the outer one, and an ending may be judged on the wrong pair.
+**Proved of endings:** two lines' close is never marked as that of the outer lines, of adjacent ones
+or of one with the bass, if a line that rules that out is heard at any time while their last notes
+sound together. A line that drops out under them still counts, so what is left isn't judged again.
 
 **Proved of any score that breaks no hard rule of the textbook style,** such as an arrangement in it:
 - No line but the melody leaps by a tritone, a seventh or more than an octave.

@@ -5,11 +5,12 @@ part chord_checks, proofs/checks
 
 import ./chart { Chord }
 import ./excuses {
-  Excuse, are_chart_excuses, are_excuses, excuse_for, excuses_are_exact, excuses_for,
+  Excuse, are_chart_excuses, are_excuses, chart_excuses_are_exact, excuse_for, excuses_are_exact,
+  excuses_for,
 }
 import ./meaning {
   applies, are_silent, blamed_notes, chord_for, chord_over, is_pair, is_place, is_timed_for,
-  is_wrong, heard_at, makes_figure, meets_chord, meeting_time,
+  is_wrong, heard_at, meets_chord, meeting_time,
 }
 import ./meter { Span, Tick }
 import ./pitch { Interval, Pitch }
@@ -88,13 +89,9 @@ pub fn Check.is_broken(self, score: Score, style: Style) -> Bool {
     excuses_are_exact(@excuses, score, style, clashes, @notes[0], @notes[1])
   }
 
-  prove if @fits(score, style)
+  proof if @fits(score, style)
       and style.rules[@rule].forbids is :with_chord(:foreign_note(figures)) {
-    every excuse in @excuses {
-      excuse.is_complete(id => score.pitch_of(id))
-        and excuse.may_hold([], figures, style, id => score.pitch_of(id))
-          == makes_figure(score, style, [], figures, @notes[0], @at, :chart)
-    }
+    chart_excuses_are_exact(@excuses, score, style, figures, @notes[0], @at)
   }
 
   verdict = @verdict(style, id => score.pitch_of(id))
@@ -271,7 +268,8 @@ fn add_pair_checks(edit checks: List<Check>, score: Score, style: Style, meeting
     }
 
     :between(pairs, fault) = rule.forbids else continue
-    if meeting.is_among(pairs) and meeting.notes_for(fault, score) is some(notes) {
+    placed = if fault is :closing_outside(_) { meeting.as_close(score) } else { meeting }
+    if placed.is_among(pairs) and meeting.notes_for(fault, score) is some(notes) {
       var check = Check { rule: index, at: meeting.at, notes }
       if fault is :clash(clashes) {
         check.excuses = excuses_for(score, clashes.figures, meeting.upper, meeting.lower)
@@ -279,6 +277,17 @@ fn add_pair_checks(edit checks: List<Check>, score: Score, style: Style, meeting
 
       checks.push(check)
     }
+  }
+}
+
+// Returns the notes' place among all the lines that sound before they part, as a close counts it.
+fn Meeting.as_close(self, score: Score) -> Meeting {
+  span = Span { start: @at, end: min(score.note(@upper).span.end, score.note(@lower).span.end) }
+  Meeting {
+    ..self,
+    has_top: score.is_silent(0, @upper.line, span),
+    has_bass: score.is_silent(@lower.line + 1, score.lines.size, span),
+    is_adjacent: score.is_silent(@upper.line + 1, @lower.line, span),
   }
 }
 

@@ -79,7 +79,7 @@ pub spec fn is_place(score: Score, fault: Fault, at: Int, notes: [NoteId]) -> Bo
         and at == score.note(notes[notes.size - 1]).span.start
     }
     :between(pairs, kind) => {
-      is_pair(score, pairs, notes[0], notes[1])
+      is_pair(score, pairs, notes[0], notes[1], kind is :closing_outside(_))
         and is_timed_for(score, kind, notes)
         and at == meeting_time(score, notes[0], notes[1])
     }
@@ -176,25 +176,42 @@ pub spec fn meeting_time(score: Score, a: NoteId, b: NoteId) -> Int {
   max(score.note(a).span.start, score.note(b).span.start)
 }
 
-// The notes sound together, and as they begin to, their lines are one of these pairs.
-pub spec fn is_pair(score: Score, pairs: Pairs, upper: NoteId, lower: NoteId) -> Bool {
+// The time at which the earlier of two notes ends.
+pub spec fn parting_time(score: Score, a: NoteId, b: NoteId) -> Int {
+  require score.has(a) and score.has(b)
+
+  min(score.note(a).span.end, score.note(b).span.end)
+}
+
+// The notes sound together, and their lines are one of these pairs. That goes by the lines that
+// sound as they begin to, or for a close, by those that sound at any time until they part.
+pub spec fn is_pair(
+  score: Score,
+  pairs: Pairs,
+  upper: NoteId,
+  lower: NoteId,
+  is_close: Bool,
+) -> Bool {
   if not (score.has(upper) and score.has(lower) and upper.line < lower.line) { return false }
   at = meeting_time(score, upper, lower)
-  is_top = are_silent(score, 0, upper.line, at)
-  is_bass = are_silent(score, lower.line + 1, score.lines.size, at)
+  until = if is_close { parting_time(score, upper, lower) } else { at + 1 }
+  is_top = are_silent(score, 0, upper.line, at, until)
+  is_bass = are_silent(score, lower.line + 1, score.lines.size, at, until)
   score.sounds(upper, at) and score.sounds(lower, at) and match pairs {
     :all_pairs => true
     :outer => is_top and is_bass
-    :adjacent => are_silent(score, upper.line + 1, lower.line, at)
+    :adjacent => are_silent(score, upper.line + 1, lower.line, at, until)
     :with_bass => is_bass
     :above_bass => not is_bass
   }
 }
 
-// No line from first up to, but not including, end is sounding.
-pub spec fn are_silent(score: Score, first: Int, end: Int, at: Int) -> Bool {
+// No line from first up to, but not including, end sounds from one time until another.
+pub spec fn are_silent(score: Score, first: Int, end: Int, at: Int, until: Int) -> Bool {
   every id: NoteId {
-    if first <= id.line < end { not score.sounds(id, at) }
+    if first <= id.line < end and score.has(id) {
+      score.note(id).span.end <= at or until <= score.note(id).span.start
+    }
   }
 }
 
@@ -234,11 +251,10 @@ pub spec fn meet_first(score: Score, upper: NoteId, lower: NoteId) -> Bool {
 pub spec fn meet_last(score: Score, upper: NoteId, lower: NoteId) -> Bool {
   require score.has(upper) and score.has(lower)
 
-  parting_time = min(score.note(upper).span.end, score.note(lower).span.end)
   every a in score.lines[upper.line].notes {
     every b in score.lines[lower.line].notes {
       end = min(a.span.end, b.span.end)
-      if max(a.span.start, b.span.start) < end { end <= parting_time }
+      if max(a.span.start, b.span.start) < end { end <= parting_time(score, upper, lower) }
     }
   }
 }

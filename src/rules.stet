@@ -59,7 +59,8 @@ fn LineFault.is_made_by(self, pitches: [Pitch], style: Style) -> Bool {
 }
 
 // Which pairs of lines a rule is about. Only the lines that are sounding count, so while the lowest
-// one rests, the one above it is the bass.
+// one rests, the one above it is the bass. A rule on closing counts every line that sounds at any
+// time while the two lines' last notes sound together.
 pub type Pairs = all_pairs | outer | adjacent | with_bass | above_bass
 
 // A fault between two lines. It's looked for whenever one starts a note while the other sounds.

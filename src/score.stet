@@ -1,7 +1,7 @@
 // Written music: notes, the lines that they make, and a score of lines that sound together.
 
 import ./chart { Chart }
-import ./meaning { heard_at, is_run, meet_first, meet_last }
+import ./meaning { are_silent, heard_at, is_run, meet_first, meet_last }
 import ./meter { Meter, Span, Tick }
 import ./pitch { Pitch, Range, full_range }
 
@@ -143,6 +143,22 @@ pub fn Score.is_last_meeting(self, a: NoteId, b: NoteId) -> Bool {
   }
 
   not own.notes[a.index + 1..].any(note => other.sounds_during(note.span))
+}
+
+// Says whether the lines from first up to, but not including, end all rest throughout a span.
+pub fn Score.is_silent(self, first: Size, end: Size, span: Span) -> Bool {
+  require end <= @lines.size
+  claim if @is_in_order() { result == are_silent(self, first, end, span.start, span.end) }
+
+  prove every line in first..end {
+    every index, note in @lines[line].notes {
+      if are_silent(self, first, end, span.start, span.end) { not note.span.overlaps(span) }
+    }
+  } by {
+    prove @has(NoteId { line, index }) and @note(NoteId { line, index }) == note
+  }
+
+  every line in first..end { not @lines[line].sounds_during(span) }
 }
 
 fn Line.sounds_during(self, span: Span) -> Bool {

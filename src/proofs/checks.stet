@@ -48,11 +48,11 @@ spec fn start_of(id: NoteId, score: Score) -> Int {
 
 spec fn Meeting.is_true_of(self, score: Score) -> Bool {
   score.is_in_order()
-    and is_pair(score, :all_pairs, @upper, @lower)
+    and is_pair(score, :all_pairs, @upper, @lower, false)
     and @at == meeting_time(score, @upper, @lower)
-    and @has_top == are_silent(score, 0, @upper.line, @at)
-    and @has_bass == are_silent(score, @lower.line + 1, score.lines.size, @at)
-    and @is_adjacent == are_silent(score, @upper.line + 1, @lower.line, @at)
+    and @has_top == are_silent(score, 0, @upper.line, @at, @at + 1)
+    and @has_bass == are_silent(score, @lower.line + 1, score.lines.size, @at, @at + 1)
+    and @is_adjacent == are_silent(score, @upper.line + 1, @lower.line, @at, @at + 1)
 }
 
 // The checks against a chord at one time are listed by their rule, and then by the line of their

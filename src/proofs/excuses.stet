@@ -17,7 +17,22 @@ pub proof fn excuses_are_exact(
   }) == (is_excused(score, style, clashes, a, b) or is_excused(score, style, clashes, b, a))
 }
 
-pub proof fn may_hold_is_exact(
+pub proof fn chart_excuses_are_exact(
+  excuses: [Excuse],
+  score: Score,
+  style: Style,
+  figures: [Figure],
+  note: NoteId,
+  at: Int,
+) {
+  require score.has(note) and are_chart_excuses(excuses, score, note, at)
+  claim every excuse in excuses { excuse.is_complete(id => score.pitch_of(id)) }
+  claim (any excuse in excuses {
+    excuse.may_hold([], figures, style, id => score.pitch_of(id))
+  }) == makes_figure(score, style, [], figures, note, at, :chart)
+}
+
+proof fn may_hold_is_exact(
   excuse: Excuse,
   score: Score,
   style: Style,
