@@ -313,3 +313,26 @@ test "a tie doesn't spoil an ending over a bass that comes in late" {
   voices = [voice_in("alto", "E4 E4", "?:4 | ?:2 ?"), voice_in("bass", "C3 C3", "?:4 | r:2 ?")]
   expect summary(set_in_c("G4:4 | C5:4", voices, "")) == "E4:8, C3:4 r:2 C3 for 1"
 }
+
+fn set_in_a_minor(tune: Str, companions: [Voice], chart: Str) -> Outcome {
+  style = textbook_style(Scale.minor(parse_pitch("A4")))
+  compose([Voice.melody(parse_notes(tune))] + companions, style, Options {
+    chart: parse_chart(chart),
+  })
+}
+
+test "in A minor, G natural isn't written under E major, unless it's pinned" {
+  (slots, tenor) = each(("?:1 ? ?:2", "G#3 G#3 G#3:2"), ("?:1 G3 ?:2", "G#3 G3 G#3:2"))
+  voices = [voice_in("tenor", "G3 G#3", slots), voice_in("bass", "E3 E3", "?:4")]
+  expect summary(set_in_a_minor("B4:4", voices, "E:4")) == "{tenor}, E3:4 for 1"
+}
+
+test "in C major, F natural isn't written under D major" {
+  voices = [voice_in("tenor", "F3 F#3", "?:1 ? ?:2"), voice_in("bass", "D3 D3", "?:4")]
+  expect summary(set_in_c("A4:4", voices, "D:4", false)) == "F#3 F#3 F#3:2, D3:4 for 1"
+}
+
+test "a leap that would need G natural under E major stays unfilled" {
+  bass = voice_in("bass", "F3 G#3", "?:4 | ?")
+  expect summary(set_in_a_minor("B4:4 | A4", [bass], "E/G#:4 | F")) == "G#3:4 F3 for 8"
+}
