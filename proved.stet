@@ -1,8 +1,8 @@
 // The package's promises, stated of the calls that a user makes.
 
 import ./descant {
-  Chord, Clashes, Fault, Interval, Meter, Note, NoteId, Options, Pairs, Rule, Scale, Score, Slot,
-  Span, Style, Tick, Voice, compose, mark, textbook_style,
+  Chord, Clashes, Fault, Interval, Meter, Note, NoteId, Options, Pairs, PitchClass, Rule, Scale,
+  Score, Slot, Span, Style, Tick, Voice, compose, mark, textbook_style,
 }
 import ./src/chart { chords_hold_alone }
 import ./src/meaning { applies, breaks, is_excused, is_place, is_wrong, meeting_time, obeys }
@@ -40,6 +40,32 @@ pub proof fn every_note_is_in_range(voices: [Voice], line: Size, style: Style, o
     if outcome is :arranged(arrangement) {
       every note in arrangement.score.lines[line].notes {
         voices[line].range.low <= note.pitch <= voices[line].range.high
+      }
+    }
+  }
+}
+
+// If a chord has a major third or the leading note, and the scale lacks that tone, no note but a
+// pin starts under it a semitone below, unless it's a chord tone too.
+pub proof fn no_chosen_note_undercuts_its_chord(
+  voices: [Voice],
+  line: Size,
+  style: Style,
+  options: Options,
+  chord: Chord,
+  tone: PitchClass,
+) {
+  require line < voices.size and options.chart.chords.has(chord)
+  require chord.has(tone) and not style.scale.has(tone)
+  require (chord.quality.third == 4 and tone == (chord.root + 4) % 12)
+    or (tone + 1) % 12 == style.scale.tonic % 12
+
+  claim if compose(voices, style, options) returns outcome {
+    if outcome is :arranged(arrangement) {
+      every note in arrangement.score.lines[line].notes {
+        if chord.span.start <= note.span.start < chord.span.end and (note.pitch + 1) % 12 == tone {
+          chord.has(note.pitch) or voices[line].slots.has(:pinned(note))
+        }
       }
     }
   }

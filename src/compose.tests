@@ -1,7 +1,9 @@
 import random
 import ./helpers { alto, in_c, melody }
 import ./model
+import ./meter { Span }
 import ./notation { format_notes, parse_chart }
+import ./pitch { Range }
 import ./rules { Rule }
 import ./samples
 import ./score { Note }
@@ -61,6 +63,23 @@ test "an open note may take a tone of the chord that it starts under" {
   expect lines_for(voices, in_c([]), to_chart(each("E:2", "C E", "C E C"))) == ["r G#4:2"]
   stuck = try dead_end_for(voices, in_c([]), to_chart(each("E", "E r E", "E C E")))
   expect "{stuck}" == "bar 1, beat 2: alto is stopped by out of range"
+}
+
+test "an open note may take just the pitches that the model offers, under any chord" (seed: u64) {
+  var rng = random.new(seed)
+  style = Style { scale: samples.style(edit rng).scale, rules: [] }
+  chart = Chart([samples.chord(edit rng, Span { start: 0, end: beat })])
+  for pitch in [0, 127] + List.filled_by(12, index => 60 + index) {
+    note = Note { pitch, span: Span { start: 0, end: 2 * beat } }
+    voices = [Voice("alto", Range { low: pitch, high: pitch }, [Slot.open(note.span)])]
+    stuck = dead_end_for(voices, style, Options { chart }).map(found => "{found}")
+    expect stuck
+      == if model.is_offered(note, style.scale, chart) {
+        none
+      } else {
+        "bar 1, beat 1: alto is stopped by out of range"
+      }
+  }
 }
 
 test "passing notes come from the scale, whatever the chord" {
@@ -361,11 +380,8 @@ fn expect_filled(slot: Slot, run: [Note], scale: Scale, chart: Chart) {
         == [span.start] + run.map(note => note.span.end)
       for index, note in run {
         expect note.is_passing == (index > 0)
-        expect if note.is_passing {
-          scale.has(note.pitch)
-        } else {
-          model.is_offered(note, scale, chart)
-        }
+        expect model.is_offered(note, scale, chart)
+        if note.is_passing { expect scale.has(note.pitch) }
       }
     }
   }

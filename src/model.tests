@@ -131,8 +131,20 @@ fn every_line(voice: Voice, scale: Scale, chart: Chart) -> List<Line> {
 
 // An open note may take the scale's pitches, or the tones of the chord that it starts under.
 pub fn is_offered(note: Note, scale: Scale, chart: Chart) -> Bool {
-  is_in(scale, note.pitch)
+  (is_in(scale, note.pitch) and not is_ruled_out(note, scale, chart))
     or (chord_over(chart, note.span.start) is some(chord) and is_tone(chord, note.pitch))
+}
+
+// The note is a semitone below a major third or a leading note that its chord has and the scale
+// lacks, and isn't a chord tone itself.
+pub fn is_ruled_out(note: Note, scale: Scale, chart: Chart) -> Bool {
+  chord = chord_over(chart, note.span.start) else return false
+  raised = tones(chord).filter(tone => {
+    (tone == tones(chord)[1] and tone == (chord.root + 4) % 12) or tone == (scale.tonic + 11) % 12
+  })
+
+  raised.any(tone => not is_in(scale, tone) and (tone + 11) % 12 == note.pitch % 12)
+    and not is_tone(chord, note.pitch)
 }
 
 fn chord_over(chart: Chart, at: Int) -> Chord? {

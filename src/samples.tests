@@ -53,7 +53,7 @@ pub fn chart_for(edit rng: Rng, voices: [Voice]) -> Chart {
   chart(edit rng, slots.filter_map(slot => if slot is :pinned(note) { note } else { none }))
 }
 
-fn chord(edit rng: Rng, span: Span) -> Chord {
+pub fn chord(edit rng: Rng, span: Span) -> Chord {
   root = rng.below(12)
   plain = Chord { root, quality: pick(edit rng, Quality.all), bass: root, span }
   Chord { ..plain, bass: plain.tone(pick(edit rng, Tone.all)) else root }

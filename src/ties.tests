@@ -139,6 +139,13 @@ test "ties change no sound and no dead end, and the marks are of the tied lines"
     :arranged(plain) => {
       :arranged(Arrangement { score, marks }) = outcome else panic("ties made a dead end")
       expect_as_modeled(plain.score, score, voices, style)
+      for line, voice in voices {
+        for note in score.lines[line].notes {
+          expect voice.slots.has(:pinned(note))
+            or not model.is_ruled_out(note, style.scale, score.chart)
+        }
+      }
+
       expect marks == mark_ordered(score, style) and model.cost(score, style) == marks.penalty()
     }
   }
