@@ -18,6 +18,9 @@
 9. At every moment, each voice sounds the same pitch with ties as without them, or rests in both.
 10. With ties off, no note is tied. Marking never ties any, and nor does a dead end.
 11. A figure that excuses a note still does when the other line strikes its own pitch again.
+12. Where a chord has a major third or the leading note, and the scale lacks that tone, no note but a
+    pin starts under it a semitone below that tone, unless it's a chord tone too, even after
+    decoration and ties.
 
 ## Other rules
 - Rules about a single line skip the melody, and rules between two lines include it. To have a tune
@@ -32,8 +35,7 @@
   those before. It counts even if the rule didn't apply at that strike, as under a chord.
 - A dead end's rules are listed from the one that stopped the most tries. Rules that share a name are
   listed as one.
-- If a range has no pitch of the scale, nor of the chord that an open note starts under, the dead end
-  names the rule "out of range".
+- If a range has no pitch that an open note may take, the dead end names the rule "out of range".
 - A rest ends a line's motion, so no leap, parallel or resolution reaches across one.
 - Two lines open where they first sound together, and close where they last do. So a pickup in one
   line is passed over, and a voice that enters late or leaves early is judged where it does so.
@@ -48,7 +50,10 @@
 - An unknown symbol, a bass that isn't a tone of its chord, and chords that overlap or are out of
   order are refused.
 - An open note may take the scale's pitches, or the tones of the chord that it starts under. Passing
-  notes come from the scale alone.
+  notes come from the scale alone. Neither takes a pitch that rule 12 rules out.
+- A leap whose passing note is ruled out is filled by other steps of the scale if `largest_step`
+  allows it, or with another length that starts that note outside the chord. Otherwise it stays.
+- Rule 12 goes by where a note starts, so a G that is held into E major is judged like any other.
 - A foreign note is judged once for each chord that it overlaps, at the later of their starts, even
   if no note starts there. It's always accented where the chord begins. In its figure, a note is
   settled if it starts under no chord, or is a tone of the one that it starts under.

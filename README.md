@@ -114,6 +114,12 @@ a passing note, a neighbor note or a suspension. That takes the place of the rul
 repeated notes, openings and endings, which apply only where there's no chord. So a note that is held
 over a change of chord has few choices, and voices that hold many may need a wider beam.
 
+In A minor, no G natural is written under E major. In any style, where a chord has a major third or
+the leading note, and the scale lacks that tone, the pitch a semitone below it is never chosen for a
+note that starts under the chord, unless it's a chord tone too. A leap that needs that pitch stays
+unfilled, and an open note that is left with no pitch is stopped by "out of range". You can still pin
+one, and `mark` judges it like any other note.
+
 ## Ties
 With `tie_repeats`, a companion's notes in a row that have the same pitch, with no rest between them,
 come back as one note, even across a bar line or a change of chord.
@@ -195,6 +201,8 @@ before a clash resolves, so it may break a hard rule.
 - The melody comes back exactly as it was given.
 - Every pinned note is in its voice's line, with the same pitch, start and length.
 - Every note lies in its voice's range, and the notes of a line are in order and don't overlap.
+- No note but a pin starts under a chord a semitone below a major third or leading note that the
+  chord has and the scale lacks, unless it's a chord tone too.
 - Its score has the chart that was given, and marking it again gives the same marks.
 
 **Proved of ties:** at every moment, each voice sounds the same pitch with them as without them, or
@@ -256,6 +264,8 @@ your meter, and its rules are in order of their `tries`.
   A narrower one may miss them.
 - With ties off, the lines keep their rhythms, new notes are in the scale or the chord that they start
   under, passing notes are in the scale, and decoration never raises the penalty.
+- An open note is refused no pitch of its range that is in the scale or the chord, but for those
+  that the chord rules out.
 - With ties on, the lines differ by ties alone. Every repeat of open notes is tied if that breaks no
   hard rule, and any that is left would break one if it were tied.
 - With no chart, the rules about chords and `where_no_chord` change no outcome.

@@ -68,6 +68,23 @@ pub proof fn no_chosen_note_undercuts_its_chord(
         }
       }
     }
+  } by {
+    if compose(voices, style, options) returns outcome and outcome is :arranged(arrangement) {
+      notes = arrangement.score.lines[line].notes
+      prove every note in notes {
+        if chord.span.start <= note.span.start < chord.span.end
+            and (note.pitch + 1) % 12 == tone
+            and not chord.has(note.pitch) {
+          options.chart.rules_out(note.pitch, note.span.start, style.scale)
+        }
+      } by {
+        chords_hold_alone(options.chart, note.span.start)
+      }
+
+      prove every note in notes {
+        if voices[line].pins_at(note.span.start) { voices[line].slots.has(:pinned(note)) }
+      }
+    }
   }
 }
 

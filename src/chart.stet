@@ -93,13 +93,27 @@ pub fn Chart.onsets(self, first: Tick, last: Tick) -> List<Tick> {
   later[..later.partition_point(chord => chord.span.start <= last)].map(chord => chord.span.start)
 }
 
+// Says whether a pitch may never be chosen for a note that starts at a time, as G may not under E
+// major in A minor. It's a semitone below a major third or a leading note that the chord has and
+// the scale lacks, and isn't a chord tone itself.
+pub fn Chart.rules_out(self, pitch: Pitch, at: Tick, scale: Scale) -> Bool {
+  chord = @sounding(at) else return false
+  above = (pitch + 1) % 12
+  is_raised = (chord.quality.third == 4 and chord.tone(:third) == above)
+    or (scale.is_leading_note(above) and chord.has(above))
+  is_raised and not scale.has(above) and not chord.has(pitch)
+}
+
 // Returns the pitches that an open note may take if it starts at a time, lowest first. They are
-// those of its range that are in the scale or in the chord.
+// those of its range that are in the scale or in the chord, and aren't ruled out.
 pub fn Chart.palette(self, at: Tick, scale: Scale, range: Range) -> List<Pitch> {
+  claim every pitch in result { range.has(pitch) and not @rules_out(pitch, at, scale) }
+
   chord = @sounding(at) else return scale.pitches_in(range)
   tones = Tone.all.filter_map(tone => chord.tone(tone))
   added: List<Interval> = tones.map(tone => (tone - scale.tonic).floor_mod(12))
-  Scale { ..scale, degrees: scale.degrees + added }.pitches_in(range)
+  pitches = Scale { ..scale, degrees: scale.degrees + added }.pitches_in(range)
+  pitches.filter(pitch => not @rules_out(pitch, at, scale))
 }
 
 // No other chord holds while one does.

@@ -72,6 +72,17 @@ pub spec fn is_faithful(score: Score, voices: [Voice]) -> Bool {
   }
 }
 
+// No note that the chart rules out starts anywhere but at a pin.
+pub spec fn has_none_ruled_out(score: Score, voices: [Voice], scale: Scale) -> Bool {
+  score.lines.size == voices.size and every line, voice in voices {
+    every note in score.lines[line].notes {
+      if score.chart.rules_out(note.pitch, note.span.start, scale) {
+        voice.pins_at(note.span.start)
+      }
+    }
+  }
+}
+
 // The voice, the time and the beat are all those of the note that the dead end names.
 pub spec fn DeadEnd.is_at_its_note(self, voices: [Voice], meter: Meter) -> Bool {
   voice = voices.get(@note.line) else return false
@@ -80,7 +91,11 @@ pub spec fn DeadEnd.is_at_its_note(self, voices: [Voice], meter: Meter) -> Bool 
 }
 
 pub fn compose(voices: [Voice], style: Style, options: Options) -> Outcome {
-  claim if result is :arranged(arrangement) { is_faithful(arrangement.score, voices) }
+  claim if result is :arranged(arrangement) {
+    is_faithful(arrangement.score, voices)
+      and has_none_ruled_out(arrangement.score, voices, style.scale)
+  }
+
   claim if result is :arranged(arrangement) {
     arrangement.score.is_in_order()
       and arrangement.score.meter == options.meter
@@ -124,7 +139,7 @@ fn decorated(
   lengths: [Length],
   choices: [List<Size>],
 ) -> Score {
-  claim is_faithful(result, voices)
+  claim is_faithful(result, voices) and has_none_ruled_out(result, voices, style.scale)
   claim result.is_in_order() and result.meter == meter and result.chart == chart
 
   var score = Score { lines: chosen_lines(voices, style.scale, chart, choices), meter, chart }

@@ -85,7 +85,10 @@ test "an open note may take just the pitches that the model offers, under any ch
 test "passing notes come from the scale, whatever the chord" {
   // The chord's F sharp would have filled the leap by itself.
   voices = [alto("E4 A4", "E4 ?:2 G#4")]
-  expect lines_for(voices, in_c([]), to_chart("D:5")) == ["E4 E4 F4:1/2 G4 G#4:2"]
+  expect lines_for(voices, in_c([]), to_chart("Bm:5")) == ["E4 E4 F4:1/2 G4 G#4:2"]
+
+  // As a major third, it rules out the F, and still doesn't stand in for it.
+  expect lines_for(voices, in_c([]), to_chart("D:5")) == ["E4 E4:2 G#4"]
 }
 
 test "nothing to write is no failure" {

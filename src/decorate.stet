@@ -1,8 +1,9 @@
 // Fills leaps with passing notes, which take their time from the end of the note before the leap.
 
+import ./chart { Chart }
 import ./checks { checks_around }
 import ./meter { Length, Span }
-import ./pitch { Pitch, distance }
+import ./pitch { Pitch, Scale, distance }
 import ./rules { Style }
 import ./score { Note, NoteId, Score, are_in_order }
 import ./voice { Voice }
@@ -15,6 +16,12 @@ pub fn decorate(edit score: Score, line: Size, voice: Voice, style: Style, lengt
   proved require are_in_order(score.lines[line].notes)
   claim differs_only_in(line, score, old score) and are_in_order(score.lines[line].notes)
   claim voice.is_kept_in(score.lines[line].notes) and voice.can_reach(score.lines[line].notes)
+  claim adds_none_ruled_out(
+    score.lines[line].notes,
+    (old score).lines[line].notes,
+    score.chart,
+    style.scale,
+  )
 
   // Going backward keeps the notes that are still to do at their slots' indexes.
   for index in reverse 0..voice.slots.size {
@@ -35,14 +42,19 @@ fn fill_leap(edit score: Score, id: NoteId, style: Style, lengths: [Length]) {
   proved require are_in_order(score.lines[id.line].notes)
   claim differs_only_in(id.line, score, old score) and are_in_order(score.lines[id.line].notes)
   claim is_filled_at(id.index, score.lines[id.line].notes, (old score).lines[id.line].notes)
+  claim adds_none_ruled_out(
+    score.lines[id.line].notes,
+    (old score).lines[id.line].notes,
+    score.chart,
+    style.scale,
+  )
 
   next = score.after(id) else return
-  note = score.note(id)
-  pitches = steps_between(note.pitch, score.note(next).pitch, style) else return
+  (note, goal) = (score.note(id), score.note(next).pitch)
   for length in lengths {
     invariant score.lines[id.line].notes == (old score).lines[id.line].notes
 
-    run = run_from(note, pitches, length) else continue
+    run = run_toward(goal, note, length, score.chart, style) else continue
     plain = penalty_around(score, style, id.line, note.span)
       else panic("the lines break a hard rule before decoration")
 
@@ -55,9 +67,23 @@ fn fill_leap(edit score: Score, id: NoteId, style: Style, lengths: [Length]) {
   }
 }
 
+// Returns the shortened note and passing notes that lead to the goal. If the chart rules one out
+// where it would start, they go around that pitch, or there are none.
+fn run_toward(goal: Pitch, note: Note, length: Length, chart: Chart, style: Style) -> List<Note>? {
+  claim if result is some(notes) { adds_none_ruled_out(notes, [note], chart, style.scale) }
+
+  var avoided = List<Pitch>()
+  loop {
+    run = try run_from(note, try steps_between(note.pitch, goal, avoided, style), length)
+    barred = run[1..].first_where(part => chart.rules_out(part.pitch, part.span.start, style.scale))
+      else return run
+    avoided.push(barred.pitch)
+  }
+}
+
 // Returns the fewest pitches of the scale that turn a leap into steps. Returns none if it's no
-// leap, or if the scale has a gap on the way.
-fn steps_between(start: Pitch, goal: Pitch, style: Style) -> List<Pitch>? {
+// leap, or if the scale has a gap on the way, once the avoided pitches are left out.
+fn steps_between(start: Pitch, goal: Pitch, avoided: [Pitch], style: Style) -> List<Pitch>? {
   claim if result is some(found) {
     every pitch in found { min(start, goal) <= pitch <= max(start, goal) }
   }
@@ -66,20 +92,20 @@ fn steps_between(start: Pitch, goal: Pitch, style: Style) -> List<Pitch>? {
   while distance(at, goal) > style.largest_step {
     decreases (at - goal).abs()
 
-    at = try widest_step(at, goal, style)
+    at = try widest_step(at, goal, avoided, style)
     pitches.push(at)
   }
 
   if pitches.is_empty() { none } else { pitches }
 }
 
-fn widest_step(start: Pitch, goal: Pitch, style: Style) -> Pitch? {
+fn widest_step(start: Pitch, goal: Pitch, avoided: [Pitch], style: Style) -> Pitch? {
   require distance(start, goal) > style.largest_step
   claim if result is some(pitch) { (pitch - goal).abs() < (start - goal).abs() }
 
   for size in reverse 1..style.largest_step + 1 {
     pitch = if goal > start { start + size } else { start - size }
-    if style.scale.has(pitch) { return pitch }
+    if style.scale.has(pitch) and not avoided.has(pitch) { return pitch }
   }
 
   none
@@ -97,6 +123,8 @@ fn run_from(note: Note, pitches: [Pitch], length: Length) -> List<Note>? {
       note.span.start <= part.span.start and part.span.end <= note.span.end
     }
   }
+
+  claim if result is some(notes) { notes[0].starts_as(note) }
 
   if note.span.length() % length != 0 or note.span.length() / length <= pitches.size { return none }
 
@@ -126,6 +154,15 @@ pub fn penalty_around(score: Score, style: Style, line: Size, span: Span) -> Int
   }
 
   total
+}
+
+// Any note that the chart rules out was there before, though perhaps with another length.
+pub spec fn adds_none_ruled_out(notes: [Note], before: [Note], chart: Chart, scale: Scale) -> Bool {
+  every note in notes {
+    if chart.rules_out(note.pitch, note.span.start, scale) {
+      any was in before { note.starts_as(was) }
+    }
+  }
 }
 
 // Nothing has changed but the notes of one line.

@@ -4,7 +4,7 @@ import ./helpers { in_c, score_of }
 import ./marking { mark }
 import ./meter { beat }
 import ./model
-import ./notation { format_notes, parse_slots }
+import ./notation { format_notes, parse_chart, parse_slots }
 import ./pitch { Scale, full_range }
 import ./rules { Rule }
 import ./samples
@@ -13,8 +13,8 @@ import ./textbook { textbook_style }
 const usual_lengths: List<Length> = [2 * beat, beat, beat / 2]
 
 // Decorates the first line, as if all of its slots were open.
-fn filled(lines: [Str], style: Style, lengths: [Length] = usual_lengths) -> Text {
-  var score = score_of(lines)
+fn filled(lines: [Str], style: Style, lengths: [Length] = usual_lengths, chart: Str = "") -> Text {
+  var score = Score { ..score_of(lines), chart: parse_chart(chart) }
   decorate(edit score, 0, Voice.following("line", full_range, score.lines[0].notes), style, lengths)
   format_notes(score.lines[0].notes, :sharps)
 }
@@ -38,6 +38,18 @@ test "passing notes follow the scale, and can't cross a gap in it" {
   expect filled(["D4:2 G4"], style) == "D4:2 G4"
   style.largest_step = 3
   expect filled(["D4:2 G4"], style) == "D4 E4 G4:2"
+}
+
+test "a passing note is ruled out by the chord that it starts under, and by no other" {
+  expect filled(["E4:4 G4"], in_c([]), chart: "D:4") == "E4:4 G4"
+  expect filled(["E4:4 G4"], in_c([]), chart: "D:3 C") == "E4:3 F4:1 G4:4"
+  expect filled(["E4:4 G4"], in_c([]), chart: "C:3 D") == "E4:2 F4 G4:4"
+}
+
+test "a leap is filled around a pitch that is ruled out, if the steps are wide enough" {
+  wide = Style { ..in_c([]), largest_step: 3 }
+  expect filled(["D4:4 G4"], wide) == "D4:2 F4 G4:4"
+  expect filled(["D4:4 G4"], wide, chart: "D:4") == "D4:2 E4 G4:4"
 }
 
 test "a leap is filled with the fewest steps" {
@@ -84,9 +96,12 @@ fn decorated_slowly(take score: Score, voices: [Voice], style: Style) -> Score {
       notes = score.lines[line].notes
       next = notes.get(index + 1) else continue
       if slot is :pinned(_) or next.span.start != notes[index].span.end { continue }
-      pitches = steps_between(notes[index].pitch, next.pitch, style) else continue
+      runs = usual_lengths.filter_map(
+        length => run_toward(next.pitch, notes[index], length, score.chart, style)
+      )
+      if runs.is_empty() { continue }
       plain = model.cost(score, style) else panic("a hard rule is broken")
-      for run in usual_lengths.filter_map(length => run_from(notes[index], pitches, length)) {
+      for run in runs {
         var trial = copy score
         trial.lines[line].notes = notes[..index] + run + notes[index + 1..]
         if model.cost(trial, style) is some(cost) and cost <= plain {

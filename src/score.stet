@@ -27,6 +27,10 @@ OutOfOrder is Shown {
   }
 }
 
+pub spec fn Note.starts_as(self, other: Note) -> Bool {
+  @pitch == other.pitch and @span.start == other.span.start
+}
+
 // Each note has ended by the time that any later one starts.
 pub spec fn are_in_order(notes: [Note]) -> Bool {
   every j in 0..notes.size {

@@ -136,7 +136,7 @@ fn Beam.cost_with(self, version: Version, pitch: Pitch) -> Cost? {
 fn Beam.blockers(self, pitches: [Pitch]) -> List<Blocker> {
   claim is_worst_first(result)
 
-  // There was nothing to try, since the range has no pitch of the scale or the chord.
+  // There was nothing to try, since the range has no pitch that an open note may take here.
   if pitches.is_empty() { return [Blocker { rule: range_rule, tries: 0 }] }
 
   var counts = Map<Text, Int>()

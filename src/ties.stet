@@ -156,6 +156,9 @@ spec fn is_alike_up_to(index: Size, notes: [Note], before: [Note]) -> Bool {
 spec fn are_tied_from(notes: [Note], before: [Note], voice: Voice) -> Bool {
   are_in_order(notes)
     and sound_alike(notes, before)
+    and (every note in notes {
+      any was in before { note.starts_as(was) }
+    })
     and (not voice.is_kept_in(before) or voice.is_kept_in(notes))
     and (not voice.can_reach(before) or voice.can_reach(notes))
 }
