@@ -1,9 +1,9 @@
 # Notes
 
 ## Open questions
-- The ticket on ties says that two notes in a row with the same pitch come back as one, and doesn't
-  mention pins or hard rules. Rules 1, 2 and 4 outrank it, so a repeat is struck again if either note
-  is pinned, or if the tie would break a hard rule. Should a pin ever be lengthened by a tie?
+- Should an excuse carry on from a strike where its rule didn't apply, as when a suspension begins
+  under a chord, and the other line repeats its note after the chord ends? For now it does, since
+  the repeat would otherwise bring a mark that the held note doesn't get.
 
 ## Rules that must always hold
 1. My melody comes back exactly as I gave it.
@@ -32,7 +32,7 @@
 - A clash or a foreign note stops a version only once no figure fits the notes that are known. A dead
   end doesn't name one that was still waiting for its resolution.
 - An excuse can begin at any of the other line's strikes, and covers the repeats that follow but not
-  those before. It counts even if the rule didn't apply at that strike, as under a chord.
+  those before.
 - A dead end's rules are listed from the one that stopped the most tries. Rules that share a name are
   listed as one.
 - If a range has no pitch that an open note may take, the dead end names the rule "out of range".
@@ -72,13 +72,13 @@
 
 ## Rules about ties
 - Ties are made last. They change no choice of a pitch or a passing note.
-- A pinned note is tied neither to the note before it nor to the one after. The open notes on each
-  side of it are still tied among themselves.
+- A tie never lengthens a pin, so a pinned note is tied neither to the note before it nor to the one
+  after. The open notes on each side of it are still tied among themselves.
 - If making every tie breaks no hard rule, every tie is made. Otherwise a repeat is left only where
   tying it would break one, so part of a run may be tied.
 - Where ties rule each other out, the first to be tried wins: whole runs before their parts, higher
   lines before lower, and later notes before earlier.
-- A soft rule never stops a tie, so ties may raise the penalty.
+- A soft rule never stops a tie.
 
 ## Limits
 - Intervals and chord tones are counted in semitones, whatever their spelling. No rule can tell an

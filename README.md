@@ -53,7 +53,7 @@ List the voices from the highest to the lowest. The melody may stand anywhere am
 
 | Field | Default | |
 |-|-|-|
-| `meter` | 4 beats, no pickup | Decides the accents, and how beats are named. |
+| `meter` | 4 beats, no pickup | Decides the accents, and how beats are named. A pickup is given in ticks, so one beat is `pickup: descant.beat`. |
 | `beam_width` | 100 | How many versions are kept. |
 | `passing_lengths` | 2, 1 and ½ beats | The lengths to try for passing notes. `[]` turns them off. |
 | `chart` | no chords | The chords to write to. |
@@ -149,7 +149,8 @@ C3:4, penalty 3
 Ties are made last, so the pitches, the passing notes and any dead end are the same without them. The
 marks are those of the tied lines, and `mark` never ties anything. The melody and pinned notes are
 never tied. A repeat is also struck again if tying it would break a hard rule, as when a suspension
-would then begin in a clash.
+would then begin in a clash, or be held past the next bar line. A soft rule never stops a tie, so
+ties may raise the penalty.
 
 ## Rules
 A `Style` is a scale to draw notes from, and a list of rules. Each rule forbids a fault, and is hard
@@ -183,6 +184,10 @@ is marked at each strike.
 
 In any style, a figure that is entered by holding, such as a suspension, excuses a clash or a foreign
 note only if the held note ends no later than the first bar line after the moment that's judged.
+
+A passing note has to be unaccented, and to land on a settled note. So two unsettled passing notes in
+a row aren't excused, and nor is one in the middle of a quarter-note triplet, which is held through
+a beat and so counts as accented.
 
 ## Results
 - An **arrangement** has the `score` and its `marks`. Each violation has its rule, beat and notes.
