@@ -55,17 +55,6 @@ proof fn may_hold_is_exact(
       and if excuse.strikes is some(strikes) { has_one_pitch(score, strikes.first, strikes.last) })
 
   settles_exactly(score, settled, excuse.resolution, excuse.landing, ground)
-  if excuse.strikes is some(strikes) { repeats_exactly(score, strikes) }
-}
-
-proof fn repeats_exactly(score: Score, strikes: Strikes) {
-  require score.has(strikes.last)
-  claim strikes.may_repeat(id => score.pitch_of(id))
-    == has_one_pitch(score, strikes.first, strikes.last)
-
-  prove every index, note in score.lines[strikes.last.line].notes {
-    score.pitch_of(NoteId { ..strikes.last, index }) == note.pitch
-  }
 }
 
 proof fn settles_exactly(
