@@ -64,8 +64,8 @@ bar's beats are a multiple of three, they go in threes. The first of each three 
 other beats, and weaker than the bar line and the half bar.
 
 Four voices of 32 notes take about 50 ms. The time grows in step with the length and the beam,
-unless the style allows accented figures such as appoggiaturas and a drone has a note on each side.
-Then 2,000 notes over it take 2 s, and not half of one.
+except over a drone with a note on each side, in a style that lets a note move into an accented clash,
+as an appoggiatura does. Then 2,000 notes take 2 s, and 8,000 take 25 s.
 
 ## Chords
 Give `compose` a chart in its `Options`, or `mark` one in its `Score`. An arrangement keeps its chart,
@@ -114,7 +114,7 @@ a passing note, a neighbor note or a suspension. That takes the place of the rul
 repeated notes, openings and endings, which apply only where there's no chord. So a note that is held
 over a change of chord has few choices, and voices that hold many may need a wider beam.
 
-In A minor, no G natural is written under E major. In any style, where a chord has a major third or
+In A minor, no G natural is struck under E major. In any style, where a chord has a major third or
 the leading note, and the scale lacks that tone, the pitch a semitone below it is never chosen for a
 note that starts under the chord, unless it's a chord tone too. A leap that needs that pitch stays
 unfilled, and an open note that is left with no pitch is stopped by "out of range". You can still pin
@@ -185,9 +185,9 @@ is marked at each strike.
 In any style, a figure that is entered by holding, such as a suspension, excuses a clash or a foreign
 note only if the held note ends no later than the first bar line after the moment that's judged.
 
-A passing note has to be unaccented, and to land on a settled note. So two unsettled passing notes in
-a row aren't excused, and nor is one in the middle of a quarter-note triplet, which is held through
-a beat and so counts as accented.
+In the textbook style, a passing note has to be unaccented, and to land on a settled note. So two
+unsettled passing notes in a row aren't excused. Nor is one in the middle of a quarter-note triplet,
+which is held through a beat and so counts as accented.
 
 ## Results
 - An **arrangement** has the `score` and its `marks`. Each violation has its rule, beat and notes.
@@ -234,7 +234,8 @@ and panics sooner than return one that breaks a hard rule. That check is proved 
 That the search, the decoration and the ties never set it off is only tested.
 
 **Proved of any score that breaks no hard rule:** a hard rule on how two lines open or close holds of
-the first or last two notes that they sound together, whatever pickups and rests they have.
+the first or last two notes that they sound together, whatever pickups and rests they have. That
+is, if the rule is about that pair, and isn't set aside by a chord where those two notes meet.
 
 **Proved of endings:** two lines' close is never marked as that of the outer lines, of adjacent ones
 or of one with the bass, if a line that rules that out is heard at any time while their last notes
