@@ -336,3 +336,61 @@ test "a leap that would need G natural under E major stays unfilled" {
   bass = voice_in("bass", "F3 G#3", "?:4 | ?")
   expect summary(set_in_a_minor("B4:4 | A4", [bass], "E/G#:4 | F")) == "G#3:4 F3 for 8"
 }
+
+test "a suspension that begins under a chord is still excused after the chord ends" {
+  marks = marks_for("C:4 G:1", ["C5:7 B4:1 | C5:4", "C3:4 | G3:1 G3 G3 G3 | C3:4"])
+  expect hard_marks(marks) == [] and marks.penalty() == 63
+}
+
+test "an excuse doesn't reach back to an earlier strike" {
+  marks = marks_for("", ["C5:3 B4:1", "C4:1 G3 G3 G3"])
+  expect hard_marks(marks) == ["bar 1, beat 2: unresolved clash"] and marks.penalty() == 48
+}
+
+test "a suspension may fall on beat 13 of fifteen, which go in threes, but not of sixteen" {
+  fifteen = marks_for("", ["C5:13 B4:2 | C5:15", "C3:12 G3:3 | C3:15"], 15)
+  expect hard_marks(fifteen) == [] and fifteen.penalty() == 25
+  sixteen = marks_for("", ["C5:13 B4:3 | C5:16", "C3:12 G3:4 | C3:16"], 16)
+  expect hard_marks(sixteen) == ["bar 1, beat 13: unresolved clash"] and sixteen.penalty() == 25
+}
+
+test "the pitch under a chord's leading note is ruled out, unless it's a chord tone too" {
+  bass = voice_in("bass", "G3 G3", "?:4")
+  expect set_in_a_minor("D5:4", [bass], "G#dim:4") is :dead_end(stuck)
+    and stuck.is_certain
+    and "{stuck}" == "bar 1, beat 1: bass is stopped by out of range"
+  expect summary(set_in_a_minor("C5:4", [bass], "Abmaj7/G:4")) == "G3:4 for 9"
+}
+
+test "a G that is held into E major is foreign, and one that would start there is ruled out" {
+  expect set_in_a_minor("E5:4", [voice_in("bass", "G3 G3", "?:4")], "C:2 E") is :dead_end(held)
+    and "{held}" == "bar 1, beat 1: bass is stopped by foreign note"
+  expect set_in_a_minor("E5:4", [voice_in("bass", "G3 G3", "?:2 ?")], "C:2 E") is :dead_end(struck)
+    and "{struck}" == "bar 1, beat 3: bass is stopped by out of range"
+    and format_notes(struck.so_far.lines[1].notes) == "G3:2"
+}
+
+test "a tie is made even if it raises the penalty" {
+  bass = voice_in("bass", "C3 C3", "?:2 ?")
+  (tie_repeats, expected, rules) = each(
+    (false, "C3:2 C3 for 15", "weak opening"),
+    (true, "C3:4 for 45", "weak ending, weak opening"),
+  )
+
+  outcome = set_in_c("E4:4", [bass], "r:2 C", tie_repeats)
+  expect summary(outcome) == expected
+  expect outcome is :arranged(Arrangement { marks, .. })
+    and marks.violations.map(found => found.rule).sorted().join(", ") == rules
+}
+
+test "the first of two passing notes in a row isn't excused" {
+  marks = marks_for("C:6", ["E5:6", "G3:1 A3 B3 | C4:3"], 3)
+  expect hard_marks(marks) == ["bar 1, beat 2: foreign note"] and marks.penalty() == 35
+}
+
+test "the middle of a triplet may pass among eighths, but not among quarters" {
+  quarters = marks_for("", ["C5:2/3 D5 E5 C5:2", "C4:4"])
+  expect hard_marks(quarters) == ["bar 1, beat 1 + 2/3: unresolved clash"]
+  eighths = marks_for("", ["C5:1/3 D5 E5 C5:3", "C4:4"])
+  expect hard_marks(eighths) == [] and quarters.penalty() == 3 and eighths.penalty() == 3
+}
