@@ -220,117 +220,3 @@ fn may_move(style: Style, move: Move, before: Pitch?, after: Pitch?) -> Bool {
   (some(a), some(b)) = (before, after) else return true
   style.move(a, b) == move
 }
-
-// Each excuse is for one of the two notes, and none that could matter is missing.
-pub spec fn are_excuses(
-  excuses: [Excuse],
-  score: Score,
-  figures: [Figure],
-  a: NoteId,
-  b: NoteId,
-) -> Bool {
-  require score.has(a) and score.has(b)
-
-  (every excuse in excuses { excuse.is_for(score, a, b) or excuse.is_for(score, b, a) })
-    and has_excuses(excuses, score, figures, a, b, 0)
-    and has_excuses(excuses, score, figures, b, a, 0)
-}
-
-// The same, for one note against the chart.
-pub spec fn are_chart_excuses(excuses: [Excuse], score: Score, id: NoteId, at: Int) -> Bool {
-  require score.has(id)
-
-  (every excuse in excuses {
-    excuse.describes(score, id, at, :chart) and excuse.strikes is none
-  }) and (not has_room(score, id, at) or excuses.size > 0)
-}
-
-// The excuse is from where the note meets one of the strikes that lead up to the other.
-spec fn Excuse.is_for(self, score: Score, note: NoteId, other: NoteId) -> Bool {
-  @strikes is some(strikes)
-    and strikes.last == other
-    and lasts_from(score, note, strikes.first, other)
-    and @describes(score, note, meeting_time(score, note, strikes.first), :line(other.line))
-}
-
-// Take any strike from this index on at which the rhythm suits a figure. There's an excuse with the
-// same timing, from that strike or a later one.
-spec fn has_excuses(
-  excuses: [Excuse],
-  score: Score,
-  figures: [Figure],
-  note: NoteId,
-  other: NoteId,
-  index: Int,
-) -> Bool {
-  every first: NoteId {
-    if first.index >= index and lasts_from(score, note, first, other) {
-      at = meeting_time(score, note, first)
-      timing = timing_at(score, note, at, :line(other.line))
-      if has_room(score, note, at) and is_wanted(timing, figures) {
-        any excuse in excuses {
-          excuse.is_for(score, note, other)
-            and excuse.timing() == timing
-            and excuse.strikes is some(strikes)
-            and strikes.first.index >= first.index
-        }
-      }
-    }
-  }
-}
-
-spec fn timing_at(score: Score, id: NoteId, at: Int, ground: Ground) -> Timing {
-  require score.has(id)
-
-  note = score.note(id)
-  Timing { is_held: note.span.start < at, is_accented: is_accented_at(score, note, at, ground) }
-}
-
-spec fn is_wanted(timing: Timing, figures: [Figure]) -> Bool {
-  any figure in figures {
-    (figure.entry is :held) == timing.is_held and figure.is_accented == timing.is_accented
-  }
-}
-
-// The note leads into another, and either is held into this time and ends soon enough, or has one
-// that leads into it then.
-pub spec fn has_room(score: Score, id: NoteId, at: Int) -> Bool {
-  require score.has(id)
-
-  (notes, span) = (score.lines[id.line].notes, score.note(id).span)
-  (notes.get(id.index + 1) is some(next) and next.span.start == span.end)
-    and (is_held_in_time(score, score.note(id), at)
-      or (span.start == at and notes.get(id.index - 1) is some(source) and source.span.end == at))
-}
-
-pub spec fn Excuse.describes(self, score: Score, note: NoteId, at: Int, ground: Ground) -> Bool {
-  require score.has(note)
-
-  span = score.note(note).span
-  @note == note
-    and score.leads_into(note, @resolution)
-    and is_heard(@landing, score, ground, span.end)
-    and @is_accented == is_accented_at(score, score.note(note), at, ground)
-    and match @approach {
-      :held(heard) => {
-        is_held_in_time(score, score.note(note), at) and is_heard(heard, score, ground, span.start)
-      }
-      :moved(source) => span.start == at and score.leads_into(source, note)
-    }
-}
-
-// This is the one note or chord that a ground is sounding at a time, or nothing if there's none.
-spec fn is_heard(heard: Heard, score: Score, ground: Ground, at: Int) -> Bool {
-  claim if result and heard is :note(id) { ground == :line(id.line) and score.sounds(id, at) }
-
-  match ground {
-    :line(line) => heard is not :chord(_) and every id: NoteId {
-      (heard == :note(id)) == (id.line == line and score.sounds(id, at))
-    }
-    :chart => if chord_over(score.chart, at) is some(chord) {
-      heard == :chord(chord)
-    } else {
-      heard == :nothing
-    }
-  }
-}
