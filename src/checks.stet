@@ -5,16 +5,16 @@ part chord_checks, proofs/checks
 
 import ./chart { Chord }
 import ./excuses {
-  Excuse, are_chart_excuses, are_excuses, chart_excuses_are_exact, excuse_for, excuses_are_exact,
-  excuses_for,
+  ClashExcuse, Excuses, are_excuses, clash_excuses, excuses_are_exact, foreign_excuse,
+  foreign_excuse_is_exact, is_foreign_excuse,
 }
 import ./meaning {
   applies, are_silent, blamed_notes, chord_for, chord_over, is_pair, is_place, is_timed_for,
   is_wrong, heard_at, meets_chord, meeting_time,
 }
 import ./meter { Span, Tick }
-import ./pitch { Interval, Pitch }
-import ./rules { ChordFault, Clashes, Fault, Figure, PairFault, Pairs, Style }
+import ./pitch { Pitch }
+import ./rules { ChordFault, Clashes, Fault, PairFault, Pairs, Style }
 import ./score { NoteId, Score }
 
 // One rule, by its index in the style, and the notes that might break it at one time. Only a clash
@@ -23,7 +23,7 @@ pub data Check {
   rule: Size,
   at: Tick,
   notes: List<NoteId>,
-  excuses: List<Excuse> = [],
+  excuses: Excuses = :nothing,
   chord: Chord? = none,
 }
 
@@ -42,24 +42,24 @@ pub fn Check.verdict(self, style: Style, pitch_of: fn(NoteId) -> Pitch?) -> Verd
   for i, id in @notes { pitches[i] = pitch_of(id) else return :pending }
   if not fault.is_made_by(pitches[..@notes.size], style) { return :kept }
   :between(_, :clash(clashes)) = fault else return :broken
-  @excuses_verdict(clashes.settled, clashes.figures, style, pitch_of)
+  :clash(excuses) = @excuses else return :broken
+  clash_verdict(excuses, clashes, style, pitch_of)
 }
 
-// The verdict on a fault that has been made, and that these figures would excuse.
-fn Check.excuses_verdict(
-  self,
-  settled: [Interval],
-  figures: [Figure],
+// The verdict on two notes that aren't settled.
+fn clash_verdict(
+  excuses: [ClashExcuse],
+  clashes: Clashes,
   style: Style,
   pitch_of: fn(NoteId) -> Pitch?,
 ) -> Verdict {
   var verdict = Verdict.broken
-  for done, excuse in @excuses {
+  for done, excuse in excuses {
     invariant verdict != :kept
     invariant (verdict == :pending)
-      == any earlier in @excuses[..done] { earlier.may_hold(settled, figures, style, pitch_of) }
+      == any earlier in excuses[..done] { earlier.may_hold(clashes, style, pitch_of) }
 
-    if not excuse.may_hold(settled, figures, style, pitch_of) { continue }
+    if not excuse.may_hold(clashes, style, pitch_of) { continue }
     if excuse.is_complete(pitch_of) { return :kept }
     verdict = :pending
   }
@@ -73,9 +73,11 @@ pub spec fn Check.fits(self, score: Score, style: Style) -> Bool {
   is_place(score, rule.forbids, @at, @notes)
     and @chord == chord_for(score, rule.forbids, @at)
     and match rule.forbids {
-      :between(_, :clash(clashes)) =>
-        are_excuses(@excuses, score, clashes.figures, @notes[0], @notes[1])
-      :with_chord(:foreign_note(_)) => are_chart_excuses(@excuses, score, @notes[0], @at)
+      :between(_, :clash(clashes)) => {
+        @excuses is :clash(excuses)
+          and are_excuses(excuses, score, clashes.figures, @notes[0], @notes[1])
+      }
+      :with_chord(:foreign_note(_)) => is_foreign_excuse(@excuses, score, @notes[0], @at)
       else => true
     }
 }
@@ -85,13 +87,15 @@ pub fn Check.is_broken(self, score: Score, style: Style) -> Bool {
     result == is_wrong(score, style, style.rules[@rule].forbids, @at, @notes)
   }
 
-  proof if @fits(score, style) and style.rules[@rule].forbids is :between(_, :clash(clashes)) {
-    excuses_are_exact(@excuses, score, style, clashes, @notes[0], @notes[1])
+  proof if @fits(score, style)
+      and style.rules[@rule].forbids is :between(_, :clash(clashes))
+      and @excuses is :clash(excuses) {
+    excuses_are_exact(excuses, score, style, clashes, @notes[0], @notes[1])
   }
 
   proof if @fits(score, style)
       and style.rules[@rule].forbids is :with_chord(:foreign_note(figures)) {
-    chart_excuses_are_exact(@excuses, score, style, figures, @notes[0], @at)
+    foreign_excuse_is_exact(@excuses, score, style, figures, @notes[0], @at)
   }
 
   verdict = @verdict(style, id => score.pitch_of(id))
@@ -283,7 +287,7 @@ fn add_pair_checks(edit checks: List<Check>, score: Score, style: Style, meeting
     if placed.is_among(pairs) and meeting.notes_for(fault, score) is some(notes) {
       var check = Check { rule: index, at: meeting.at, notes }
       if fault is :clash(clashes) {
-        check.excuses = excuses_for(score, clashes.figures, meeting.upper, meeting.lower)
+        check.excuses = :clash(clash_excuses(score, clashes.figures, meeting.upper, meeting.lower))
       }
 
       checks.push(check)

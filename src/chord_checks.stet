@@ -18,7 +18,9 @@ fn Check.chord_verdict(
 
   if not fault.is_made_by(pitches, style, @chord) { return :kept }
   :with_chord(:foreign_note(figures)) = fault else return :broken
-  @excuses_verdict([], figures, style, pitch_of)
+  :foreign_note(excuse) = @excuses else return :broken
+  if not excuse.may_hold(figures, style, pitch_of) { return :broken }
+  if excuse.is_complete(pitch_of) { :kept } else { :pending }
 }
 
 // Returns the notes that a mark has, if the check is broken.
@@ -52,10 +54,7 @@ fn chord_checks_at(score: Score, style: Style, at: Tick) -> List<Check> {
 
       notes = notes_up_to(last, fault, score, chord, at, heard) else continue
       var check = Check { rule: index, at, notes, chord }
-      if fault is :foreign_note(_) and excuse_for(score, last, at, :chart) is some(excuse) {
-        check.excuses = [excuse]
-      }
-
+      if fault is :foreign_note(_) { check.excuses = foreign_excuse(score, last, at) }
       checks.push(check)
     }
   }

@@ -5,7 +5,7 @@ import ./chart { Chart, Chord, Tone }
 import ./meter { Tick }
 import ./pitch { Interval, Pitch, Scale }
 import ./rules {
-  ChordFault, Clashes, Fault, Figure, Ground, LineFault, Move, PairFault, Pairs, Rule, Style,
+  ChordFault, Clashes, Fault, Figure, LineFault, Move, PairFault, Pairs, Rule, Style,
 }
 import ./score { Note, NoteId, Score }
 
@@ -270,7 +270,7 @@ pub spec fn is_wrong(score: Score, style: Style, fault: Fault, at: Int, notes: [
         and not is_excused(score, style, clashes, notes[1], notes[0])
     }
     :with_chord(:foreign_note(figures)) =>
-      not makes_figure(score, style, [], figures, notes[0], at, :chart)
+      not makes_figure(score, style, figures, notes[0], at, :chart)
     else => true
   }
 }
@@ -375,8 +375,11 @@ pub spec fn is_move(style: Style, move: Move, rise: Int) -> Bool {
   }
 }
 
-pub spec fn has_ground(score: Score, ground: Ground) -> Bool {
-  if ground is :line(line) { line < score.lines.size }
+// What a figure is heard against. A line has its index, and the intervals that are settled with it.
+pub type Ground = line(Size, List<Interval>) | chart
+
+spec fn has_ground(score: Score, ground: Ground) -> Bool {
+  if ground is :line(line, _) { line < score.lines.size }
 }
 
 // The note makes a figure where it meets the other, or did so against an earlier note whose pitch
@@ -390,19 +393,21 @@ pub spec fn is_excused(
 ) -> Bool {
   require score.has(id) and score.has(other)
 
-  any first: NoteId {
-    lasts_from(score, id, first, other)
-      and has_one_pitch(score, first, other)
-      and makes_figure(
-        score,
-        style,
-        clashes.settled,
-        clashes.figures,
-        id,
-        meeting_time(score, id, first),
-        :line(other.line),
-      )
-  }
+  any first: NoteId { is_excused_from(score, style, clashes, id, first, other) }
+}
+
+// The note makes a figure against `first`, whose pitch is struck again all the way up to `last`.
+pub spec fn is_excused_from(
+  score: Score,
+  style: Style,
+  clashes: Clashes,
+  id: NoteId,
+  first: NoteId,
+  last: NoteId,
+) -> Bool {
+  if not (lasts_from(score, id, first, last) and has_one_pitch(score, first, last)) { return false }
+  (at, ground) = (meeting_time(score, id, first), Ground.line(last.line, clashes.settled))
+  makes_figure(score, style, clashes.figures, id, at, ground)
 }
 
 // The note meets `first`, from which the other line goes on to `last` with no rest.
@@ -414,19 +419,17 @@ pub spec fn lasts_from(score: Score, id: NoteId, first: NoteId, last: NoteId) ->
     and every i in first.index..last.index { notes[i].span.end == notes[i + 1].span.start }
 }
 
-pub spec fn has_one_pitch(score: Score, first: NoteId, last: NoteId) -> Bool {
+spec fn has_one_pitch(score: Score, first: NoteId, last: NoteId) -> Bool {
   require score.has(last)
 
   notes = score.lines[last.line].notes
   every i in first.index..last.index { notes[i].pitch == notes[last.index].pitch }
 }
 
-// The note, which is at odds with its ground at this time, makes one of the figures. The settled
-// intervals only matter against a line.
+// The note, which is at odds with its ground at this time, makes one of the figures.
 pub spec fn makes_figure(
   score: Score,
   style: Style,
-  settled: [Interval],
   figures: [Figure],
   id: NoteId,
   at: Int,
@@ -437,12 +440,12 @@ pub spec fn makes_figure(
   (notes, note) = (score.lines[id.line].notes, score.note(id))
   next = notes.get(id.index + 1) else return false
   next.span.start == note.span.end
-    and starts_settled(score, settled, next, ground)
+    and starts_settled(score, next, ground)
     and any figure in figures {
       figure.is_accented == is_accented_at(score, note, at, ground)
         and is_move(style, figure.exit, next.pitch - note.pitch)
         and match figure.entry {
-          :held => is_held_in_time(score, note, at) and starts_settled(score, settled, note, ground)
+          :held => is_held_in_time(score, note, at) and starts_settled(score, note, ground)
           :moved(move) => {
             note.span.start == at
               and notes.get(id.index - 1) is some(source)
@@ -458,13 +461,15 @@ pub spec fn is_held_in_time(score: Score, note: Note, at: Int) -> Bool {
   note.span.start < at and not score.meter.has_bar_line_between(at, note.span.end)
 }
 
-// A note's clash at this time is accented. Syncopation counts only if the note starts with the
-// clash, or else any long note would make a suspension of whatever is played against it.
+// A note's clash at this time is accented. Against the chart, it always is where a chord begins.
 pub spec fn is_accented_at(score: Score, note: Note, at: Int, ground: Ground) -> Bool {
-  if ground is :chart and chord_over(score.chart, at) is some(chord) and chord.span.start == at {
-    return true
-  }
+  (ground is :chart and chord_over(score.chart, at) is some(chord) and chord.span.start == at)
+    or falls_on_accent(score, note, at)
+}
 
+// The meter accents a note's clash at this time. Syncopation counts only if the note starts with
+// the clash, or else any long note would make a suspension of whatever is played against it.
+pub spec fn falls_on_accent(score: Score, note: Note, at: Int) -> Bool {
   if note.span.start < at {
     score.meter.is_strong(at, note.span.end)
   } else {
@@ -473,11 +478,11 @@ pub spec fn is_accented_at(score: Score, note: Note, at: Int, ground: Ground) ->
 }
 
 // The note is settled against whatever its ground is sounding when it starts.
-pub spec fn starts_settled(score: Score, settled: [Interval], note: Note, ground: Ground) -> Bool {
+pub spec fn starts_settled(score: Score, note: Note, ground: Ground) -> Bool {
   require has_ground(score, ground)
 
   match ground {
-    :line(other) => every heard in score.lines[other].notes {
+    :line(other, settled) => every heard in score.lines[other].notes {
       if heard.span.start <= note.span.start < heard.span.end {
         is_among(settled, note.pitch - heard.pitch)
       }

@@ -70,7 +70,7 @@ fn steps_in_order(voices: [Voice]) -> List<Step> {
 fn Plan.schedule(edit self, index: Size, style: Style) {
   check = @checks[index]
   due = @due_step(check, style)
-  read_steps = @open_steps(check.notes + check.excuses.flat_map(excuse => excuse.notes()))
+  read_steps = @open_steps(check.notes + check.excuses.notes())
   last_due = max(due, read_steps.last() else due)
 
   @steps[due].checks.push(index)

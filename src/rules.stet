@@ -171,9 +171,6 @@ pub data Figure { entry: Entry, exit: Move, is_accented: Bool }
 // under no chord, or is a tone of the one it starts under.
 pub type Entry = held | moved(Move)
 
-// What a figure is heard against: the line at this index, or the chart.
-pub type Ground = line(Size) | chart
-
 // How a line gets from one note to the next.
 pub type Move = repeat | step_up | step_down | leap_up | leap_down
 

@@ -5,7 +5,7 @@ part of excuses
 
 // Each excuse is for one of the two notes, and none that could matter is missing.
 pub spec fn are_excuses(
-  excuses: [Excuse],
+  excuses: [ClashExcuse],
   score: Score,
   figures: [Figure],
   a: NoteId,
@@ -19,26 +19,72 @@ pub spec fn are_excuses(
 }
 
 // The same, for one note against the chart.
-pub spec fn are_chart_excuses(excuses: [Excuse], score: Score, id: NoteId, at: Int) -> Bool {
-  require score.has(id)
+pub spec fn is_foreign_excuse(excuses: Excuses, score: Score, note: NoteId, at: Int) -> Bool {
+  require score.has(note)
 
-  (every excuse in excuses {
-    excuse.describes(score, id, at, :chart) and excuse.strikes is none
-  }) and (not has_room(score, id, at) or excuses.size > 0)
+  if excuses is :foreign_note(excuse) {
+    excuse.is_for(score, note, at)
+  } else {
+    not has_room(score, note, at)
+  }
 }
 
 // The excuse is from where the note meets one of the strikes that lead up to the other.
-spec fn Excuse.is_for(self, score: Score, note: NoteId, other: NoteId) -> Bool {
-  @strikes is some(strikes)
-    and strikes.last == other
-    and lasts_from(score, note, strikes.first, other)
-    and @describes(score, note, meeting_time(score, note, strikes.first), :line(other.line))
+spec fn ClashExcuse.is_for(self, score: Score, note: NoteId, other: NoteId) -> Bool {
+  if not (@strikes.last == other and lasts_from(score, note, @strikes.first, other)) {
+    return false
+  }
+
+  at = meeting_time(score, note, @strikes.first)
+  @shape.describes(score, note, at)
+    and @shape.is_accented == falls_on_accent(score, score.note(note), at)
+    and @hears_the_other_line(score)
+}
+
+spec fn ClashExcuse.hears_the_other_line(self, score: Score) -> Bool {
+  require score.has(@shape.note)
+
+  (span, line) = (score.note(@shape.note).span, @strikes.last.line)
+  is_heard(@landing, score, line, span.end) and match @shape.approach {
+    :held => is_heard(@preparation, score, line, span.start)
+    :moved(_) => @preparation is none
+  }
+}
+
+// This is the one note that a line is sounding at a time, or none if it rests.
+spec fn is_heard(heard: NoteId?, score: Score, line: Int, at: Int) -> Bool {
+  claim if result and heard is some(id) { id.line == line and score.sounds(id, at) }
+
+  every id: NoteId { (heard == id) == (id.line == line and score.sounds(id, at)) }
+}
+
+spec fn ForeignExcuse.is_for(self, score: Score, id: NoteId, at: Int) -> Bool {
+  require score.has(id)
+
+  note = score.note(id)
+  @shape.describes(score, id, at)
+    and @shape.is_accented == is_accented_at(score, note, at, :chart)
+    and @landing == chord_over(score.chart, note.span.end)
+    and match @shape.approach {
+      :held => @preparation == chord_over(score.chart, note.span.start)
+      :moved(_) => @preparation is none
+    }
+}
+
+// The shape has the note and its neighbors, as it's judged at this time.
+spec fn Shape.describes(self, score: Score, note: NoteId, at: Int) -> Bool {
+  require score.has(note)
+
+  @note == note and score.leads_into(note, @resolution) and match @approach {
+    :held => is_held_in_time(score, score.note(note), at)
+    :moved(source) => score.note(note).span.start == at and score.leads_into(source, note)
+  }
 }
 
 // Take any strike from this index on at which the rhythm suits a figure. There's an excuse with the
 // same timing, from that strike or a later one.
 spec fn has_excuses(
-  excuses: [Excuse],
+  excuses: [ClashExcuse],
   score: Score,
   figures: [Figure],
   note: NoteId,
@@ -48,24 +94,23 @@ spec fn has_excuses(
   every first: NoteId {
     if first.index >= index and lasts_from(score, note, first, other) {
       at = meeting_time(score, note, first)
-      timing = timing_at(score, note, at, :line(other.line))
+      timing = timing_at(score, note, at)
       if has_room(score, note, at) and is_wanted(timing, figures) {
         any excuse in excuses {
           excuse.is_for(score, note, other)
-            and excuse.timing() == timing
-            and excuse.strikes is some(strikes)
-            and strikes.first.index >= first.index
+            and excuse.shape.timing() == timing
+            and excuse.strikes.first.index >= first.index
         }
       }
     }
   }
 }
 
-spec fn timing_at(score: Score, id: NoteId, at: Int, ground: Ground) -> Timing {
+spec fn timing_at(score: Score, id: NoteId, at: Int) -> Timing {
   require score.has(id)
 
   note = score.note(id)
-  Timing { is_held: note.span.start < at, is_accented: is_accented_at(score, note, at, ground) }
+  Timing { is_held: note.span.start < at, is_accented: falls_on_accent(score, note, at) }
 }
 
 spec fn is_wanted(timing: Timing, figures: [Figure]) -> Bool {
@@ -76,7 +121,7 @@ spec fn is_wanted(timing: Timing, figures: [Figure]) -> Bool {
 
 // The note leads into another, and either is held into this time and ends soon enough, or has one
 // that leads into it then.
-pub spec fn has_room(score: Score, id: NoteId, at: Int) -> Bool {
+spec fn has_room(score: Score, id: NoteId, at: Int) -> Bool {
   require score.has(id)
 
   (notes, span) = (score.lines[id.line].notes, score.note(id).span)
@@ -85,40 +130,8 @@ pub spec fn has_room(score: Score, id: NoteId, at: Int) -> Bool {
       or (span.start == at and notes.get(id.index - 1) is some(source) and source.span.end == at))
 }
 
-pub spec fn Excuse.describes(self, score: Score, note: NoteId, at: Int, ground: Ground) -> Bool {
-  require score.has(note)
-
-  span = score.note(note).span
-  @note == note
-    and score.leads_into(note, @resolution)
-    and is_heard(@landing, score, ground, span.end)
-    and @is_accented == is_accented_at(score, score.note(note), at, ground)
-    and match @approach {
-      :held(heard) => {
-        is_held_in_time(score, score.note(note), at) and is_heard(heard, score, ground, span.start)
-      }
-      :moved(source) => span.start == at and score.leads_into(source, note)
-    }
-}
-
-// This is the one note or chord that a ground is sounding at a time, or nothing if there's none.
-spec fn is_heard(heard: Heard, score: Score, ground: Ground, at: Int) -> Bool {
-  claim if result and heard is :note(id) { ground == :line(id.line) and score.sounds(id, at) }
-
-  match ground {
-    :line(line) => heard is not :chord(_) and every id: NoteId {
-      (heard == :note(id)) == (id.line == line and score.sounds(id, at))
-    }
-    :chart => if chord_over(score.chart, at) is some(chord) {
-      heard == :chord(chord)
-    } else {
-      heard == :nothing
-    }
-  }
-}
-
 pub proof fn excuses_are_exact(
-  excuses: [Excuse],
+  excuses: [ClashExcuse],
   score: Score,
   style: Style,
   clashes: Clashes,
@@ -127,68 +140,80 @@ pub proof fn excuses_are_exact(
 ) {
   require score.has(a) and score.has(b) and are_excuses(excuses, score, clashes.figures, a, b)
   claim every excuse in excuses { excuse.is_complete(id => score.pitch_of(id)) }
-  claim (any excuse in excuses {
-    excuse.may_hold(clashes.settled, clashes.figures, style, id => score.pitch_of(id))
-  }) == (is_excused(score, style, clashes, a, b) or is_excused(score, style, clashes, b, a))
+  claim (any excuse in excuses { excuse.may_hold(clashes, style, id => score.pitch_of(id)) })
+    == (is_excused(score, style, clashes, a, b) or is_excused(score, style, clashes, b, a))
+
+  own_excuses_are_exact(excuses, score, style, clashes, a, b)
+  own_excuses_are_exact(excuses, score, style, clashes, b, a)
 }
 
-pub proof fn chart_excuses_are_exact(
-  excuses: [Excuse],
+pub proof fn foreign_excuse_is_exact(
+  excuses: Excuses,
   score: Score,
   style: Style,
   figures: [Figure],
   note: NoteId,
   at: Int,
 ) {
-  require score.has(note) and are_chart_excuses(excuses, score, note, at)
-  claim every excuse in excuses { excuse.is_complete(id => score.pitch_of(id)) }
-  claim (any excuse in excuses {
-    excuse.may_hold([], figures, style, id => score.pitch_of(id))
-  }) == makes_figure(score, style, [], figures, note, at, :chart)
+  require score.has(note) and is_foreign_excuse(excuses, score, note, at)
+  claim if excuses is :foreign_note(excuse) { excuse.is_complete(id => score.pitch_of(id)) }
+  claim (excuses is :foreign_note(excuse)
+      and excuse.may_hold(figures, style, id => score.pitch_of(id)))
+    == makes_figure(score, style, figures, note, at, :chart)
+}
+
+// The same, for the excuses of one of a clash's two notes.
+proof fn own_excuses_are_exact(
+  excuses: [ClashExcuse],
+  score: Score,
+  style: Style,
+  clashes: Clashes,
+  note: NoteId,
+  other: NoteId,
+) {
+  require score.has(note) and score.has(other)
+  require has_excuses(excuses, score, clashes.figures, note, other, 0)
+  claim is_excused(score, style, clashes, note, other) == any excuse in excuses {
+    excuse.is_for(score, note, other) and excuse.may_hold(clashes, style, id => score.pitch_of(id))
+  }
+
+  prove every excuse in excuses {
+    if excuse.is_for(score, note, other) {
+      excuse.may_hold(clashes, style, id => score.pitch_of(id))
+        == is_excused_from(score, style, clashes, note, excuse.strikes.first, other)
+    }
+  } by {
+    may_hold_is_exact(excuse, score, style, clashes, note, other)
+  }
 }
 
 proof fn may_hold_is_exact(
-  excuse: Excuse,
+  excuse: ClashExcuse,
   score: Score,
   style: Style,
-  settled: [Interval],
-  figures: [Figure],
+  clashes: Clashes,
   note: NoteId,
-  at: Int,
-  ground: Ground,
+  other: NoteId,
 ) {
-  about excuse.describes(score, note, at, ground),
-    makes_figure(score, style, settled, figures, note, at, ground)
+  require excuse.is_for(score, note, other)
+  claim excuse.may_hold(clashes, style, id => score.pitch_of(id))
+    == is_excused_from(score, style, clashes, note, excuse.strikes.first, other)
 
-  require score.has(note)
-    and has_ground(score, ground)
-    and excuse.describes(score, note, at, ground)
-    and if excuse.strikes is some(strikes) { score.has(strikes.last) }
-
-  claim excuse.may_hold(settled, figures, style, id => score.pitch_of(id))
-    == (makes_figure(score, style, settled, figures, note, at, ground)
-      and if excuse.strikes is some(strikes) { has_one_pitch(score, strikes.first, strikes.last) })
-
-  settles_exactly(score, settled, excuse.resolution, excuse.landing, ground)
+  settles_exactly(score, clashes, excuse.shape.resolution, excuse.landing, other.line)
+  if excuse.shape.approach is :held {
+    settles_exactly(score, clashes, note, excuse.preparation, other.line)
+  }
 }
 
-proof fn settles_exactly(
-  score: Score,
-  settled: [Interval],
-  note: NoteId,
-  heard: Heard,
-  ground: Ground,
-) {
-  require score.has(note) and has_ground(score, ground)
-  require is_heard(heard, score, ground, score.note(note).span.start)
-  claim may_settle(settled, note, heard, id => score.pitch_of(id))
-    == starts_settled(score, settled, score.note(note), ground)
+proof fn settles_exactly(score: Score, clashes: Clashes, note: NoteId, heard: NoteId?, line: Size) {
+  require score.has(note) and line < score.lines.size
+  require is_heard(heard, score, line, score.note(note).span.start)
+  claim may_settle(clashes, note, heard, id => score.pitch_of(id))
+    == starts_settled(score, score.note(note), :line(line, clashes.settled))
 
   at = score.note(note).span.start
-  if ground is :line(line) {
-    prove every index, sounding in score.lines[line].notes {
-      score.sounds(NoteId { line, index }, at) == (sounding.span.start <= at < sounding.span.end)
-        and (heard == :note(NoteId { line, index })) == score.sounds(NoteId { line, index }, at)
-    }
+  prove every index, sounding in score.lines[line].notes {
+    score.sounds(NoteId { line, index }, at) == (sounding.span.start <= at < sounding.span.end)
+      and (heard == NoteId { line, index }) == score.sounds(NoteId { line, index }, at)
   }
 }
