@@ -42,7 +42,10 @@ pub fn clash_excuses(score: Score, figures: [Figure], a: NoteId, b: NoteId) -> L
 }
 
 // Returns a note's excuses from where it meets the other, and from the earlier strikes of that
-// line.
+// line, latest first. A long note may meet thousands of strikes, so the earlier ones are pruned:
+// - `suits` drops an excuse that can never hold, since no figure has its timing.
+// - `adds_to` drops one that a later excuse makes needless, so no two have the same timing.
+// - `earliest_figure` ends the walk back once no strike that is left could give one that suits.
 fn excuses_against(
   score: Score,
   figures: [Figure],
@@ -79,8 +82,9 @@ fn excuses_against(
   }
 }
 
-// Returns a time before which a note makes none of the figures. It spares each clash over a drone
-// from being traced back to the drone's start.
+// Returns a time before which a note makes none of the figures. It can be held into one only from
+// its last bar line on, and can move into one only at its start. So unless it suits a figure there,
+// a drone is traced back for just a bar.
 fn earliest_figure(score: Score, figures: [Figure], note: NoteId) -> Int {
   span = score.note(note).span
   last_bar = score.meter.bar_line_before(span.end)
@@ -89,7 +93,8 @@ fn earliest_figure(score: Score, figures: [Figure], note: NoteId) -> Int {
   if may_move_in { span.start } else { last_bar }
 }
 
-// An excuse from an earlier strike is of no use if a later one has the same entry and accent.
+// Two excuses with the same timing differ only in their strikes. The later has fewer that must keep
+// one pitch, so it holds whenever the earlier does.
 fn Shape.adds_to(self, later: [ClashExcuse], figures: [Figure]) -> Bool {
   @suits(figures) and not later.any(excuse => excuse.shape.timing() == @timing())
 }
