@@ -149,41 +149,8 @@ pub fn all_checks(score: Score, style: Style) -> List<Check> {
   checks
 }
 
-// Returns every check that might change if a line's note over this span were split into several,
-// with its first pitch kept, or had just been tied from several.
-pub fn checks_around(score: Score, style: Style, line: Size, span: Span) -> List<Check> {
-  var first = span.start, last = span.end
-
-  // A note that ends during the span may resolve an earlier clash against it.
-  for id in score.chord_at(span.start) {
-    other = score.note(id).span
-    if other.end < span.end { first = min(first, other.start) }
-  }
-
-  // One that starts during it may prepare a later clash. This also takes in the line's own next
-  // note, at whose end a leap is recovered.
-  var held_until = span.end
-  for id in score.chord_at(span.end) {
-    other = score.note(id).span
-    if other.start > span.start { last = max(last, other.end) }
-    if other.start < span.end { held_until = max(held_until, other.end) }
-  }
-
-  // One that is held past it may stay excused for as long as the line strikes one pitch.
-  if score.sounding(line, span.end) is some(next) {
-    notes = score.lines[line].notes[next.index..]
-    for note in notes {
-      if note.span.start >= held_until or note.pitch != notes[0].pitch { break }
-      last = max(last, note.span.start)
-    }
-  }
-
-  var checks = score.onsets(first, last).flat_map(at => checks_at(score, style, at))
-  checks.retain(check => check.notes.any(id => id.line == line))
-  checks
-}
-
-fn checks_at(score: Score, style: Style, at: Tick) -> List<Check> {
+// Returns the checks whose marks would have this time.
+pub fn checks_at(score: Score, style: Style, at: Tick) -> List<Check> {
   claim if score.is_in_order() { lists_places_at([at], result, score, style) }
 
   var checks = chord_checks_at(score, style, at) + note_checks_at(score, style, at)

@@ -1,7 +1,7 @@
 // Fills leaps with passing notes, which take their time from the end of the note before the leap.
 
+import ./around { penalty_around }
 import ./chart { Chart }
-import ./checks { checks_around }
 import ./meter { Length, Span }
 import ./pitch { Pitch, Scale, distance }
 import ./rules { Style }
@@ -141,19 +141,6 @@ fn run_from(note: Note, pitches: [Pitch], length: Length) -> List<Note>? {
   }
 
   run
-}
-
-// Returns the part of the penalty that a span of a line has a say in, or none if a hard rule is
-// broken there.
-pub fn penalty_around(score: Score, style: Style, line: Size, span: Span) -> Int? {
-  var total = 0
-  for check in checks_around(score, style, line, span) {
-    if not check.is_broken(score, style) { continue }
-    :soft(penalty) = style.rules[check.rule].severity else return none
-    total += penalty
-  }
-
-  total
 }
 
 // Any note that the chart rules out was there before, though perhaps with another length.

@@ -1,6 +1,7 @@
 // Ties a voice's repeated notes, wherever that changes no pin and breaks no hard rule.
 
-import ./decorate { differs_only_in, penalty_around }
+import ./around { breaks_hard_rule_around }
+import ./decorate { differs_only_in }
 import ./marking { mark_ordered }
 import ./meter { Span, Tick }
 import ./rules { Style }
@@ -86,7 +87,7 @@ fn tie_within(edit score: Score, line: Size, voice: Voice, first: Size, last: Si
   if first == last { return }
   run = copy score.lines[line].notes[first..last + 1]
   join(edit score.lines[line].notes, voice, first, last)
-  if penalty_around(score, style, line, score.lines[line].notes[first].span) is not none { return }
+  if not breaks_hard_rule_around(score, style, line, score.lines[line].notes[first].span) { return }
 
   score.lines[line].notes.replace_range(first, first + 1, run)
   if last - first == 1 { return }
