@@ -14,7 +14,7 @@ pub fn decorate(edit score: Score, line: Size, voice: Voice, style: Style, lengt
   proved require voice.is_outlined_by(score.lines[line].notes)
   proved require voice.can_reach(score.lines[line].notes)
   proved require are_in_order(score.lines[line].notes)
-  claim differs_only_in(line, score, old score) and are_in_order(score.lines[line].notes)
+  claim score.differs_only_in(line, old score) and are_in_order(score.lines[line].notes)
   claim voice.is_kept_in(score.lines[line].notes) and voice.can_reach(score.lines[line].notes)
   claim adds_none_ruled_out(
     score.lines[line].notes,
@@ -40,7 +40,7 @@ pub fn decorate(edit score: Score, line: Size, voice: Voice, style: Style, lengt
 fn fill_leap(edit score: Score, id: NoteId, style: Style, lengths: [Length]) {
   proved require id.line < score.lines.size and id.index < score.lines[id.line].notes.size
   proved require are_in_order(score.lines[id.line].notes)
-  claim differs_only_in(id.line, score, old score) and are_in_order(score.lines[id.line].notes)
+  claim score.differs_only_in(id.line, old score) and are_in_order(score.lines[id.line].notes)
   claim is_filled_at(id.index, score.lines[id.line].notes, (old score).lines[id.line].notes)
   claim adds_none_ruled_out(
     score.lines[id.line].notes,
@@ -150,20 +150,6 @@ pub spec fn adds_none_ruled_out(notes: [Note], before: [Note], chart: Chart, sca
       any was in before { note.starts_as(was) }
     }
   }
-}
-
-// Nothing has changed but the notes of one line.
-pub spec fn differs_only_in(line: Size, score: Score, before: Score) -> Bool {
-  score.meter == before.meter
-    and score.chart == before.chart
-    and score.lines.size == before.lines.size
-    and every index, now in score.lines {
-      was = before.lines[index]
-      now.name == was.name
-        and now.range == was.range
-        and now.is_melody == was.is_melody
-        and (index == line or now.notes == was.notes)
-    }
 }
 
 // Only the note at the index was replaced, and the line goes no higher or lower than it did.

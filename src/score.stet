@@ -259,3 +259,20 @@ pub spec fn Score.is_chord(self, chord: [NoteId], at: Int) -> Bool {
       every i in 0..j { chord[i].line < chord[j].line }
     }
 }
+
+// Nothing has changed but the lines' notes.
+pub spec fn Score.differs_only_in_notes(self, before: Score) -> Bool {
+  @meter == before.meter
+    and @chart == before.chart
+    and @lines.size == before.lines.size
+    and every index, now in @lines {
+      was = before.lines[index]
+      now.name == was.name and now.range == was.range and now.is_melody == was.is_melody
+    }
+}
+
+// Nothing has changed but the notes of one line.
+pub spec fn Score.differs_only_in(self, line: Size, before: Score) -> Bool {
+  @differs_only_in_notes(before)
+    and every index, now in @lines { index == line or now.notes == before.lines[index].notes }
+}

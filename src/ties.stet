@@ -1,7 +1,6 @@
 // Ties a voice's repeated notes, wherever that changes no pin and breaks no hard rule.
 
 import ./around { breaks_hard_rule_around }
-import ./decorate { differs_only_in }
 import ./marking { mark_ordered }
 import ./meter { Span, Tick }
 import ./rules { Style }
@@ -80,7 +79,7 @@ fn tie_within(edit score: Score, line: Size, voice: Voice, first: Size, last: Si
   spec before = (old score).lines[line].notes
   proved require line < score.lines.size and are_in_order(score.lines[line].notes)
   proved require is_run_of(score.lines[line].notes, voice, first, last)
-  claim differs_only_in(line, score, old score)
+  claim score.differs_only_in(line, old score)
   claim are_tied_from(score.lines[line].notes, before, voice)
   claim is_alike_up_to(first, score.lines[line].notes, before)
 
@@ -166,14 +165,10 @@ spec fn are_tied_from(notes: [Note], before: [Note], voice: Voice) -> Bool {
 
 // Only the notes have changed, and they keep their sound, their pins and their ranges.
 pub spec fn is_tied_from(score: Score, before: Score, voices: [Voice]) -> Bool {
-  score.meter == before.meter
-    and score.chart == before.chart
+  score.differs_only_in_notes(before)
     and score.lines.size == voices.size
-    and before.lines.size == voices.size
     and every line, voice in voices {
-      (now, was) = (score.lines[line], before.lines[line])
-      (now.name, now.range, now.is_melody) == (was.name, was.range, was.is_melody)
-        and are_tied_from(now.notes, was.notes, voice)
+      are_tied_from(score.lines[line].notes, before.lines[line].notes, voice)
     }
 }
 
