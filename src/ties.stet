@@ -4,7 +4,7 @@ import ./around { breaks_hard_rule_around }
 import ./marking { mark_ordered }
 import ./meter { Span, Tick }
 import ./rules { Style }
-import ./score { Note, Score, are_in_order }
+import ./score { Note, NoteId, Score, are_in_order }
 import ./voice { Voice }
 
 // The score has a line for each voice, and breaks no hard rule.
@@ -19,15 +19,7 @@ pub fn tie_repeats(edit score: Score, voices: [Voice], style: Style) {
     invariant is_tied_from(score, old score, voices)
 
     count = score.lines.sum(line => line.notes.size)
-    for line, voice in voices {
-      var end = score.lines[line].notes.size
-      while end > 0 {
-        first = start_of_run(score.lines[line].notes, voice, end - 1)
-        tie_within(edit score, line, voice, first, end - 1, style)
-        end = first
-      }
-    }
-
+    for line, voice in voices { tie_within_runs(edit score, line, voice, style) }
     if score.lines.sum(line => line.notes.size) == count { return }
   }
 }
@@ -38,36 +30,66 @@ fn with_whole_runs_tied(score: Score, voices: [Voice], style: Style) -> Score {
   proved require score.lines.size == voices.size and score.is_in_order()
   claim is_tied_from(result, score, voices)
 
-  // The runs to leave as they are, by line and start.
-  var spared = Set<(Size, Tick)>()
+  var spared = Set<Onset>()
   loop {
     var tied = copy score
     for line, voice in voices {
       invariant is_tied_from(tied, score, voices)
 
-      var end = tied.lines[line].notes.size
-      while end > 0 {
-        first = start_of_run(tied.lines[line].notes, voice, end - 1)
-        if not spared.has((line, tied.lines[line].notes[first].span.start)) {
-          join(edit tied.lines[line].notes, voice, first, end - 1)
-        }
-
-        end = first
-      }
+      join_runs(edit tied.lines[line].notes, line, voice, spared)
     }
 
     breaches = mark_ordered(tied, style).violations.filter(mark => mark.severity is :hard)
     if breaches.is_empty() { return tied }
-    var blamed = breaches.flat_map(mark => mark.notes)
+    spared.extend(next_to_spare(breaches.flat_map(mark => mark.notes), tied, spared))
+  }
+}
 
-    // If none of those notes was tied, a tie before one of them took away the strike that excused
-    // its clash.
-    while blamed.all(id => spared.has((id.line, tied.note(id).span.start))) {
-      blamed = blamed.filter_map(id => tied.struck_before(id))
-      if blamed.is_empty() { panic("the lines break a hard rule before ties") }
+// Where a note or a run starts. Unlike its index, that stays the same whatever else is tied.
+data Onset { line: Size, at: Tick }
+
+fn onset_of(id: NoteId, score: Score) -> Onset {
+  Onset { line: id.line, at: score.note(id).span.start }
+}
+
+// Joins each run of a line that isn't spared, whatever rules that breaks.
+fn join_runs(edit notes: List<Note>, line: Size, voice: Voice, spared: Set<Onset>) {
+  proved require are_in_order(notes)
+  claim are_tied_from(notes, old notes, voice)
+
+  runs = runs_in(notes, voice)
+  for done, run in runs {
+    invariant are_runs_of(notes, voice, runs[done..])
+
+    if not spared.has(Onset { line, at: notes[run.first].span.start }) {
+      join(edit notes, voice, run.first, run.last)
     }
+  }
+}
 
-    spared.extend(blamed.map(id => (id.line, tied.note(id).span.start)))
+// Returns what to leave untied, given the notes that break hard rules. That is those notes, unless
+// they're all spared already. Then a tie before one of them took away the strike that excused its
+// clash, so the blame moves back through the earlier strikes of their pitches.
+fn next_to_spare(take blamed: List<NoteId>, tied: Score, spared: Set<Onset>) -> List<Onset> {
+  while blamed.all(id => spared.has(onset_of(id, tied))) {
+    blamed = blamed.filter_map(id => tied.struck_before(id))
+    if blamed.is_empty() { panic("the lines break a hard rule before ties") }
+  }
+
+  blamed.map(id => onset_of(id, tied))
+}
+
+// Ties as much of each run in a line as the hard rules allow.
+fn tie_within_runs(edit score: Score, line: Size, voice: Voice, style: Style) {
+  proved require line < score.lines.size and are_in_order(score.lines[line].notes)
+  claim score.differs_only_in(line, old score)
+  claim are_tied_from(score.lines[line].notes, (old score).lines[line].notes, voice)
+
+  runs = runs_in(score.lines[line].notes, voice)
+  for done, run in runs {
+    invariant are_runs_of(score.lines[line].notes, voice, runs[done..])
+
+    tie_within(edit score, line, voice, run.first, run.last, style)
   }
 }
 
@@ -95,6 +117,24 @@ fn tie_within(edit score: Score, line: Size, voice: Voice, first: Size, last: Si
   middle = first + (last - first) / 2
   tie_within(edit score, line, voice, middle, last, style)
   tie_within(edit score, line, voice, first, middle, style)
+}
+
+// Repeats that could be tied into one note, by the indexes of the first and the last.
+data Run { first: Size, last: Size }
+
+// Returns a line's whole runs. The latest comes first, so that tying each in turn keeps the rest at
+// their indexes.
+fn runs_in(notes: [Note], voice: Voice) -> List<Run> {
+  claim are_runs_of(notes, voice, result)
+
+  var runs = List<Run>(), end = notes.size
+  while end > 0 {
+    run = Run { first: start_of_run(notes, voice, end - 1), last: end - 1 }
+    if run.first < run.last { runs.push(run) }
+    end = run.first
+  }
+
+  runs
 }
 
 // Returns the index of the earliest note that could be held to the end of the one at `last`.
@@ -134,6 +174,13 @@ spec fn is_run_of(notes: [Note], voice: Voice, first: Size, last: Size) -> Bool 
       notes[i].pitch == notes[last].pitch
         and (first == last or not voice.pins_at(notes[i].span.start))
     }
+}
+
+// Each is a run, and comes after the ones that follow it in the list.
+spec fn are_runs_of(notes: [Note], voice: Voice, runs: [Run]) -> Bool {
+  (every run in runs { is_run_of(notes, voice, run.first, run.last) }) and every j in 0..runs.size {
+    every i in 0..j { runs[j].last < runs[i].first }
+  }
 }
 
 proof fn a_run_has_no_gap(notes: [Note], voice: Voice, first: Size, last: Size) {
