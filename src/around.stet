@@ -30,7 +30,7 @@ pub fn penalty_around(score: Score, style: Style, line: Size, span: Span) -> Int
 
 // Returns every check whose verdict the change might affect.
 fn checks_around(score: Score, style: Style, line: Size, span: Span) -> List<Check> {
-  heard_after = score.chord_at(span.end)
+  heard_after = score.notes_at(span.end)
   first = earliest_resolved(score, span)
   last =
     max(latest_prepared(score, span, heard_after), latest_repeat(score, line, span, heard_after))
@@ -43,7 +43,7 @@ fn checks_around(score: Score, style: Style, line: Size, span: Span) -> List<Che
 // start of such a note, or else the span's.
 fn earliest_resolved(score: Score, span: Span) -> Tick {
   var first = span.start
-  for id in score.chord_at(span.start) {
+  for id in score.notes_at(span.start) {
     other = score.note(id).span
     if other.end < span.end { first = min(first, other.start) }
   }

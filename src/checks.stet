@@ -170,32 +170,32 @@ fn note_checks_at(score: Score, style: Style, at: Tick) -> List<Check> {
   }
 
   var checks = List<Check>()
-  chord = score.chord_at(at)
-  for high, upper in chord {
+  heard = score.notes_at(at)
+  for high, upper in heard {
     invariant if score.is_in_order() {
-      is_done_before(Turn { at, upper: line_at(high, chord, score) }, checks, score, style)
+      is_done_before(Turn { at, upper: line_at(high, heard, score) }, checks, score, style)
     }
 
     upper_starts = score.note(upper).span.start == at
     if upper_starts { add_line_checks(edit checks, score, style, upper) }
-    for low in high + 1..chord.size {
+    for low in high + 1..heard.size {
       invariant if score.is_in_order() {
         is_done_before(
-          Turn { at, upper: upper.line, lower: line_at(low, chord, score) },
+          Turn { at, upper: upper.line, lower: line_at(low, heard, score) },
           checks,
           score,
           style,
         )
       }
 
-      lower = chord[low]
+      lower = heard[low]
       if not upper_starts and score.note(lower).span.start != at { continue }
       meeting = Meeting {
         at,
         upper,
         lower,
         has_top: high == 0,
-        has_bass: low == chord.size - 1,
+        has_bass: low == heard.size - 1,
         is_adjacent: low == high + 1,
       }
 
@@ -227,7 +227,8 @@ fn add_line_checks(edit checks: List<Check>, score: Score, style: Style, last: N
   }
 }
 
-// Two notes at the time when they begin to sound together, and their place in the chord.
+// Two notes at the time when they begin to sound together, and their place among the lines that are
+// sounding then.
 data Meeting {
   at: Tick,
   upper: NoteId,

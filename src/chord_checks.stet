@@ -41,7 +41,7 @@ fn chord_checks_at(score: Score, style: Style, at: Tick) -> List<Check> {
 
   var checks = List<Check>()
   if score.chart.chords.is_empty() { return checks }
-  heard = score.chord_at(at)
+  heard = score.notes_at(at)
   for index, rule in style.rules {
     invariant if score.is_in_order() { lists_chord_places(at, index, 0, checks, score, style) }
 

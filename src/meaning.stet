@@ -310,14 +310,14 @@ pub spec fn are_faulty(style: Style, fault: Fault, chord: Chord?, pitches: [Pitc
     :with_chord(:foreign_note(_)) => chord is some(over) and not is_tone(over, pitches[0])
     :with_chord(:unresolved_seventh) => {
       chord is some(ended)
-        and plays(ended, :seventh, pitches[0])
+        and has_as(ended, :seventh, pitches[0])
         and not (0 <= pitches[0] - pitches[1] <= style.largest_step)
     }
     :with_chord(:wrong_bass) => chord is some(over) and (pitches[0] - over.bass).floor_mod(12) != 0
     :with_chord(:missing(tone)) => {
       chord is some(over)
         and not (tone == :seventh and over.quality is :major | :minor | :diminished | :augmented)
-        and every pitch in pitches { not plays(over, tone, pitch) }
+        and every pitch in pitches { not has_as(over, tone, pitch) }
     }
     :with_chord(:doubled_leading_note) => {
       chord is not none and pitches.count(pitch => leads_to_tonic(style.scale, pitch)) >= 2
@@ -326,14 +326,14 @@ pub spec fn are_faulty(style: Style, fault: Fault, chord: Chord?, pitches: [Pitc
 }
 
 pub spec fn is_tone(chord: Chord, pitch: Int) -> Bool {
-  plays(chord, :root, pitch)
-    or plays(chord, :third, pitch)
-    or plays(chord, :fifth, pitch)
-    or plays(chord, :seventh, pitch)
+  has_as(chord, :root, pitch)
+    or has_as(chord, :third, pitch)
+    or has_as(chord, :fifth, pitch)
+    or has_as(chord, :seventh, pitch)
 }
 
-// The pitch is this tone of the chord, in some octave.
-pub spec fn plays(chord: Chord, tone: Tone, pitch: Int) -> Bool {
+// The chord has the pitch as this tone, in some octave.
+pub spec fn has_as(chord: Chord, tone: Tone, pitch: Int) -> Bool {
   above_root = (pitch - chord.root).floor_mod(12)
   match (tone, chord.quality) {
     (:root, _) => above_root == 0

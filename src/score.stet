@@ -175,15 +175,15 @@ fn Line.sounds_during(self, span: Span) -> Bool {
 }
 
 // Returns the notes that are sounding at a time, from the highest line to the lowest.
-pub fn Score.chord_at(self, at: Tick) -> List<NoteId> {
-  claim if @is_in_order() { @is_chord(result, at) and result == heard_at(self, at) }
+pub fn Score.notes_at(self, at: Tick) -> List<NoteId> {
+  claim if @is_in_order() { @are_notes_at(result, at) and result == heard_at(self, at) }
 
-  var chord = List<NoteId>()
+  var heard = List<NoteId>()
   for line in 0..@lines.size {
-    if @sounding(line, at) is some(id) { chord.push(id) }
+    if @sounding(line, at) is some(id) { heard.push(id) }
   }
 
-  chord
+  heard
 }
 
 // Returns the times from first to last, inclusive, at which a note or a chord starts.
@@ -250,13 +250,13 @@ pub spec fn Score.leads_into(self, a: NoteId, b: NoteId) -> Bool {
 }
 
 // These are all the notes that are sounding at a time, from the highest line to the lowest.
-pub spec fn Score.is_chord(self, chord: [NoteId], at: Int) -> Bool {
-  (every id in chord { @sounds(id, at) })
+pub spec fn Score.are_notes_at(self, heard: [NoteId], at: Int) -> Bool {
+  (every id in heard { @sounds(id, at) })
     and (every id: NoteId {
-      if @sounds(id, at) { chord.has(id) }
+      if @sounds(id, at) { heard.has(id) }
     })
-    and every j in 0..chord.size {
-      every i in 0..j { chord[i].line < chord[j].line }
+    and every j in 0..heard.size {
+      every i in 0..j { heard[i].line < heard[j].line }
     }
 }
 

@@ -37,9 +37,9 @@ spec fn is_done_before(turn: Turn, checks: [Check], score: Score, style: Style) 
   }
 }
 
-// The line of a chord's note, or past the chord's end, the number of lines.
-spec fn line_at(index: Int, chord: [NoteId], score: Score) -> Int {
-  chord.get(index)?.line else score.lines.size
+// The line of one of the notes that are heard, or past the last of them, the number of lines.
+spec fn line_at(index: Int, heard: [NoteId], score: Score) -> Int {
+  heard.get(index)?.line else score.lines.size
 }
 
 spec fn start_of(id: NoteId, score: Score) -> Int {
