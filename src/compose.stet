@@ -183,6 +183,9 @@ fn chosen_lines(voices: [Voice], scale: Scale, chart: Chart, choices: [List<Size
   List.filled_by(voices.size, line => chosen_line(voices[line], scale, chart, choices[line]))
 }
 
+// Reads the search's indexes in palettes that are built afresh. Whatever the search chose, a pitch
+// then comes from a palette, so it's proved to be in range and not ruled out without a word about
+// the beam.
 fn chosen_line(voice: Voice, scale: Scale, chart: Chart, choices: [Size]) -> Line {
   voice.line(index => {
     chart.palette(voice.slots[index].span().start, scale, voice.range)[choices[index]]

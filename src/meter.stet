@@ -18,8 +18,9 @@ pub fn Span.overlaps(self, other: Span) -> Bool { @start < other.end and other.s
 // The pickup is the number of ticks before the first full bar.
 pub data Meter { beats_per_bar: u16 = 4, pickup: Tick = 0 } where beats_per_bar >= 1
 
-// A time as a musician counts it. Bars and beats start at 1, and a pickup is in bar 0. The ticks
-// are those since the beat began.
+// A time as a musician counts it. Beats start at 1, and the first full bar after any pickup is
+// bar 1. So a pickup ends in bar 0, and one that is longer than a bar begins in bar -1 or earlier.
+// The ticks are those since the beat began.
 pub data Position { bar: Int, beat: Int, ticks: Int }
 
 Position is Shown {

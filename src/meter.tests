@@ -9,6 +9,12 @@ test "a pickup ends bar 0" {
   expect "{waltz.position(beat)}" == "bar 1, beat 1"
 }
 
+test "a pickup that is longer than a bar begins before bar 0" {
+  long = Meter { pickup: 5 * beat }
+  expect "{long.position(0)}" == "bar -1, beat 4"
+  expect "{long.position(beat)}" == "bar 0, beat 1"
+}
+
 fn eighths(start: u8, end: u8) -> Span {
   Span { start: Int(start) * beat / 2, end: Int(end) * beat / 2 }
 }

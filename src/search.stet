@@ -17,7 +17,7 @@ import ./voice { Voice }
 pub type BeamWidth = Size where it >= 1
 
 // The cheapest version has a choice for each note that it placed, line by line. An open slot's is
-// an index into its palette.
+// an index into its palette, and not a pitch, so that the search needs no proof (see chosen_line).
 pub data Found { choices: List<List<Size>>, stop: Stop? }
 
 // The note that no version could place.
