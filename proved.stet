@@ -6,6 +6,7 @@ import ./descant {
 }
 import ./src/chart { chords_hold_alone }
 import ./src/meaning { applies, breaks, is_excused, is_place, is_wrong, meeting_time, obeys }
+import ./src/meter { bar_line_weight }
 import ./src/ties { plays }
 
 pub proof fn the_melody_never_changes(
@@ -491,13 +492,13 @@ spec fn enters_well(score: Score, id: NoteId, other: NoteId) -> Bool {
 spec fn is_suspended(score: Score, note: Note, at: Int) -> Bool {
   weight = score.meter.weight(at)
   note.span.start < at
-    and (weight == 5 or weight > score.meter.weight(note.span.end))
+    and (weight == bar_line_weight or weight > score.meter.weight(note.span.end))
     and ends_by_the_bar_line(score, note, at)
 }
 
 // The note isn't held over any bar line that comes after this time.
 spec fn ends_by_the_bar_line(score: Score, note: Note, at: Int) -> Bool {
-  every time in at + 1..note.span.end { score.meter.weight(time) < 5 }
+  every time in at + 1..note.span.end { score.meter.weight(time) < bar_line_weight }
 }
 
 // The note is a tone of any chord that it starts under.
@@ -514,7 +515,7 @@ spec fn passes_under(score: Score, id: NoteId, chord: Chord) -> Bool {
   next = score.lines[id.line].notes.get(id.index + 1) else return false
   weight = score.meter.weight(note.span.start)
   chord.span.start < note.span.start
-    and weight < 5
+    and weight < bar_line_weight
     and weight <= score.meter.weight(note.span.end)
     and steps_in(score, id, note.span.start)
     and steps_on(score, id)

@@ -57,7 +57,7 @@ pub fn Meter.position(self, at: Tick) -> Position {
 
 // Returns the last bar line before a time. It may be from before the piece began.
 pub fn Meter.bar_line_before(self, at: Tick) -> Int {
-  claim result < at and @weight(result) == 5 and not @has_bar_line_between(result, at)
+  claim result < at and @weight(result) == bar_line_weight and not @has_bar_line_between(result, at)
 
   at - 1 - (at - 1 - @pickup).floor_mod(Int(@beats_per_bar) * beat)
 }
@@ -115,36 +115,41 @@ fn Meter.stress(self, at: Tick) -> Stress {
   if @beats_per_bar % 3 == 0 and position.beat % 3 == 1 { :first_of_three } else { :on_beat }
 }
 
-// How strong a time is: 5 on a bar line, 4 on the beat that halves a bar, 3 on the first of each
-// three beats if the bar's go in threes, 2 on any other beat, 1 halfway through a beat, and
-// otherwise 0.
+// The weights that claims name. They aren't taken from Stress, since that is checked against them.
+pub const bar_line_weight = 5
+const half_beat_weight = 1
+
+// How strong a time is. From the strongest down, it's on a bar line, on the beat that halves a bar,
+// on the first of each three beats if the bar's go in threes, on any other beat, halfway through a
+// beat, or anywhere else.
 pub spec fn Meter.weight(self, at: Int) -> Int {
   opaque
 
-  claim 0 <= result <= 5 and (result > 1) == ((at - @pickup).floor_mod(beat) == 0)
+  claim 0 <= result <= bar_line_weight
+  claim (result > half_beat_weight) == ((at - @pickup).floor_mod(beat) == 0)
 
   ticks = (at - @pickup).floor_mod(beat)
   if ticks != 0 {
-    return if ticks * 2 == beat { 1 } else { 0 }
+    return if ticks * 2 == beat { half_beat_weight } else { 0 }
   }
 
   beats = (at - @pickup).floor_div(beat).floor_mod(@beats_per_bar)
-  if beats == 0 { return 5 }
+  if beats == 0 { return bar_line_weight }
   if beats * 2 == @beats_per_bar { return 4 }
   if @beats_per_bar % 3 == 0 and beats % 3 == 0 { 3 } else { 2 }
 }
 
 pub spec fn Meter.has_bar_line_between(self, start: Int, end: Int) -> Bool {
-  any at in start + 1..end { @weight(at) == 5 }
+  any at in start + 1..end { @weight(at) == bar_line_weight }
 }
 
 // Some beat between the two times is stronger than the first.
 pub spec fn Meter.is_outweighed(self, start: Int, end: Int) -> Bool {
-  any at in start..end { @weight(at) > max(@weight(start), 1) }
+  any at in start..end { @weight(at) > max(@weight(start), half_beat_weight) }
 }
 
 pub spec fn Meter.is_strong(self, start: Int, end: Int) -> Bool {
-  @weight(start) == 5 or @weight(start) > @weight(end)
+  @weight(start) == bar_line_weight or @weight(start) > @weight(end)
 }
 
 pub spec fn Meter.accents(self, start: Int, end: Int) -> Bool {
@@ -152,9 +157,12 @@ pub spec fn Meter.accents(self, start: Int, end: Int) -> Bool {
 }
 
 proof fn a_bar_line_is_near(meter: Meter, start: Tick) {
-  claim any at in start + 1..=start + meter.beats_per_bar * beat { meter.weight(at) == 5 }
+  claim any at in start + 1..=start + meter.beats_per_bar * beat {
+    meter.weight(at) == bar_line_weight
+  }
 
   bar = (start - meter.pickup).floor_div(beat).floor_div(meter.beats_per_bar) + 1
   bar_line = meter.pickup + bar * meter.beats_per_bar * beat
-  prove start < bar_line <= start + meter.beats_per_bar * beat and meter.weight(bar_line) == 5
+  prove start < bar_line <= start + meter.beats_per_bar * beat
+    and meter.weight(bar_line) == bar_line_weight
 }
