@@ -7,6 +7,7 @@ import ./descant {
 import ./src/chart { chords_hold_alone }
 import ./src/meaning { applies, breaks, is_excused, is_place, is_wrong, meeting_time, obeys }
 import ./src/meter { bar_line_weight }
+import ./src/textbook
 import ./src/ties { plays }
 
 pub proof fn the_melody_never_changes(
@@ -277,12 +278,8 @@ pub proof fn no_line_leaps_awkwardly(score: Score, scale: Scale, id: NoteId) {
 
   if move_into(score, id) is not none {
     (style, at, notes) = (textbook_style(scale), score.note(id).span.start, [previous(id), id])
-
-    // One rule forbids the leaps over an octave.
-    prove not breaks(score, style, :in_line(:move_over(12)), at, notes)
-
-    // Another forbids the tritone and the sevenths.
-    prove not breaks(score, style, :in_line(:move_by([6, 10, 11])), at, notes)
+    is_obeyed(score, style, textbook.no_huge_leap, at, notes)
+    is_obeyed(score, style, textbook.no_harsh_leap, at, notes)
   }
 }
 
@@ -294,9 +291,7 @@ pub proof fn no_lines_cross(score: Score, scale: Scale, upper: NoteId, lower: No
 
   if score.overlap(upper, lower) {
     (style, at) = (textbook_style(scale), meeting_time(score, upper, lower))
-
-    // The style's third rule is the one on crossing.
-    is_obeyed(score, style, style.rules[2], at, [upper, lower])
+    is_obeyed(score, style, textbook.no_crossing, at, [upper, lower])
   }
 }
 
@@ -323,11 +318,9 @@ pub proof fn no_lines_move_in_fifths_or_octaves(
     at = score.note(upper).span.start
     prove is_place(score, :between(:all_pairs, :parallel([7])), at, notes)
     prove is_place(score, :between(:all_pairs, :parallel([0])), at, notes)
-
-    // These are the rules on parallel fifths, parallel octaves, and direct ones.
-    is_obeyed(score, style, style.rules[12], at, notes)
-    is_obeyed(score, style, style.rules[13], at, notes)
-    is_obeyed(score, style, style.rules[14], at, notes)
+    is_obeyed(score, style, textbook.no_parallel_fifths, at, notes)
+    is_obeyed(score, style, textbook.no_parallel_octaves, at, notes)
+    is_obeyed(score, style, textbook.no_direct_perfects, at, notes)
     prove not is_wrong(score, style, :between(:all_pairs, :parallel([7])), at, notes)
     prove not is_wrong(score, style, :between(:all_pairs, :parallel([0])), at, notes)
   }
@@ -350,10 +343,8 @@ pub proof fn a_second_or_seventh_is_left_by_step(
 
   if score.overlap(upper, lower) and has_no_chord(score, upper, lower) {
     (style, at) = (textbook_style(scale), meeting_time(score, upper, lower))
-
-    // The style's first two rules are those on clashes.
-    is_obeyed(score, style, style.rules[0], at, [upper, lower])
-    is_obeyed(score, style, style.rules[1], at, [upper, lower])
+    is_obeyed(score, style, textbook.no_clash_with_bass, at, [upper, lower])
+    is_obeyed(score, style, textbook.no_clash_above_bass, at, [upper, lower])
   }
 }
 
@@ -374,10 +365,8 @@ pub proof fn a_second_or_seventh_is_stepped_into_or_suspended(
 
   if score.overlap(upper, lower) and has_no_chord(score, upper, lower) {
     (style, at) = (textbook_style(scale), meeting_time(score, upper, lower))
-
-    // The style's first two rules are those on clashes.
-    is_obeyed(score, style, style.rules[0], at, [upper, lower])
-    is_obeyed(score, style, style.rules[1], at, [upper, lower])
+    is_obeyed(score, style, textbook.no_clash_with_bass, at, [upper, lower])
+    is_obeyed(score, style, textbook.no_clash_above_bass, at, [upper, lower])
   }
 }
 
@@ -394,9 +383,7 @@ pub proof fn a_companion_note_fits_its_chord(score: Score, scale: Scale, id: Not
     chords_hold_alone(score.chart, at)
     chords_hold_alone(score.chart, note.span.start)
     chords_hold_alone(score.chart, note.span.end)
-
-    // This is the rule on foreign notes.
-    is_obeyed(score, style, style.rules[23], at, [id])
+    is_obeyed(score, style, textbook.no_foreign_note, at, [id])
   }
 }
 
@@ -411,9 +398,7 @@ pub proof fn a_seventh_stays_or_steps_down(score: Score, scale: Scale, id: NoteI
 
   style = textbook_style(scale)
   chords_hold_alone(score.chart, chord.span.end - 1)
-
-  // This is the rule on sevenths.
-  is_obeyed(score, style, style.rules[24], chord.span.end, [previous(id), id])
+  is_obeyed(score, style, textbook.no_unresolved_seventh, chord.span.end, [previous(id), id])
 }
 
 proof fn is_obeyed(score: Score, style: Style, rule: Rule, at: Tick, notes: List<NoteId>) {
