@@ -326,48 +326,20 @@ pub proof fn no_lines_move_in_fifths_or_octaves(
   }
 }
 
-pub proof fn a_second_or_seventh_is_left_by_step(
+pub proof fn a_second_or_seventh_is_prepared_and_resolved(
   score: Score,
   scale: Scale,
   upper: NoteId,
   lower: NoteId,
 ) {
   require obeys(score, textbook_style(scale)) and upper.line < lower.line
-  claim if note_at(score, upper) is some(a)
-      and note_at(score, lower) is some(b)
-      and overlap(a, b)
-      and has_no_chord(score, upper, lower)
-      and (a.pitch - b.pitch).abs() % 12 is 1 | 2 | 10 | 11 {
-    steps_on(score, upper) or steps_on(score, lower)
-  }
+  require meet_in_a_second_or_seventh(score, upper, lower) and has_no_chord(score, upper, lower)
+  claim enters_well(score, upper, lower) or enters_well(score, lower, upper)
+  claim steps_on(score, upper) or steps_on(score, lower)
 
-  if score.overlap(upper, lower) and has_no_chord(score, upper, lower) {
-    (style, at) = (textbook_style(scale), meeting_time(score, upper, lower))
-    is_obeyed(score, style, textbook.no_clash_with_bass, at, [upper, lower])
-    is_obeyed(score, style, textbook.no_clash_above_bass, at, [upper, lower])
-  }
-}
-
-pub proof fn a_second_or_seventh_is_stepped_into_or_suspended(
-  score: Score,
-  scale: Scale,
-  upper: NoteId,
-  lower: NoteId,
-) {
-  require obeys(score, textbook_style(scale)) and upper.line < lower.line
-  claim if note_at(score, upper) is some(a)
-      and note_at(score, lower) is some(b)
-      and overlap(a, b)
-      and has_no_chord(score, upper, lower)
-      and (a.pitch - b.pitch).abs() % 12 is 1 | 2 | 10 | 11 {
-    enters_well(score, upper, lower) or enters_well(score, lower, upper)
-  }
-
-  if score.overlap(upper, lower) and has_no_chord(score, upper, lower) {
-    (style, at) = (textbook_style(scale), meeting_time(score, upper, lower))
-    is_obeyed(score, style, textbook.no_clash_with_bass, at, [upper, lower])
-    is_obeyed(score, style, textbook.no_clash_above_bass, at, [upper, lower])
-  }
+  (style, at) = (textbook_style(scale), meeting_time(score, upper, lower))
+  is_obeyed(score, style, textbook.no_clash_with_bass, at, [upper, lower])
+  is_obeyed(score, style, textbook.no_clash_above_bass, at, [upper, lower])
 }
 
 pub proof fn a_companion_note_fits_its_chord(score: Score, scale: Scale, id: NoteId, chord: Chord) {
@@ -413,6 +385,11 @@ spec fn note_at(score: Score, id: NoteId) -> Note? {
 
 spec fn overlap(a: Note, b: Note) -> Bool {
   a.span.start < b.span.end and b.span.start < a.span.end
+}
+
+spec fn meet_in_a_second_or_seventh(score: Score, upper: NoteId, lower: NoteId) -> Bool {
+  (some(a), some(b)) = (note_at(score, upper), note_at(score, lower)) else return false
+  overlap(a, b) and (a.pitch - b.pitch).abs() % 12 is 1 | 2 | 10 | 11
 }
 
 // There's no chord where the two notes begin to sound together.
