@@ -1,12 +1,100 @@
-fn c_major() -> Style { textbook_style(Scale.major(parse_pitch("C4"))) }
+// What a user sees, through the package's public names alone.
+
+const c_major = textbook_style(Scale.major(parse_pitch("C4")))
+const a_minor = textbook_style(Scale.minor(parse_pitch("A4")))
+
+fn voice_in(name: Str, range: Str, slots: Str) -> Voice {
+  Voice(name, parse_range(range), parse_slots(slots))
+}
+
+// Composes companions under a tune.
+fn harmonized(
+  tune: Str,
+  companions: [Voice],
+  chart: Str = "",
+  style: Style = c_major,
+  beats_per_bar: u16 = 4,
+  tie_repeats: Bool = false,
+) -> Outcome {
+  options = Options { meter: Meter { beats_per_bar }, chart: parse_chart(chart), tie_repeats }
+  compose([Voice.melody(parse_notes(tune))] + companions, style, options)
+}
+
+fn arranged(outcome: Outcome) -> Arrangement {
+  :arranged(arrangement) = outcome else panic("a dead end")
+  arrangement
+}
+
+fn stopped(outcome: Outcome) -> DeadEnd {
+  :dead_end(stuck) = outcome else panic("no dead end")
+  stuck
+}
+
+// The companions' lines, and the penalty.
+fn summary(outcome: Outcome) -> Text {
+  Arrangement { score, marks } = arranged(outcome)
+  "{score.lines[1..].map(line => format_notes(line.notes)).join(", ")} for {marks.penalty()}"
+}
+
+// Marks some lines in C major. The first is the melody.
+fn marks_for(chart: Str, lines: [Str], beats_per_bar: u16 = 4) -> Marks {
+  companions = lines[1..].map(text => Line {
+    name: "line",
+    range: parse_range("C2 C6"),
+    notes: parse_notes(text),
+  })
+
+  mark(
+    Score {
+      lines: [Line.melody(parse_notes(lines[0]))] + companions,
+      meter: Meter { beats_per_bar },
+      chart: parse_chart(chart),
+    },
+    c_major,
+  )
+}
+
+fn hard_marks(marks: Marks) -> List<Text> {
+  marks.violations.filter(found => found.severity is :hard).map(found => "{found}")
+}
+
+// Names the rules that are marked on a beat of the first bar, in alphabetical order.
+fn on_beat(marks: Marks, number: Int) -> Text {
+  position = Position { bar: 1, beat: number, ticks: 0 }
+  marks.violations
+    .filter(found => found.position == position)
+    .map(found => found.rule)
+    .sorted()
+    .join(", ")
+}
+
+fn old_hundredth() -> (List<Voice>, Style, Options) {
+  tune = parse_notes(
+    "G4:1 | G4 F#4 E4 D4 | G4 A4 B4 B4 | B4 B4 A4 G4 | C5 B4 A4 G4 | A4 B4 A4 G4 | "
+      + "E4 F#4 G4 D5 | B4 G4 A4 C5 | B4 A4 G4:2"
+  )
+
+  chart = parse_chart(
+    "G:1 | G D Em Bm | Em D G G | G G D Em | C G D Em | D G D G | "
+      + "C D7/A G G | G Em D Am/C | G/D D7 G:2"
+  )
+
+  voices = [
+    Voice.melody(tune),
+    Voice.following("alto", parse_range("G3 D5"), tune),
+    Voice.following("tenor", parse_range("C3 G4"), tune),
+    Voice.following("bass", parse_range("E2 C4"), tune),
+  ]
+
+  style = textbook_style(Scale.major(parse_pitch("G4")))
+  (voices, style, Options { meter: Meter { pickup: beat }, chart })
+}
 
 test "a bass is written for a tune, and marking it gives the same penalties" {
-  tune = parse_notes("C4:2 D4 | E4 G4 | F4 D4 | C4:4")
-  bass = Voice("bass", parse_range("F2 D4"), parse_slots("C3:2 ? | ? ? | ? ? | ?:4"))
-  :arranged(arrangement) = compose([Voice.melody(tune), bass], c_major()) else panic("a dead end")
-  expect format_notes(arrangement.score.lines[1].notes) == "C3:2 B2 C3:1 D3 E3:2 D3 B2 C3:4"
-  expect arrangement.marks.penalty() == 11
-  expect mark(arrangement.score, c_major()) == arrangement.marks
+  bass = voice_in("bass", "F2 D4", "C3:2 ? | ? ? | ? ? | ?:4")
+  outcome = harmonized("C4:2 D4 | E4 G4 | F4 D4 | C4:4", [bass])
+  expect summary(outcome) == "C3:2 B2 C3:1 D3 E3:2 D3 B2 C3:4 for 11"
+  expect mark(arranged(outcome).score, c_major) == arranged(outcome).marks
 }
 
 test "a whole hymn is set in four parts, with the tune in the tenor" {
@@ -21,9 +109,9 @@ test "a whole hymn is set in four parts, with the tune in the tenor" {
     Voice.following("bass", parse_range("F2 C4"), tune),
   ]
 
-  :arranged(arrangement) = compose(voices, c_major()) else panic("a dead end")
-  expect arrangement.score.lines[2] == Line.melody(tune)
-  expect arrangement.score.lines.any(line => line.notes.any(note => note.is_passing))
+  score = arranged(compose(voices, c_major)).score
+  expect score.lines[2] == Line.melody(tune)
+  expect score.lines.any(line => line.notes.any(note => note.is_passing))
 }
 
 test "a refusal says what was wrong" {
@@ -39,47 +127,11 @@ test "a refusal says what was wrong" {
 
 expect pitch_name(61) == "C#4" and pitch_name(61, :flats) == "Db4"
 
-// The first line is the melody.
-fn marks_for(chart: Str, lines: [Str], beats_per_bar: u16 = 4) -> Marks {
-  companions = lines[1..].map(text => Line {
-    name: "line",
-    range: parse_range("C2 C6"),
-    notes: parse_notes(text),
-  })
-
-  mark(
-    Score {
-      lines: [Line.melody(parse_notes(lines[0]))] + companions,
-      meter: Meter { beats_per_bar },
-      chart: parse_chart(chart),
-    },
-    c_major(),
-  )
-}
-
-// Names the rules that are marked on a beat of the first bar, in alphabetical order.
-fn on_beat(marks: Marks, number: Int) -> Text {
-  position = Position { bar: 1, beat: number, ticks: 0 }
-  marks.violations
-    .filter(found => found.position == position)
-    .map(found => found.rule)
-    .sorted()
-    .join(", ")
-}
-
 test "a minor key gets its leading note from the chart, and marking again gives the same marks" {
-  tune = parse_notes("C5:2 B4 | C5:4")
-  voices = [
-    Voice.melody(tune),
-    Voice.following("alto", parse_range("C4 A4"), tune),
-    Voice.following("bass", parse_range("E3 C4"), tune),
-  ]
-
-  (style, chart) = (textbook_style(Scale.minor(parse_pitch("A4"))), parse_chart("Am:2 E | Am:4"))
-  :arranged(Arrangement { score, marks }) =
-    compose(voices, style, Options { chart }) else panic("a dead end")
-  expect score.lines[1..].map(line => format_notes(line.notes)) == ["E4:2 G#4 E4:4", "A3:2 E3 A3:4"]
-  expect marks.penalty() == 7 and mark(score, style) == marks
+  voices = [voice_in("alto", "C4 A4", "?:2 ? | ?:4"), voice_in("bass", "E3 C4", "?:2 ? | ?:4")]
+  outcome = harmonized("C5:2 B4 | C5:4", voices, "Am:2 E | Am:4", a_minor)
+  expect summary(outcome) == "E4:2 G#4 E4:4, A3:2 E3 A3:4 for 7"
+  expect mark(arranged(outcome).score, a_minor) == arranged(outcome).marks
 }
 
 test "a dominant seventh is no clash, but has to resolve" {
@@ -107,24 +159,14 @@ test "a note that is held into a new chord has to be a suspension" {
 }
 
 test "a passing note stays clear of the start of a chord" {
-  (chart, line, penalty) =
-    each(("C:2 C/E", "C3 D3 E3:2", 13), ("C:1 C C/E:2", "C3:3/2 D3:1/2 E3:2", 23))
-  voices = [
-    Voice.melody(parse_notes("C4:4")),
-    Voice("bass", parse_range("C3 E3"), parse_slots("?:2 ?")),
-  ]
-  :arranged(Arrangement { score, marks }) =
-    compose(voices, c_major(), Options { chart: parse_chart(chart) }) else panic("a dead end")
-  expect format_notes(score.lines[1].notes) == line and marks.penalty() == penalty
+  bass = voice_in("bass", "C3 E3", "?:2 ?")
+  expect summary(harmonized("C4:4", [bass], "C:2 C/E")) == "C3 D3 E3:2 for 13"
+  expect summary(harmonized("C4:4", [bass], "C:1 C C/E:2")) == "C3:3/2 D3:1/2 E3:2 for 23"
 }
 
 test "a pin that is foreign to its chord is a dead end" {
-  voices = [
-    Voice.melody(parse_notes("E4:2 D4")),
-    Voice("bass", parse_range("E2 C4"), parse_slots("?:2 A2")),
-  ]
-  expect compose(voices, c_major(), Options { chart: parse_chart("C:2 G") }) is :dead_end(stuck)
-    and "{stuck}" == "bar 1, beat 3: bass is stopped by foreign note"
+  stuck = stopped(harmonized("E4:2 D4", [voice_in("bass", "E2 C4", "?:2 A2")], "C:2 G"))
+  expect "{stuck}" == "bar 1, beat 3: bass is stopped by foreign note"
 }
 
 test "the rules about clashes and endings come back where the chart has no chord" {
@@ -137,31 +179,9 @@ test "the rules about clashes and endings come back where the chart has no chord
       == "inverted last chord, repeated note, struck clash, unresolved clash, weak ending"
 }
 
-fn old_hundredth() -> (List<Voice>, Style, Options) {
-  tune = parse_notes(
-    "G4:1 | G4 F#4 E4 D4 | G4 A4 B4 B4 | B4 B4 A4 G4 | C5 B4 A4 G4 | A4 B4 A4 G4 | "
-      + "E4 F#4 G4 D5 | B4 G4 A4 C5 | B4 A4 G4:2"
-  )
-
-  chart = parse_chart(
-    "G:1 | G D Em Bm | Em D G G | G G D Em | C G D Em | D G D G | "
-      + "C D7/A G G | G Em D Am/C | G/D D7 G:2"
-  )
-
-  voices = [
-    Voice.melody(tune),
-    Voice.following("alto", parse_range("G3 D5"), tune),
-    Voice.following("tenor", parse_range("C3 G4"), tune),
-    Voice.following("bass", parse_range("E2 C4"), tune),
-  ]
-
-  style = textbook_style(Scale.major(parse_pitch("G4")))
-  (voices, style, Options { meter: Meter { pickup: beat }, chart })
-}
-
 test "Old Hundredth is set to its chart, and opens and closes in G" {
   (voices, style, options) = old_hundredth()
-  :arranged(Arrangement { score, marks }) = compose(voices, style, options) else panic("a dead end")
+  Arrangement { score, marks } = arranged(compose(voices, style, options))
   basses = options.chart.chords.map(chord => {
     score.note(score.sounding(3, chord.span.start) else panic("the bass rests")).pitch % 12
   })
@@ -170,58 +190,44 @@ test "Old Hundredth is set to its chart, and opens and closes in G" {
   expect mark(score, style) == marks
 }
 
-fn voice_in(name: Str, range: Str, slots: Str) -> Voice {
-  Voice(name, parse_range(range), parse_slots(slots))
-}
-
-fn set_in_c(tune: Str, companions: [Voice], chart: Str, tie_repeats: Bool = true) -> Outcome {
-  options = Options { chart: parse_chart(chart), tie_repeats }
-  compose([Voice.melody(parse_notes(tune))] + companions, c_major(), options)
-}
-
-// The companions' lines, and the penalty.
-fn summary(outcome: Outcome) -> Text {
-  :arranged(Arrangement { score, marks }) = outcome else panic("a dead end")
-  "{score.lines[1..].map(line => format_notes(line.notes)).join(", ")} for {marks.penalty()}"
-}
-
 test "a run of repeats comes back as one note, if ties are asked for" {
   bass = voice_in("bass", "C3 D3", "?:1 ? ?:2")
-  expect summary(set_in_c("E4:1 E4 G4:2", [bass], "C:4")) == "C3:4 for 3"
-  expect summary(set_in_c("E4:1 E4 G4:2", [bass], "C:4", false)) == "C3 C3 C3:2 for 4"
+  expect summary(harmonized("E4:1 E4 G4:2", [bass], "C:4", tie_repeats: true)) == "C3:4 for 3"
+  expect summary(harmonized("E4:1 E4 G4:2", [bass], "C:4")) == "C3 C3 C3:2 for 4"
   expect not Options {}.tie_repeats
 }
 
 test "a tie crosses bar lines and changes of chord" {
   voices = [voice_in("tenor", "G3 A3", "?:2 ? | ?:4"), voice_in("bass", "B2 C3", "?:2 ? | ?:4")]
-  expect summary(set_in_c("E4:2 D4 | E4:4", voices, "C:2 G/B | C:4")) == "G3:8, C3:2 B2 C3:4 for 2"
+  outcome = harmonized("E4:2 D4 | E4:4", voices, "C:2 G/B | C:4", tie_repeats: true)
+  expect summary(outcome) == "G3:8, C3:2 B2 C3:4 for 2"
 }
 
 test "no tie crosses a rest" {
   bass = voice_in("bass", "C3 D3", "?:1 r ? ?")
-  expect summary(set_in_c("E4:4", [bass], "C:4")) == "C3 r C3:2 for 0"
+  expect summary(harmonized("E4:4", [bass], "C:4", tie_repeats: true)) == "C3 r C3:2 for 0"
 }
 
 test "a tied note isn't marked as repeated or struck, but one written by hand is" {
-  outcome = set_in_c("C4:2 E4 | C4:4", [voice_in("bass", "C3 D3", "?:2 ? | ?:4")], "")
+  bass = voice_in("bass", "C3 D3", "?:2 ? | ?:4")
+  outcome = harmonized("C4:2 E4 | C4:4", [bass], tie_repeats: true)
   expect summary(outcome) == "C3:8 for 3"
-  expect outcome is :arranged(Arrangement { marks, .. })
-    and marks.violations.map(found => "{found}") == ["bar 1, beat 1: bare octave (penalty 3)"]
+  expect arranged(outcome).marks.violations.map(found => "{found}")
+    == ["bar 1, beat 1: bare octave (penalty 3)"]
   expect marks_for("", ["C4:2 E4 | C4:4", "C3:2 C3 | C3:4"]).penalty() == 14
 }
 
 test "a note that gave up time to a passing note is tied to the one before it" {
-  outcome = set_in_c("E4:4 | C4:4", [voice_in("bass", "C3 E3", "?:2 ? | ?:4")], "C:2 C | C/E:4")
+  bass = voice_in("bass", "C3 E3", "?:2 ? | ?:4")
+  outcome = harmonized("E4:4 | C4:4", [bass], "C:2 C | C/E:4", tie_repeats: true)
   expect summary(outcome) == "C3:3 D3:1 E3:4 for 0"
-  expect outcome is :arranged(Arrangement { score, .. })
-    and score.lines[1].notes.map(note => note.is_passing) == [false, true, false]
+  expect arranged(outcome).score.lines[1].notes.map(note => note.is_passing) == [false, true, false]
 }
 
 test "the music before a dead end isn't tied" {
   bass = voice_in("bass", "C3 C3", "?:1 ? ?:2")
-  outcome = set_in_c("E4:1 E4 D4:2", [bass], "C:2 G")
-  expect outcome == set_in_c("E4:1 E4 D4:2", [bass], "C:2 G", false)
-  :dead_end(stuck) = outcome else panic("no dead end")
+  stuck = stopped(harmonized("E4:1 E4 D4:2", [bass], "C:2 G", tie_repeats: true))
+  expect stuck == stopped(harmonized("E4:1 E4 D4:2", [bass], "C:2 G"))
   expect "{stuck}" == "bar 1, beat 3: bass is stopped by foreign note"
   expect format_notes(stuck.so_far.lines[1].notes) == "C3 C3"
 }
@@ -229,17 +235,13 @@ test "the music before a dead end isn't tied" {
 test "Old Hundredth's companions hold their repeats, and its tune doesn't" {
   (voices, style, options) = old_hundredth()
   (tie_repeats, sizes, penalty) = each((true, [21, 24, 27], 106), (false, [37, 33, 34], 144))
-  :arranged(Arrangement { score, marks }) =
-    compose(voices, style, Options { ..options, tie_repeats }) else panic("a dead end")
+  Arrangement { score, marks } =
+    arranged(compose(voices, style, Options { ..options, tie_repeats }))
   expect score.lines[1..].map(line => line.notes.size) == sizes and marks.penalty() == penalty
   expect score.lines[0].notes.map(note => Slot.pinned(note)) == voices[0].slots
   if tie_repeats {
     expect format_notes(score.lines[1].notes[..4]) == "D4:5/2 C4:1/2 B3:3 D4:11/2"
   }
-}
-
-fn hard_marks(marks: Marks) -> List<Text> {
-  marks.violations.filter(found => found.severity is :hard).map(found => "{found}")
 }
 
 test "in 9/8, a suspension may fall on beat 4" {
@@ -256,9 +258,8 @@ test "in 12/8, beat 4 is strong among eighths, and weak among dotted quarters" {
 test "in 12/8, the sixteenth of a dotted rhythm is weak" {
   silent_night = ["G4:3/2 A4:1/2 G4:1 E4:3", "E4:3/2 F4:1/2 E4:1 C4:3", "C3:6"]
   expect hard_marks(marks_for(each("C:6", ""), silent_night, 12)) == []
-  voices = [Voice.melody(parse_notes("C5:3/2 D5:1/2 E5:1 C5:9")), voice_in("bass", "E2 C4", "?:12")]
-  expect summary(compose(voices, c_major(), Options { meter: Meter { beats_per_bar: 12 } }))
-    == "C4:12 for 3"
+  bass = voice_in("bass", "E2 C4", "?:12")
+  expect summary(harmonized("C5:3/2 D5:1/2 E5:1 C5:9", [bass], beats_per_bar: 12)) == "C4:12 for 3"
 }
 
 test "a suspension has to resolve by the next bar line" {
@@ -269,8 +270,8 @@ test "a suspension has to resolve by the next bar line" {
 
 test "a bass isn't held through two bars of chords that it's foreign to" {
   bass = voice_in("bass", "G2 C3", "?:12 ?:4")
-  expect set_in_c("E5:4 | F#5 | G#5 | D5", [bass], "C:4 B E G", false) is :dead_end(stuck)
-    and "{stuck}" == "bar 1, beat 1: bass is stopped by foreign note"
+  stuck = stopped(harmonized("E5:4 | F#5 | G#5 | D5", [bass], "C:4 B E G"))
+  expect "{stuck}" == "bar 1, beat 1: bass is stopped by foreign note"
 }
 
 test "a suspension still holds when the bass strikes its note again, but not in another octave" {
@@ -298,43 +299,31 @@ test "an ending counts a bass that comes in after the beat, and one that leaves 
 }
 
 test "a hard rule on endings can be met over a bass that comes in after the beat" {
-  var style = c_major()
+  var style = c_major
   style.rules.push(Rule.hard("end on an octave", :between(:outer, :closing_outside([0]))))
-  voices = [
-    Voice.melody(parse_notes("G4:4 | C5:4")),
-    voice_in("alto", "E4 G4", "?:4 | ?"),
-    voice_in("bass", "C3 C3", "?:4 | r:1 ?:3"),
-  ]
-
-  expect summary(compose(voices, style)) == "E4:4 E4, C3:4 r:1 C3:3 for 5"
+  voices = [voice_in("alto", "E4 G4", "?:4 | ?"), voice_in("bass", "C3 C3", "?:4 | r:1 ?:3")]
+  expect summary(harmonized("G4:4 | C5:4", voices, style: style)) == "E4:4 E4, C3:4 r:1 C3:3 for 5"
 }
 
 test "a tie doesn't spoil an ending over a bass that comes in late" {
   voices = [voice_in("alto", "E4 E4", "?:4 | ?:2 ?"), voice_in("bass", "C3 C3", "?:4 | r:2 ?")]
-  expect summary(set_in_c("G4:4 | C5:4", voices, "")) == "E4:8, C3:4 r:2 C3 for 1"
-}
-
-fn set_in_a_minor(tune: Str, companions: [Voice], chart: Str) -> Outcome {
-  style = textbook_style(Scale.minor(parse_pitch("A4")))
-  compose([Voice.melody(parse_notes(tune))] + companions, style, Options {
-    chart: parse_chart(chart),
-  })
+  expect summary(harmonized("G4:4 | C5:4", voices, tie_repeats: true)) == "E4:8, C3:4 r:2 C3 for 1"
 }
 
 test "in A minor, G natural isn't written under E major, unless it's pinned" {
   (slots, tenor) = each(("?:1 ? ?:2", "G#3 G#3 G#3:2"), ("?:1 G3 ?:2", "G#3 G3 G#3:2"))
   voices = [voice_in("tenor", "G3 G#3", slots), voice_in("bass", "E3 E3", "?:4")]
-  expect summary(set_in_a_minor("B4:4", voices, "E:4")) == "{tenor}, E3:4 for 1"
+  expect summary(harmonized("B4:4", voices, "E:4", a_minor)) == "{tenor}, E3:4 for 1"
 }
 
 test "in C major, F natural isn't written under D major" {
   voices = [voice_in("tenor", "F3 F#3", "?:1 ? ?:2"), voice_in("bass", "D3 D3", "?:4")]
-  expect summary(set_in_c("A4:4", voices, "D:4", false)) == "F#3 F#3 F#3:2, D3:4 for 1"
+  expect summary(harmonized("A4:4", voices, "D:4")) == "F#3 F#3 F#3:2, D3:4 for 1"
 }
 
 test "a leap that would need G natural under E major stays unfilled" {
   bass = voice_in("bass", "F3 G#3", "?:4 | ?")
-  expect summary(set_in_a_minor("B4:4 | A4", [bass], "E/G#:4 | F")) == "G#3:4 F3 for 8"
+  expect summary(harmonized("B4:4 | A4", [bass], "E/G#:4 | F", a_minor)) == "G#3:4 F3 for 8"
 }
 
 test "a suspension that begins under a chord is still excused after the chord ends" {
@@ -356,18 +345,17 @@ test "a suspension may fall on beat 13 of fifteen, which go in threes, but not o
 
 test "the pitch under a chord's leading note is ruled out, unless it's a chord tone too" {
   bass = voice_in("bass", "G3 G3", "?:4")
-  expect set_in_a_minor("D5:4", [bass], "G#dim:4") is :dead_end(stuck)
-    and stuck.is_certain
-    and "{stuck}" == "bar 1, beat 1: bass is stopped by out of range"
-  expect summary(set_in_a_minor("C5:4", [bass], "Abmaj7/G:4")) == "G3:4 for 9"
+  stuck = stopped(harmonized("D5:4", [bass], "G#dim:4", a_minor))
+  expect "{stuck}" == "bar 1, beat 1: bass is stopped by out of range" and stuck.is_certain
+  expect summary(harmonized("C5:4", [bass], "Abmaj7/G:4", a_minor)) == "G3:4 for 9"
 }
 
 test "a G that is held into E major is foreign, and one that would start there is ruled out" {
-  expect set_in_a_minor("E5:4", [voice_in("bass", "G3 G3", "?:4")], "C:2 E") is :dead_end(held)
-    and "{held}" == "bar 1, beat 1: bass is stopped by foreign note"
-  expect set_in_a_minor("E5:4", [voice_in("bass", "G3 G3", "?:2 ?")], "C:2 E") is :dead_end(struck)
-    and "{struck}" == "bar 1, beat 3: bass is stopped by out of range"
-    and format_notes(struck.so_far.lines[1].notes) == "G3:2"
+  held = stopped(harmonized("E5:4", [voice_in("bass", "G3 G3", "?:4")], "C:2 E", a_minor))
+  expect "{held}" == "bar 1, beat 1: bass is stopped by foreign note"
+  struck = stopped(harmonized("E5:4", [voice_in("bass", "G3 G3", "?:2 ?")], "C:2 E", a_minor))
+  expect "{struck}" == "bar 1, beat 3: bass is stopped by out of range"
+  expect format_notes(struck.so_far.lines[1].notes) == "G3:2"
 }
 
 test "a tie is made even if it raises the penalty" {
@@ -377,10 +365,9 @@ test "a tie is made even if it raises the penalty" {
     (true, "C3:4 for 45", "weak ending, weak opening"),
   )
 
-  outcome = set_in_c("E4:4", [bass], "r:2 C", tie_repeats)
+  outcome = harmonized("E4:4", [bass], "r:2 C", tie_repeats: tie_repeats)
   expect summary(outcome) == expected
-  expect outcome is :arranged(Arrangement { marks, .. })
-    and marks.violations.map(found => found.rule).sorted().join(", ") == rules
+  expect arranged(outcome).marks.violations.map(found => found.rule).sorted().join(", ") == rules
 }
 
 test "the first of two passing notes in a row isn't excused" {
