@@ -14,7 +14,7 @@ const usual_lengths: List<Length> = [2 * beat, beat, beat / 2]
 
 // Decorates the first line, as if all of its slots were open.
 fn filled(lines: [Str], style: Style, lengths: [Length] = usual_lengths, chart: Str = "") -> Text {
-  var score = Score { ..score_of(lines), chart: parse_chart(chart) }
+  var score = score_of(lines, chart)
   decorate(edit score, 0, Voice.following("line", full_range, score.lines[0].notes), style, lengths)
   format_notes(score.lines[0].notes, :sharps)
 }

@@ -9,25 +9,29 @@ import ./rules { ChordFault, Clashes, Fault, Figure, PairFault, Pairs, Rule }
 import ./score { Line, Note }
 import ./textbook { appoggiaturas, consonances, neighbor_notes, passing_notes, suspensions }
 
-// Returns the times at which a fault is marked, in beats from 0.
-fn marked(fault: Fault, lines: [Str]) -> Text {
-  marks = mark(score_of(lines), in_c([Rule.hard("rule", fault)]))
+// Returns the times at which a rule is marked, in beats from 0.
+fn marked(rule: Rule, lines: [Str], chart: Str = "") -> Text {
+  marks = mark(score_of(lines, chart), in_c([rule]))
   marks.violations.map(violation => in_beats(violation.at)).join(" ")
 }
 
+fn forbidding(take fault: Fault) -> Rule { Rule.hard("rule", fault) }
+
 test "faults in a single line are marked where they end" {
-  expect marked(:in_line(:outside(Scale.major(60))), ["C4 F#4 G4 Bb4"]) == "1 3"
-  expect marked(:in_line(:move_over(7)), ["C4 G4 B3 G4"]) == "2 3"
-  expect marked(:in_line(:move_by([0, 6])), ["F4 B4 C5 C5"]) == "1 3"
+  expect marked(forbidding(:in_line(:outside(Scale.major(60)))), ["C4 F#4 G4 Bb4"]) == "1 3"
+  expect marked(forbidding(:in_line(:move_over(7))), ["C4 G4 B3 G4"]) == "2 3"
+  expect marked(forbidding(:in_line(:move_by([0, 6]))), ["F4 B4 C5 C5"]) == "1 3"
 }
 
 test "only a step back recovers a leap" {
-  fault = Fault.in_line(:unrecovered_leap(5))
-  expect marked(fault, [each("C4 A4 G4", "A4 C4 D4", "C4 F4 G4", "C4 A4")]) == ""
-  expect marked(fault, [each("C4 A4 B4", "C4 A4 F4", "C4 A4 A4", "A4 C4 B3")]) == "2"
+  rule = forbidding(:in_line(:unrecovered_leap(5)))
+  expect marked(rule, [each("C4 A4 G4", "A4 C4 D4", "C4 F4 G4", "C4 A4")]) == ""
+  expect marked(rule, [each("C4 A4 B4", "C4 A4 F4", "C4 A4 A4", "A4 C4 B3")]) == "2"
 }
 
-test "a rest breaks a move" { expect marked(:in_line(:move_over(2)), ["C4 r C5"]) == "" }
+test "a rest breaks a move" {
+  expect marked(forbidding(:in_line(:move_over(2))), ["C4 r C5"]) == ""
+}
 
 test "the melody isn't judged by itself" {
   score = Score { lines: [Line.melody(parse_notes("C4 C6"))] }
@@ -62,7 +66,7 @@ test "a line whose notes are out of order is refused" {
 }
 
 fn marked_between(fault: PairFault, upper: Str, lower: Str) -> Text {
-  marked(:between(:all_pairs, fault), [upper, lower])
+  marked(forbidding(:between(:all_pairs, fault)), [upper, lower])
 }
 
 test "distances are judged whenever either line starts a note" {
@@ -104,7 +108,7 @@ test "a direct fifth needs a leap in the upper line" {
 }
 
 fn pairs_marked(pairs: Pairs, lines: [Str]) -> Text {
-  marks = mark(score_of(lines), in_c([Rule.hard("rule", :between(pairs, :wider_than(0)))]))
+  marks = mark(score_of(lines), in_c([forbidding(:between(pairs, :wider_than(0)))]))
   marks.violations.map(violation => violation.notes.map(id => "{id.line}").join("")).join(" ")
 }
 
@@ -150,25 +154,19 @@ test "a suspension is prepared, held and resolved downward" {
   expect clashes_marked(suspensions, "r:2 C5:4 B4:2", "G4:4 D4") == "2 4"
 }
 
-// Returns the times at which a rule is marked under a chart, in beats from 0.
-fn marked_to(chart: Str, rule: Rule, lines: [Str]) -> Text {
-  marks = mark(Score { ..score_of(lines), chart: parse_chart(chart) }, in_c([rule]))
-  marks.violations.map(violation => in_beats(violation.at)).join(" ")
-}
-
 test "a rule that is limited to where there's no chord goes by the time of its mark" {
   leap = Rule.hard("leap", :in_line(:move_over(2)))
-  expect marked_to("C r C", leap, ["C4 E4 G4 C5"]) == "1 2 3"
-  expect marked_to("C r C", leap.where_no_chord(), ["C4 E4 G4 C5"]) == "1 3"
-  expect marked_to("", leap.where_no_chord(), ["C4 E4 G4 C5"]) == "1 2 3"
+  expect marked(leap, ["C4 E4 G4 C5"], "C r C") == "1 2 3"
+  expect marked(leap.where_no_chord(), ["C4 E4 G4 C5"], "C r C") == "1 3"
+  expect marked(leap.where_no_chord(), ["C4 E4 G4 C5"], "") == "1 2 3"
 
   crossing = Rule.hard("crossing", :between(:all_pairs, :crossing)).where_no_chord()
-  expect marked_to("C r", crossing, ["C4:2", "r E4"]) == "1"
-  expect marked_to(each("r C", "r:1/2 C:1"), crossing, ["C4:2", "r E4"]) == ""
+  expect marked(crossing, ["C4:2", "r E4"], "C r") == "1"
+  expect marked(crossing, ["C4:2", "r E4"], each("r C", "r:1/2 C:1")) == ""
 }
 
 fn foreign_marked(figures: [Figure], chart: Str, line: Str) -> Text {
-  marked_to(chart, Rule.hard("rule", :with_chord(:foreign_note(figures))), [line])
+  marked(forbidding(:with_chord(:foreign_note(figures))), [line], chart)
 }
 
 test "a foreign note is judged once for each chord, at the later of their starts" {
@@ -196,22 +194,21 @@ test "a suspension is prepared under a chord of its own, or under none" {
 
 test "the melody may be foreign to its chords" {
   score = Score { lines: [Line.melody(parse_notes("D4"))], chart: parse_chart("C") }
-  expect mark(score, in_c([Rule.hard("rule", :with_chord(:foreign_note([])))])).violations == []
+  expect mark(score, in_c([forbidding(:with_chord(:foreign_note([])))])).violations == []
 }
 
-const seventh_rule = Rule.hard("rule", :with_chord(:unresolved_seventh))
+const seventh_rule = forbidding(:with_chord(:unresolved_seventh))
 
 test "a seventh that ends with its chord has to repeat or step down" {
   chart = each("G7 C", "G7", "G7 G7", "Gm7 C", "Gm7b5 C", "Gbmaj7 C", "G#dim7 C")
-  expect marked_to(chart, seventh_rule, [each("F4 F4", "F4 E4", "F4 Eb4", "F4 r G4", "B4 G4")])
-    == ""
-  expect marked_to(chart, seventh_rule, [each("F4 F#4", "F4 D4", "F4 F3", "F4 E5")]) == "1"
+  expect marked(seventh_rule, [each("F4 F4", "F4 E4", "F4 Eb4", "F4 r G4", "B4 G4")], chart) == ""
+  expect marked(seventh_rule, [each("F4 F#4", "F4 D4", "F4 F3", "F4 E5")], chart) == "1"
 }
 
 test "a seventh is judged however early it began, but only if it ends when its chord does" {
-  expect marked_to("F G7 C", seventh_rule, ["F4:2 G4"]) == "2"
-  expect marked_to("G7:2 C", seventh_rule, [each("F4 G4 G4", "F4:3 G4")]) == ""
-  expect marked_to("G C", seventh_rule, ["F4 G4"]) == ""
+  expect marked(seventh_rule, ["F4:2 G4"], "F G7 C") == "2"
+  expect marked(seventh_rule, [each("F4 G4 G4", "F4:3 G4")], "G7:2 C") == ""
+  expect marked(seventh_rule, ["F4 G4"], "G C") == ""
 }
 
 test "an unresolved seventh's mark has both notes, and the melody gets none" {
@@ -223,9 +220,9 @@ test "an unresolved seventh's mark has both notes, and the melody gets none" {
 
 // Returns each mark's time in beats from 0, and the lines of its notes. The first is the melody.
 fn voicing_marked(fault: ChordFault, chart: Str, lines: [Str]) -> Text {
-  var score = Score { ..score_of(lines), chart: parse_chart(chart) }
+  var score = score_of(lines, chart)
   score.lines[0].is_melody = true
-  marks = mark(score, in_c([Rule.hard("rule", :with_chord(fault))])).violations
+  marks = mark(score, in_c([forbidding(:with_chord(fault))])).violations
   marks.map(found => "{in_beats(found.at)}:{found.notes.map(id => "{id.line}").join("")}").join(" ")
 }
 
@@ -251,12 +248,9 @@ test "one mark has all the leading notes that are sounding as a chord begins" {
 }
 
 test "the leading note of a minor key is the raised one" {
-  style = Style {
-    scale: Scale.minor(69),
-    rules: [Rule.hard("rule", :with_chord(:doubled_leading_note))],
-  }
+  style = Style { scale: Scale.minor(69), rules: [forbidding(:with_chord(:doubled_leading_note))] }
 
-  score = Score { ..score_of(["G4 G#4", "G3 G#2"]), chart: parse_chart("Em E") }
+  score = score_of(["G4 G#4", "G3 G#2"], "Em E")
   expect mark(score, style).violations.map(violation => violation.at) == [beat]
 }
 

@@ -5,7 +5,6 @@ import ./helpers { score_of }
 import ./marking { mark }
 import ./notation { parse_chart, pitch_name }
 import ./pitch { Pitch }
-import ./score { Score }
 
 fn c_major() -> Style { textbook_style(Scale.major(60)) }
 
@@ -80,56 +79,46 @@ test "a clash on a weak beat is no suspension, wherever the long note under it g
   expect forbidden(["F4 C5 A4 F4 | G4:4", each("D4:4 E4", "D4:4 C4")]) == "unresolved clash"
 }
 
-// Returns the soft rules that some lines break, with their penalties.
-fn charged(lines: [Str]) -> Text {
-  charges = mark(score_of(lines), c_major()).violations.filter_map(breach => {
-    if breach.severity is :soft(penalty) { "{breach.rule} {penalty}" } else { none }
-  })
-
-  charges.sorted().join(", ")
-}
-
-test charged {
-  ["C4 D4"]                 => ""
-  ["C#4"]                   => "out of key 5"
-  ["C4 C4"]                 => "repeated note 4"
-  ["D4 F4"]                 => "leap 1"
-  ["C4 F4 G4"]              => "leap 1"
-  ["F4 B4 A4"]              => "leap 1, wide leap 2"
-  ["F4 B4 C5"]              => "leap 1, unrecovered leap 4, wide leap 2"
-  ["C4", "C4"]              => "bare octave 3, unison 4"
-  ["G4", "C4"]              => "bare fifth 1, weak ending 30"
-  ["E5", "C4"]              => "weak ending 30, weak opening 15"
-  ["C6", "C4"]              => "bare octave 3, wide spacing 3"
-  ["C5", "A4", "C4"]        => "bare octave 3, inverted last chord 30"
-  ["C5", "G4", "F4", "C4"]  => "bare octave 3, inverted last chord 30, struck clash 8, struck clash 8"
-  ["C5 D5 C5", "F4 G4:1/2"] => "bare fifth 1, bare fifth 1, similar motion 1, weak ending 30"
-}
-
-// Returns each rule that some lines break under a chart, with its penalty if it has one.
-fn marked_to(chart: Str, lines: [Str]) -> Text {
-  marks = mark(Score { ..score_of(lines), chart: parse_chart(chart) }, c_major()).violations
-  names = marks.map(breach => {
+// Returns each rule that some lines break, with its penalty if it has one.
+fn marked(lines: [Str], chart: Str = "") -> Text {
+  names = mark(score_of(lines, chart), c_major()).violations.map(breach => {
     if breach.severity is :soft(penalty) { "{breach.rule} {penalty}" } else { breach.rule }
   })
 
   names.sorted().join(", ")
 }
 
-test marked_to {
-  "D:2", ["F#4 F#4"]               => ""
-  "C7", ["Bb4", "G4", "E4", "C4"]  => ""
-  "G7/D", ["G4", "F4", "B3", "D3"] => ""
-  "Am/C", ["A4", "E4", "C4"]       => ""
-  "C", ["E4", "C4"]                => ""
-  "C/E", ["G4", "E4"]              => "missing root 6"
-  "C", ["G4", "C4"]                => "bare fifth 1, missing third 10"
-  "C7", ["E4", "C4"]               => "missing seventh 6"
-  "C", ["C5", "E4"]                => "wrong bass 20"
-  "G", ["B4", "B3", "G3"]          => "bare octave 3, doubled leading note 10"
-  "C:4", ["E4 F4 G4"]              => ""
-  "C:4", ["E4 F4 E4"]              => ""
-  "C:2 G", ["C4:3 B3"]             => ""
-  "C:4", ["C4:2 F4:1 E4"]          => "foreign note, leap 1"
-  "G7 C", ["F4 G4"]                => "unresolved seventh"
+test marked {
+  ["C4 D4"]                 => ""
+  ["C#4"]                   => "out of key 5"
+  ["C4 C4"]                 => "repeated note 4"
+  ["D4 F4"]                 => "leap 1"
+  ["C4 F4 G4"]              => "leap 1"
+  ["F4 B4 A4"]              => "leap 1, leap of a tritone or seventh, wide leap 2"
+  ["F4 B4 C5"]              => "leap 1, leap of a tritone or seventh, unrecovered leap 4, wide leap 2"
+  ["C4", "C4"]              => "bare octave 3, unison 4"
+  ["G4", "C4"]              => "bare fifth 1, weak ending 30"
+  ["E5", "C4"]              => "weak ending 30, weak opening 15"
+  ["C6", "C4"]              => "bare octave 3, wide spacing 3"
+  ["C5", "A4", "C4"]        => "bare octave 3, inverted last chord 30"
+  ["C5", "G4", "F4", "C4"]  => "bare octave 3, inverted last chord 30, struck clash 8, struck clash 8, unresolved clash, unresolved clash"
+  ["C5 D5 C5", "F4 G4:1/2"] => "bare fifth 1, bare fifth 1, parallel fifths, similar motion 1, weak ending 30"
+}
+
+test marked {
+  ["F#4 F#4"], "D:2"               => ""
+  ["Bb4", "G4", "E4", "C4"], "C7"  => ""
+  ["G4", "F4", "B3", "D3"], "G7/D" => ""
+  ["A4", "E4", "C4"], "Am/C"       => ""
+  ["E4", "C4"], "C"                => ""
+  ["G4", "E4"], "C/E"              => "missing root 6"
+  ["G4", "C4"], "C"                => "bare fifth 1, missing third 10"
+  ["E4", "C4"], "C7"               => "missing seventh 6"
+  ["C5", "E4"], "C"                => "wrong bass 20"
+  ["B4", "B3", "G3"], "G"          => "bare octave 3, doubled leading note 10"
+  ["E4 F4 G4"], "C:4"              => ""
+  ["E4 F4 E4"], "C:4"              => ""
+  ["C4:3 B3"], "C:2 G"             => ""
+  ["C4:2 F4:1 E4"], "C:4"          => "foreign note, leap 1"
+  ["F4 G4"], "G7 C"                => "unresolved seventh"
 }

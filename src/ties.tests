@@ -11,7 +11,7 @@ import ./textbook { textbook_style }
 
 // Ties the lines, as if all of their slots were open.
 fn tied(lines: [Str], style: Style, chart: Str = "") -> List<Text> {
-  var score = Score { ..score_of(lines), chart: parse_chart(chart) }
+  var score = score_of(lines, chart)
   expect model.cost(score, style) is not none
   voices = score.lines.map(line => Voice.following("line", full_range, line.notes))
   tie_repeats(edit score, voices, style)
