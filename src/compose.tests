@@ -1,5 +1,5 @@
 import random
-import ./helpers { alto, in_c, melody }
+import ./helpers { in_c, lines_for, melody, voice_in, written }
 import ./model
 import ./meter { Span }
 import ./notation { format_notes, parse_chart }
@@ -10,34 +10,25 @@ import ./score { Note }
 import ./textbook { textbook_style }
 import ./voice { Slot }
 
-fn written(score: Score) -> List<Text> {
-  score.lines.map(line => format_notes(line.notes, :sharps))
-}
-
-fn lines_for(voices: [Voice], style: Style, options: Options = Options {}) -> List<Text>? {
-  :arranged(arrangement) = compose(voices, style, options) else return none
-  written(arrangement.score)
-}
-
 const steps_only = Rule.hard("leap", :in_line(:move_over(2)))
 
 test "a voice finds its way between pinned notes" {
-  expect lines_for([alto("C3 C5", "? ? ? F4")], in_c([
+  expect lines_for([voice_in("alto", "C3 C5", "? ? ? F4")], in_c([
     steps_only,
     Rule.soft("repeat", 1, :in_line(:move_by([0]))),
   ])) == ["C4 D4 E4 F4"]
-  expect lines_for([alto("C3 C5", "G4 ?:2 ? r:1 C#3")], in_c([steps_only]))
+  expect lines_for([voice_in("alto", "C3 C5", "G4 ?:2 ? r:1 C#3")], in_c([steps_only]))
     == ["G4 F4:2 E4 r:1 C#3"]
 }
 
 test "a note that is held into a clash has to resolve" {
-  voices = [alto("G4 G5", "r:2 C5:4 ?:2"), melody("E4:4 D4")]
+  voices = [voice_in("alto", "G4 G5", "r:2 C5:4 ?:2"), melody("E4:4 D4")]
   expect lines_for(voices, textbook_style(Scale.major(60))) == ["r:2 C5:4 B4:2", "E4:4 D4"]
 }
 
 test "a long note of the melody doesn't excuse a clash on a weak beat" {
   // C5 is the cheaper note, but it's a seventh over D4 and is never resolved.
-  voices = [alto("B4 C5", "B4 ?"), melody("D4:4 C4")]
+  voices = [voice_in("alto", "B4 C5", "B4 ?"), melody("D4:4 C4")]
   var style = textbook_style(Scale.major(60))
   style.rules.retain(rule => rule.severity is :hard or rule.name == "repeated note")
   expect lines_for(voices, style) == ["B4 B4", "D4:4 C4"]
@@ -46,12 +37,12 @@ test "a long note of the melody doesn't excuse a clash on a weak beat" {
 const perfect_opening = Rule.hard("opening", :between(:outer, :opening_outside([0, 7])))
 
 test "a voice that enters after the tune's pickup obeys a hard rule about the opening" {
-  voices = [melody("G4 | C5:4"), alto("D3 B3", "r | ?:4")]
+  voices = [melody("G4 | C5:4"), voice_in("bass", "D3 B3", "r | ?:4")]
   expect lines_for(voices, in_c([perfect_opening])) == ["G4 C5:4", "r F3:4"]
 }
 
 test "passing notes don't spoil an opening that comes partway through a note" {
-  voices = [melody("r:2 C5 | C5:4"), alto("F3 C4", "?:4 C4")]
+  voices = [melody("r:2 C5 | C5:4"), voice_in("bass", "F3 C4", "?:4 C4")]
   expect lines_for(voices, in_c([perfect_opening]), Options { passing_lengths: [beat] })
     == ["r:2 C5 C5:4", "F3:4 C4"]
 }
@@ -59,7 +50,7 @@ test "passing notes don't spoil an opening that comes partway through a note" {
 fn to_chart(text: Str) -> Options { Options { chart: parse_chart(text) } }
 
 test "an open note may take a tone of the chord that it starts under" {
-  voices = [alto("G#4 G#4", "r ?:2")]
+  voices = [voice_in("alto", "G#4 G#4", "r ?:2")]
   expect lines_for(voices, in_c([]), to_chart(each("E:2", "C E", "C E C"))) == ["r G#4:2"]
   stuck = try dead_end_for(voices, in_c([]), to_chart(each("E", "E r E", "E C E")))
   expect "{stuck}" == "bar 1, beat 2: alto is stopped by out of range"
@@ -84,7 +75,7 @@ test "an open note may take just the pitches that the model offers, under any ch
 
 test "passing notes come from the scale, whatever the chord" {
   // The chord's F sharp would have filled the leap by itself.
-  voices = [alto("E4 A4", "E4 ?:2 G#4")]
+  voices = [voice_in("alto", "E4 A4", "E4 ?:2 G#4")]
   expect lines_for(voices, in_c([]), to_chart("Bm:5")) == ["E4 E4 F4:1/2 G4 G#4:2"]
 
   // As a major third, it rules out the F, and still doesn't stand in for it.
@@ -93,7 +84,8 @@ test "passing notes come from the scale, whatever the chord" {
 
 test "nothing to write is no failure" {
   expect lines_for([], in_c([])) == []
-  expect lines_for([melody(""), alto("C3 C4", "r")], textbook_style(Scale.major(60))) == ["", ""]
+  expect lines_for([melody(""), voice_in("bass", "C3 C4", "r")], textbook_style(Scale.major(60)))
+    == ["", ""]
 }
 
 const unlimited = Options { beam_width: 1_000_000 }
@@ -121,11 +113,11 @@ fn dead_end_for(voices: [Voice], style: Style, options: Options = Options {}) ->
 
 test "a dead end names the beat, the voice and each rule that stopped it" {
   // Under the last note, C3 clashes, and E3 follows one fifth with another.
-  voices = [melody("E4:4 G4:2 B4"), alto("C3 E3", "C3:4 C3:2 ?")]
+  voices = [melody("E4:4 G4:2 B4"), voice_in("bass", "C3 E3", "C3:4 C3:2 ?")]
   var style = textbook_style(Scale.major(60))
   style.scale.degrees = [0, 4]
   stuck = try dead_end_for(voices, style)
-  expect "{stuck}" == "bar 2, beat 3: alto is stopped by unresolved clash, parallel fifths"
+  expect "{stuck}" == "bar 2, beat 3: bass is stopped by unresolved clash, parallel fifths"
   expect stuck.note == NoteId { line: 1, index: 2 }
   expect stuck.blockers.map(blocker => blocker.tries) == [1, 1]
   expect written(stuck.so_far) == ["E4:4 G4:2", "C3:4 C3:2"]
@@ -133,8 +125,11 @@ test "a dead end names the beat, the voice and each rule that stopped it" {
 
 test "a dead end's beat is counted in the caller's meter" {
   waltz = Options { meter: Meter { beats_per_bar: 3, pickup: beat } }
-  stuck =
-    try dead_end_for([alto("C3 C5", "C4 | D4 E4 F4 | G4 A4 B4 | G4")], in_c([steps_only]), waltz)
+  stuck = try dead_end_for(
+    [voice_in("alto", "C3 C5", "C4 | D4 E4 F4 | G4 A4 B4 | G4")],
+    in_c([steps_only]),
+    waltz,
+  )
   expect "{stuck}" == "bar 3, beat 1: alto is stopped by leap"
 }
 
@@ -143,7 +138,7 @@ test "the rule that stopped the most tries is named first, and counts each try o
   // rules called "too high".
   too_high = Rule.hard("too high", :between(:all_pairs, :wider_than(9)))
   rules = [steps_only, too_high, too_high, Rule.hard("still", :in_line(:move_by([0])))]
-  voices = [alto("F4 C5", "C5 ?"), melody("r C4")]
+  voices = [voice_in("alto", "F4 C5", "C5 ?"), melody("r C4")]
   stuck = try dead_end_for(voices, in_c(each(rules[..], rules.reversed())))
   expect stuck.blockers == [
     Blocker { rule: "leap", tries: 3 },
@@ -157,7 +152,7 @@ test "a clash that was still waiting for its resolution isn't blamed" {
   var style = textbook_style(Scale.major(60))
   style.scale.degrees = [5]
   style.rules.push(Rule.hard("semitone", :in_line(:move_by([1]))))
-  stuck = try dead_end_for([alto("E4 G4", "E4:2 ? ?"), melody("C4:6")], style)
+  stuck = try dead_end_for([voice_in("alto", "E4 G4", "E4:2 ? ?"), melody("C4:6")], style)
   expect "{stuck}" == "bar 1, beat 3: alto is stopped by semitone"
 }
 
@@ -167,23 +162,23 @@ test "the music before a dead end is the cheapest version's" {
     Rule.soft("not E", 1, :in_line(:outside(Scale { tonic: 64, degrees: [0] }))),
   ])
 
-  stuck = try dead_end_for([alto("C4 C5", "? ? ? C#4")], style)
+  stuck = try dead_end_for([voice_in("alto", "C4 C5", "? ? ? C#4")], style)
   expect written(stuck.so_far) == ["E4 E4"]
 }
 
 test "pins that break a hard rule by themselves are a dead end" {
-  voices = [melody("C5 G4 A4 C5"), alto("C3 C5", "? C4 D4 ?")]
+  voices = [melody("C5 G4 A4 C5"), voice_in("bass", "C3 C5", "? C4 D4 ?")]
   stuck = try dead_end_for(voices, textbook_style(Scale.major(60)))
-  expect "{stuck}" == "bar 1, beat 3: alto is stopped by parallel fifths"
+  expect "{stuck}" == "bar 1, beat 3: bass is stopped by parallel fifths"
 }
 
 test "a range with no pitch of the scale is a dead end" {
-  stuck = try dead_end_for([alto("C#4 C#4", "C#4 ?")], in_c([]))
+  stuck = try dead_end_for([voice_in("alto", "C#4 C#4", "C#4 ?")], in_c([]))
   expect "{stuck}" == "bar 1, beat 2: alto is stopped by out of range"
 }
 
 test "a dead end that a wider beam gets past isn't called certain" {
-  (voices, style) = ([alto("C3 C5", "? ? ? ? C5")], in_c([steps_only]))
+  (voices, style) = ([voice_in("alto", "C3 C5", "? ? ? ? C5")], in_c([steps_only]))
   stuck = try dead_end_for(voices, style, Options { beam_width: 1 })
   expect "{stuck}" == "bar 1, beat 4: alto is stopped by leap (a wider beam might get through)"
   expect lines_for(voices, style) is not none
@@ -192,7 +187,7 @@ test "a dead end that a wider beam gets past isn't called certain" {
 test "a dead end is certain if the beam was just full, and not if it was one short" {
   // No voice can move, so there is one version for each of the eight pitches from C4 to C5.
   style = in_c([Rule.hard("move", :in_line(:move_over(0)))])
-  voices = [alto("C4 C5", "? ? C#4")]
+  voices = [voice_in("alto", "C4 C5", "? ? C#4")]
   width = each(1..=10)
   stuck = try dead_end_for(voices, style, Options { beam_width: width })
   expect stuck.is_certain == (width >= 8)
@@ -217,7 +212,11 @@ test "the beam isn't filled with versions that count on an impossible resolution
   // A clash with the held C3 looks like a suspension, but the bass has no note to step down to.
   (first, bass) = each(("?:4 ", "?:28 ?:4"), ("?:1 ", "?:15/2 ?:1/2"))
   slots = "{first}" + "? ".repeat(7)
-  voices = [alto("G3 D5", slots), alto("C3 G4", slots), alto("C3 C3", bass)]
+  voices = [
+    voice_in("alto", "G3 D5", slots),
+    voice_in("tenor", "C3 G4", slots),
+    voice_in("bass", "C3 C3", bass),
+  ]
   expect lines_for(voices, textbook_style(Scale.major(60)), Options { beam_width: 12 }) is not none
 }
 
@@ -269,13 +268,17 @@ fn doubling_turn(notes: [(Int, Int)], voices: [Voice]) -> Turn? {
 const no_doubling = Rule.hard("doubled", :with_chord(:doubled_leading_note))
 
 test "a doubled leading note stops the voice that doubles it, and not one that comes later" {
-  voices = [melody("B4"), alto("D4 G4", "?"), alto("B2 B2", each("?", "B2"))]
+  voices = [
+    melody("B4"),
+    voice_in("alto", "D4 G4", "?"),
+    voice_in("bass", "B2 B2", each("?", "B2")),
+  ]
   stuck = try dead_end_for(voices, in_c([no_doubling]), to_chart("G"))
-  expect "{stuck}" == "bar 1, beat 1: alto is stopped by doubled" and stuck.note.line == 2
+  expect "{stuck}" == "bar 1, beat 1: bass is stopped by doubled" and stuck.note.line == 2
 }
 
 test "a leading note that two pins double isn't blamed on a held open note" {
-  voices = [melody("r B4"), alto("D4 G4", "?:2"), alto("B2 B2", "r B2")]
+  voices = [melody("r B4"), voice_in("alto", "D4 G4", "?:2"), voice_in("bass", "B2 B2", "r B2")]
   stuck = try dead_end_for(voices, in_c([no_doubling]), to_chart("r G"))
   expect stuck.note.line == 2 and stuck.at == beat
 }
@@ -287,7 +290,11 @@ test "a leading note in three lines is charged for once" {
     Rule.soft("not B", 3, :in_line(:outside(Scale { tonic: 59, degrees: [0] }))),
   ])
 
-  voices = [alto("B4 C5", "?"), alto("B3 C4", "?"), alto("B2 C3", "?")]
+  voices = [
+    voice_in("alto", "B4 C5", "?"),
+    voice_in("tenor", "B3 C4", "?"),
+    voice_in("bass", "B2 C3", "?"),
+  ]
   expect lines_for(voices, style, to_chart("G")) == ["B4", "B3", "B2"]
 }
 
@@ -314,7 +321,7 @@ test "a range with no pitch of the scale is blamed only if some version gets tha
     rules: [Rule.hard("move", :in_line(:move_over(0)))],
   }
 
-  voices = [alto("C#4 D#4", slots)]
+  voices = [voice_in("alto", "C#4 D#4", slots)]
   stuck = try dead_end_for(voices, style)
   expect stuck.blockers.map(blocker => blocker.rule) == [blamed]
   expect_as_modeled(stuck, voices, Meter {}, Chart {}, style)

@@ -1,6 +1,6 @@
 import random
 import ./compose { Options, compose }
-import ./helpers { in_c, score_of }
+import ./helpers { in_c, score_of, written }
 import ./marking { mark }
 import ./meter { beat }
 import ./model
@@ -16,7 +16,7 @@ const usual_lengths: List<Length> = [2 * beat, beat, beat / 2]
 fn filled(lines: [Str], style: Style, lengths: [Length] = usual_lengths, chart: Str = "") -> Text {
   var score = score_of(lines, chart)
   decorate(edit score, 0, Voice.following("line", full_range, score.lines[0].notes), style, lengths)
-  format_notes(score.lines[0].notes, :sharps)
+  written(score)[0]
 }
 
 test "a leap is filled with the longest passing notes that fit" {
@@ -69,7 +69,7 @@ test "by default, passing notes last two beats, one beat or half a beat" {
 test "a pinned note isn't shortened, but may be led into" {
   var score = score_of(["C4:2 E4 G4"])
   decorate(edit score, 0, Voice("line", full_range, parse_slots("C4:2 ? G4")), in_c([]), [beat])
-  expect format_notes(score.lines[0].notes, :sharps) == "C4:2 E4:1 F4 G4:2"
+  expect written(score)[0] == "C4:2 E4:1 F4 G4:2"
   expect score.lines[0].notes.map(note => note.is_passing) == [false, false, true, false]
 }
 

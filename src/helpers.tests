@@ -1,4 +1,7 @@
-import ./notation { parse_chart, parse_notes, parse_range, parse_slots }
+// Short ways for tests to build styles, scores and voices, and to read what comes back.
+
+import ./compose { Options, compose }
+import ./notation { format_notes, parse_chart, parse_notes, parse_range, parse_slots }
 import ./pitch { Scale, full_range }
 import ./rules { Rule, Style }
 import ./score { Line, Score }
@@ -15,6 +18,16 @@ pub fn score_of(lines: [Str], chart: Str = "") -> Score {
 
 pub fn melody(notes: Str) -> Voice { Voice.melody(parse_notes(notes)) }
 
-pub fn alto(range: Str, slots: Str) -> Voice {
-  Voice("alto", parse_range(range), parse_slots(slots))
+pub fn voice_in(name: Str, range: Str, slots: Str) -> Voice {
+  Voice(name, parse_range(range), parse_slots(slots))
+}
+
+pub fn written(score: Score) -> List<Text> {
+  score.lines.map(line => format_notes(line.notes, :sharps))
+}
+
+// Composes the voices and writes out their lines, or returns none for a dead end.
+pub fn lines_for(voices: [Voice], style: Style, options: Options = Options {}) -> List<Text>? {
+  :arranged(arrangement) = compose(voices, style, options) else return none
+  written(arrangement.score)
 }

@@ -1,6 +1,6 @@
 import random { Rng }
 import ./compose { Arrangement, Options, compose }
-import ./helpers { alto, in_c, melody, score_of }
+import ./helpers { in_c, lines_for, melody, score_of, voice_in, written }
 import ./model
 import ./notation { format_notes, parse_chart }
 import ./pitch { Scale, full_range }
@@ -15,13 +15,10 @@ fn tied(lines: [Str], style: Style, chart: Str = "") -> List<Text> {
   expect model.cost(score, style) is not none
   voices = score.lines.map(line => Voice.following("line", full_range, line.notes))
   tie_repeats(edit score, voices, style)
-  score.lines.map(line => format_notes(line.notes, :sharps))
+  written(score)
 }
 
-fn composed(voices: [Voice], style: Style) -> List<Text>? {
-  :arranged(arrangement) = compose(voices, style, Options { tie_repeats: true }) else return none
-  arrangement.score.lines.map(line => format_notes(line.notes, :sharps))
-}
+const with_ties = Options { tie_repeats: true }
 
 test "octaves, rests and empty lines are left alone" {
   line = each("C4 C5 C4", "C4 r C4", "C4", "")
@@ -29,20 +26,20 @@ test "octaves, rests and empty lines are left alone" {
 }
 
 test "the melody and the pins aren't tied, but the open notes around them are" {
-  voices = [melody("E4 E4 E4:4"), alto("C4 C4", "? ? C4 C4 ? ?")]
-  expect composed(voices, in_c([])) == ["E4 E4 E4:4", "C4:2 C4:1 C4 C4:2"]
+  voices = [melody("E4 E4 E4:4"), voice_in("alto", "C4 C4", "? ? C4 C4 ? ?")]
+  expect lines_for(voices, in_c([]), with_ties) == ["E4 E4 E4:4", "C4:2 C4:1 C4 C4:2"]
 }
 
 test "a tie that would spoil a suspension isn't made, though the others are" {
   // The first C5 starts in a clash with D4, so it can't be the one that is held over the next D4.
   voices = [
-    alto("B4 C5", "r:2 ?:2 ?:6 B4:2"),
+    voice_in("alto", "B4 C5", "r:2 ?:2 ?:6 B4:2"),
     melody("D4:3 C4:5 D4:4"),
-    alto("G2 G2", "r:10 ?:1 ?"),
+    voice_in("bass", "G2 G2", "r:10 ?:1 ?"),
   ]
   var style = textbook_style(Scale.major(60))
   style.scale.degrees = [0, 7]
-  expect composed(voices, style) == ["r:2 C5 C5:6 B4:2", "D4:3 C4:5 D4:4", "r:10 G2:2"]
+  expect lines_for(voices, style, with_ties) == ["r:2 C5 C5:6 B4:2", "D4:3 C4:5 D4:4", "r:10 G2:2"]
 }
 
 test "a run that can't be tied whole is tied as far as it can be" {
@@ -66,6 +63,16 @@ test "a tie is made once another has cleared its way" {
   expect tied(["D5 D5 C5 D5", "C4 C4:2 C4:1 B3"], in_c([restruck_second(:step_down)]), "C")
     == ["D5:2 C5:1 D5", "C4:3 C4:1 B3"]
 }
+
+test "a tie isn't made if a later repeat needs the suspension at its strike" {
+  // C5 is suspended over the G3 on beat 3, and that excuses it over each pin that has no chord.
+  voices = [melody("C5:3 B4:1"), voice_in("bass", "G3 G3", "r ? ?:1/4 G3 G3 G3 G3:1")]
+  options = Options { chart: parse_chart(each("C:2", "C:2 r:1/4 C:1/2")), tie_repeats: true }
+  style = textbook_style(Scale.major(60))
+  expect lines_for(voices, style, options) == ["C5:3 B4:1", "r G3 G3:1/4 G3 G3 G3 G3:1"]
+}
+
+// The rest compare the ties with a slow model, on random music.
 
 fn sounding(notes: [Note], at: Int) -> Int? {
   (try notes.first_where(note => note.span.start <= at < note.span.end)).pitch
@@ -185,13 +192,4 @@ test "a repeat is left only where a hard rule stands in the way" (seed: u64) {
   var score = copy plain
   tie_repeats(edit score, voices, style)
   expect_as_modeled(plain, score, voices, style)
-}
-
-test "a tie isn't made if a later repeat needs the suspension at its strike" {
-  // C5 is suspended over the G3 on beat 3, and that excuses it over each pin that has no chord.
-  voices = [melody("C5:3 B4:1"), alto("G3 G3", "r ? ?:1/4 G3 G3 G3 G3:1")]
-  options = Options { chart: parse_chart(each("C:2", "C:2 r:1/4 C:1/2")), tie_repeats: true }
-  style = textbook_style(Scale.major(60))
-  expect compose(voices, style, options) is :arranged(Arrangement { score, .. })
-    and format_notes(score.lines[1].notes, :sharps) == "r G3 G3:1/4 G3 G3 G3 G3:1"
 }
