@@ -1,4 +1,5 @@
 import random
+import ./dead_end_model
 import ./helpers { in_c, lines_for, melody, voice_in, written }
 import ./model
 import ./meter { Span }
@@ -11,6 +12,20 @@ import ./textbook { textbook_style }
 import ./voice { Slot }
 
 const steps_only = Rule.hard("leap", :in_line(:move_over(2)))
+
+const perfect_opening = Rule.hard("opening", :between(:outer, :opening_outside([0, 7])))
+
+const no_doubling = Rule.hard("doubled", :with_chord(:doubled_leading_note))
+
+const unlimited = Options { beam_width: 1_000_000 }
+
+fn to_chart(text: Str) -> Options { Options { chart: parse_chart(text) } }
+
+fn dead_end_for(voices: [Voice], style: Style, options: Options = Options {}) -> DeadEnd? {
+  if compose(voices, style, options) is :dead_end(stuck) { stuck } else { none }
+}
+
+// Lines that come back
 
 test "a voice finds its way between pinned notes" {
   expect lines_for([voice_in("alto", "C3 C5", "? ? ? F4")], in_c([
@@ -34,8 +49,6 @@ test "a long note of the melody doesn't excuse a clash on a weak beat" {
   expect lines_for(voices, style) == ["B4 B4", "D4:4 C4"]
 }
 
-const perfect_opening = Rule.hard("opening", :between(:outer, :opening_outside([0, 7])))
-
 test "a voice that enters after the tune's pickup obeys a hard rule about the opening" {
   voices = [melody("G4 | C5:4"), voice_in("bass", "D3 B3", "r | ?:4")]
   expect lines_for(voices, in_c([perfect_opening])) == ["G4 C5:4", "r F3:4"]
@@ -47,30 +60,11 @@ test "passing notes don't spoil an opening that comes partway through a note" {
     == ["r:2 C5 C5:4", "F3:4 C4"]
 }
 
-fn to_chart(text: Str) -> Options { Options { chart: parse_chart(text) } }
-
 test "an open note may take a tone of the chord that it starts under" {
   voices = [voice_in("alto", "G#4 G#4", "r ?:2")]
   expect lines_for(voices, in_c([]), to_chart(each("E:2", "C E", "C E C"))) == ["r G#4:2"]
   stuck = try dead_end_for(voices, in_c([]), to_chart(each("E", "E r E", "E C E")))
   expect "{stuck}" == "bar 1, beat 2: alto is stopped by out of range"
-}
-
-test "an open note may take just the pitches that the model offers, under any chord" (seed: u64) {
-  var rng = random.new(seed)
-  style = Style { scale: samples.style(edit rng).scale, rules: [] }
-  chart = Chart([samples.chord(edit rng, Span { start: 0, end: beat })])
-  for pitch in [0, 127] + List.filled_by(12, index => 60 + index) {
-    note = Note { pitch, span: Span { start: 0, end: 2 * beat } }
-    voices = [Voice("alto", Range { low: pitch, high: pitch }, [Slot.open(note.span)])]
-    stuck = dead_end_for(voices, style, Options { chart }).map(found => "{found}")
-    expect stuck
-      == if model.is_offered(note, style.scale, chart) {
-        none
-      } else {
-        "bar 1, beat 1: alto is stopped by out of range"
-      }
-  }
 }
 
 test "passing notes come from the scale, whatever the chord" {
@@ -82,34 +76,40 @@ test "passing notes come from the scale, whatever the chord" {
   expect lines_for(voices, in_c([]), to_chart("D:5")) == ["E4 E4:2 G#4"]
 }
 
+test "a leading note in three lines is charged for once" {
+  // Doubling is cheaper than leaving B in two lines, but not if it's charged for twice.
+  style = in_c([
+    Rule { ..no_doubling, severity: :soft(5) },
+    Rule.soft("not B", 3, :in_line(:outside(Scale { tonic: 59, degrees: [0] }))),
+  ])
+
+  voices = [
+    voice_in("alto", "B4 C5", "?"),
+    voice_in("tenor", "B3 C4", "?"),
+    voice_in("bass", "B2 C3", "?"),
+  ]
+  expect lines_for(voices, style, to_chart("G")) == ["B4", "B3", "B2"]
+}
+
+test "the beam isn't filled with versions that count on an impossible resolution" {
+  // A clash with the held C3 looks like a suspension, but the bass has no note to step down to.
+  (first, bass) = each(("?:4 ", "?:28 ?:4"), ("?:1 ", "?:15/2 ?:1/2"))
+  slots = "{first}" + "? ".repeat(7)
+  voices = [
+    voice_in("alto", "G3 D5", slots),
+    voice_in("tenor", "C3 G4", slots),
+    voice_in("bass", "C3 C3", bass),
+  ]
+  expect lines_for(voices, textbook_style(Scale.major(60)), Options { beam_width: 12 }) is not none
+}
+
 test "nothing to write is no failure" {
   expect lines_for([], in_c([])) == []
   expect lines_for([melody(""), voice_in("bass", "C3 C4", "r")], textbook_style(Scale.major(60)))
     == ["", ""]
 }
 
-const unlimited = Options { beam_width: 1_000_000 }
-
-test "a beam with room for every version finds the cheapest, if any is legal" (seed: u64) {
-  var rng = random.new(seed)
-  (voices, style) = (samples.few_choices(edit rng), samples.style(edit rng))
-  (meter, chart) = (samples.meter(edit rng), samples.chart_for(edit rng, voices))
-  costs =
-    model.every_score(voices, meter, chart, style).filter_map(score => model.cost(score, style))
-  match compose(voices, style, Options { ..unlimited, meter, chart, passing_lengths: [] }) {
-    :arranged(arrangement) => expect costs.min() == arrangement.marks.penalty()
-    :dead_end(stuck) => expect costs.is_empty() and stuck.is_certain
-  }
-
-  // The model's scores have no passing notes, which may only lower the penalty.
-  if compose(voices, style, Options { ..unlimited, meter, chart }) is :arranged(decorated) {
-    expect decorated.marks.penalty() <= try costs.min()
-  }
-}
-
-fn dead_end_for(voices: [Voice], style: Style, options: Options = Options {}) -> DeadEnd? {
-  if compose(voices, style, options) is :dead_end(stuck) { stuck } else { none }
-}
+// Dead ends
 
 test "a dead end names the beat, the voice and each rule that stopped it" {
   // Under the last note, C3 clashes, and E3 follows one fifth with another.
@@ -177,95 +177,18 @@ test "a range with no pitch of the scale is a dead end" {
   expect "{stuck}" == "bar 1, beat 2: alto is stopped by out of range"
 }
 
-test "a dead end that a wider beam gets past isn't called certain" {
-  (voices, style) = ([voice_in("alto", "C3 C5", "? ? ? ? C5")], in_c([steps_only]))
-  stuck = try dead_end_for(voices, style, Options { beam_width: 1 })
-  expect "{stuck}" == "bar 1, beat 4: alto is stopped by leap (a wider beam might get through)"
-  expect lines_for(voices, style) is not none
-}
-
-test "a dead end is certain if the beam was just full, and not if it was one short" {
-  // No voice can move, so there is one version for each of the eight pitches from C4 to C5.
-  style = in_c([Rule.hard("move", :in_line(:move_over(0)))])
-  voices = [voice_in("alto", "C4 C5", "? ? C#4")]
-  width = each(1..=10)
-  stuck = try dead_end_for(voices, style, Options { beam_width: width })
-  expect stuck.is_certain == (width >= 8)
-  expect stuck.blockers == [Blocker { rule: "move", tries: min(width, 8) * 8 }]
-}
-
-test "a dead end that is called certain is the same however wide the beam" (seed: u64) {
-  var rng = random.new(seed)
-  (voices, style) = (samples.few_choices(edit rng), samples.style(edit rng))
-  (meter, chart) = (samples.meter(edit rng), samples.chart_for(edit rng, voices))
-  widest = compose(voices, style, Options { ..unlimited, meter, chart })
-  for beam_width in 1..=16 {
-    stuck = dead_end_for(voices, style, Options { beam_width, meter, chart }) else continue
-    if not stuck.is_certain { continue }
-    expect widest is :dead_end(same)
-      and (same.note, same.blockers.sorted_by(blocker => blocker.rule))
-        == (stuck.note, stuck.blockers.sorted_by(blocker => blocker.rule))
-  }
-}
-
-test "the beam isn't filled with versions that count on an impossible resolution" {
-  // A clash with the held C3 looks like a suspension, but the bass has no note to step down to.
-  (first, bass) = each(("?:4 ", "?:28 ?:4"), ("?:1 ", "?:15/2 ?:1/2"))
-  slots = "{first}" + "? ".repeat(7)
-  voices = [
-    voice_in("alto", "G3 D5", slots),
-    voice_in("tenor", "C3 G4", slots),
-    voice_in("bass", "C3 C3", bass),
-  ]
-  expect lines_for(voices, textbook_style(Scale.major(60)), Options { beam_width: 12 }) is not none
-}
-
-// A note's turn to be placed: its start, its rank, and minus its line. The rank is 0 in the
-// melody, 1 for another pin and 2 for an open slot.
-type Turn = (Int, Int, Int)
-
-fn turns(notes: [(Int, Int)], voices: [Voice]) -> List<Turn> {
-  notes.map(((line, start)) => {
-    is_open = voices[line].slots.any(slot => slot is :open(span) and span.start == start)
-    (start, if is_open { 2 } else if voices[line].is_melody { 0 } else { 1 }, -line)
-  })
-}
-
-fn last_open_turn(notes: [(Int, Int)], voices: [Voice]) -> Turn? {
-  turns(notes, voices).filter(turn => turn.1 == 2).max()
-}
-
-// A breach is fatal as soon as its open notes are placed, or if it has none, its pinned ones. A
-// clash or a foreign note also waits until each figure that might have excused it has shown a flaw.
-fn fatal_turn(breach: model.Breach, score: Score, voices: [Voice], style: Style) -> Turn? {
-  if breach.is_doubling { return doubling_turn(breach.notes, voices) }
-  due = try (last_open_turn(breach.notes, voices) else turns(breach.notes, voices).max())
-  var fatal = due
-  for figure in breach.figures {
-    flaws = model.foreign_flaws(score, style, figure, breach.notes[0], breach.at)
-    fatal = max(fatal, try flaws.map(flaw => last_open_turn(flaw, voices) else due).min())
+test "a range with no pitch of the scale is blamed only if some version gets that far" {
+  (slots, blamed) = each(("C#4 C#4 ?", "out of range"), ("C#4 D#4 ?", "move"))
+  style = Style {
+    scale: Scale { tonic: 60, degrees: [0] },
+    rules: [Rule.hard("move", :in_line(:move_over(0)))],
   }
 
-  (some(clashes), [upper, lower]) = (breach.clashes, breach.notes) else return fatal
-  for figure in clashes.figures {
-    for (own, opposite) in [(upper, lower), (lower, upper)] {
-      for flaws in model.chances(score, style, clashes, figure, own, opposite) {
-        fatal = max(fatal, try flaws.map(flaw => last_open_turn(flaw, voices) else due).min())
-      }
-    }
-  }
-
-  fatal
+  voices = [voice_in("alto", "C#4 D#4", slots)]
+  stuck = try dead_end_for(voices, style)
+  expect stuck.blockers.map(blocker => blocker.rule) == [blamed]
+  dead_end_model.expect_as_modeled(stuck, voices, Meter {}, Chart {}, style)
 }
-
-// A leading note is doubled by its second pin, or else as soon as an open note makes two.
-fn doubling_turn(notes: [(Int, Int)], voices: [Voice]) -> Turn? {
-  placed = turns(notes, voices).sorted()
-  pins = placed.filter(turn => turn.1 != 2)
-  pins.get(1) else placed.filter(turn => turn.1 == 2).get(1 - pins.size)
-}
-
-const no_doubling = Rule.hard("doubled", :with_chord(:doubled_leading_note))
 
 test "a doubled leading note stops the voice that doubles it, and not one that comes later" {
   voices = [
@@ -283,78 +206,24 @@ test "a leading note that two pins double isn't blamed on a held open note" {
   expect stuck.note.line == 2 and stuck.at == beat
 }
 
-test "a leading note in three lines is charged for once" {
-  // Doubling is cheaper than leaving B in two lines, but not if it's charged for twice.
-  style = in_c([
-    Rule { ..no_doubling, severity: :soft(5) },
-    Rule.soft("not B", 3, :in_line(:outside(Scale { tonic: 59, degrees: [0] }))),
-  ])
-
-  voices = [
-    voice_in("alto", "B4 C5", "?"),
-    voice_in("tenor", "B3 C4", "?"),
-    voice_in("bass", "B2 C3", "?"),
-  ]
-  expect lines_for(voices, style, to_chart("G")) == ["B4", "B3", "B2"]
+test "a dead end that a wider beam gets past isn't called certain" {
+  (voices, style) = ([voice_in("alto", "C3 C5", "? ? ? ? C5")], in_c([steps_only]))
+  stuck = try dead_end_for(voices, style, Options { beam_width: 1 })
+  expect "{stuck}" == "bar 1, beat 4: alto is stopped by leap (a wider beam might get through)"
+  expect lines_for(voices, style) is not none
 }
 
-test "a dead end is where the longest lived versions die, and names just their rules" (seed: u64) {
-  var rng = random.new(seed), style = samples.style(edit rng)
-  (voices, meter) = (samples.few_choices(edit rng), samples.meter(edit rng))
-  chart = samples.chart_for(edit rng, voices)
-
-  // With no figures, a clash is fatal at once, so dead ends come sooner and more often.
-  if each(true, false) {
-    for edit rule in style.rules {
-      if edit rule.forbids is :between(_, :clash(clashes)) { clashes.figures.clear() }
-    }
-  }
-
-  stuck = dead_end_for(voices, style, Options { ..unlimited, meter, chart }) else return
-  expect_as_modeled(stuck, voices, meter, chart, style)
+test "a dead end is certain if the beam was just full, and not if it was one short" {
+  // No voice can move, so there is one version for each of the eight pitches from C4 to C5.
+  style = in_c([Rule.hard("move", :in_line(:move_over(0)))])
+  voices = [voice_in("alto", "C4 C5", "? ? C#4")]
+  width = each(1..=10)
+  stuck = try dead_end_for(voices, style, Options { beam_width: width })
+  expect stuck.is_certain == (width >= 8)
+  expect stuck.blockers == [Blocker { rule: "move", tries: min(width, 8) * 8 }]
 }
 
-test "a range with no pitch of the scale is blamed only if some version gets that far" {
-  (slots, blamed) = each(("C#4 C#4 ?", "out of range"), ("C#4 D#4 ?", "move"))
-  style = Style {
-    scale: Scale { tonic: 60, degrees: [0] },
-    rules: [Rule.hard("move", :in_line(:move_over(0)))],
-  }
-
-  voices = [voice_in("alto", "C#4 D#4", slots)]
-  stuck = try dead_end_for(voices, style)
-  expect stuck.blockers.map(blocker => blocker.rule) == [blamed]
-  expect_as_modeled(stuck, voices, Meter {}, Chart {}, style)
-}
-
-fn expect_as_modeled(stuck: DeadEnd, voices: [Voice], meter: Meter, chart: Chart, style: Style) {
-  var causes = Map<Turn, Set<Text>>(), pasts = Map<Turn, Set<List<Text>>>()
-  for score in model.every_score(voices, meter, chart, style) {
-    fatal = model.breaches(score, style).filter(breach => breach.severity is :hard)
-    deaths = fatal.map(breach => fatal_turn(breach, score, voices, style) else panic("no flaw"))
-    death = deaths.min() else panic("a legal score was missed")
-    pasts.get_or_insert(death, Set()).add(written_before(death.0, score))
-    for index, breach in fatal {
-      if deaths[index] == death { causes.get_or_insert(death, Set()).add(breach.rule) }
-    }
-  }
-
-  last = causes.keys().max() else panic("the model has no score")
-
-  // With no pitch to try, no other rule had a say.
-  if causes[last].has("out of range") { causes[last] = Set.of<Text>(["out of range"]) }
-  expect stuck.at == last.0 and stuck.note.line == -last.2
-  expect stuck.position == meter.position(last.0) and stuck.voice == voices[-last.2].name
-  expect voices[stuck.note.line].slots[stuck.note.index].span().start == last.0
-  expect causes.get(last) == Set.of(stuck.blockers.map(blocker => blocker.rule))
-  expect stuck.blockers.map(blocker => -blocker.tries).is_sorted()
-  expect pasts[last].has(written(stuck.so_far)) and stuck.so_far.meter == meter
-  expect stuck.so_far.chart == chart
-}
-
-fn written_before(at: Int, score: Score) -> List<Text> {
-  score.lines.map(line => format_notes(line.notes.filter(note => note.span.start < at), :sharps))
-}
+// Random music, against the models
 
 test "what comes back keeps the pins, rhythms and ranges, and breaks no hard rule" (seed: u64) {
   var rng = random.new(seed)
@@ -394,6 +263,70 @@ fn expect_filled(slot: Slot, run: [Note], scale: Scale, chart: Chart) {
         if note.is_passing { expect scale.has(note.pitch) }
       }
     }
+  }
+}
+
+test "an open note may take just the pitches that the model offers, under any chord" (seed: u64) {
+  var rng = random.new(seed)
+  style = Style { scale: samples.style(edit rng).scale, rules: [] }
+  chart = Chart([samples.chord(edit rng, Span { start: 0, end: beat })])
+  for pitch in [0, 127] + List.filled_by(12, index => 60 + index) {
+    note = Note { pitch, span: Span { start: 0, end: 2 * beat } }
+    voices = [Voice("alto", Range { low: pitch, high: pitch }, [Slot.open(note.span)])]
+    stuck = dead_end_for(voices, style, Options { chart }).map(found => "{found}")
+    expect stuck
+      == if model.is_offered(note, style.scale, chart) {
+        none
+      } else {
+        "bar 1, beat 1: alto is stopped by out of range"
+      }
+  }
+}
+
+test "a beam with room for every version finds the cheapest, if any is legal" (seed: u64) {
+  var rng = random.new(seed)
+  (voices, style) = (samples.few_choices(edit rng), samples.style(edit rng))
+  (meter, chart) = (samples.meter(edit rng), samples.chart_for(edit rng, voices))
+  costs =
+    model.every_score(voices, meter, chart, style).filter_map(score => model.cost(score, style))
+  match compose(voices, style, Options { ..unlimited, meter, chart, passing_lengths: [] }) {
+    :arranged(arrangement) => expect costs.min() == arrangement.marks.penalty()
+    :dead_end(stuck) => expect costs.is_empty() and stuck.is_certain
+  }
+
+  // The model's scores have no passing notes, which may only lower the penalty.
+  if compose(voices, style, Options { ..unlimited, meter, chart }) is :arranged(decorated) {
+    expect decorated.marks.penalty() <= try costs.min()
+  }
+}
+
+test "a dead end is where the longest lived versions die, and names just their rules" (seed: u64) {
+  var rng = random.new(seed), style = samples.style(edit rng)
+  (voices, meter) = (samples.few_choices(edit rng), samples.meter(edit rng))
+  chart = samples.chart_for(edit rng, voices)
+
+  // With no figures, a clash is fatal at once, so dead ends come sooner and more often.
+  if each(true, false) {
+    for edit rule in style.rules {
+      if edit rule.forbids is :between(_, :clash(clashes)) { clashes.figures.clear() }
+    }
+  }
+
+  stuck = dead_end_for(voices, style, Options { ..unlimited, meter, chart }) else return
+  dead_end_model.expect_as_modeled(stuck, voices, meter, chart, style)
+}
+
+test "a dead end that is called certain is the same however wide the beam" (seed: u64) {
+  var rng = random.new(seed)
+  (voices, style) = (samples.few_choices(edit rng), samples.style(edit rng))
+  (meter, chart) = (samples.meter(edit rng), samples.chart_for(edit rng, voices))
+  widest = compose(voices, style, Options { ..unlimited, meter, chart })
+  for beam_width in 1..=16 {
+    stuck = dead_end_for(voices, style, Options { beam_width, meter, chart }) else continue
+    if not stuck.is_certain { continue }
+    expect widest is :dead_end(same)
+      and (same.note, same.blockers.sorted_by(blocker => blocker.rule))
+        == (stuck.note, stuck.blockers.sorted_by(blocker => blocker.rule))
   }
 }
 
