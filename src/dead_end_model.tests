@@ -5,9 +5,9 @@ import ./chart { Chart }
 import ./compose { DeadEnd }
 import ./helpers { written }
 import ./meter { Meter }
-import ./model
+import ./model { Breach, Ground, Placed }
 import ./notation { format_notes }
-import ./rules { Style }
+import ./rules { Clashes, Figure, Style }
 import ./score { Score }
 import ./voice { Voice }
 
@@ -52,43 +52,122 @@ fn written_before(at: Int, score: Score) -> List<Text> {
 // melody, 1 for another pin and 2 for an open slot.
 type Turn = (Int, Int, Int)
 
-fn turns(notes: [(Int, Int)], voices: [Voice]) -> List<Turn> {
-  notes.map(((line, start)) => {
+fn turns(notes: [Placed], voices: [Voice]) -> List<Turn> {
+  notes.map(note => {
+    Placed { line, start, .. } = note
     is_open = voices[line].slots.any(slot => slot is :open(span) and span.start == start)
     (start, if is_open { 2 } else if voices[line].is_melody { 0 } else { 1 }, -line)
   })
 }
 
-fn last_open_turn(notes: [(Int, Int)], voices: [Voice]) -> Turn? {
+fn last_open_turn(notes: [Placed], voices: [Voice]) -> Turn? {
   turns(notes, voices).filter(turn => turn.1 == 2).max()
 }
 
 // A breach is fatal as soon as its open notes are placed, or if it has none, its pinned ones. A
 // clash or a foreign note also waits until each figure that might have excused it has shown a flaw.
-fn fatal_turn(breach: model.Breach, score: Score, voices: [Voice], style: Style) -> Turn? {
-  if breach.is_doubling { return doubling_turn(breach.notes, voices) }
-  due = try (last_open_turn(breach.notes, voices) else turns(breach.notes, voices).max())
-  var fatal = due
-  for figure in breach.figures {
-    flaws = model.foreign_flaws(score, style, figure, breach.notes[0], breach.at)
-    fatal = max(fatal, try flaws.map(flaw => last_open_turn(flaw, voices) else due).min())
+fn fatal_turn(breach: Breach, score: Score, voices: [Voice], style: Style) -> Turn? {
+  if breach.fault is some(:with_chord(:doubled_leading_note)) {
+    return doubling_turn(breach.notes, voices)
   }
 
-  (some(clashes), [upper, lower]) = (breach.clashes, breach.notes) else return fatal
-  for figure in clashes.figures {
-    for (own, opposite) in [(upper, lower), (lower, upper)] {
-      for flaws in model.chances(score, style, clashes, figure, own, opposite) {
-        fatal = max(fatal, try flaws.map(flaw => last_open_turn(flaw, voices) else due).min())
-      }
-    }
+  due = try (last_open_turn(breach.notes, voices) else turns(breach.notes, voices).max())
+  var fatal = due
+  for chance in chances(breach, score, style) {
+    fatal =
+      max(fatal, try chance.flaws.map(flaw => last_open_turn(flaw.notes, voices) else due).min())
   }
 
   fatal
 }
 
 // A leading note is doubled by its second pin, or else as soon as an open note makes two.
-fn doubling_turn(notes: [(Int, Int)], voices: [Voice]) -> Turn? {
+fn doubling_turn(notes: [Placed], voices: [Voice]) -> Turn? {
   placed = turns(notes, voices).sorted()
   pins = placed.filter(turn => turn.1 != 2)
   pins.get(1) else placed.filter(turn => turn.1 == 2).get(1 - pins.size)
+}
+
+// One figure that a note might have made at one time, and all that kept it from doing so.
+data Chance { flaws: List<Flaw> }
+
+// Notes whose pitches spoil a figure. There are none if the rhythm spoils it.
+data Flaw { notes: List<Placed> }
+
+// Returns each chance that a breach had to be excused.
+fn chances(breach: Breach, score: Score, style: Style) -> List<Chance> {
+  match (breach.fault, breach.notes) {
+    (some(:with_chord(:foreign_note(figures))), [note]) =>
+      figures.map(figure => Chance { flaws: flaws(score, style, figure, note, breach.at, :chart) })
+    (some(:between(_, :clash(clashes))), [upper, lower]) => {
+      chances_against(score, style, clashes, upper, lower)
+        + chances_against(score, style, clashes, lower, upper)
+    }
+    else => []
+  }
+}
+
+// One note of a clash has a chance to make each figure at each of the other line's strikes so far.
+// A change of pitch since that strike is a flaw.
+fn chances_against(
+  score: Score,
+  style: Style,
+  clashes: Clashes,
+  note: Placed,
+  against: Placed,
+) -> List<Chance> {
+  var found = List<Chance>(), changes = List<Flaw>()
+  ground = Ground.line(against.line, clashes.settled)
+  for strike in model.strikes_up_to(score, against, note) {
+    if strike.pitch != against.pitch { changes.push(Flaw { notes: [strike, against] }) }
+    at = max(note.start, strike.start)
+    for figure in clashes.figures {
+      found.push(Chance { flaws: changes + flaws(score, style, figure, note, at, ground) })
+    }
+  }
+
+  found
+}
+
+const wrong_rhythm: List<Flaw> = [Flaw { notes: [] }]
+
+// Returns all that keeps a note from making a figure at a time.
+fn flaws(
+  score: Score,
+  style: Style,
+  figure: Figure,
+  note: Placed,
+  at: Int,
+  ground: Ground,
+) -> List<Flaw> {
+  resolution = model.next(score, note) else return wrong_rhythm
+  if figure.is_accented != model.falls_on_accent(score, note, at, ground) { return wrong_rhythm }
+  if (figure.entry is :held) != (note.start < at) { return wrong_rhythm }
+
+  var found = List<Flaw>(), must_settle: List<Placed> = [resolution]
+  if model.move(style, note, resolution) != figure.exit {
+    found.push(Flaw { notes: [note, resolution] })
+  }
+
+  match figure.entry {
+    :held => {
+      if model.waits_too_long(score.meter, note, at) { return wrong_rhythm }
+      must_settle.push(note)
+    }
+    :moved(entry) => {
+      source = model.previous(score, note) else return wrong_rhythm
+      if model.move(style, source, note) != entry { found.push(Flaw { notes: [source, note] }) }
+    }
+  }
+
+  for part in must_settle {
+    if model.starts_settled(score, part, ground) { continue }
+    if ground is :line(other, _) and model.heard(score, other, part.start) is some(met) {
+      found.push(Flaw { notes: [part, met] })
+    } else {
+      found.push(Flaw { notes: [part] })
+    }
+  }
+
+  found
 }

@@ -264,7 +264,7 @@ test "the marks are exactly those of a plain reading of the rules" (seed: u64) {
   (score, style) = (samples.score(edit rng), samples.style(edit rng))
   marks = mark(score, style)
   found = marks.violations.map(violation => {
-    notes = violation.notes.map(id => (id.line, score.note(id).span.start))
+    notes = violation.notes.map(id => model.placed(id.line, score.note(id)))
     expect violation.position == score.meter.position(violation.at)
     "{violation.rule} {violation.severity} {violation.at} {notes}"
   })

@@ -3,77 +3,63 @@
 
 import ./chart { Chart, Chord }
 import ./meter { Meter }
-import ./pitch { Scale }
+import ./pitch { Interval, Scale }
 import ./rules {
-  ChordFault, Clashes, Entry, Figure, LineFault, Move, PairFault, Pairs, Severity, Style,
+  ChordFault, Clashes, Entry, Fault, Figure, LineFault, Move, PairFault, Pairs, Severity, Style,
 }
 import ./score { Line, Note, Score }
 import ./voice { Voice }
 
-// Each of the notes is a line's index and a start time. A clash has the terms of its rule too, and
-// a foreign note has its rule's figures.
-pub data Breach {
-  rule: Text,
-  severity: Severity,
-  at: Int,
-  notes: List<(Int, Int)>,
-  clashes: Clashes? = none,
-  figures: List<Figure> = [],
-  is_doubling: Bool = false,
+// A note, with the index of its line.
+pub data Placed { line: Size, pitch: Int, start: Int, end: Int }
+
+pub fn placed(line: Size, note: Note) -> Placed {
+  Placed { line, pitch: note.pitch, start: note.span.start, end: note.span.end }
 }
+
+// The fault is the one that the rule forbids, or none for a note that is out of range.
+pub data Breach { rule: Text, severity: Severity, at: Int, notes: List<Placed>, fault: Fault? }
+
+// The time and the notes of a fault that was made.
+data Finding { at: Int, notes: List<Placed> }
 
 pub fn breaches(score: Score, style: Style) -> List<Breach> {
   var found = List<Breach>()
   for i, line in score.lines {
-    for note in line.notes {
-      if note.pitch < line.range.low or note.pitch > line.range.high {
-        found.push(Breach {
-          rule: "out of range",
-          severity: :hard,
-          at: note.span.start,
-          notes: [(i, note.span.start)],
-        })
-      }
+    for note in notes_in(score, i) {
+      if line.range.low <= note.pitch <= line.range.high { continue }
+      found.push(Breach {
+        rule: "out of range",
+        severity: :hard,
+        at: note.start,
+        notes: [note],
+        fault: none,
+      })
     }
   }
 
   for rule in style.rules {
-    places = match rule.forbids {
-      :in_line(fault) => line_faults(score, style, fault).map(notes => timed(notes))
-      :between(pairs, fault) => pair_faults(score, style, pairs, fault).map(notes => timed(notes))
+    findings = match rule.forbids {
+      :in_line(fault) => line_faults(score, style, fault)
+      :between(pairs, fault) => pair_faults(score, style, pairs, fault)
       :with_chord(fault) =>
         score.chart.chords.flat_map(chord => chord_faults(score, style, chord, fault))
     }
 
-    clashes: Clashes? = if rule.forbids is :between(_, :clash(terms)) { terms } else { none }
-    figures: List<Figure> = if rule.forbids is :with_chord(:foreign_note(terms)) {
-      terms
-    } else {
-      []
-    }
-
-    for (at, notes) in places {
+    for finding in findings {
+      Finding { at, notes } = finding
       if rule.scope == :where_no_chord and chord_over(score.chart, at) is not none { continue }
       found.push(Breach {
         rule: rule.name,
         severity: rule.severity,
         at,
         notes,
-        clashes,
-        figures,
-        is_doubling: rule.forbids is :with_chord(:doubled_leading_note),
+        fault: rule.forbids,
       })
     }
   }
 
   found
-}
-
-// A fault's time, and its notes.
-type Place = (Int, List<(Int, Int)>)
-
-fn timed(notes: [(Int, Int)]) -> Place {
-  (notes.map(((_, start)) => start).max() else panic("a fault has notes"), notes)
 }
 
 // Returns none if a hard rule is broken.
@@ -174,22 +160,23 @@ fn is_in(scale: Scale, pitch: Int) -> Bool {
   scale.degrees.any(degree => (scale.tonic + degree - pitch) % 12 == 0)
 }
 
-fn line_faults(score: Score, style: Style, fault: LineFault) -> List<List<(Int, Int)>> {
-  var places = List<List<(Int, Int)>>()
+fn line_faults(score: Score, style: Style, fault: LineFault) -> List<Finding> {
+  var found = List<Finding>()
   for i, line in score.lines {
     if line.is_melody { continue }
-    for first in 0..line.notes.size {
-      for last in first..line.notes.size {
-        if last > first and previous(line, line.notes[last]) is none { break }
-        run = line.notes[first..last + 1]
-        if is_line_fault(fault, style, run.map(note => Int(note.pitch))) {
-          places.push(run.map(note => (Int(i), Int(note.span.start))))
+    notes = notes_in(score, i)
+    for first in 0..notes.size {
+      for last in first..notes.size {
+        if last > first and previous(score, notes[last]) is none { break }
+        run = notes[first..last + 1]
+        if is_line_fault(fault, style, run.map(note => note.pitch)) {
+          found.push(Finding { at: notes[last].start, notes: run })
         }
       }
     }
   }
 
-  places
+  found
 }
 
 fn is_line_fault(fault: LineFault, style: Style, run: [Int]) -> Bool {
@@ -205,37 +192,38 @@ fn is_line_fault(fault: LineFault, style: Style, run: [Int]) -> Bool {
   }
 }
 
-fn pair_faults(
-  score: Score,
-  style: Style,
-  pairs: Pairs,
-  fault: PairFault,
-) -> List<List<(Int, Int)>> {
-  var places = List<List<(Int, Int)>>()
-  for j, lower in score.lines {
-    for i, upper in score.lines[..j] {
-      for a in upper.notes {
-        for b in lower.notes {
-          (at, end) = (max(a.span.start, b.span.start), min(a.span.end, b.span.end))
-          if at >= end { continue }
+fn pair_faults(score: Score, style: Style, pairs: Pairs, fault: PairFault) -> List<Finding> {
+  var found = List<Finding>()
+  for lower in 0..score.lines.size {
+    for upper in 0..lower {
+      for (a, b) in meetings(score, upper, lower) {
+        at = max(a.start, b.start)
 
-          // A close counts every line that sounds at any time while its notes sound together.
-          last = if fault is :closing_outside(_) { end - 1 } else { at }
-          if not is_pair(score, pairs, i, j, at, last) { continue }
-          notes = faulty_notes(fault, style, score.meter, upper, a, lower, b)
-          if notes.is_empty() { continue }
-          places.push(
-            List.filled_by(
-              notes.size,
-              k => (if k % 2 == 0 { Int(i) } else { Int(j) }, Int(notes[k].span.start)),
-            )
-          )
+        // A close counts every line that sounds at any time while its notes sound together.
+        last = if fault is :closing_outside(_) { min(a.end, b.end) - 1 } else { at }
+        if is_pair(score, pairs, upper, lower, at, last)
+            and faulty_notes(score, style, fault, a, b) is some(notes) {
+          found.push(Finding { at, notes })
         }
       }
     }
   }
 
-  places
+  found
+}
+
+// Returns each two notes of the lines that sound together, in order of time.
+fn meetings(score: Score, upper: Size, lower: Size) -> List<(Placed, Placed)> {
+  var found = List<(Placed, Placed)>()
+  for a in score.lines[upper].notes {
+    for b in score.lines[lower].notes {
+      if max(a.span.start, b.span.start) < min(a.span.end, b.span.end) {
+        found.push((placed(upper, a), placed(lower, b)))
+      }
+    }
+  }
+
+  found
 }
 
 fn is_pair(score: Score, pairs: Pairs, i: Size, j: Size, first: Int, last: Int) -> Bool {
@@ -253,58 +241,50 @@ fn is_pair(score: Score, pairs: Pairs, i: Size, j: Size, first: Int, last: Int) 
   }
 }
 
+// Returns the notes that make a fault where an upper note meets a lower one, if they make it.
 fn faulty_notes(
-  fault: PairFault,
+  score: Score,
   style: Style,
-  meter: Meter,
-  upper: Line,
-  a: Note,
-  lower: Line,
-  b: Note,
-) -> List<Note> {
+  fault: PairFault,
+  a: Placed,
+  b: Placed,
+) -> List<Placed>? {
   width = (a.pitch - b.pitch).abs()
   is_fault = match fault {
     :clash(clashes) => {
       not clashes.settled.has(width % 12)
-        and not is_excused(clashes, style, meter, upper, a, lower, b)
-        and not is_excused(clashes, style, meter, lower, b, upper, a)
+        and not is_excused(score, style, clashes, a, b)
+        and not is_excused(score, style, clashes, b, a)
     }
     :crossing => b.pitch > a.pitch
     :closer_than(limit) => width < limit
     :wider_than(limit) => width > limit
-    :struck(set) => a.span.start == b.span.start and set.has(width % 12)
-    :opening_outside(set) => meetings(upper, lower).first() == (a, b) and not set.has(width % 12)
-    :closing_outside(set) => meetings(upper, lower).last() == (a, b) and not set.has(width % 12)
+    :struck(set) => a.start == b.start and set.has(width % 12)
+    :opening_outside(set) =>
+      meetings(score, a.line, b.line).first() == (a, b) and not set.has(width % 12)
+    :closing_outside(set) =>
+      meetings(score, a.line, b.line).last() == (a, b) and not set.has(width % 12)
     :similar_motion | :parallel(_) | :direct(_) => {
-      (some(from_a), some(from_b)) = (previous(upper, a), previous(lower, b)) else return []
-      return if is_motion_fault(fault, style, from_a, a, from_b, b) {
-        [a, b, from_a, from_b]
-      } else {
-        []
-      }
+      (from_a, from_b) = (try previous(score, a), try previous(score, b))
+      if not is_motion_fault(fault, style, from_a, a, from_b, b) { return none }
+      return [a, b, from_a, from_b]
     }
   }
 
-  if is_fault { [a, b] } else { [] }
-}
-
-// Returns each two notes of the lines that sound together, in order of time.
-fn meetings(upper: Line, lower: Line) -> List<(Note, Note)> {
-  pairs = upper.notes.flat_map(a => lower.notes.map(b => (a, b)))
-  pairs.filter(((a, b)) => max(a.span.start, b.span.start) < min(a.span.end, b.span.end))
+  if is_fault { [a, b] } else { none }
 }
 
 fn is_motion_fault(
   fault: PairFault,
   style: Style,
-  from_a: Note,
-  a: Note,
-  from_b: Note,
-  b: Note,
+  from_a: Placed,
+  a: Placed,
+  from_b: Placed,
+  b: Placed,
 ) -> Bool {
   both_rise = a.pitch > from_a.pitch and b.pitch > from_b.pitch
   both_fall = a.pitch < from_a.pitch and b.pitch < from_b.pitch
-  if a.span.start != b.span.start or not (both_rise or both_fall) { return false }
+  if a.start != b.start or not (both_rise or both_fall) { return false }
   (was, now) = ((from_a.pitch - from_b.pitch).abs() % 12, (a.pitch - b.pitch).abs() % 12)
   match fault {
     :parallel(set) => was == now and set.has(now)
@@ -313,163 +293,28 @@ fn is_motion_fault(
   }
 }
 
-// A figure goes on excusing its note while the other line strikes the same pitch again.
-fn is_excused(
-  clashes: Clashes,
-  style: Style,
-  meter: Meter,
-  line: Line,
-  note: Note,
-  other: Line,
-  against: Note,
-) -> Bool {
-  for strike in strikes_up_to(against, other, note) {
-    if strike.pitch != against.pitch { break }
-    if is_figure(clashes, style, meter, line, note, other, strike) { return true }
-  }
-
-  false
-}
-
-// Goes back from a note of a line, as far as a rest or the start of a note that is held against it.
-fn strikes_up_to(last: Note, line: Line, held: Note) -> List<Note> {
-  var strikes: List<Note> = [last], strike = last
-  while strike.span.start > held.span.start {
-    strike = previous(line, strike) else break
-    strikes.push(strike)
-  }
-
-  strikes
-}
-
-fn is_figure(
-  clashes: Clashes,
-  style: Style,
-  meter: Meter,
-  line: Line,
-  note: Note,
-  other: Line,
-  against: Note,
-) -> Bool {
-  next = line.notes.first_where(later => later.span.start == note.span.end) else return false
-  if not starts_settled(clashes, next, other) { return false }
-  entry: Entry = if note.span.start < against.span.start {
-    if not starts_settled(clashes, note, other) { return false }
-    if waits_too_long(meter, note, against.span.start) { return false }
-    :held
-  } else {
-    source = previous(line, note) else return false
-    :moved(move(style, source, note))
-  }
-
-  is_accented = falls_on_accent(meter, note, against)
-  clashes.figures.has(Figure { entry, exit: move(style, note, next), is_accented })
-}
-
-fn falls_on_accent(meter: Meter, note: Note, against: Note) -> Bool {
-  at = max(note.span.start, against.span.start)
-  weight = strength(meter, at)
-  for tick in at..note.span.end {
-    if note.span.start == at and strength(meter, tick) > max(weight, 1) { return true }
-  }
-
-  weight == 5 or weight > strength(meter, note.span.end)
-}
-
-// Says whether a held note ends later than the first bar line after a time.
-fn waits_too_long(meter: Meter, note: Note, at: Int) -> Bool {
-  var bar_line = at + 1
-  while strength(meter, bar_line) != 5 { bar_line += 1 }
-  note.span.end > bar_line
-}
-
-// One note of a clash has a chance to make a figure at each of the other line's strikes so far.
-// Returns the flaws of each chance.
-pub fn chances(
-  score: Score,
-  style: Style,
-  clashes: Clashes,
-  figure: Figure,
-  own: (Int, Int),
-  opposite: (Int, Int),
-) -> List<List<List<(Int, Int)>>> {
-  (line, other) = (score.lines[own.0], score.lines[opposite.0])
-  (some(note), some(against)) =
-    (heard(line, own.1), heard(other, opposite.1)) else panic("a breach's notes are in the score")
-  var found = List<List<List<(Int, Int)>>>(), changes = List<List<(Int, Int)>>()
-  for strike in strikes_up_to(against, other, note) {
-    struck = (opposite.0, Int(strike.span.start))
-    if strike.pitch != against.pitch { changes.push([struck, opposite]) }
-    found.push(changes + flaws(score, style, clashes, figure, own, struck))
-  }
-
-  found
-}
-
-// Returns each group of notes whose pitches keep one note of a clash from making a figure. The
-// group is empty if the rhythm does.
-fn flaws(
-  score: Score,
-  style: Style,
-  clashes: Clashes,
-  figure: Figure,
-  own: (Int, Int),
-  opposite: (Int, Int),
-) -> List<List<(Int, Int)>> {
-  (line, other) = (score.lines[own.0], score.lines[opposite.0])
-  (some(note), some(against)) =
-    (heard(line, own.1), heard(other, opposite.1)) else panic("a breach's notes are in the score")
-  next = line.notes.first_where(later => later.span.start == note.span.end) else return [[]]
-  if figure.is_accented != falls_on_accent(score.meter, note, against) { return [[]] }
-  if (figure.entry is :held) != (note.span.start < against.span.start) { return [[]] }
-
-  var found = List<List<(Int, Int)>>(), must_settle: List<Note> = [next]
-  if move(style, note, next) != figure.exit { found.push([own, (own.0, next.span.start)]) }
-  match figure.entry {
-    :held => {
-      if waits_too_long(score.meter, note, against.span.start) { return [[]] }
-      must_settle.push(note)
-    }
-    :moved(entry) => {
-      source = previous(line, note) else return [[]]
-      if move(style, source, note) != entry { found.push([(own.0, source.span.start), own]) }
-    }
-  }
-
-  for part in must_settle {
-    if heard(other, part.span.start) is some(met) and not starts_settled(clashes, part, other) {
-      found.push([(own.0, part.span.start), (opposite.0, met.span.start)])
-    }
-  }
-
-  found
-}
-
-fn chord_faults(score: Score, style: Style, chord: Chord, fault: ChordFault) -> List<Place> {
+fn chord_faults(score: Score, style: Style, chord: Chord, fault: ChordFault) -> List<Finding> {
   if fault is :wrong_bass | :missing(_) | :doubled_leading_note {
     return voicing_faults(score, style, chord, fault)
   }
 
-  var places = List<Place>()
+  var found = List<Finding>()
   for i, line in score.lines {
     if line.is_melody { continue }
-    for note in line.notes {
-      own = (Int(i), Int(note.span.start))
+    for note in notes_in(score, i) {
       match fault {
         :foreign_note(figures) => {
-          at = max(note.span.start, chord.span.start)
-          if at >= min(note.span.end, chord.span.end) or is_tone(chord, note.pitch) { continue }
-          if figures.any(figure => foreign_flaws(score, style, figure, own, at).is_empty()) {
-            continue
+          at = max(note.start, chord.span.start)
+          if at >= min(note.end, chord.span.end) or is_tone(chord, note.pitch) { continue }
+          if not makes_figure(score, style, figures, note, at, :chart) {
+            found.push(Finding { at, notes: [note] })
           }
-
-          places.push((at, [own]))
         }
         :unresolved_seventh => {
-          if note.span.end != chord.span.end or tones(chord).get(3) != note.pitch % 12 { continue }
-          next = heard(line, note.span.end) else continue
-          if move(style, note, next) is :step_up | :leap_up | :leap_down {
-            places.push((next.span.start, [own, (i, next.span.start)]))
+          if note.end != chord.span.end or tones(chord).get(3) != note.pitch % 12 { continue }
+          resolution = next(score, note) else continue
+          if move(style, note, resolution) is :step_up | :leap_up | :leap_down {
+            found.push(Finding { at: resolution.start, notes: [note, resolution] })
           }
         }
         else => panic("not a fault of one line")
@@ -477,100 +322,147 @@ fn chord_faults(score: Score, style: Style, chord: Chord, fault: ChordFault) -> 
     }
   }
 
-  places
+  found
 }
 
-fn voicing_faults(score: Score, style: Style, chord: Chord, fault: ChordFault) -> List<Place> {
-  var sounding = List<(Int, Note)>()
-  for i, line in score.lines {
-    if heard(line, chord.span.start) is some(note) { sounding.push((i, note)) }
+fn voicing_faults(score: Score, style: Style, chord: Chord, fault: ChordFault) -> List<Finding> {
+  var sounding = List<Placed>()
+  for line in 0..score.lines.size {
+    if heard(score, line, chord.span.start) is some(note) { sounding.push(note) }
   }
 
   if sounding.size < 2 { return [] }
-  marked: List<(Int, Note)> = match fault {
-    :wrong_bass => sounding.last_items(1).filter(((_, note)) => note.pitch % 12 != chord.bass)
+  marked: List<Placed> = match fault {
+    :wrong_bass => sounding.last_items(1).filter(note => note.pitch % 12 != chord.bass)
     :missing(tone) => {
       wanted = tones(chord).get(Int(tone)) else return []
-      if sounding.any(((_, note)) => note.pitch % 12 == wanted) { [] } else { sounding }
+      if sounding.any(note => note.pitch % 12 == wanted) { [] } else { sounding }
     }
     :doubled_leading_note => {
-      leading = sounding.filter(((_, note)) => note.pitch % 12 == (style.scale.tonic + 11) % 12)
+      leading = sounding.filter(note => note.pitch % 12 == (style.scale.tonic + 11) % 12)
       if leading.size >= 2 { leading } else { [] }
     }
     else => panic("not a fault of voicing")
   }
 
-  if marked.is_empty() { return [] }
-  [(chord.span.start, marked.map(((i, note)) => (i, Int(note.span.start))))]
+  if marked.is_empty() { [] } else { [Finding { at: chord.span.start, notes: marked }] }
 }
 
-// The same as `flaws`, for a note that is foreign to the chord at a time.
-pub fn foreign_flaws(
+// A figure goes on excusing its note while the other line strikes the same pitch again.
+fn is_excused(score: Score, style: Style, clashes: Clashes, note: Placed, against: Placed) -> Bool {
+  ground = Ground.line(against.line, clashes.settled)
+  for strike in strikes_up_to(score, against, note) {
+    if strike.pitch != against.pitch { break }
+    at = max(note.start, strike.start)
+    if makes_figure(score, style, clashes.figures, note, at, ground) { return true }
+  }
+
+  false
+}
+
+// Goes back from a note, as far as a rest or the start of a note that is held against it.
+pub fn strikes_up_to(score: Score, last: Placed, held: Placed) -> List<Placed> {
+  var strikes: List<Placed> = [last], strike = last
+  while strike.start > held.start {
+    strike = previous(score, strike) else break
+    strikes.push(strike)
+  }
+
+  strikes
+}
+
+// What a figure is heard against. A line has its index, and the intervals that are settled with it.
+pub type Ground = line(Size, List<Interval>) | chart
+
+fn makes_figure(
   score: Score,
   style: Style,
-  figure: Figure,
-  own: (Int, Int),
+  figures: [Figure],
+  note: Placed,
   at: Int,
-) -> List<List<(Int, Int)>> {
-  line = score.lines[own.0]
-  note = heard(line, own.1) else panic("a breach's notes are in the score")
-  next = line.notes.first_where(later => later.span.start == note.span.end) else return [[]]
-  chord_begins = score.chart.chords.any(chord => chord.span.start == at)
-  if figure.is_accented != (chord_begins or falls_on_accent(score.meter, note, note)) {
-    return [[]]
+  ground: Ground,
+) -> Bool {
+  resolution = next(score, note) else return false
+  if not starts_settled(score, resolution, ground) { return false }
+  entry: Entry = if note.start < at {
+    if not starts_settled(score, note, ground) { return false }
+    if waits_too_long(score.meter, note, at) { return false }
+    :held
+  } else {
+    source = previous(score, note) else return false
+    :moved(move(style, source, note))
   }
 
-  if (figure.entry is :held) != (note.span.start < at) { return [[]] }
-
-  var found = List<List<(Int, Int)>>(), must_settle: List<Note> = [next]
-  if move(style, note, next) != figure.exit { found.push([own, (own.0, next.span.start)]) }
-  match figure.entry {
-    :held => {
-      if waits_too_long(score.meter, note, at) { return [[]] }
-      must_settle.push(note)
-    }
-    :moved(entry) => {
-      source = previous(line, note) else return [[]]
-      if move(style, source, note) != entry { found.push([(own.0, source.span.start), own]) }
-    }
-  }
-
-  for part in must_settle {
-    if chord_over(score.chart, part.span.start) is some(chord) and not is_tone(chord, part.pitch) {
-      found.push([(own.0, part.span.start)])
-    }
-  }
-
-  found
+  is_accented = falls_on_accent(score, note, at, ground)
+  figures.has(Figure { entry, exit: move(style, note, resolution), is_accented })
 }
 
-fn starts_settled(clashes: Clashes, note: Note, other: Line) -> Bool {
-  against = heard(other, note.span.start) else return true
-  clashes.settled.has((note.pitch - against.pitch).abs() % 12)
+// A note is settled against a rest, and where there's no chord.
+pub fn starts_settled(score: Score, note: Placed, ground: Ground) -> Bool {
+  match ground {
+    :line(line, settled) => {
+      against = heard(score, line, note.start) else return true
+      settled.has((note.pitch - against.pitch).abs() % 12)
+    }
+    :chart => {
+      chord = chord_over(score.chart, note.start) else return true
+      is_tone(chord, note.pitch)
+    }
+  }
 }
+
+pub fn falls_on_accent(score: Score, note: Placed, at: Int, ground: Ground) -> Bool {
+  if ground is :chart and score.chart.chords.any(chord => chord.span.start == at) { return true }
+  weight = strength(score.meter, at)
+  for tick in at..note.end {
+    if note.start == at and strength(score.meter, tick) > max(weight, half_beat) { return true }
+  }
+
+  weight == bar_line or weight > strength(score.meter, note.end)
+}
+
+// Says whether a held note ends later than the first bar line after a time.
+pub fn waits_too_long(meter: Meter, note: Placed, at: Int) -> Bool {
+  var next_bar = at + 1
+  while strength(meter, next_bar) != bar_line { next_bar += 1 }
+  note.end > next_bar
+}
+
+// The strengths that have rules of their own.
+const bar_line = 5
+const half_beat = 1
 
 fn strength(meter: Meter, at: Int) -> Int {
   (time, bar) = (at - meter.pickup, 480 * Int(meter.beats_per_bar))
-  if time % bar == 0 { return 5 }
+  if time % bar == 0 { return bar_line }
   if time % 480 == 0 {
     if time % (bar / 2) == 0 { return 4 }
     return if bar % (3 * 480) == 0 and time % (3 * 480) == 0 { 3 } else { 2 }
   }
 
-  if time % 240 == 0 { 1 } else { 0 }
+  if time % 240 == 0 { half_beat } else { 0 }
 }
 
-fn move(style: Style, a: Note, b: Note) -> Move {
+pub fn move(style: Style, a: Placed, b: Placed) -> Move {
   rise = b.pitch - a.pitch
   if rise > style.largest_step { return :leap_up }
   if rise < -style.largest_step { return :leap_down }
   if rise > 0 { :step_up } else if rise < 0 { :step_down } else { :repeat }
 }
 
-fn heard(line: Line, at: Int) -> Note? {
-  line.notes.first_where(note => note.span.start <= at < note.span.end)
+fn notes_in(score: Score, line: Size) -> List<Placed> {
+  score.lines[line].notes.map(note => placed(line, note))
 }
 
-fn previous(line: Line, note: Note) -> Note? {
-  line.notes.first_where(earlier => earlier.span.end == note.span.start)
+pub fn heard(score: Score, line: Size, at: Int) -> Placed? {
+  placed(
+    line,
+    try score.lines[line].notes.first_where(note => note.span.start <= at < note.span.end),
+  )
 }
+
+// The note that leads straight into this one.
+pub fn previous(score: Score, note: Placed) -> Placed? { heard(score, note.line, note.start - 1) }
+
+// The note that this one leads straight into.
+pub fn next(score: Score, note: Placed) -> Placed? { heard(score, note.line, note.end) }
