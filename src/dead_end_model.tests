@@ -25,7 +25,7 @@ pub fn expect_as_modeled(
     fatal = model.breaches(score, style).filter(breach => breach.severity is :hard)
     deaths = fatal.map(breach => fatal_turn(breach, score, voices, style) else panic("no flaw"))
     death = deaths.min() else panic("a legal score was missed")
-    pasts.get_or_insert(death, Set()).add(written_before(death.0, score))
+    pasts.get_or_insert(death, Set()).add(written_before(death.start, score))
     for index, breach in fatal {
       if deaths[index] == death { causes.get_or_insert(death, Set()).add(breach.rule) }
     }
@@ -35,9 +35,10 @@ pub fn expect_as_modeled(
 
   // With no pitch to try, no other rule had a say.
   if causes[last].has("out of range") { causes[last] = Set.of<Text>(["out of range"]) }
-  expect stuck.at == last.0 and stuck.note.line == -last.2
-  expect stuck.position == meter.position(last.0) and stuck.voice == voices[-last.2].name
-  expect voices[stuck.note.line].slots[stuck.note.index].span().start == last.0
+  expect stuck.at == last.start and stuck.note.line == last.line(voices)
+  expect stuck.position == meter.position(last.start)
+    and stuck.voice == voices[last.line(voices)].name
+  expect voices[stuck.note.line].slots[stuck.note.index].span().start == last.start
   expect causes.get(last) == Set.of(stuck.blockers.map(blocker => blocker.rule))
   expect stuck.blockers.map(blocker => -blocker.tries).is_sorted()
   expect pasts[last].has(written(stuck.so_far)) and stuck.so_far.meter == meter
@@ -48,20 +49,28 @@ fn written_before(at: Int, score: Score) -> List<Text> {
   score.lines.map(line => format_notes(line.notes.filter(note => note.span.start < at), :sharps))
 }
 
-// A note's turn to be placed: its start, its rank, and minus its line. The rank is 0 in the
-// melody, 1 for another pin and 2 for an open slot.
-type Turn = (Int, Int, Int)
+// A note's turn to be placed. Of the notes that start together, the melody's comes first, then the
+// other pins, and then the open slots, each from the lowest line up.
+data Turn { start: Int, is_open: Bool, is_companion: Bool, lines_below: Int }
+
+Turn is Ordered
+
+fn Turn.line(self, voices: [Voice]) -> Int { voices.size - 1 - @lines_below }
 
 fn turns(notes: [Placed], voices: [Voice]) -> List<Turn> {
   notes.map(note => {
-    Placed { line, start, .. } = note
-    is_open = voices[line].slots.any(slot => slot is :open(span) and span.start == start)
-    (start, if is_open { 2 } else if voices[line].is_melody { 0 } else { 1 }, -line)
+    voice = voices[note.line]
+    Turn {
+      start: note.start,
+      is_open: voice.slots.any(slot => slot is :open(span) and span.start == note.start),
+      is_companion: not voice.is_melody,
+      lines_below: voices.size - 1 - note.line,
+    }
   })
 }
 
 fn last_open_turn(notes: [Placed], voices: [Voice]) -> Turn? {
-  turns(notes, voices).filter(turn => turn.1 == 2).max()
+  turns(notes, voices).filter(turn => turn.is_open).max()
 }
 
 // A breach is fatal as soon as its open notes are placed, or if it has none, its pinned ones. A
@@ -84,8 +93,8 @@ fn fatal_turn(breach: Breach, score: Score, voices: [Voice], style: Style) -> Tu
 // A leading note is doubled by its second pin, or else as soon as an open note makes two.
 fn doubling_turn(notes: [Placed], voices: [Voice]) -> Turn? {
   placed = turns(notes, voices).sorted()
-  pins = placed.filter(turn => turn.1 != 2)
-  pins.get(1) else placed.filter(turn => turn.1 == 2).get(1 - pins.size)
+  pins = placed.filter(turn => not turn.is_open)
+  pins.get(1) else placed.filter(turn => turn.is_open).get(1 - pins.size)
 }
 
 // One figure that a note might have made at one time, and all that kept it from doing so.
