@@ -71,13 +71,3 @@ These are the rules that neither SPEC.md nor README.md gives.
 - If making every tie breaks no hard rule, every tie is made. Otherwise part of a run may be tied.
   Where ties rule each other out, the first to be tried wins: whole runs before their parts, higher
   lines before lower, and later notes before earlier.
-
-## Limits
-- Intervals and chord tones are counted in semitones, whatever their spelling. No rule can tell an
-  augmented second from a minor third.
-- In the textbook style, a note under a chord is judged against the chord, and not for clashes with
-  other lines. So a chord tone a semitone from a foreign note of the melody gets no mark.
-- Two lines are judged only when one of them starts a note, and not again when the bass drops out. So
-  `C5:4` and `G4:4` over `C3:1` get no mark for the bare fourth that is left.
-- A dead end is called certain only if no version was dropped on the way. So for pins that break a
-  hard rule by themselves, it may suggest a wider beam that can't help.
