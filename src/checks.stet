@@ -101,12 +101,14 @@ pub fn Check.is_broken(self, score: Score, style: Style) -> Bool {
   verdict = @verdict(style, id => score.pitch_of(id))
   if verdict == :pending { panic("a check names a note that isn't in the score") }
 
-  // Taking the kinds of fault one at a time keeps the proof short.
   spec fault = style.rules[@rule].forbids
+
+  // Taking the kinds of fault one at a time keeps the proof short. A clash comes first.
   prove if @fits(score, style) and fault is :between(_, :clash(_)) {
     (verdict == :broken) == is_wrong(score, style, fault, @at, @notes)
   }
 
+  // Then come the faults against a chord, and the rest need no step.
   prove if @fits(score, style) and fault is :with_chord(_) {
     (verdict == :broken) == is_wrong(score, style, fault, @at, @notes)
   }

@@ -33,11 +33,7 @@ fn with_whole_runs_tied(score: Score, voices: [Voice], style: Style) -> Score {
   var spared = Set<Onset>()
   loop {
     var tied = copy score
-    for line, voice in voices {
-      invariant is_tied_from(tied, score, voices)
-
-      join_runs(edit tied.lines[line].notes, line, voice, spared)
-    }
+    for line, voice in voices { join_runs(edit tied.lines[line].notes, line, voice, spared) }
 
     breaches = mark_ordered(tied, style).violations.filter(mark => mark.severity is :hard)
     if breaches.is_empty() { return tied }

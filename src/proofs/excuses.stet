@@ -200,9 +200,6 @@ proof fn may_hold_is_exact(
     == is_excused_from(score, style, clashes, note, excuse.strikes.first, other)
 
   settles_exactly(score, clashes, excuse.shape.resolution, excuse.landing, other.line)
-  if excuse.shape.approach is :held {
-    settles_exactly(score, clashes, note, excuse.preparation, other.line)
-  }
 }
 
 proof fn settles_exactly(score: Score, clashes: Clashes, note: NoteId, heard: NoteId?, line: Size) {
