@@ -278,8 +278,8 @@ pub proof fn no_line_leaps_awkwardly(score: Score, scale: Scale, id: NoteId) {
 
   if move_into(score, id) is not none {
     (style, at, notes) = (textbook_style(scale), score.note(id).span.start, [previous(id), id])
-    is_obeyed(score, style, textbook.no_huge_leap, at, notes)
-    is_obeyed(score, style, textbook.no_harsh_leap, at, notes)
+    is_obeyed(score, style, textbook.no_huge_leap(), at, notes)
+    is_obeyed(score, style, textbook.no_harsh_leap(), at, notes)
   }
 }
 
@@ -291,7 +291,7 @@ pub proof fn no_lines_cross(score: Score, scale: Scale, upper: NoteId, lower: No
 
   if score.overlap(upper, lower) {
     (style, at) = (textbook_style(scale), meeting_time(score, upper, lower))
-    is_obeyed(score, style, textbook.no_crossing, at, [upper, lower])
+    is_obeyed(score, style, textbook.no_crossing(), at, [upper, lower])
   }
 }
 
@@ -318,9 +318,9 @@ pub proof fn no_lines_move_in_fifths_or_octaves(
     at = score.note(upper).span.start
     prove is_place(score, :between(:all_pairs, :parallel([7])), at, notes)
     prove is_place(score, :between(:all_pairs, :parallel([0])), at, notes)
-    is_obeyed(score, style, textbook.no_parallel_fifths, at, notes)
-    is_obeyed(score, style, textbook.no_parallel_octaves, at, notes)
-    is_obeyed(score, style, textbook.no_direct_perfects, at, notes)
+    is_obeyed(score, style, textbook.no_parallel_fifths(), at, notes)
+    is_obeyed(score, style, textbook.no_parallel_octaves(), at, notes)
+    is_obeyed(score, style, textbook.no_direct_perfects(), at, notes)
     prove not is_wrong(score, style, :between(:all_pairs, :parallel([7])), at, notes)
     prove not is_wrong(score, style, :between(:all_pairs, :parallel([0])), at, notes)
   }
@@ -338,8 +338,8 @@ pub proof fn a_second_or_seventh_is_prepared_and_resolved(
   claim steps_on(score, upper) or steps_on(score, lower)
 
   (style, at) = (textbook_style(scale), meeting_time(score, upper, lower))
-  is_obeyed(score, style, textbook.no_clash_with_bass, at, [upper, lower])
-  is_obeyed(score, style, textbook.no_clash_above_bass, at, [upper, lower])
+  is_obeyed(score, style, textbook.no_clash_with_bass(), at, [upper, lower])
+  is_obeyed(score, style, textbook.no_clash_above_bass(), at, [upper, lower])
 }
 
 pub proof fn a_companion_note_fits_its_chord(score: Score, scale: Scale, id: NoteId, chord: Chord) {
@@ -355,7 +355,7 @@ pub proof fn a_companion_note_fits_its_chord(score: Score, scale: Scale, id: Not
     chords_hold_alone(score.chart, at)
     chords_hold_alone(score.chart, note.span.start)
     chords_hold_alone(score.chart, note.span.end)
-    is_obeyed(score, style, textbook.no_foreign_note, at, [id])
+    is_obeyed(score, style, textbook.no_foreign_note(), at, [id])
   }
 }
 
@@ -370,7 +370,7 @@ pub proof fn a_seventh_stays_or_steps_down(score: Score, scale: Scale, id: NoteI
 
   style = textbook_style(scale)
   chords_hold_alone(score.chart, chord.span.end - 1)
-  is_obeyed(score, style, textbook.no_unresolved_seventh, chord.span.end, [previous(id), id])
+  is_obeyed(score, style, textbook.no_unresolved_seventh(), chord.span.end, [previous(id), id])
 }
 
 proof fn is_obeyed(score: Score, style: Style, rule: Rule, at: Tick, notes: List<NoteId>) {

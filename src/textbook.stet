@@ -33,22 +33,38 @@ const figures: List<Figure> = passing_notes + neighbor_notes + suspensions
 // proved.stet cites the hard rules by these names. Each list below claims the ones that it has, so
 // that no proof depends on where a rule stands.
 
-pub const no_clash_with_bass = clash_rule(:with_bass, consonances)
+pub fn no_clash_with_bass() -> Rule { clash_rule(:with_bass, consonances) }
 
 // A fourth or a tritone sounds settled when there's a bass under it.
-pub const no_clash_above_bass = clash_rule(:above_bass, consonances + [5, 6])
+pub fn no_clash_above_bass() -> Rule { clash_rule(:above_bass, consonances + [5, 6]) }
 
-pub const no_crossing = Rule.hard("crossed voices", :between(:all_pairs, :crossing))
-pub const no_parallel_fifths = Rule.hard("parallel fifths", :between(:all_pairs, :parallel([7])))
-pub const no_parallel_octaves = Rule.hard("parallel octaves", :between(:all_pairs, :parallel([0])))
+pub fn no_crossing() -> Rule { Rule.hard("crossed voices", :between(:all_pairs, :crossing)) }
 
-pub const no_direct_perfects =
+pub fn no_parallel_fifths() -> Rule {
+  Rule.hard("parallel fifths", :between(:all_pairs, :parallel([7])))
+}
+
+pub fn no_parallel_octaves() -> Rule {
+  Rule.hard("parallel octaves", :between(:all_pairs, :parallel([0])))
+}
+
+pub fn no_direct_perfects() -> Rule {
   Rule.hard("direct fifth or octave", :between(:outer, :direct([0, 7])))
+}
 
-pub const no_huge_leap = Rule.hard("leap over an octave", :in_line(:move_over(12)))
-pub const no_harsh_leap = Rule.hard("leap of a tritone or seventh", :in_line(:move_by([6, 10, 11])))
-pub const no_foreign_note = Rule.hard("foreign note", :with_chord(:foreign_note(figures)))
-pub const no_unresolved_seventh = Rule.hard("unresolved seventh", :with_chord(:unresolved_seventh))
+pub fn no_huge_leap() -> Rule { Rule.hard("leap over an octave", :in_line(:move_over(12))) }
+
+pub fn no_harsh_leap() -> Rule {
+  Rule.hard("leap of a tritone or seventh", :in_line(:move_by([6, 10, 11])))
+}
+
+pub fn no_foreign_note() -> Rule {
+  Rule.hard("foreign note", :with_chord(:foreign_note(figures)))
+}
+
+pub fn no_unresolved_seventh() -> Rule {
+  Rule.hard("unresolved seventh", :with_chord(:unresolved_seventh))
+}
 
 fn clash_rule(pairs: Pairs, take settled: List<Interval>) -> Rule {
   Rule.hard("unresolved clash", :between(pairs, :clash(Clashes { settled, figures })))
@@ -56,14 +72,14 @@ fn clash_rule(pairs: Pairs, take settled: List<Interval>) -> Rule {
 }
 
 fn interval_rules() -> List<Rule> {
-  claim result.has(no_clash_with_bass)
-    and result.has(no_clash_above_bass)
-    and result.has(no_crossing)
+  claim result.has(no_clash_with_bass())
+    and result.has(no_clash_above_bass())
+    and result.has(no_crossing())
 
   [
-    no_clash_with_bass,
-    no_clash_above_bass,
-    no_crossing,
+    no_clash_with_bass(),
+    no_clash_above_bass(),
+    no_crossing(),
     Rule.soft("struck clash", 8, :between(:with_bass, :struck([1, 2, 5, 6, 10, 11])))
       .where_no_chord(),
     Rule.soft("struck clash", 8, :between(:above_bass, :struck([1, 2, 10, 11]))).where_no_chord(),
@@ -79,24 +95,24 @@ fn interval_rules() -> List<Rule> {
 }
 
 fn motion_rules() -> List<Rule> {
-  claim result.has(no_parallel_fifths)
-    and result.has(no_parallel_octaves)
-    and result.has(no_direct_perfects)
+  claim result.has(no_parallel_fifths())
+    and result.has(no_parallel_octaves())
+    and result.has(no_direct_perfects())
 
   [
-    no_parallel_fifths,
-    no_parallel_octaves,
-    no_direct_perfects,
+    no_parallel_fifths(),
+    no_parallel_octaves(),
+    no_direct_perfects(),
     Rule.soft("similar motion", 1, :between(:outer, :similar_motion)),
   ]
 }
 
 fn line_rules(scale: Scale) -> List<Rule> {
-  claim result.has(no_huge_leap) and result.has(no_harsh_leap)
+  claim result.has(no_huge_leap()) and result.has(no_harsh_leap())
 
   [
-    no_huge_leap,
-    no_harsh_leap,
+    no_huge_leap(),
+    no_harsh_leap(),
     Rule.soft("out of key", 5, :in_line(:outside(scale))).where_no_chord(),
     Rule.soft("repeated note", 4, :in_line(:move_by([0]))).where_no_chord(),
     Rule.soft("leap", 1, :in_line(:move_over(2))),
@@ -107,11 +123,11 @@ fn line_rules(scale: Scale) -> List<Rule> {
 
 // Under a chord, these take over from the rules that are limited to where there's none.
 fn chord_rules() -> List<Rule> {
-  claim result.has(no_foreign_note) and result.has(no_unresolved_seventh)
+  claim result.has(no_foreign_note()) and result.has(no_unresolved_seventh())
 
   [
-    no_foreign_note,
-    no_unresolved_seventh,
+    no_foreign_note(),
+    no_unresolved_seventh(),
     Rule.soft("wrong bass", 20, :with_chord(:wrong_bass)),
     Rule.soft("missing third", 10, :with_chord(:missing(:third))),
     Rule.soft("missing root", 6, :with_chord(:missing(:root))),
